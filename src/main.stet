@@ -1,0 +1,49 @@
+// Loads the researcher's files, and then runs the browser on the terminal until she quits.
+import cli
+import io
+import screen_io { ScreenIo }
+import system
+import terminal
+import extra/term_ui as ui
+import ./experiment { Experiment }
+import ./load
+import ./view
+
+// Ranks the gene functions that turn up unusually often in your list of genes.
+data Options {
+  list: cli.File,      // your interesting genes, one on each line
+  measured: cli.File,  // all the genes that were measured, one on each line
+}
+
+Options is cli.Cli
+
+// How long the program has to finish after a signal such as SIGTERM.
+const time_to_stop = 5s
+
+// Takes over the terminal, runs the view until it ends, and then puts the terminal back.
+fn browse(experiment: Experiment) -> ui.Ending {
+  (ending, received) = terminal.full_screen(time_to_stop, screen => with ScreenIo = screen.io() {
+    ui.run_without_undo((edit provider) => with ui.View = edit provider { view.show(experiment) })
+  })
+
+  // If a signal stopped the program, it exits by that signal once main has returned.
+  if received is some(signal) { Signals.exit_with_signal(signal) }
+  ending
+}
+
+fn main() -> u8 {
+  options = cli.read<Options>("genes-share") catch e { return cli.report(e) }
+  files = load.Files { listed: options.list.path(), measured: options.measured.path() }
+  experiment = load.read_all(files) catch e {
+    return io.report(1, "genes-share: {system.unquoted_line(e.message)}")
+  }
+
+  ending = browse(experiment) catch e {
+    return io.report(1, "genes-share: can't use the terminal: {e}")
+  }
+
+  match ending {
+    :quit => 0
+    :interrupted => 130  // as a shell reports Ctrl-C
+  }
+}

@@ -1,0 +1,77 @@
+// These tests run the real main on a fake terminal and a fake disk.
+import sockets { FakeSignals }
+import system { FakeDisk, FakeEnv, FakeLog, FakeStdin, FakeStdout }
+import unix { FakeTerminal }
+import extra/tui
+
+fn disk_with_inputs() -> FakeDisk {
+  var disk = FakeDisk.new()
+  disk.files["list"] = copy "A\nB\nX\n".bytes
+  disk.files["measured"] = copy "A\nB\nC\nD\nE\n".bytes
+  disk
+}
+
+with Env = FakeEnv { vars: Map(), arguments: ["--list", "list", "--measured", "measured"] },
+  Fs, Disk = disk_with_inputs(),
+  Log = FakeLog.new(),
+  Signals = FakeSignals.new(),
+  Stdin = FakeStdin { input: [], stays_open: true },
+  Stdout, Console = FakeStdout.new(),
+  Terminal = FakeTerminal.new()
+
+// Returns what main complains of when this file has these contents.
+fn complaint(file: Str, contents: Str) -> Text {
+  run_as_written()
+  Fs.files[file] = copy contents.bytes
+  expect main() == 1
+  Log.lines.last() else "nothing"
+}
+
+// Returns what a terminal showed just before the program gave it back.
+fn last_screen() -> Text {
+  var screen = tui.Pane.new(80, 24, 0)
+  (drawn, _) = Stdout.out.cut_bytes("\x1b[?1049l")
+  _ = screen.push(drawn)
+  screen.frame(0).text()
+}
+
+test "q quits, and the terminal is put back" {
+  run_as_written()  // If the q were lost, the program would rightly keep running.
+  Stdin.after(1s, "q")
+  expect main() == 0 and Terminal.mode is :normal
+  expect last_screen().contains("Your 2 genes among 5 measured")
+}
+
+test "Ctrl-C isn't a success" {
+  run_as_written()
+  Stdin.after(1s, "\x03")
+  expect main() == 130
+}
+
+test "the terminal is put back after SIGTERM" {
+  run_as_written()
+  Signals.after(1s, :term)
+  _ = main()
+  expect Terminal.mode is :normal and Signals.exit_signal == :term
+}
+
+test "it says so if there's no terminal" {
+  Terminal.attached = false
+  expect complaint("list", "A").contains("can't use the terminal")
+}
+
+test "a missing file is named" {
+  _ = Fs.files.swap_remove("measured")
+  expect complaint("list", "A") == "genes-share: measured: no such file or folder"
+}
+
+test "a bad line is reported with its file and its number" {
+  expect complaint("list", "A\nB\t2.5")
+    == "genes-share: list, line 2: expected one gene, but found several columns"
+}
+
+test "lists that leave nothing to compare are refused" {
+  expect complaint("list", "# none\n") == "genes-share: list: it has no genes"
+  expect complaint("list", "X").contains("none of the genes on your list")
+  expect complaint("list", "A\nB\nC\nD\nE\nF").contains("swapped?")
+}
