@@ -3,12 +3,16 @@ import io
 import ./bad_line { BadLine }
 import ./experiment { Experiment }
 import ./gene_list
+import ./obo
+import ./vocabulary { Vocabulary }
 
-pub data Files { listed: Path, measured: Path }
+pub data Files { listed: Path, measured: Path, vocabulary: Path }
 
 pub data LoadError { message: Text }
 
-pub fn read_all(files: Files) -> Experiment { read_experiment(files) }
+pub fn read_all(files: Files) -> (Experiment, Vocabulary) {
+  (read_experiment(files), read_vocabulary(files.vocabulary))
+}
 
 fn read_experiment(files: Files) -> Experiment {
   experiment = Experiment(listed: read_genes(files.listed), measured: read_genes(files.measured))
@@ -26,15 +30,24 @@ fn read_experiment(files: Files) -> Experiment {
 fn read_genes(path: Path) -> List<Text> {
   text = read_text(path)
   names = gene_list.parse(text) catch e { fail bad_line_in(path, e) }
-  if names.is_empty() {
-    fail LoadError { message: "{path.display()}: it has no genes" }
-  }
+  if names.is_empty() { fail problem_in(path, "it has no genes") }
 
   names
 }
 
+fn read_vocabulary(path: Path) -> Vocabulary {
+  text = read_text(path)
+  entries = obo.parse(text) catch e { fail bad_line_in(path, e) }
+  if entries.is_empty() { fail problem_in(path, "it has no terms. Is it an OBO file?") }
+  Vocabulary(entries) catch flaw { fail problem_in(path, flaw.message()) }
+}
+
 fn read_text(path: Path) -> Text {
   io.read_text(path) catch e { fail LoadError { message: e.unquoted() } }
+}
+
+fn problem_in(path: Path, problem: Str) -> LoadError {
+  LoadError { message: "{path.display()}: {problem}" }
 }
 
 fn bad_line_in(path: Path, line: BadLine) -> LoadError {

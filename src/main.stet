@@ -8,11 +8,13 @@ import extra/term_ui as ui
 import ./experiment { Experiment }
 import ./load
 import ./view
+import ./vocabulary { Vocabulary }
 
 // Ranks the gene functions that turn up unusually often in your list of genes.
 data Options {
-  list: cli.File,      // your interesting genes, one on each line
-  measured: cli.File,  // all the genes that were measured, one on each line
+  list: cli.File,        // your interesting genes, one on each line
+  measured: cli.File,    // all the genes that were measured, one on each line
+  vocabulary: cli.File,  // the terms, in OBO format
 }
 
 Options is cli.Cli
@@ -21,9 +23,11 @@ Options is cli.Cli
 const time_to_stop = 5s
 
 // Takes over the terminal, runs the view until it ends, and then puts the terminal back.
-fn browse(experiment: Experiment) -> ui.Ending {
+fn browse(experiment: Experiment, vocabulary: Vocabulary) -> ui.Ending {
   (ending, received) = terminal.full_screen(time_to_stop, screen => with ScreenIo = screen.io() {
-    ui.run_without_undo((edit provider) => with ui.View = edit provider { view.show(experiment) })
+    ui.run_without_undo((edit provider) => with ui.View = edit provider {
+      view.show(experiment, vocabulary)
+    })
   })
 
   // If a signal stopped the program, it exits by that signal once main has returned.
@@ -33,12 +37,17 @@ fn browse(experiment: Experiment) -> ui.Ending {
 
 fn main() -> u8 {
   options = cli.read<Options>("genes-share") catch e { return cli.report(e) }
-  files = load.Files { listed: options.list.path(), measured: options.measured.path() }
-  experiment = load.read_all(files) catch e {
+  files = load.Files {
+    listed: options.list.path(),
+    measured: options.measured.path(),
+    vocabulary: options.vocabulary.path(),
+  }
+
+  (experiment, vocabulary) = load.read_all(files) catch e {
     return io.report(1, "genes-share: {system.unquoted_line(e.message)}")
   }
 
-  ending = browse(experiment) catch e {
+  ending = browse(experiment, vocabulary) catch e {
     return io.report(1, "genes-share: can't use the terminal: {e}")
   }
 

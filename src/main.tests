@@ -8,10 +8,13 @@ fn disk_with_inputs() -> FakeDisk {
   var disk = FakeDisk.new()
   disk.files["list"] = copy "A\nB\nX\n".bytes
   disk.files["measured"] = copy "A\nB\nC\nD\nE\n".bytes
+  disk.files["terms"] = copy "[Term]\nid: T:1\nname: repair\n[Term]\nid: T:2\nis_a: T:1\n".bytes
   disk
 }
 
-with Env = FakeEnv { vars: Map(), arguments: ["--list", "list", "--measured", "measured"] },
+const command_line = "--list list --measured measured --vocabulary terms"
+
+with Env = FakeEnv { vars: Map(), arguments: command_line.words().map(word => "{word}") },
   Fs, Disk = disk_with_inputs(),
   Log = FakeLog.new(),
   Signals = FakeSignals.new(),
@@ -40,6 +43,7 @@ test "q quits, and the terminal is put back" {
   Stdin.after(1s, "q")
   expect main() == 0 and Terminal.mode is :normal
   expect last_screen().contains("Your 2 genes among 5 measured")
+    and last_screen().contains("repair")
 }
 
 test "Ctrl-C isn't a success" {
@@ -74,4 +78,11 @@ test "lists that leave nothing to compare are refused" {
   expect complaint("list", "# none\n") == "genes-share: list: it has no genes"
   expect complaint("list", "X").contains("none of the genes on your list")
   expect complaint("list", "A\nB\nC\nD\nE\nF").contains("swapped?")
+}
+
+test "a vocabulary that can't be used is refused" {
+  expect complaint("terms", "A\nB") == "genes-share: terms: it has no terms. Is it an OBO file?"
+  expect complaint("terms", "[Term]") == "genes-share: terms, line 1: this term has no id"
+  expect complaint("terms", "[Term]\nid: a\nis_a: b")
+    == "genes-share: terms: a is under b, which is missing or obsolete"
 }

@@ -1,0 +1,92 @@
+// Reads the OBO format, in which the Gene Ontology and similar vocabularies are published.
+import ./bad_line { BadLine }
+import ./vocabulary { Entry }
+
+// A [Term] stanza, and the line on which it begins.
+type Stanza { line_number: Size, entry: Entry = Entry { id: "" }, is_obsolete: Bool = false }
+
+// Returns the terms that aren't obsolete.
+pub fn parse(text: Str) -> List<Entry> {
+  var stanzas = List<Stanza>(), is_in_term = false
+  for index, raw_line in text.lines() {
+    line = without_comment(raw_line).trim()
+    if line.starts_with("[") {
+      is_in_term = line == "[Term]"
+      if is_in_term { stanzas.push(Stanza { line_number: index + 1 }) }
+    } else if is_in_term and not line.is_empty() {
+      stanzas[stanzas.size - 1].add_line(line, index + 1)
+    }
+  }
+
+  if stanzas.first_where(stanza => stanza.entry.id.is_empty()) is some(stanza) {
+    fail BadLine { number: stanza.line_number, problem: "this term has no id" }
+  }
+
+  stanzas.filter_map(stanza => if stanza.is_obsolete { none } else { stanza.entry })
+}
+
+fn Stanza.add_line(edit self, line: Str, number: Size) {
+  (tag, some(value)) = line.cut(':')
+    else fail BadLine { number, problem: "expected a tag, a colon and a value" }
+
+  match tag.trim() {
+    "id" if @entry.id.is_empty() => @entry.id = id_in(value, 0, number)
+    "id" => fail BadLine { number, problem: "this term already has an id" }
+    "alt_id" => @entry.other_ids.push(id_in(value, 0, number))
+    "name" => @entry.name = unescape(value.trim())
+    "def" => @entry.definition = unescape(quoted_part(value.trim()))
+    "is_obsolete" => @is_obsolete = value.words().first() == "true"
+    "is_a" => @entry.parent_ids.push(id_in(value, 0, number))
+
+    // Other relations don't make a term narrower: what regulates a process isn't part of it.
+    "relationship" if value.words().first() is some("part_of" | "BFO:0000050") =>
+      @entry.parent_ids.push(id_in(value, 1, number))
+    else => {}
+  }
+}
+
+fn id_in(value: Str, word: Size, number: Size) -> Str {
+  value.words().get(word) else fail BadLine { number, problem: "expected a term's id" }
+}
+
+// A comment begins at a ! that's neither escaped nor in quotes.
+fn without_comment(line: Str) -> Str {
+  var is_quoted = false, is_escaped = false
+  for at, byte in line.bytes {
+    if not is_escaped {
+      if byte == '!' and not is_quoted { return line[..at] }
+      if byte == '"' { is_quoted = not is_quoted }
+    }
+
+    is_escaped = byte == '\\' and not is_escaped
+  }
+
+  line
+}
+
+// A definition is written in quotes, and followed by its sources.
+fn quoted_part(value: Str) -> Str {
+  rest = value.strip_prefix("\"") else return value
+  var is_escaped = false
+  for at, byte in rest.bytes {
+    if byte == '"' and not is_escaped { return rest[..at] }
+    is_escaped = byte == '\\' and not is_escaped
+  }
+
+  rest
+}
+
+// An escaped line break, tab or space becomes a space, since names are shown on one line.
+fn unescape(value: Str) -> Text {
+  var text = "", is_escaped = false
+  for char in value.chars {
+    is_escape = char == '\\' and not is_escaped
+    if not is_escape {
+      text.push_char(if is_escaped and char is 'n' | 't' | 'W' { ' ' } else { char })
+    }
+
+    is_escaped = is_escape
+  }
+
+  text
+}

@@ -1,0 +1,43 @@
+test "a term's tags are read, and comments and qualifiers are dropped" {
+  lines = [
+    "format-version: 1.2",
+    "[Term]",
+    "! a comment",
+    "id: GO:2 ! two",
+    "alt_id: GO:9",
+    `name: β\! repair\, fast ! a comment`,
+    `def: "Mends \"nicks\"!\nQuickly." [PMID:1, "x"]`,
+    `is_a: GO:1 {source="x"} ! one`,
+    "relationship: part_of GO:3 ! three",
+    "relationship: BFO:0000050 GO:4",
+  ]
+  expect parse(lines.join("\r\n")) == [
+    Entry {
+      id: "GO:2",
+      name: "β! repair, fast",
+      definition: `Mends "nicks"! Quickly.`,
+      other_ids: ["GO:9"],
+      parent_ids: ["GO:1", "GO:3", "GO:4"],
+    },
+  ]
+}
+
+test "only is_a and part_of make a parent" {
+  text = "[Term]\nid: a\nrelationship: regulates b\nrelationship: has_part c\nintersection_of: d"
+  expect parse(text) == [Entry { id: "a" }]
+}
+
+test "obsolete terms and other stanzas are skipped" {
+  text = "[Term]\nid: a\nis_obsolete: true\n[Term]\nid: b\n[Typedef]\nid: part_of\nis_a: overlaps"
+  expect parse(text) == [Entry { id: "b" }]
+}
+
+expect parse("[Term]\nid: a\n\n[Term]\nname: b") fails BadLine { number: 4, .. }
+expect parse("[Term]\nid: a\nid: b") fails BadLine { number: 3, .. }
+expect parse("[Term]\nid: a\nis_a: ! nothing") fails BadLine { number: 3, .. }
+expect parse("[Term]\nid: a\nis_a") fails BadLine { number: 3, .. }
+
+test "no value makes the reader panic" (value: Text) {
+  tag = each("id", "name", "def", "is_a", "relationship")
+  _ = parse("[Term]\n{tag}: {each("", "\"")}{value}\nid: a") catch _ { return }
+}
