@@ -30,6 +30,13 @@ pub fn Experiment.new(listed: [Text], measured: [Text]) -> Experiment {
   }
 }
 
+pub fn Experiment.find(self, name: Str) -> Gene? {
+  claim (result is not none) == @measured.has(name)
+  claim if result is some(gene) { gene < @measured.size and @name(gene) == name }
+
+  @measured.position(name)
+}
+
 pub fn Experiment.name(self, gene: Gene) -> Str { @measured.key_at(gene) }
 
 // How many of the measured genes are on the list.

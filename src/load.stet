@@ -1,17 +1,21 @@
 // Reads the researcher's files, and refuses those that leave nothing to compare.
 import io
+import ./annotations { Annotations }
 import ./bad_line { BadLine }
 import ./experiment { Experiment }
 import ./gene_list
 import ./obo
 import ./vocabulary { Vocabulary }
 
-pub data Files { listed: Path, measured: Path, vocabulary: Path }
+pub data Files { listed: Path, measured: Path, vocabulary: Path, annotations: Path }
 
 pub data LoadError { message: Text }
 
-pub fn read_all(files: Files) -> (Experiment, Vocabulary) {
-  (read_experiment(files), read_vocabulary(files.vocabulary))
+pub fn read_all(files: Files) -> (Experiment, Vocabulary, Annotations) {
+  experiment = read_experiment(files)
+  vocabulary = read_vocabulary(files.vocabulary)
+  annotations = read_annotations(files.annotations, experiment, vocabulary)
+  (experiment, vocabulary, annotations)
 }
 
 fn read_experiment(files: Files) -> Experiment {
@@ -40,6 +44,22 @@ fn read_vocabulary(path: Path) -> Vocabulary {
   entries = obo.parse(text) catch e { fail bad_line_in(path, e) }
   if entries.is_empty() { fail problem_in(path, "it has no terms. Is it an OBO file?") }
   Vocabulary(entries) catch flaw { fail problem_in(path, flaw.message()) }
+}
+
+fn read_annotations(path: Path, experiment: Experiment, vocabulary: Vocabulary) -> Annotations {
+  var annotations = Annotations(vocabulary)
+  io.reader(path).each_line(line => annotations.add_line(line, experiment, vocabulary)) catch e {
+    fail match e {
+      BadLine(line) => bad_line_in(path, line)
+      io.Error(error) => LoadError { message: error.unquoted() }
+    }
+  }
+
+  if annotations.direct.all(genes => genes.is_empty()) {
+    fail problem_in(path, "it gives no measured gene a term of the vocabulary. Do the names match?")
+  }
+
+  annotations
 }
 
 fn read_text(path: Path) -> Text {

@@ -5,16 +5,18 @@ import screen_io { ScreenIo }
 import system
 import terminal
 import extra/term_ui as ui
-import ./experiment { Experiment }
+import ./experiment { Experiment, Gene }
 import ./load
+import ./membership
 import ./view
 import ./vocabulary { Vocabulary }
 
 // Ranks the gene functions that turn up unusually often in your list of genes.
 data Options {
-  list: cli.File,        // your interesting genes, one on each line
-  measured: cli.File,    // all the genes that were measured, one on each line
-  vocabulary: cli.File,  // the terms, in OBO format
+  list: cli.File,         // your interesting genes, one on each line
+  measured: cli.File,     // all the genes that were measured, one on each line
+  vocabulary: cli.File,   // the terms, in OBO format
+  annotations: cli.File,  // which genes have which terms: GAF, or a gene, a tab and a term
 }
 
 Options is cli.Cli
@@ -23,10 +25,10 @@ Options is cli.Cli
 const time_to_stop = 5s
 
 // Takes over the terminal, runs the view until it ends, and then puts the terminal back.
-fn browse(experiment: Experiment, vocabulary: Vocabulary) -> ui.Ending {
+fn browse(experiment: Experiment, vocabulary: Vocabulary, genes: [List<Gene>]) -> ui.Ending {
   (ending, received) = terminal.full_screen(time_to_stop, screen => with ScreenIo = screen.io() {
     ui.run_without_undo((edit provider) => with ui.View = edit provider {
-      view.show(experiment, vocabulary)
+      view.show(experiment, vocabulary, genes)
     })
   })
 
@@ -41,13 +43,15 @@ fn main() -> u8 {
     listed: options.list.path(),
     measured: options.measured.path(),
     vocabulary: options.vocabulary.path(),
+    annotations: options.annotations.path(),
   }
 
-  (experiment, vocabulary) = load.read_all(files) catch e {
+  (experiment, vocabulary, annotations) = load.read_all(files) catch e {
     return io.report(1, "genes-share: {system.unquoted_line(e.message)}")
   }
 
-  ending = browse(experiment, vocabulary) catch e {
+  genes = membership.genes_by_term(vocabulary, annotations.direct)
+  ending = browse(experiment, vocabulary, genes) catch e {
     return io.report(1, "genes-share: can't use the terminal: {e}")
   }
 

@@ -9,10 +9,11 @@ fn disk_with_inputs() -> FakeDisk {
   disk.files["list"] = copy "A\nB\nX\n".bytes
   disk.files["measured"] = copy "A\nB\nC\nD\nE\n".bytes
   disk.files["terms"] = copy "[Term]\nid: T:1\nname: repair\n[Term]\nid: T:2\nis_a: T:1\n".bytes
+  disk.files["functions"] = copy "A\tT:2\nB\tT:2\nA\tT:1\nC\tT:1\nX\tT:1\n".bytes
   disk
 }
 
-const command_line = "--list list --measured measured --vocabulary terms"
+const command_line = "--list list --measured measured --vocabulary terms --annotations functions"
 
 with Env = FakeEnv { vars: Map(), arguments: command_line.words().map(word => "{word}") },
   Fs, Disk = disk_with_inputs(),
@@ -43,7 +44,7 @@ test "q quits, and the terminal is put back" {
   Stdin.after(1s, "q")
   expect main() == 0 and Terminal.mode is :normal
   expect last_screen().contains("Your 2 genes among 5 measured")
-    and last_screen().contains("repair")
+    and last_screen().contains("repair: 3 genes")
 }
 
 test "Ctrl-C isn't a success" {
@@ -85,4 +86,9 @@ test "a vocabulary that can't be used is refused" {
   expect complaint("terms", "[Term]") == "genes-share: terms, line 1: this term has no id"
   expect complaint("terms", "[Term]\nid: a\nis_a: b")
     == "genes-share: terms: a is under b, which is missing or obsolete"
+}
+
+test "annotations that can't be used are refused" {
+  expect complaint("functions", "A\tT:1\nB").starts_with("genes-share: functions, line 2: expected")
+  expect complaint("functions", "X\tT:1\nA\tT:9").contains("Do the names match?")
 }

@@ -1,0 +1,65 @@
+// Reads which genes have which functions, from a GAF file or from lines of a gene, a tab and a
+// term.
+import ./bad_line { BadLine }
+import ./experiment { Experiment, Gene }
+import ./vocabulary { Vocabulary }
+
+pub type Annotations {
+  // For each term, the measured genes that were given that very term. A gene may be repeated.
+  pub readonly direct: List<List<Gene>>,
+  // The ids that measured genes were given, but that are obsolete or aren't in the vocabulary.
+  pub readonly unknown_terms: Set<Text> = Set(),
+  lines_read: Size = 0,
+}
+
+// What one line says. A GAF line also has the id by which its database knows the gene.
+type Annotation { gene: Str, gene_id: Str? = none, term_id: Str, is_negated: Bool = false }
+
+// GAF 1 has 15 columns and GAF 2 has 17, of which the last two are often left off.
+const min_gaf_columns = 15
+
+pub fn Annotations.new(vocabulary: Vocabulary) -> Annotations {
+  Annotations { direct: vocabulary.terms.map(_ => List<Gene>()) }
+}
+
+// Takes one line at a time, since a GAF file can have hundreds of megabytes.
+pub fn Annotations.add_line(edit self, line: [u8], experiment: Experiment, vocabulary: Vocabulary) {
+  @lines_read += 1
+  if line.trim().is_empty() or line.starts_with("!") or line.starts_with("#") { return }
+  annotation = parse(line) else fail BadLine {
+    number: @lines_read,
+    problem: "expected a gene, a tab and a term's id, or the columns of a GAF file, in UTF-8",
+  }
+
+  if annotation.is_negated { return }
+  gene = annotation.measured_gene(experiment) else return
+  match vocabulary.find(annotation.term_id) {
+    some(term) => @direct[term].push(gene)
+    none => @unknown_terms.add(annotation.term_id)
+  }
+}
+
+fn Annotation.measured_gene(self, experiment: Experiment) -> Gene? {
+  experiment.find(@gene) else experiment.find(try @gene_id)
+}
+
+fn parse(line: [u8]) -> Annotation? {
+  columns = line.split('\t').list()
+  if columns.size >= min_gaf_columns {
+    return Annotation {
+      gene: try columns[2].trim().utf8(),
+      gene_id: try name_in(columns[1]),
+      term_id: try name_in(columns[4]),
+      is_negated: columns[3].split('|')
+        .any(qualifier => qualifier.trim().equals_no_case_ascii("NOT")),
+    }
+  }
+
+  [gene, term_id] = columns else return none
+  Annotation { gene: try name_in(gene), term_id: try name_in(term_id) }
+}
+
+fn name_in(column: [u8]) -> Str? {
+  name = try column.trim().utf8()
+  if name.is_empty() { none } else { name }
+}

@@ -1,0 +1,41 @@
+import ./vocabulary { Entry }
+
+// The measured genes A, B and P53 are numbered 0, 1 and 2, and the only term is T.
+fn read_lines(lines: [Text]) -> Annotations {
+  experiment = Experiment(listed: ["X"], measured: ["A", "B", "P53"])
+  vocabulary = Vocabulary([Entry { id: "T", other_ids: ["merged"] }])
+  var annotations = Annotations(vocabulary)
+  for line in lines { annotations.add_line(line, experiment, vocabulary) }
+  annotations
+}
+
+fn gaf(id: Str, symbol: Str, qualifier: Str) -> Text {
+  "DB\t{id}\t{symbol}\t{qualifier}\tT\tPMID:1\tIDA\t\tP\t\t\tprotein\ttaxon:1\t20200101\tDB\t\t"
+}
+
+test "two columns name a gene and a term" {
+  expect read_lines(["# genes", "", "B\tT", " A \tmerged"]).direct == [[1, 0]]
+}
+
+test "a GAF line is matched by its symbol, or else by its database's id" {
+  lines = ["!gaf-version: 2.2", gaf("P53", "B", "enables"), gaf("P53", "TP53", "")]
+  expect read_lines(lines).direct == [[1, 2]]
+}
+
+test "a line that says a gene does NOT have a function is skipped" {
+  expect read_lines([gaf("1", "A", "NOT|enables"), gaf("2", "B", "NOT")]).direct[0].is_empty()
+}
+
+test "a gene that wasn't measured is skipped, even if it's on the list" {
+  annotations = read_lines(["X\tT", "X\tU", gaf("1", "X", "")])
+  expect annotations.direct[0].is_empty() and annotations.unknown_terms.is_empty()
+}
+
+test "a term that the vocabulary lacks is noted" {
+  expect read_lines(["A\tU", "B\tU"]).unknown_terms.keys() == ["U"]
+}
+
+test "any other line is refused" {
+  line = each("A T", "A\t", "\tT", "A\tT\tNOT")
+  expect read_lines(["# genes", line]) fails BadLine { number: 2, .. }
+}
