@@ -1,0 +1,85 @@
+// How surprising a term's share of the listed genes is, alone and among many tests.
+
+// A probability, kept as its natural logarithm. A strong result can be far below 1e-308, where
+// floats would round to 0 and tie.
+pub data Chance { ln: F64 }
+
+pub const certain = Chance { ln: 0.0 }
+
+// The usual threshold of significance.
+pub const threshold = 0.05
+
+// Some measured genes: how many are on the researcher's list, and how many aren't.
+pub data Counts { listed: Size, unlisted: Size }
+
+pub fn Counts.total(self) -> Size { @listed + @unlisted }
+
+// Whether this is at or below the threshold. The margin is for rounding, which would otherwise
+// decide the case of exactly 1 in 20.
+pub fn Chance.is_small(self) -> Bool { @ln <= threshold.ln() + 1e-9 }
+
+// Gives two significant digits, as in 0.031 or 4.2e-7.
+pub fn Chance.text(self) -> Text {
+  log10 = @ln / 10.0.ln()
+  var exponent = log10.floor().to_int() else panic("a Chance is finite")
+  var digits = (10.0.pow(log10 - F64(exponent)) * 10.0).round()
+  if digits >= 100.0 { (digits, exponent) = (10.0, exponent + 1) }
+
+  if exponent >= 0 { return "1" }
+  if exponent >= -3 {
+    return (digits * 10.0.powi(exponent - 1)).to_fixed(1 - exponent)
+  }
+
+  "{(digits / 10.0).to_fixed(1)}e{exponent}"
+}
+
+// The chance that a list of the same size, drawn at random from all these genes, would have at
+// least as many inside. This is a one-sided Fisher's exact test.
+pub fn p_value(inside: Counts, outside: Counts) -> Chance {
+  if inside.listed == 0 or outside.unlisted == 0 { return certain }
+  if inside.listed * outside.unlisted >= inside.unlisted * outside.listed {
+    return Chance { ln: ln_tail(inside, outside) }
+  }
+
+  // There are fewer inside than expected, so the short tail is the other one: that of having more
+  // outside.
+  more_outside = Counts { listed: outside.listed + 1, unlisted: outside.unlisted - 1 }
+  fewer_inside = Counts { listed: inside.listed - 1, unlisted: inside.unlisted + 1 }
+  Chance { ln: (-ln_tail(more_outside, fewer_inside).exp()).log1p() }
+}
+
+// Adds up the hypergeometric distribution from `inside.listed` upward. That has to be at or past
+// its peak, so that no step is larger than the first and the sum can't overflow.
+fn ln_tail(inside: Counts, outside: Counts) -> F64 {
+  ln_first = ln_choose(inside.listed, inside.unlisted)
+    + ln_choose(outside.listed, outside.unlisted)
+    - ln_choose(inside.listed + outside.listed, inside.unlisted + outside.unlisted)
+  var sum = 1.0, step = 1.0
+  for moved in 0..min(inside.unlisted, outside.listed) {
+    step *= F64(inside.unlisted - moved) * F64(outside.listed - moved)
+    step /= F64(inside.listed + moved + 1) * F64(outside.unlisted + moved + 1)
+    sum += step
+  }
+
+  ln_first + sum.ln()
+}
+
+fn ln_choose(taken: Size, left: Size) -> F64 {
+  ln_factorial(taken + left) - ln_factorial(taken) - ln_factorial(left)
+}
+
+fn ln_factorial(n: Size) -> F64 { F64(n + 1).ln_gamma() }
+
+// Corrects the p-values of all the tests, given smallest first, by Benjamini and Hochberg's method.
+// Each result, or q-value, is the false discovery rate at which that test would first be accepted.
+pub fn q_values(ascending: [Chance]) -> List<Chance> {
+  claim result.size == ascending.size
+
+  var corrected = List.filled(ascending.size, certain), lowest = certain.ln
+  for at, p in reverse ascending {
+    lowest = min(lowest, p.ln + (F64(ascending.size) / F64(at + 1)).ln())
+    corrected[at] = Chance { ln: lowest }
+  }
+
+  corrected
+}

@@ -1,0 +1,85 @@
+fn chance(probability: F64) -> Chance { Chance { ln: probability.ln() } }
+
+// The p-value of `hits` listed genes in a term of `size`, with `listed` of `measured` on the list.
+fn p_of(hits: Int, size: Int, listed: Int, measured: Int) -> Chance {
+  p_value(
+    Counts { listed: hits, unlisted: size - hits },
+    Counts { listed: listed - hits, unlisted: measured - size - (listed - hits) },
+  )
+}
+
+test "a p-value is the share of all possible lists that do at least as well" {
+  // Each bit is a gene, and the term is the lowest `size` of them.
+  for measured in 0..=10 {
+    for size in 0..=measured {
+      for listed in 0..=measured {
+        var hits_by_list = List<Int>()
+        for list in u32(0)..(u32(1) << measured) {
+          if list.count_ones() == listed {
+            hits_by_list.push((list % (u32(1) << size)).count_ones())
+          }
+        }
+
+        for hits in Set.of(hits_by_list) {
+          share = F64(hits_by_list.count(other => other >= hits)) / F64(hits_by_list.size)
+          expect (p_of(hits, size, listed, measured).ln.exp() - share).abs() < 1e-12
+        }
+      }
+    }
+  }
+}
+
+// The logarithms come from exact sums of Python's whole numbers.
+test "p-values are right at the size of a genome, however small they get" {
+  cases = [
+    (p_of(12, 80, 300, 20_000), -19.79590334185),
+    (p_of(2, 80, 300, 20_000), -1.08456138498),
+    (p_of(140, 10_000, 300, 20_000), -0.11753755394),
+    (p_of(3, 10_000, 3_000, 20_000), 0.0),
+    (p_of(5001, 10_000, 10_000, 20_000), -0.70449468923),
+    (p_of(900, 1_000, 1_000, 20_000), -3022.82467106434),
+  ]
+  for (p, exact_ln) in cases { expect (p.ln - exact_ln).abs() < 1e-9 }
+}
+
+test "a p-value is a probability, and one more hit never raises it" (
+  a: u16,
+  b: u16,
+  c: u16,
+  d: u16,
+) {
+  (inside, outside) =
+    (Counts { listed: a, unlisted: Int(b) + 1 }, Counts { listed: Int(c) + 1, unlisted: d })
+  p = p_value(inside, outside)
+  better =
+    p_value(Counts { listed: Int(a) + 1, unlisted: b }, Counts { listed: c, unlisted: Int(d) + 1 })
+  expect better.ln.is_finite() and better.ln <= p.ln <= 0.0
+}
+
+test "q-values match a worked example, and tied tests share one" {
+  q = q_values([0.001, 0.02, 0.02, 0.04, 0.9].map(p => chance(p)))
+  expect q.map(each => each.ln.exp().to_fixed(4))
+    == ["0.0050", "0.0333", "0.0333", "0.0500", "0.9000"]
+  expect q_values([]).is_empty()
+}
+
+test "a q-value is the lowest rate at which its test is accepted" (numbers: List<u8>) {
+  ps = numbers.sorted().map(number => F64(Int(number) + 1) / 256.0)
+  for at, q in q_values(ps.map(p => chance(p))) {
+    // Accepting every test up to some cutoff gives this rate of false discoveries.
+    rates = ps[at..].map(cutoff => cutoff * F64(ps.size) / F64(ps.count(p => p <= cutoff)))
+    expect rates.min_by(rate => rate) is some(rate) and (q.ln.exp() - rate).abs() < 1e-12
+    expect ps[at].ln() <= q.ln <= 0.0
+  }
+}
+
+test "exactly 1 in 20 is small, and a little more isn't" {
+  expect p_of(1, 1, 1, 20).is_small() and p_of(1, 1, 1000, 20_000).is_small()
+  expect not p_of(1, 1, 1001, 20_000).is_small()
+}
+
+test "a chance is shown with two digits" {
+  shown = [1.0, 0.996, 0.5, 0.0312, 0.001, 0.000999, 0.00042, 9.96e-8].map(p => chance(p).text())
+  expect shown == ["1", "1", "0.50", "0.031", "0.0010", "0.0010", "4.2e-4", "1.0e-7"]
+  expect Chance { ln: -2000.0 }.text() == "2.6e-869"
+}
