@@ -14,6 +14,11 @@ pub data Counts { listed: Size, unlisted: Size }
 
 pub fn Counts.total(self) -> Size { @listed + @unlisted }
 
+// The counts of the genes that remain when some of them are taken out.
+pub fn Counts.minus(self, part: Counts) -> Counts {
+  Counts { listed: @listed - part.listed, unlisted: @unlisted - part.unlisted }
+}
+
 // Whether this is at or below the threshold. The margin is for rounding, which would otherwise
 // decide the case of exactly 1 in 20.
 pub fn Chance.is_small(self) -> Bool { @ln <= threshold.ln() + 1e-9 }

@@ -1,5 +1,6 @@
 // Reads the researcher's files, and refuses those that leave nothing to compare.
 import io
+import ./analysis { Analysis }
 import ./annotations { Annotations }
 import ./bad_line { BadLine }
 import ./experiment { Experiment }
@@ -11,11 +12,11 @@ pub data Files { listed: Path, measured: Path, vocabulary: Path, annotations: Pa
 
 pub data LoadError { message: Text }
 
-pub fn read_all(files: Files) -> (Experiment, Vocabulary, Annotations) {
+pub fn read_all(files: Files) -> Analysis {
   experiment = read_experiment(files)
   vocabulary = read_vocabulary(files.vocabulary)
   annotations = read_annotations(files.annotations, experiment, vocabulary)
-  (experiment, vocabulary, annotations)
+  Analysis(experiment, vocabulary, annotations)
 }
 
 fn read_experiment(files: Files) -> Experiment {

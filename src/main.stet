@@ -5,11 +5,9 @@ import screen_io { ScreenIo }
 import system
 import terminal
 import extra/term_ui as ui
-import ./experiment { Experiment, Gene }
+import ./analysis { Analysis }
 import ./load
-import ./membership
 import ./view
-import ./vocabulary { Vocabulary }
 
 // Ranks the gene functions that turn up unusually often in your list of genes.
 data Options {
@@ -25,11 +23,9 @@ Options is cli.Cli
 const time_to_stop = 5s
 
 // Takes over the terminal, runs the view until it ends, and then puts the terminal back.
-fn browse(experiment: Experiment, vocabulary: Vocabulary, genes: [List<Gene>]) -> ui.Ending {
+fn browse(analysis: Analysis) -> ui.Ending {
   (ending, received) = terminal.full_screen(time_to_stop, screen => with ScreenIo = screen.io() {
-    ui.run_without_undo((edit provider) => with ui.View = edit provider {
-      view.show(experiment, vocabulary, genes)
-    })
+    ui.run_without_undo((edit provider) => with ui.View = edit provider { view.show(analysis) })
   })
 
   // If a signal stopped the program, it exits by that signal once main has returned.
@@ -46,12 +42,11 @@ fn main() -> u8 {
     annotations: options.annotations.path(),
   }
 
-  (experiment, vocabulary, annotations) = load.read_all(files) catch e {
+  analysis = load.read_all(files) catch e {
     return io.report(1, "genes-share: {system.unquoted_line(e.message)}")
   }
 
-  genes = membership.genes_by_term(vocabulary, annotations.direct)
-  ending = browse(experiment, vocabulary, genes) catch e {
+  ending = browse(analysis) catch e {
     return io.report(1, "genes-share: can't use the terminal: {e}")
   }
 

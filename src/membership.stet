@@ -1,6 +1,9 @@
 // Works out which genes are under each term.
+import ./chance { Counts }
 import ./experiment { Gene }
 import ./vocabulary { Vocabulary }
+
+part proofs/membership
 
 // A gene is under a term if it was given that term, or is under one of the term's children.
 pub spec fn is_under(vocabulary: Vocabulary, direct: [List<Gene>], term: Int, gene: Gene) -> Bool {
@@ -17,8 +20,66 @@ pub spec fn has_no_repeats(genes: [Gene]) -> Bool {
   }
 }
 
-// Returns each term's genes in ascending order, given those that were given that very term.
-pub fn genes_by_term(vocabulary: Vocabulary, direct: [List<Gene>]) -> List<List<Gene>> {
+// Goes through the measured genes one at a time, and counts those under this term that are on the
+// list, or else those that aren't.
+pub spec fn count_under(
+  is_listed: [Bool],
+  vocabulary: Vocabulary,
+  direct: [List<Gene>],
+  term: Int,
+  wanted: Bool,
+) -> Int {
+  range_list(0, is_listed.size).count(
+    gene => 0 <= gene < min(is_listed.size, 1 << 56)
+      and is_under(vocabulary, direct, term, gene)
+      and is_listed[gene] == wanted
+  )
+}
+
+// The members are exactly the genes under the term, and each is listed and counted once.
+pub spec fn is_right(
+  members: Members,
+  is_listed: [Bool],
+  vocabulary: Vocabulary,
+  direct: [List<Gene>],
+  term: Int,
+) -> Bool {
+  has_no_repeats(members.genes)
+    and every gene: Gene {
+      members.genes.has(gene) == is_under(vocabulary, direct, term, gene)
+    }
+    and members.counts.listed == count_under(is_listed, vocabulary, direct, term, true)
+    and members.counts.unlisted == count_under(is_listed, vocabulary, direct, term, false)
+}
+
+// A term's genes in ascending order, and how many of them are on the list.
+pub data Members { genes: List<Gene>, counts: Counts }
+
+// `direct` has the genes that were given each term itself.
+pub fn members_by_term(
+  is_listed: [Bool],
+  vocabulary: Vocabulary,
+  direct: [List<Gene>],
+) -> List<Members> {
+  claim result.size == vocabulary.terms.size
+  claim every term, members in result { is_right(members, is_listed, vocabulary, direct, term) }
+
+  var by_term = List<Members>()
+  for term, genes in genes_by_term(vocabulary, direct) {
+    invariant by_term.size == term
+    invariant every done, members in by_term {
+      is_right(members, is_listed, vocabulary, direct, done)
+    }
+
+    by_term.push(Members { genes, counts: count(genes, is_listed) })
+    proof counted_once(genes, is_listed, vocabulary, direct, term, true)
+    proof counted_once(genes, is_listed, vocabulary, direct, term, false)
+  }
+
+  by_term
+}
+
+fn genes_by_term(vocabulary: Vocabulary, direct: [List<Gene>]) -> List<List<Gene>> {
   require direct.size == vocabulary.terms.size
   claim result.size == vocabulary.terms.size
   claim every genes in result { has_no_repeats(genes) }
@@ -62,4 +123,13 @@ fn merged(own: [Gene], children: [Size], by_term: [List<Gene>]) -> List<Gene> {
   genes.sort()
   genes.dedup()
   genes
+}
+
+fn count(genes: [Gene], is_listed: [Bool]) -> Counts {
+  require every gene in genes { gene < is_listed.size }
+
+  Counts {
+    listed: genes.count(gene => is_listed[gene] == true),
+    unlisted: genes.count(gene => is_listed[gene] == false),
+  }
 }

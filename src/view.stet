@@ -1,15 +1,14 @@
 // What the screen shows, and what each key does.
 import extra/term_ui as ui
-import ./experiment { Experiment, Gene }
-import ./vocabulary { Vocabulary }
+import ./analysis { Analysis }
 
-pub fn show(experiment: Experiment, vocabulary: Vocabulary, genes: [List<Gene>]) {
-  ui.label("Your {experiment.listed_count()} genes among {experiment.measured.size} measured")
-  ui.scroll_list(
-    "terms",
-    vocabulary.terms.size,
-    at => ui.label("{vocabulary.terms[at].name}: {genes[at].size} genes"),
-  )
+pub fn show(analysis: Analysis) {
+  ui.label("Your {analysis.all.listed} genes among {analysis.all.total()} measured")
+  ui.scroll_list("terms", analysis.scores.size, place => {
+    score = analysis.scores[place]
+    ui.label("{analysis.vocabulary.terms[score.term].name}: q = {score.q.text()}")
+  })
+
   if ui.is_pressed(:char('q'), help: "quit") { ui.quit() }
   ui.key_help()
 }

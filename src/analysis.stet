@@ -1,0 +1,56 @@
+// Everything that's worked out from the researcher's files. It's made once and has no way to
+// change, so nothing that she does on the screen can move a score.
+import ./annotations { Annotations }
+import ./chance { Counts }
+import ./experiment { Experiment }
+import ./membership { Members }
+import ./ranking { Score }
+import ./vocabulary { TermIndex, Vocabulary }
+
+pub type Analysis {
+  pub readonly experiment: Experiment,
+  pub readonly vocabulary: Vocabulary,
+  pub readonly annotations: Annotations,
+  // The counts of all the measured genes.
+  pub readonly all: Counts,
+  // One score for each term that was tested, the most surprising first.
+  pub readonly scores: List<Score>,
+
+  // These have an item for each term. A place is a position in `scores`.
+  pub readonly members: List<Members>,
+  places: List<Size?>,
+}
+
+pub fn Analysis.new(
+  take experiment: Experiment,
+  take vocabulary: Vocabulary,
+  take annotations: Annotations,
+) -> Analysis {
+  claim result.members.size == vocabulary.terms.size
+  claim every term, members in result.members {
+    membership.is_right(members, experiment.is_listed, vocabulary, annotations.direct, term)
+  }
+
+  claim result.all.listed == experiment.is_listed.count(is_listed => is_listed)
+  claim result.all.listed + result.all.unlisted == experiment.measured.size
+  claim every term, members in result.members {
+    result.scores.count(score => score.term == term)
+      == if members.counts.listed + members.counts.unlisted > 0 { 1 } else { 0 }
+  }
+
+  claim every score in result.scores { score.term < vocabulary.terms.size }
+
+  members = membership.members_by_term(experiment.is_listed, vocabulary, annotations.direct)
+  listed = experiment.listed_count()
+  all = Counts { listed, unlisted: experiment.measured.size - listed }
+  scores = ranking.rank(members.map(under => under.counts), all)
+
+  var places = List<Size?>.filled(members.size, none)
+  for place, score in scores { places[score.term] = place }
+  Analysis { experiment, vocabulary, annotations, all, scores, members, places }
+}
+
+// A term that has no measured genes isn't tested, so it has no place and no score.
+pub fn Analysis.place(self, term: TermIndex) -> Size? { @places[term] }
+
+pub fn Analysis.score(self, term: TermIndex) -> Score? { @scores[try @place(term)] }

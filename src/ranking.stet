@@ -1,0 +1,64 @@
+// Scores every term that can be tested, and puts the most surprising first.
+import ./chance { Chance, Counts }
+import ./vocabulary { TermIndex }
+
+// `p` is the term's own p-value, and `q` allows for the number of terms tested.
+pub data Score { term: TermIndex, p: Chance, q: Chance }
+
+pub fn Score.is_significant(self) -> Bool { @q.is_small() }
+
+// Takes the counts of each term, and of the whole experiment. Of terms that tie, the smaller comes
+// first, and a child before its parent.
+pub fn rank(counts: [Counts], all: Counts) -> List<Score> {
+  // Whether a term is tested doesn't depend on how many of its genes are listed.
+  claim result.size == counts.count(inside => inside.listed + inside.unlisted > 0)
+  claim every term, inside in counts {
+    result.count(score => score.term == term)
+      == if inside.listed + inside.unlisted > 0 { 1 } else { 0 }
+  }
+
+  claim every score in result {
+    score.term < counts.size
+      and identical(score.p, chance.p_value(counts[score.term], all.minus(counts[score.term])))
+  }
+
+  var scores = List<Score>()
+  for term, inside in counts {
+    invariant scores.size == counts[..term].count(done => done.listed + done.unlisted > 0)
+    invariant every other, counted in counts {
+      scores.count(score => score.term == other)
+        == if other < term and counted.listed + counted.unlisted > 0 { 1 } else { 0 }
+    }
+
+    if inside.total() == 0 { continue }
+    scores.push(Score { term, p: chance.p_value(inside, all.minus(inside)), q: chance.certain })
+  }
+
+  scores.sort_by(score => (score.p.ln, counts[score.term].total(), -score.term))
+  for at, q in chance.q_values(scores.map(score => score.p)) { scores[at].q = q }
+  scores
+}
+
+test "a term with none of the listed genes is still a test, but an empty one isn't" {
+  counts = [
+    Counts { listed: 0, unlisted: 3 },
+    Counts { listed: 0, unlisted: 0 },
+    Counts { listed: 2, unlisted: 0 },
+  ]
+  scores = rank(counts, Counts { listed: 2, unlisted: 8 })
+  expect scores.map(score => (score.term, score.p.text(), score.q.text()))
+    == [(2, "0.022", "0.044"), (0, "1", "1")]
+  expect scores[0].is_significant() and not scores[1].is_significant()
+}
+
+test "terms are told apart even where a float's p-value would be 0" {
+  counts = [Counts { listed: 900, unlisted: 0 }, Counts { listed: 950, unlisted: 0 }]
+  scores = rank(counts, Counts { listed: 1000, unlisted: 19_000 })
+  expect scores.map(score => score.term) == [1, 0] and scores[1].p.ln.exp() == 0.0
+}
+
+test "of terms that tie, the narrower comes first" {
+  (small, large) = (Counts { listed: 0, unlisted: 1 }, Counts { listed: 0, unlisted: 2 })
+  scores = rank([small, small, large], Counts { listed: 1, unlisted: 9 })
+  expect scores.map(score => score.term) == [1, 0, 2]
+}
