@@ -54,3 +54,12 @@ pub fn Analysis.new(
 pub fn Analysis.place(self, term: TermIndex) -> Size? { @places[term] }
 
 pub fn Analysis.score(self, term: TermIndex) -> Score? { @scores[try @place(term)] }
+
+pub fn Analysis.is_significant(self, term: TermIndex) -> Bool {
+  @score(term) is some(score) and score.is_significant()
+}
+
+// How many of the term's genes a random list of the same size would have, on average.
+pub fn Analysis.expected(self, term: TermIndex) -> F64 {
+  F64(@members[term].counts.total()) * F64(@all.listed) / F64(@all.total())
+}

@@ -6,6 +6,7 @@ import system
 import terminal
 import extra/term_ui as ui
 import ./analysis { Analysis }
+import ./browser { Browser }
 import ./load
 import ./view
 
@@ -24,8 +25,11 @@ const time_to_stop = 5s
 
 // Takes over the terminal, runs the view until it ends, and then puts the terminal back.
 fn browse(analysis: Analysis) -> ui.Ending {
+  var browser = Browser(analysis)
   (ending, received) = terminal.full_screen(time_to_stop, screen => with ScreenIo = screen.io() {
-    ui.run_without_undo((edit provider) => with ui.View = edit provider { view.show(analysis) })
+    ui.run(edit browser, (edit draft, edit provider) => with ui.View = edit provider {
+      view.show(analysis, edit draft)
+    })
   })
 
   // If a signal stopped the program, it exits by that signal once main has returned.

@@ -44,7 +44,7 @@ test "q quits, and the terminal is put back" {
   Stdin.after(1s, "q")
   expect main() == 0 and Terminal.mode is :normal
   expect last_screen().contains("Your 2 genes among 5 measured")
-    and last_screen().contains("repair: q = 0.30")
+    and last_screen().lines().any(line => line.contains("repair") and line.contains("0.30"))
 }
 
 test "Ctrl-C isn't a success" {

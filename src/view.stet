@@ -1,14 +1,13 @@
 // What the screen shows, and what each key does.
 import extra/term_ui as ui
 import ./analysis { Analysis }
+import ./browser { Browser }
+import ./ranking_view
 
-pub fn show(analysis: Analysis) {
-  ui.label("Your {analysis.all.listed} genes among {analysis.all.total()} measured")
-  ui.scroll_list("terms", analysis.scores.size, place => {
-    score = analysis.scores[place]
-    ui.label("{analysis.vocabulary.terms[score.term].name}: q = {score.q.text()}")
-  })
-
+// This runs again after every key, so change the state only inside a handler, such as
+// `if ui.is_pressed(…)`.
+pub fn show(analysis: Analysis, edit browser: Browser) {
+  ranking_view.show(analysis, edit browser)
   if ui.is_pressed(:char('q'), help: "quit") { ui.quit() }
   ui.key_help()
 }

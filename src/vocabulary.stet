@@ -53,6 +53,11 @@ pub fn Vocabulary.new(entries: [Entry]) -> Vocabulary {
 // Finds a term by its id, or by one that was merged into it.
 pub fn Vocabulary.find(self, id: Str) -> TermIndex? { @by_id.get(id) }
 
+// A term that has no name goes by its id.
+pub fn Vocabulary.name(self, term: TermIndex) -> Str {
+  if @terms[term].name.is_empty() { @terms[term].id } else { @terms[term].name }
+}
+
 fn parents_first(entries: [Entry]) -> List<Entry> {
   by_id = index_by_id(entries)
   parents = entries.map(entry => find_parents(entry, by_id))

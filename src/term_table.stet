@@ -1,0 +1,67 @@
+// A table of terms. It's told which terms to list, and reads every number from the analysis.
+import extra/term_ui as ui
+import extra/tui { Style }
+import ./analysis { Analysis }
+import ./vocabulary { TermIndex }
+
+pub table Column | title: Str | width: ui.Length | align: ui.Align {
+  rank           | "#"        | :fit             | :right
+  id             | "Id"       | :at_most(16)     | :left
+  term           | "Term"     | :fill            | :left
+  yours          | "Yours"    | :fit             | :right
+  measured       | "Of"       | :fit             | :right
+  expected       | "Expected" | :fit             | :right
+  p              | "p"        | :fit             | :right
+  q              | "q"        | :fit             | :right
+  surprise       | "Surprise" | :fixed(bar_size) | :left
+}
+
+const bar_size = 10
+
+pub const significant = Style { color: :green }
+
+// Returns the row that's selected now.
+pub fn show(
+  name: Str,
+  analysis: Analysis,
+  columns: [Column],
+  terms: [TermIndex],
+  selected: Size,
+) -> Size {
+  headings = columns.map(column => ui.TableColumn {
+    title: column.title,
+    width: column.width,
+    align: column.align,
+  })
+
+  ui.table_list(name, headings, terms.size, selected, (row, at) => {
+    (term, column) = (terms[row], columns[at])
+    is_marked = column is :q | :surprise and analysis.is_significant(term)
+    style = if is_marked { significant } else { Style {} }
+    ui.label(cell(analysis, term, column), style: style, align: column.align)
+  })
+}
+
+fn cell(analysis: Analysis, term: TermIndex, column: Column) -> Text {
+  counts = analysis.members[term].counts
+  match column {
+    :rank => analysis.place(term).map(place => "{place + 1}") else "-"
+    :id => analysis.vocabulary.terms[term].id
+    :term => analysis.vocabulary.name(term)
+    :yours => counts.listed.with_commas()
+    :measured => counts.total().with_commas()
+    :expected => analysis.expected(term).to_fixed(1)
+    :p => analysis.score(term).map(score => score.p.text()) else "-"
+    :q => analysis.score(term).map(score => score.q.text()) else "-"
+    :surprise => bar(analysis, term)
+  }
+}
+
+// The bar's length goes by -log q. The best term of the whole ranking fills it, unless even that is
+// above 1e-4, so that a weak result doesn't look strong.
+fn bar(analysis: Analysis, term: TermIndex) -> Text {
+  score = analysis.score(term) else return ""
+  share = score.q.ln / min(analysis.scores[0].q.ln, 1e-4.ln())
+  halves = (share * F64(2 * bar_size)).round().to_int_clamped(0, 2 * bar_size)
+  "━".repeat(halves / 2) + "╸".repeat(halves % 2)
+}
