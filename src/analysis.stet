@@ -63,3 +63,8 @@ pub fn Analysis.is_significant(self, term: TermIndex) -> Bool {
 pub fn Analysis.expected(self, term: TermIndex) -> F64 {
   F64(@members[term].counts.total()) * F64(@all.listed) / F64(@all.total())
 }
+
+// Sorts some terms as the ranking has them, with those that weren't tested at the end.
+pub fn Analysis.in_ranked_order(self, terms: [TermIndex]) -> List<TermIndex> {
+  terms.sorted_by(term => @place(term) else @scores.size)
+}

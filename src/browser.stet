@@ -2,12 +2,44 @@
 import ./analysis { Analysis }
 import ./vocabulary { TermIndex }
 
+pub table Pane | title: Str {
+  parents      | "Parents"
+  children     | "Children"
+  genes        | "Genes"
+}
+
+// A term that's open, with its focus and selections, which going back to it restores.
+pub data Visit {
+  term: TermIndex,
+  pane: Pane,
+  parent_row: Size = 0,
+  child_row: Size = 0,
+  gene_row: Size = 0,
+}
+
 pub type Browser {
   // The ranking's rows, and which of them is selected.
   pub readonly rows: List<TermIndex>,
   pub selected: Size = 0,
+  // The terms that were opened on the way here. The last is on the screen, or else the ranking is.
+  pub trail: List<Visit> = [],
 }
 
 pub fn Browser.new(analysis: Analysis) -> Browser {
   Browser { rows: analysis.scores.map(score => score.term) }
 }
+
+pub fn Browser.open(edit self, analysis: Analysis, term: TermIndex) {
+  opened = analysis.vocabulary.terms[term]
+  pane: Pane = if not opened.children.is_empty() {
+    :children
+  } else if not opened.parents.is_empty() {
+    :parents
+  } else {
+    :genes
+  }
+
+  @trail.push(Visit { term, pane })
+}
+
+pub fn Browser.go_back(edit self) { _ = @trail.pop() }

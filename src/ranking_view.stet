@@ -12,6 +12,10 @@ pub fn show(analysis: Analysis, edit browser: Browser) {
     browser.selected =
       term_table.show("ranking", analysis, columns_for(width), browser.rows, browser.selected)
   }))
+
+  if browser.rows.get(browser.selected) is some(term) and ui.is_pressed(:enter, help: "open") {
+    browser.open(analysis, term)
+  }
 }
 
 fn summary(analysis: Analysis) {

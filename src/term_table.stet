@@ -9,16 +9,16 @@ pub table Column | title: Str | width: ui.Length | align: ui.Align {
   id             | "Id"       | :at_most(16)     | :left
   term           | "Term"     | :fill            | :left
   yours          | "Yours"    | :fit             | :right
-  measured       | "Of"       | :fit             | :right
+  measured       | "Measured" | :fit             | :right
   expected       | "Expected" | :fit             | :right
-  p              | "p"        | :fit             | :right
-  q              | "q"        | :fit             | :right
+  p              | "p-value"  | :fit             | :right
+  q              | "q-value"  | :fit             | :right
   surprise       | "Surprise" | :fixed(bar_size) | :left
 }
 
 const bar_size = 10
 
-pub const significant = Style { color: :green }
+const significant = Style { color: :green }
 
 // Returns the row that's selected now.
 pub fn show(
@@ -50,7 +50,7 @@ fn cell(analysis: Analysis, term: TermIndex, column: Column) -> Text {
     :term => analysis.vocabulary.name(term)
     :yours => counts.listed.with_commas()
     :measured => counts.total().with_commas()
-    :expected => analysis.expected(term).to_fixed(1)
+    :expected => amount_text(analysis.expected(term))
     :p => analysis.score(term).map(score => score.p.text()) else "-"
     :q => analysis.score(term).map(score => score.q.text()) else "-"
     :surprise => bar(analysis, term)
@@ -65,3 +65,13 @@ fn bar(analysis: Analysis, term: TermIndex) -> Text {
   halves = (share * F64(2 * bar_size)).round().to_int_clamped(0, 2 * bar_size)
   "━".repeat(halves / 2) + "╸".repeat(halves % 2)
 }
+
+// Gives one decimal place, or more where it takes that to show two digits of a small amount.
+pub fn amount_text(amount: F64) -> Text {
+  var places = 1
+  while 0.0 < amount * 10.0.powi(places) < 9.95 { places += 1 }
+  amount.to_fixed(places)
+}
+
+expect [0.0, 0.00153, 0.88, 0.999, 26.34].map(amount => amount_text(amount))
+  == ["0.0", "0.0015", "0.88", "1.0", "26.3"]

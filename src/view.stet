@@ -1,13 +1,42 @@
 // What the screen shows, and what each key does.
 import extra/term_ui as ui
+import extra/tui { Run }
 import ./analysis { Analysis }
 import ./browser { Browser }
 import ./ranking_view
+import ./term_view
 
 // This runs again after every key, so change the state only inside a handler, such as
 // `if ui.is_pressed(…)`.
 pub fn show(analysis: Analysis, edit browser: Browser) {
-  ranking_view.show(analysis, edit browser)
+  if browser.trail.is_empty() {
+    ranking_view.show(analysis, edit browser)
+  } else {
+    // Each visit is a component of its own, so it doesn't inherit the focus of the one before.
+    ui.component("visit {browser.trail.size}", () => open_term(analysis, edit browser))
+  }
+
   if ui.is_pressed(:char('q'), help: "quit") { ui.quit() }
-  ui.key_help()
+  ui.row(gap: 2, () => {
+    // The widgets handle these keys themselves, so `key_help` doesn't know of them.
+    key_hint("↑↓", "move")
+    if not browser.trail.is_empty() { key_hint("tab", "next box") }
+    ui.key_help()
+  })
+}
+
+fn open_term(analysis: Analysis, edit browser: Browser) {
+  if term_view.show(analysis, edit browser.trail[browser.trail.size - 1]) is some(relative) {
+    browser.open(analysis, relative)
+  }
+
+  if ui.is_pressed(:escape, help: "back") or ui.is_pressed(:backspace) { browser.go_back() }
+  if ui.is_pressed(:char('r'), help: "ranking") { browser.trail.clear() }
+}
+
+fn key_hint(key: Str, action: Str) {
+  ui.styled_text(
+    [Run { text: "{key} " }, Run { text: action, style: ui.theme().muted }],
+    wraps: false,
+  )
 }

@@ -3,6 +3,7 @@ import extra/tui { Frame }
 import ./sample
 
 const down = "\x1b[B"
+const escape = "\x1b"
 const end = "\x1b[F"
 
 fn render(edit session: ui.Session, analysis: Analysis, edit browser: Browser) -> Frame {
@@ -44,6 +45,41 @@ test "a wide screen also has ids and p-values" {
     .contains("1 FN:0006 DNA damage response 22 41 6.0 6.7e-13 1.9e-11")
 }
 
+test "opening a term shows its score, parents, children and genes" {
+  screen = screen_after("{down.repeat(3)}\r")
+  expect screen.starts_with("DNA repair FN:0010 Restoring DNA after damage.")
+  expect screen.contains("You have 13 of its 30 measured genes, 3.0 times the 4.4 expected.")
+  expect screen.contains("Significant: p = 2.0e-5, and q = 1.2e-4 after allowing for 29 tests.")
+  expect screen.contains("DNA damage response 22 41") and screen.contains("DNA metabolism 13 48")
+  expect screen.contains("Children (3)") and screen.contains("mismatch repair 0 7")
+}
+
+test "a term's genes are listed once each, with hers first" {
+  // MRE11 was given both double-strand break repair and one of its children.
+  expect screen_after("{down}{down}\r").count("MRE11") == 1
+  expect selection_after("{down}{down}\r\t") == "● ATM"
+  expect selection_after("{down}{down}\r\t{end}") == "XRCC6"
+}
+
+test "Enter follows a child or a parent" {
+  expect screen_after("\r\r").starts_with("DNA repair FN:0010")
+  expect screen_after("\r\t\t\r").starts_with("response to stress FN:0002")
+}
+
+test "going back restores the focus and the selection" {
+  expect selection_after("\r{down}\r{escape}").starts_with("DNA damage checkpoint")
+  expect selection_after("\r\t\t\r{escape}").starts_with("response to stress")
+  expect selection_after("{down}\r\r\x7f\x7f").starts_with("2 response to stress")
+  expect selection_after("{down}\r\r\rr").starts_with("2 response to stress")
+}
+
+test "a term with no measured genes can be opened, but has no score" {
+  cell_cycle = "{down.repeat(12)}\r"
+  expect selection_after("{cell_cycle}{end}").starts_with("meiosis 0 0 -")
+  screen = screen_after("{cell_cycle}{end}\r")
+  expect screen.contains("Not tested") and not screen.contains("DMC1")
+}
+
 test "a screen of any size can be drawn" (columns: u8, rows: u8) {
-  _ = frame_after("", (Int(columns), Int(rows)))
+  _ = frame_after(each("", "\r"), (Int(columns), Int(rows)))
 }

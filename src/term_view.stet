@@ -1,0 +1,99 @@
+// The screen of one term: its score, its parents, its children and its genes.
+import extra/term_ui as ui
+import extra/tui { Run, Style }
+import ./analysis { Analysis }
+import ./browser { Pane, Visit }
+import ./term_table { Column, amount_text }
+import ./vocabulary { TermIndex }
+
+// So that a term with many parents leaves room for its children.
+const max_parent_rows = 4
+
+// Returns the parent or child that the researcher has just chosen to open.
+pub fn show(analysis: Analysis, edit visit: Visit) -> TermIndex? {
+  heading(analysis, visit.term)
+  ui.text(score_sentences(analysis, visit.term))
+
+  ui.autofocus(visit.pane.name)
+  var opened: TermIndex? = none
+  ui.row(height: :fill, () => {
+    ui.column(width: :weighted(3), () => {
+      term = analysis.vocabulary.terms[visit.term]
+      parent_height = ui.Length.fixed(min(term.parents.size, max_parent_rows) + 3)
+      parent = relatives(analysis, :parents, term.parents, parent_height, edit visit.parent_row)
+      child = relatives(analysis, :children, term.children, :fill, edit visit.child_row)
+      opened = parent else child
+    })
+
+    genes(analysis, edit visit)
+  })
+
+  for pane in Pane.all {
+    if ui.has_focus(pane.name) { visit.pane = pane }
+  }
+
+  opened
+}
+
+fn heading(analysis: Analysis, index: TermIndex) {
+  term = analysis.vocabulary.terms[index]
+  ui.styled_text([
+    Run { text: analysis.vocabulary.name(index), style: Style { bold: true } },
+    Run { text: "  {term.id}", style: ui.theme().muted },
+  ])
+
+  if not term.definition.is_empty() {
+    ui.column(height: :at_most(2), () => ui.text(term.definition, style: ui.theme().muted))
+  }
+}
+
+fn score_sentences(analysis: Analysis, term: TermIndex) -> Text {
+  place = analysis.place(term) else return "Not tested, since no measured gene is under it."
+  (score, counts) = (analysis.scores[place], analysis.members[term].counts)
+  expected = analysis.expected(term)
+  times = F64(counts.listed) / expected
+  share = "You have {counts.listed.with_commas()} of its {counts.total().with_noun("measured gene", "measured genes")}"
+  verdict = if score.is_significant() { "Significant" } else { "Not significant" }
+  tests = analysis.scores.size.with_noun("test", "tests")
+  """
+    {share}, {amount_text(times)} times the {amount_text(expected)} expected.
+    {verdict}: p = {score.p.text()}, and q = {score.q.text()} after allowing for {tests}.
+    """
+}
+
+// Lists the parents or the children, and returns the one on which Enter was just pressed.
+fn relatives(
+  analysis: Analysis,
+  pane: Pane,
+  terms: [TermIndex],
+  height: ui.Length,
+  edit row: Size,
+) -> TermIndex? {
+  var opened: TermIndex? = none
+  ui.panel("{pane.title} ({terms.size.with_commas()})", height: height, () => {
+    if terms.is_empty() { return ui.label("None", style: ui.theme().muted) }
+    ranked = analysis.in_ranked_order(terms)
+    row = term_table.show(pane.name, analysis, [Column.term, :yours, :measured, :q], ranked, row)
+    if ui.is_pressed(:enter, help: "open") { opened = ranked[row] }
+  })
+
+  opened
+}
+
+fn genes(analysis: Analysis, edit visit: Visit) {
+  all = analysis.members[visit.term].genes
+  is_listed = analysis.experiment.is_listed
+  yours_first = all.filter(gene => is_listed[gene]) + all.filter(gene => not is_listed[gene])
+  ui.panel("{Pane.genes.title} (● yours)", width: :weighted(1), () => {
+    if all.is_empty() { return ui.label("None measured", style: ui.theme().muted) }
+    visit.gene_row = ui.list(Pane.genes.name, yours_first.size, visit.gene_row, row => {
+      gene = yours_first[row]
+      name = analysis.experiment.name(gene)
+      if is_listed[gene] {
+        ui.label("● {name}", style: Style { color: :cyan })
+      } else {
+        ui.label("  {name}")
+      }
+    })
+  })
+}
