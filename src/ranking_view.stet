@@ -34,7 +34,9 @@ fn summary(analysis: Analysis) {
 
   tested = analysis.scores.size.with_noun("term", "terms")
   significant = analysis.scores.count(score => score.is_significant())
-  ui.text("{tested} tested, {significant.with_commas()} significant at q ≤ {chance.threshold}")
+  ui.text(
+    "{tested} tested, {significant.with_commas()} significant at q ≤ {chance.threshold}. ↓ means that one child explains it."
+  )
 }
 
 fn columns_for(width: Size) -> List<Column> {

@@ -2,12 +2,13 @@
 import extra/term_ui as ui
 import extra/tui { Style }
 import ./analysis { Analysis }
+import ./explanation
 import ./vocabulary { TermIndex }
 
 pub table Column | title: Str | width: ui.Length | align: ui.Align {
   rank           | "#"        | :fit             | :right
   id             | "Id"       | :at_most(16)     | :left
-  term           | "Term"     | :fill            | :left
+  term           | "  Term"   | :fill            | :left
   yours          | "Yours"    | :fit             | :right
   measured       | "Measured" | :fit             | :right
   expected       | "Expected" | :fit             | :right
@@ -47,7 +48,9 @@ fn cell(analysis: Analysis, term: TermIndex, column: Column) -> Text {
   match column {
     :rank => analysis.place(term).map(place => "{place + 1}") else "-"
     :id => analysis.vocabulary.terms[term].id
-    :term => analysis.vocabulary.name(term)
+    :term if explanation.explain(analysis, term) is :one_child(_) =>
+      "↓ {analysis.vocabulary.name(term)}"
+    :term => "  {analysis.vocabulary.name(term)}"
     :yours => counts.listed.with_commas()
     :measured => counts.total().with_commas()
     :expected => amount_text(analysis.expected(term))

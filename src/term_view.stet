@@ -3,6 +3,7 @@ import extra/term_ui as ui
 import extra/tui { Run, Style }
 import ./analysis { Analysis }
 import ./browser { Pane, Visit }
+import ./explanation { Remainder }
 import ./term_table { Column, amount_text }
 import ./vocabulary { TermIndex }
 
@@ -13,6 +14,7 @@ const max_parent_rows = 4
 pub fn show(analysis: Analysis, edit visit: Visit) -> TermIndex? {
   heading(analysis, visit.term)
   ui.text(score_sentences(analysis, visit.term))
+  explanation_text(analysis, visit.term)
 
   ui.autofocus(visit.pane.name)
   var opened: TermIndex? = none
@@ -59,6 +61,36 @@ fn score_sentences(analysis: Analysis, term: TermIndex) -> Text {
     {share}, {amount_text(times)} times the {amount_text(expected)} expected.
     {verdict}: p = {score.p.text()}, and q = {score.q.text()} after allowing for {tests}.
     """
+}
+
+fn explanation_text(analysis: Analysis, term: TermIndex) {
+  (verdict, reason): (Text, Text) = match explanation.explain(analysis, term) {
+    :nothing_to_explain => ("", "There's no significant result for a child to explain.")
+    :no_children => ("No child explains this.", " The term has no child with measured genes.")
+    :one_child(rest) => (
+      "One child explains this: {analysis.vocabulary.name(rest.child)}.",
+      " Without it, {what_remains(rest)}.",
+    )
+    :shared(rest) => (
+      "No one child explains this.",
+      " Even without {analysis.vocabulary.name(rest.child)}, which comes nearest, {what_remains(rest)}.",
+    )
+    :inconclusive(rest) => (
+      "No one child explains this.",
+      " Without {analysis.vocabulary.name(rest.child)}, {what_remains(rest)}, but that child isn't significant itself.",
+    )
+  }
+
+  ui.styled_text([
+    Run { text: verdict, style: Style { bold: true, color: :yellow } },
+    Run { text: reason },
+  ])
+}
+
+fn what_remains(rest: Remainder) -> Text {
+  if rest.counts.total() == 0 { return "no genes are left" }
+  genes_left = rest.counts.total().with_noun("gene", "genes")
+  "you have {rest.counts.listed.with_commas()} of the {genes_left} left (p = {rest.p.text()})"
 }
 
 // Lists the parents or the children, and returns the one on which Enter was just pressed.

@@ -66,11 +66,22 @@ test "Enter follows a child or a parent" {
   expect screen_after("\r\t\t\r").starts_with("response to stress FN:0002")
 }
 
+test "a term says whether one child explains it, and the ranking marks those that one does" {
+  expect screen_after("{down.repeat(3)}\r").contains(
+    "One child explains this: double-strand break repair. Without it, you have 1 of the 15 genes left (p = 0.77)."
+  )
+  expect screen_after("\r").contains(
+    "No one child explains this. Even without DNA damage checkpoint, which comes nearest, you have 15 of the 32 genes left (p = 2.8e-9)."
+  )
+  expect screen_after("{end}\r").contains("no significant result for a child to explain")
+  expect screen_after("").contains("4 ↓ DNA repair") and screen_after("").contains("1 DNA damage")
+}
+
 test "going back restores the focus and the selection" {
   expect selection_after("\r{down}\r{escape}").starts_with("DNA damage checkpoint")
-  expect selection_after("\r\t\t\r{escape}").starts_with("response to stress")
-  expect selection_after("{down}\r\r\x7f\x7f").starts_with("2 response to stress")
-  expect selection_after("{down}\r\r\rr").starts_with("2 response to stress")
+  expect selection_after("\r\t\t\r{escape}").starts_with("↓ response to stress")
+  expect selection_after("{down}\r\r\x7f\x7f").starts_with("2 ↓ response to stress")
+  expect selection_after("{down}\r\r\rr").starts_with("2 ↓ response to stress")
 }
 
 test "a term with no measured genes can be opened, but has no score" {
