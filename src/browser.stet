@@ -1,5 +1,6 @@
 // Where the researcher is in the results. It holds no scores, only which terms to show.
 import ./analysis { Analysis }
+import ./filter { Filter }
 import ./vocabulary { TermIndex }
 
 pub table Pane | title: Str {
@@ -18,15 +19,23 @@ pub data Visit {
 }
 
 pub type Browser {
-  // The ranking's rows, and which of them is selected.
+  pub readonly filter: Filter = Filter {},
+  // Whether keys go to the search box.
+  pub is_typing: Bool = false,
+  // The rows of the ranking that pass the filter, and which of them is selected.
   pub readonly rows: List<TermIndex>,
   pub selected: Size = 0,
   // The terms that were opened on the way here. The last is on the screen, or else the ranking is.
   pub trail: List<Visit> = [],
 }
 
-pub fn Browser.new(analysis: Analysis) -> Browser {
-  Browser { rows: analysis.scores.map(score => score.term) }
+pub fn Browser.new(analysis: Analysis) -> Browser { Browser { rows: Filter {}.rows(analysis) } }
+
+// The selected term stays selected if it passes the new filter.
+pub fn Browser.set_filter(edit self, analysis: Analysis, take filter: Filter) {
+  rows = filter.rows(analysis)
+  @selected = if @rows.get(@selected) is some(term) { rows.find(term) else 0 } else { 0 }
+  (@filter, @rows) = (filter, rows)
 }
 
 pub fn Browser.open(edit self, analysis: Analysis, term: TermIndex) {

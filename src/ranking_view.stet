@@ -4,22 +4,76 @@ import extra/tui { Run, Style }
 import ./analysis { Analysis }
 import ./browser { Browser }
 import ./chance
+import ./filter { Filter }
 import ./term_table { Column }
 
 pub fn show(analysis: Analysis, edit browser: Browser) {
   summary(analysis)
-  ui.panel("Ranking", height: :fill, () => ui.with_size((width, _) => {
+  ui.panel(title(analysis, browser), height: :fill, () => ui.with_size((width, _) => {
+    if browser.rows.is_empty() {
+      return ui.label("No term passes the filter.", style: ui.theme().muted)
+    }
+
     browser.selected =
       term_table.show("ranking", analysis, columns_for(width), browser.rows, browser.selected)
   }))
 
-  if browser.rows.get(browser.selected) is some(term) and ui.is_pressed(:enter, help: "open") {
-    browser.open(analysis, term)
+  if browser.is_typing {
+    search_box(analysis, edit browser)
+  } else {
+    shortcuts(analysis, edit browser)
   }
 }
 
+fn shortcuts(analysis: Analysis, edit browser: Browser) {
+  if browser.rows.get(browser.selected) is some(term) and ui.is_pressed(:enter, help: "open") {
+    browser.open(analysis, term)
+  }
+
+  if ui.is_pressed(:char('/'), help: "search") { browser.is_typing = true }
+
+  var filter = browser.filter
+  if ui.is_pressed(:char('s'), help: "significant") {
+    filter.only_significant = not filter.only_significant
+  }
+
+  if ui.is_pressed(:char('e'), help: "hide ↓") {
+    filter.hides_explained = not filter.hides_explained
+  }
+
+  if ui.is_pressed(:escape) { filter = Filter {} }
+  if filter != browser.filter { browser.set_filter(analysis, filter) }
+}
+
+// The ranking is filtered as she types.
+fn search_box(analysis: Analysis, edit browser: Browser) {
+  var filter = browser.filter
+  ui.focus("search")  // In every pass, so that the focus can't leave while the box is open.
+  ui.row(gap: 1, () => {
+    ui.label("Search:")
+    if ui.text_input("search", edit filter.search, placeholder: "words of a name, or an id") {
+      browser.is_typing = false
+    }
+  })
+
+  if ui.is_pressed(:escape) { (filter.search, browser.is_typing) = ("", false) }
+  if ui.is_pressed(:down) or ui.is_pressed(:up) { browser.is_typing = false }
+  if filter != browser.filter { browser.set_filter(analysis, filter) }
+}
+
+fn title(analysis: Analysis, browser: Browser) -> Text {
+  var conditions = List<Text>()
+  if browser.filter.only_significant { conditions.push("significant") }
+  if browser.filter.hides_explained { conditions.push("without ↓") }
+  if not browser.filter.search.is_empty() { conditions.push("\"{browser.filter.search}\"") }
+  if conditions.is_empty() { return "Ranking" }
+
+  count = "{browser.rows.size.with_commas()} of {analysis.scores.size.with_commas()}"
+  "Showing {count}: {conditions.join(", ")} (Esc shows all)"
+}
+
 fn summary(analysis: Analysis) {
-  title = "Your {analysis.all.listed.with_noun("gene", "genes")} among {analysis.all.total().with_commas()} measured"
+  compared = "Your {analysis.all.listed.with_noun("gene", "genes")} among {analysis.all.total().with_commas()} measured"
   left_out = analysis.experiment.left_out.size
   warning = if left_out == 0 {
     ""
@@ -28,7 +82,7 @@ fn summary(analysis: Analysis) {
   }
 
   ui.styled_text([
-    Run { text: title, style: Style { bold: true } },
+    Run { text: compared, style: Style { bold: true } },
     Run { text: warning, style: Style { color: :yellow } },
   ])
 

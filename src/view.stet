@@ -16,6 +16,10 @@ pub fn show(analysis: Analysis, edit browser: Browser) {
     ui.component("visit {browser.trail.size}", () => open_term(analysis, edit browser))
   }
 
+  if browser.is_typing {
+    return key_hint("enter", "keep this search, or press escape to drop it")
+  }
+
   if ui.is_pressed(:char('q'), help: "quit") { ui.quit() }
   ui.row(gap: 2, () => {
     // The widgets handle these keys themselves, so `key_help` doesn't know of them.

@@ -91,6 +91,50 @@ test "a term with no measured genes can be opened, but has no score" {
   expect screen.contains("Not tested") and not screen.contains("DMC1")
 }
 
+test "a filtered term keeps its rank and its score, and the number of tests stays" {
+  keys = each("/dna repair\r", "s/dna repair{down}", "s{down}{down}{down}")
+  expect selection_after(keys) == "4 ↓ DNA repair 13 30 4.4 1.2e-4"
+  expect screen_after(keys).contains("29 terms tested, 11 significant")
+  expect screen_after("{keys}\r").contains("q = 1.2e-4 after allowing for 29 tests")
+}
+
+test "the title says what's filtered, and Esc shows everything again" {
+  expect screen_after("se/rep\r").contains(`Showing 1 of 29: significant, without ↓, "rep"`)
+  expect screen_after("se/rep\r{escape}").contains("Ranking")
+  expect screen_after("s/rep{escape}").contains("Showing 11 of 29: significant (")
+  expect screen_after("ss").contains("Ranking")
+}
+
+test "the selection stays on its term while that passes the filter" {
+  expect selection_after("{down}{down}e").starts_with("3 double-strand")
+  expect selection_after("{down}e").starts_with("1 DNA damage response")
+}
+
+test "letters in a search aren't shortcuts, and an empty result opens nothing" {
+  screen = screen_after("/qse\r\r")
+  expect screen.contains(`Showing 0 of 29: "qse"`) and screen.contains("No term passes")
+  expect selection_after("/qse\r{escape}{down}").starts_with("2 ")
+}
+
+test "whatever keys and clicks came before, each row reads as it does with no filter" (
+  choices: List<u8>,
+) {
+  analysis = sample.analyze()
+  var browser = Browser(analysis), session = ui.Session.new((120, 40))
+  unfiltered =
+    render(edit session, analysis, edit browser).text().lines().map(line => words_of(line))
+  for choice in choices.first_items(30) {
+    events = session.active_events()
+    session.send_event(events[choice % events.size])
+    lines = render(edit session, analysis, edit browser).text().lines().map(line => words_of(line))
+    if not browser.trail.is_empty() { continue }
+
+    rows = lines.filter(line => line.contains(" FN:"))
+    expect rows.size == browser.rows.size and rows.all(row => unfiltered.has(row))
+    expect lines[..2] == unfiltered[..2]
+  }
+}
+
 test "a screen of any size can be drawn" (columns: u8, rows: u8) {
   _ = frame_after(each("", "\r"), (Int(columns), Int(rows)))
 }
