@@ -2,7 +2,7 @@
 // change, so nothing that she does on the screen can move a score.
 import ./annotations { Annotations }
 import ./chance { Counts }
-import ./experiment { Experiment }
+import ./experiment { Experiment, Gene }
 import ./membership { Members }
 import ./ranking { Score }
 import ./vocabulary { TermIndex, Vocabulary }
@@ -67,4 +67,14 @@ pub fn Analysis.expected(self, term: TermIndex) -> F64 {
 // Sorts some terms as the ranking has them, with those that weren't tested at the end.
 pub fn Analysis.in_ranked_order(self, terms: [TermIndex]) -> List<TermIndex> {
   terms.sorted_by(term => @place(term) else @scores.size)
+}
+
+// The measured genes that are under no term. They still count among the genes outside each term.
+pub fn Analysis.genes_without_terms(self) -> List<Gene> {
+  var has_term = List.filled(@experiment.measured.size, false)
+  for genes in @annotations.direct {
+    for gene in genes { has_term[gene] = true }
+  }
+
+  List<Gene>.filled_by(has_term.size, gene => gene).filter(gene => not has_term[gene])
 }

@@ -3,6 +3,12 @@ import ./analysis { Analysis }
 import ./filter { Filter }
 import ./vocabulary { TermIndex }
 
+// A page of text that covers the rest of the screen.
+pub table Sheet | title: Str {
+  help          | "How to read the results"
+  inputs        | "What was made of your files"
+}
+
 pub table Pane | title: Str {
   parents      | "Parents"
   children     | "Children"
@@ -27,6 +33,7 @@ pub type Browser {
   pub selected: Size = 0,
   // The terms that were opened on the way here. The last is on the screen, or else the ranking is.
   pub trail: List<Visit> = [],
+  pub sheet: Sheet? = none,
 }
 
 pub fn Browser.new(analysis: Analysis) -> Browser { Browser { rows: Filter {}.rows(analysis) } }

@@ -92,3 +92,11 @@ test "annotations that can't be used are refused" {
   expect complaint("functions", "A\tT:1\nB").starts_with("genes-share: functions, line 2: expected")
   expect complaint("functions", "X\tT:1\nA\tT:9").contains("Do the names match?")
 }
+
+test "annotations to a term that the vocabulary lacks are pointed out" {
+  run_as_written()
+  Fs.files["functions"].extend("B\tT:9\n")
+  Stdin.after(1s, "q")
+  expect main() == 0
+  expect last_screen().contains("Annotations to 1 unknown or obsolete term were skipped.")
+}

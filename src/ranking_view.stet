@@ -86,6 +86,12 @@ fn summary(analysis: Analysis) {
     Run { text: warning, style: Style { color: :yellow } },
   ])
 
+  unknown = analysis.annotations.unknown_terms.size
+  if unknown > 0 {
+    terms = unknown.with_noun("unknown or obsolete term", "unknown or obsolete terms")
+    ui.text("Annotations to {terms} were skipped.", style: Style { color: :yellow })
+  }
+
   tested = analysis.scores.size.with_noun("term", "terms")
   significant = analysis.scores.count(score => score.is_significant())
   ui.text(

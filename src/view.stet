@@ -4,12 +4,16 @@ import extra/tui { Run }
 import ./analysis { Analysis }
 import ./browser { Browser }
 import ./ranking_view
+import ./sheet_view
 import ./term_view
 
 // This runs again after every key, so change the state only inside a handler, such as
 // `if ui.is_pressed(…)`.
 pub fn show(analysis: Analysis, edit browser: Browser) {
-  if browser.trail.is_empty() {
+  if browser.sheet is some(sheet) {
+    sheet_view.show(analysis, sheet)
+    if is_back_pressed() { browser.sheet = none }
+  } else if browser.trail.is_empty() {
     ranking_view.show(analysis, edit browser)
   } else {
     // Each visit is a component of its own, so it doesn't inherit the focus of the one before.
@@ -20,11 +24,13 @@ pub fn show(analysis: Analysis, edit browser: Browser) {
     return key_hint("enter", "keep this search, or press escape to drop it")
   }
 
+  if ui.is_pressed(:char('i'), help: "inputs") { browser.sheet = :inputs }
+  if ui.is_pressed(:char('?'), help: "help") { browser.sheet = :help }
   if ui.is_pressed(:char('q'), help: "quit") { ui.quit() }
   ui.row(gap: 2, () => {
     // The widgets handle these keys themselves, so `key_help` doesn't know of them.
     key_hint("↑↓", "move")
-    if not browser.trail.is_empty() { key_hint("tab", "next box") }
+    if browser.sheet is none and not browser.trail.is_empty() { key_hint("tab", "box") }
     ui.key_help()
   })
 }
@@ -34,8 +40,12 @@ fn open_term(analysis: Analysis, edit browser: Browser) {
     browser.open(analysis, relative)
   }
 
-  if ui.is_pressed(:escape, help: "back") or ui.is_pressed(:backspace) { browser.go_back() }
+  if is_back_pressed() { browser.go_back() }
   if ui.is_pressed(:char('r'), help: "ranking") { browser.trail.clear() }
+}
+
+fn is_back_pressed() -> Bool {
+  ui.is_pressed(:escape, help: "back") or ui.is_pressed(:backspace)
 }
 
 fn key_hint(key: Str, action: Str) {

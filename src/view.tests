@@ -127,7 +127,7 @@ test "whatever keys and clicks came before, each row reads as it does with no fi
     events = session.active_events()
     session.send_event(events[choice % events.size])
     lines = render(edit session, analysis, edit browser).text().lines().map(line => words_of(line))
-    if not browser.trail.is_empty() { continue }
+    if not browser.trail.is_empty() or browser.sheet is not none { continue }
 
     rows = lines.filter(line => line.contains(" FN:"))
     expect rows.size == browser.rows.size and rows.all(row => unfiltered.has(row))
@@ -135,6 +135,24 @@ test "whatever keys and clicks came before, each row reads as it does with no fi
   }
 }
 
+test "i names the genes that were left out, and those that have no term" {
+  screen = screen_after("i")
+  expect screen.contains("Your genes that weren't measured: 2, left out DMC1 FDXR")
+  expect screen.contains("Your genes that have no term: 1, still counted PVT1")
+  expect screen.contains("All measured genes that have no term: 5, still counted")
+  expect screen.contains("Terms that have no measured gene: 1, not tested")
+  expect screen.contains("unknown or obsolete: none")
+}
+
+test "the help closes onto the screen that it covered" {
+  expect screen_after("?").contains("Benjamini-Hochberg")
+  expect selection_after("\r{down}?{escape}").starts_with("DNA damage checkpoint")
+}
+
+test "every key is listed on a screen of 80 columns" {
+  expect screen_after(each("", "\r", "?")).ends_with("i inputs ? help q quit")
+}
+
 test "a screen of any size can be drawn" (columns: u8, rows: u8) {
-  _ = frame_after(each("", "\r"), (Int(columns), Int(rows)))
+  _ = frame_after(each("", "\r", "/", "?", "i"), (Int(columns), Int(rows)))
 }

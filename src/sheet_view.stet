@@ -1,0 +1,81 @@
+// Two pages of text: how to read the results, and what was made of the researcher's files.
+import extra/term_ui as ui
+import extra/tui { Run, Style }
+import ./analysis { Analysis }
+import ./browser { Sheet }
+import ./chance
+
+// A paragraph that begins with some words in bold.
+type Paragraph { lead: Text = "", text: Text }
+
+// Long lists of names are cut into paragraphs, since only those in view are laid out.
+const names_per_paragraph = 6
+
+pub fn show(analysis: Analysis, sheet: Sheet) {
+  paragraphs = match sheet {
+    :help => help()
+    :inputs => inputs(analysis)
+  }
+
+  ui.panel(sheet.title, padding: (1, 0), () => ui.scroll_list(sheet.name, paragraphs.size, at => {
+    Paragraph { lead, text } = paragraphs[at]
+    if at > 0 and not lead.is_empty() { ui.label("") }
+    ui.styled_text([Run { text: lead, style: Style { bold: true } }, Run { text }])
+  }))
+}
+
+fn help() -> List<Paragraph> {
+  [
+    Paragraph {
+      lead: "Yours and Measured",
+      text: " count the genes under a term or any term below it, each once."
+        + " Expected is how many a random list as long as yours would have.",
+    },
+    Paragraph {
+      lead: "The p-value",
+      text: " is the chance that such a list would have at least as many as yours"
+        + " (Fisher's exact test, one-sided).",
+    },
+    Paragraph {
+      lead: "The q-value",
+      text: " allows for testing every term that has a measured gene (Benjamini-Hochberg)."
+        + " A term is significant at q ≤ {chance.threshold}, and its Surprise grows as q shrinks."
+        + " Filters only hide rows, and never change these numbers.",
+    },
+    Paragraph {
+      lead: "One child explains a term (↓)",
+      text: " if both are significant, and the rest of the term has p > {chance.threshold}"
+        + " once the child's genes are taken out of the experiment.",
+    },
+  ]
+}
+
+fn inputs(analysis: Analysis) -> List<Paragraph> {
+  experiment = analysis.experiment
+  without_terms = analysis.genes_without_terms()
+  yours_without_terms =
+    without_terms.filter(gene => experiment.is_listed[gene]).map(gene => "{experiment.name(gene)}")
+  untested = analysis.vocabulary.terms.size - analysis.scores.size
+
+  names_under("Your genes that weren't measured", "left out", experiment.left_out.keys())
+    + names_under("Your genes that have no term", "still counted", yours_without_terms)
+    + [heading("All measured genes that have no term", without_terms.size, "still counted")]
+    + [heading("Terms that have no measured gene", untested, "not tested")]
+    + names_under(
+      "Annotations' terms that are unknown or obsolete",
+      "skipped",
+      analysis.annotations.unknown_terms.keys(),
+    )
+}
+
+fn heading(title: Str, count: Size, fate: Str) -> Paragraph {
+  Paragraph {
+    lead: "{title}: ",
+    text: if count == 0 { "none" } else { "{count.with_commas()}, {fate}" },
+  }
+}
+
+fn names_under(title: Str, fate: Str, names: [Text]) -> List<Paragraph> {
+  [heading(title, names.size, fate)]
+    + names.chunks(names_per_paragraph).map(chunk => Paragraph { text: chunk.join("  ") })
+}
