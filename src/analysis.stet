@@ -3,6 +3,7 @@
 import ./annotations { Annotations }
 import ./chance { Counts }
 import ./experiment { Experiment, Gene }
+import ./explanation { Explanation }
 import ./membership { Members }
 import ./ranking { Score }
 import ./vocabulary { TermIndex, Vocabulary }
@@ -18,6 +19,7 @@ pub type Analysis {
 
   // These have an item for each term. A place is a position in `scores`.
   pub readonly members: List<Members>,
+  pub readonly explanations: List<Explanation> = [],
   places: List<Size?>,
 }
 
@@ -47,7 +49,12 @@ pub fn Analysis.new(
 
   var places = List<Size?>.filled(members.size, none)
   for place, score in scores { places[score.term] = place }
-  Analysis { experiment, vocabulary, annotations, all, scores, members, places }
+
+  // An explanation needs the scores of the term's children, so these come last.
+  var analysis = Analysis { experiment, vocabulary, annotations, all, scores, members, places }
+  analysis.explanations =
+    List.filled_by(analysis.members.size, term => explanation.explain(analysis, term))
+  analysis
 }
 
 // A term that has no measured genes isn't tested, so it has no place and no score.
@@ -58,6 +65,8 @@ pub fn Analysis.score(self, term: TermIndex) -> Score? { @scores[try @place(term
 pub fn Analysis.is_significant(self, term: TermIndex) -> Bool {
   @score(term) is some(score) and score.is_significant()
 }
+
+pub fn Analysis.is_explained(self, term: TermIndex) -> Bool { @explanations[term] is :one_child(_) }
 
 // How many of the term's genes a random list of the same size would have, on average.
 pub fn Analysis.expected(self, term: TermIndex) -> F64 {

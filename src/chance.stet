@@ -63,6 +63,9 @@ fn ln_tail(inside: Counts, outside: Counts) -> F64 {
   for moved in 0..min(inside.unlisted, outside.listed) {
     step *= F64(inside.unlisted - moved) * F64(outside.listed - moved)
     step /= F64(inside.listed + moved + 1) * F64(outside.unlisted + moved + 1)
+
+    // The steps only shrink, so once one is too small to count, so are the rest.
+    if sum + step == sum { break }
     sum += step
   }
 

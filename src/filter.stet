@@ -1,7 +1,6 @@
 // Chooses which rows of the ranking are on the screen.
 import text_search
 import ./analysis { Analysis }
-import ./explanation
 import ./vocabulary { TermIndex }
 
 pub data Filter { search: Text = "", only_significant: Bool = false, hides_explained: Bool = false }
@@ -13,7 +12,7 @@ pub fn Filter.rows(self, analysis: Analysis) -> List<TermIndex> {
 
 fn Filter.keeps(self, analysis: Analysis, term: TermIndex) -> Bool {
   if @only_significant and not analysis.is_significant(term) { return false }
-  if @hides_explained and explanation.explain(analysis, term) is :one_child(_) { return false }
+  if @hides_explained and analysis.is_explained(term) { return false }
 
   described = analysis.vocabulary.terms[term]
   @search.words().all(

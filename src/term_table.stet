@@ -2,7 +2,6 @@
 import extra/term_ui as ui
 import extra/tui { Style }
 import ./analysis { Analysis }
-import ./explanation
 import ./vocabulary { TermIndex }
 
 pub table Column | title: Str | width: ui.Length | align: ui.Align {
@@ -48,8 +47,7 @@ fn cell(analysis: Analysis, term: TermIndex, column: Column) -> Text {
   match column {
     :rank => analysis.place(term).map(place => "{place + 1}") else "-"
     :id => analysis.vocabulary.terms[term].id
-    :term if explanation.explain(analysis, term) is :one_child(_) =>
-      "↓ {analysis.vocabulary.name(term)}"
+    :term if analysis.is_explained(term) => "↓ {analysis.vocabulary.name(term)}"
     :term => "  {analysis.vocabulary.name(term)}"
     :yours => counts.listed.with_commas()
     :measured => counts.total().with_commas()

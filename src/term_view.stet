@@ -64,7 +64,7 @@ fn score_sentences(analysis: Analysis, term: TermIndex) -> Text {
 }
 
 fn explanation_text(analysis: Analysis, term: TermIndex) {
-  (verdict, reason): (Text, Text) = match explanation.explain(analysis, term) {
+  (verdict, reason): (Text, Text) = match analysis.explanations[term] {
     :nothing_to_explain => ("", "There's no significant result for a child to explain.")
     :no_children => ("No child explains this.", " The term has no child with measured genes.")
     :one_child(rest) => (
