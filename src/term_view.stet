@@ -7,21 +7,30 @@ import ./explanation { Remainder }
 import ./term_table { Column, amount_text }
 import ./vocabulary { TermIndex }
 
-// So that a term with many parents leaves room for its children.
-const max_parent_rows = 4
+// A box of terms has two borders and a heading.
+const box_rows = 3
 
 // Returns the parent or child that the researcher has just chosen to open.
 pub fn show(analysis: Analysis, edit visit: Visit) -> TermIndex? {
-  heading(analysis, visit.term)
-  ui.text(score_sentences(analysis, visit.term))
-  explanation_text(analysis, visit.term)
+  var opened: TermIndex? = none
+  ui.with_size((_, height) => {
+    // The definition and the parents get a share of the screen, to leave room for the children.
+    heading(analysis, visit.term, definition_rows: height / 20 * 2)
+    ui.text(score_sentences(analysis, visit.term))
+    explanation_text(analysis, visit.term)
+    opened = boxes(analysis, edit visit, parent_rows: max(height / 4 - 2, 1))
+  })
 
+  opened
+}
+
+fn boxes(analysis: Analysis, edit visit: Visit, parent_rows: Size) -> TermIndex? {
   ui.autofocus(visit.pane.name)
   var opened: TermIndex? = none
   ui.row(height: :fill, () => {
     ui.column(width: :weighted(3), () => {
       term = analysis.vocabulary.terms[visit.term]
-      parent_height = ui.Length.fixed(min(term.parents.size, max_parent_rows) + 3)
+      parent_height = ui.Length.fixed(min(term.parents.size, parent_rows) + box_rows)
       parent = relatives(analysis, :parents, term.parents, parent_height, edit visit.parent_row)
       child = relatives(analysis, :children, term.children, :fill, edit visit.child_row)
       opened = parent else child
@@ -37,7 +46,7 @@ pub fn show(analysis: Analysis, edit visit: Visit) -> TermIndex? {
   opened
 }
 
-fn heading(analysis: Analysis, index: TermIndex) {
+fn heading(analysis: Analysis, index: TermIndex, definition_rows: Size) {
   term = analysis.vocabulary.terms[index]
   ui.styled_text([
     Run { text: analysis.vocabulary.name(index), style: Style { bold: true } },
@@ -45,7 +54,10 @@ fn heading(analysis: Analysis, index: TermIndex) {
   ])
 
   if not term.definition.is_empty() {
-    ui.column(height: :at_most(2), () => ui.text(term.definition, style: ui.theme().muted))
+    ui.column(
+      height: :at_most(definition_rows),
+      () => ui.text(term.definition, style: ui.theme().muted),
+    )
   }
 }
 

@@ -27,12 +27,15 @@ pub fn show(analysis: Analysis, edit browser: Browser) {
   if ui.is_pressed(:char('i'), help: "inputs") { browser.sheet = :inputs }
   if ui.is_pressed(:char('?'), help: "help") { browser.sheet = :help }
   if ui.is_pressed(:char('q'), help: "quit") { ui.quit() }
-  ui.row(gap: 2, () => {
+  ui.with_size(height: :fit, (width, _) => ui.row(gap: 2, () => {
     // The widgets handle these keys themselves, so `key_help` doesn't know of them.
-    key_hint("↑↓", "move")
-    if browser.sheet is none and not browser.trail.is_empty() { key_hint("tab", "box") }
+    if width >= 80 {
+      key_hint("↑↓", "move")
+      if browser.sheet is none and not browser.trail.is_empty() { key_hint("tab", "box") }
+    }
+
     ui.key_help()
-  })
+  }))
 }
 
 fn open_term(analysis: Analysis, edit browser: Browser) {

@@ -153,6 +153,12 @@ test "every key is listed on a screen of 80 columns" {
   expect screen_after(each("", "\r", "?")).ends_with("i inputs ? help q quit")
 }
 
+test "a small screen drops the definition, and still has a term's parents and children" {
+  screen = words_of(frame_after("\r", (60, 18)).text())
+  expect screen.contains("response to") and screen.contains("DNA repair 13 30")
+  expect not screen.contains("What a cell does") and screen.ends_with("q quit")
+}
+
 test "a screen of any size can be drawn" (columns: u8, rows: u8) {
   _ = frame_after(each("", "\r", "/", "?", "i"), (Int(columns), Int(rows)))
 }
