@@ -14,3 +14,16 @@
 4. A term's score is the real chance of a share as large as mine, corrected for every term tested, and the most surprising term comes first.
 5. Filtering the screen never changes a term's score or the number of tests it is corrected for.
 6. I'm never told that a child explains a result while the rest of the term is still unusual without it.
+
+## Other rules that a user would notice
+- Gene names match exactly, with case, since `dl` and `Dl` are different genes in a fly.
+- Blank lines and lines that begin with `#` are skipped in the lists and the annotations, and so are annotations that begin with `!`.
+- A line of a gene list that has several tab-separated columns is refused. A heading counts as a gene, unless it begins with `#`.
+- A GAF line is matched by its symbol if that was measured, and otherwise by its database's id. Synonyms aren't used. A line with the qualifier NOT is skipped, and doesn't cancel another line. All evidence codes count.
+- A term's `alt_id` stands for it. Obsolete terms are dropped, and annotations to them or to unknown terms are skipped, with a warning.
+- All of a vocabulary's branches are ranked and corrected together.
+- A vocabulary is refused if it has a cycle, an id that two terms share, or a parent that's missing or obsolete.
+- The program also refuses to start if there's nothing to compare: none of the listed genes was measured, every measured gene is listed, or no measured gene has a term. A refusal exits with 1.
+- Of terms with the same p-value, the smaller comes first, and a child before its parent.
+- If several children could each explain a term, the one that leaves the least surprise is named, and then the higher ranked.
+- A search needs each of its words somewhere in the term's name or id, whatever the case. Filters apply only to the ranking, so an open term shows all its relatives.

@@ -1,3 +1,66 @@
 # What These Genes Share
 
-A terminal browser that ranks the gene functions that turn up unusually often in a researcher's list.
+A terminal browser that ranks the gene functions that turn up unusually often in your list of genes, compared with all those that you measured. Open a term to see its parents, its children, its genes, and whether one child explains the result.
+
+To build it, and try it on a small made-up experiment:
+
+    stet build
+    tmp/main --list sample/list.txt --measured sample/measured.txt \
+      --vocabulary sample/vocabulary.obo --annotations sample/annotations.tsv
+
+```
+Your 27 genes among 184 measured  (2 more left out as not measured)
+29 terms tested, 11 significant at q ≤ 0.05. ↓ means that one child explains it.
+╭ Ranking ─────────────────────────────────────────────────────────────────────╮
+│ #   Term                          Yours Measured Expected q-value Surprise   │
+│ 1   DNA damage response              22       41      6.0 1.9e-11 ━━━━━━━━━━┃│
+│ 2 ↓ response to stress               24       61      9.0  1.6e-9 ━━━━━━━━  ┃│
+│ 3   double-strand break repair       12       15      2.2  2.7e-8 ━━━━━━━   ┃│
+│ 4 ↓ DNA repair                       13       30      4.4  1.2e-4 ━━━╸      ┃│
+```
+
+## Your files
+| Option | What the file has |
+|-|-|
+| `--list` | Your interesting genes, one on each line |
+| `--measured` | All the genes that you measured, including those, one on each line |
+| `--vocabulary` | The terms, in OBO format, such as the Gene Ontology's go-basic.obo. `is_a` and `part_of` make a parent |
+| `--annotations` | Which genes have which terms: an uncompressed GAF file, or a gene, a tab and a term's id on each line |
+
+The program only reads these files, and writes none. Generated files as large as the Gene Ontology and a human GAF (48,000 terms and a million annotations) load in about a second.
+
+## Keys
+| Key | What it does |
+|-|-|
+| ↑ ↓, Page Up, Page Down, Home, End | Move |
+| Enter | Open the selected term |
+| Tab | Move among a term's parents, children and genes |
+| Esc or Backspace, and `r` | Go back one step, and all the way to the ranking |
+| `/` | Search the ranking's names and ids |
+| `s` | Show only significant terms |
+| `e` | Hide the terms that one child explains |
+| Esc, in the ranking | Clear the filters |
+| `i` | List what was left out of your files |
+| `?` | Explain the numbers |
+| `q` | Quit |
+
+## The numbers
+A term's p-value is the chance that a random list of as many measured genes would have at least as many under it as yours (Fisher's exact test, one-sided). Its q-value allows for testing every term that has a measured gene (Benjamini-Hochberg), and it's significant at q ≤ 0.05.
+
+One child *explains* a term if both are significant, and the rest of the term has p > 0.05 once the child's genes are taken out of the experiment. That's a guide to which term to report, and not a further test.
+
+## What's proved, and what's only tested
+Proved, for any input:
+- A term's genes are exactly those given to it or to a term below it. Each is listed once and counted once, however many paths lead there.
+- The genes compared are exactly those that you measured, and one counts as yours exactly if it's on your list. The genes recorded as left out are exactly those of yours that weren't measured.
+- The ranking has each term that has a measured gene exactly once, and no other term.
+- A child is said to explain a term only if it meets the rule above, and if any child meets it, one is named. The scores that the rule looks at are only tested.
+
+The screen has no way to change the results, which the compiler checks, and a filter gives only a list of terms. That a row reads the same under any filter is also tested, with generated keys and clicks.
+
+Checked on every run: no term is below itself.
+
+Only tested:
+- The p-values, the q-values and the ranking's order. They're compared with a count of every possible list in small experiments, with exact arithmetic in large ones, and with a slow model on generated vocabularies.
+- Reading the files, which includes linking terms to their parents and matching annotations to genes.
+- What's drawn on the screen.
