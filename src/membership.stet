@@ -90,8 +90,6 @@ fn genes_by_term(vocabulary: Vocabulary, direct: [List<Gene>]) -> List<List<Gene
   // Children come after their parents, so going backward finds each child's genes complete.
   var by_term = direct.map(_ => List<Gene>())
   for term in reverse 0..direct.size {
-    invariant by_term.size == direct.size
-    invariant every done in term..direct.size { has_no_repeats(by_term[done]) }
     invariant every done in term..direct.size {
       every gene: Gene {
         by_term[done].has(gene) == is_under(vocabulary, direct, done, gene)

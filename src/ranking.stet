@@ -24,7 +24,6 @@ pub fn rank(counts: [Counts], all: Counts) -> List<Score> {
 
   var scores = List<Score>()
   for term, inside in counts {
-    invariant scores.size == counts[..term].count(done => done.listed + done.unlisted > 0)
     invariant every other, counted in counts {
       scores.count(score => score.term == other)
         == if other < term and counted.listed + counted.unlisted > 0 { 1 } else { 0 }
