@@ -65,10 +65,11 @@ test "q-values match a worked example, and tied tests share one" {
 
 test "a q-value is the lowest rate at which its test is accepted" (numbers: List<u8>) {
   ps = numbers.sorted().map(number => F64(Int(number) + 1) / 256.0)
+
+  // Accepting every test up to some cutoff gives this rate of false discoveries.
+  rates = ps.map(cutoff => cutoff * F64(ps.size) / F64(ps.count(p => p <= cutoff)))
   for at, q in q_values(ps.map(p => chance(p))) {
-    // Accepting every test up to some cutoff gives this rate of false discoveries.
-    rates = ps[at..].map(cutoff => cutoff * F64(ps.size) / F64(ps.count(p => p <= cutoff)))
-    expect rates.min_by(rate => rate) is some(rate) and (q.ln.exp() - rate).abs() < 1e-12
+    expect rates[at..].min_by(rate => rate) is some(rate) and (q.ln.exp() - rate).abs() < 1e-12
     expect ps[at].ln() <= q.ln <= 0.0
   }
 }
