@@ -24,6 +24,7 @@
 - All of a vocabulary's branches are ranked and corrected together.
 - A vocabulary is refused if it has a cycle, an id that two terms share, or a parent that's missing or obsolete.
 - The program also refuses to start if there's nothing to compare: none of the listed genes was measured, every measured gene is listed, or no measured gene has a term. A refusal exits with 1.
+- A list that has more genes than were measured is accepted, with a warning that the files may be swapped.
 - Of terms with the same p-value, the smaller comes first, and a child before its parent.
 - If several children could each explain a term, the one that leaves the least surprise is named, and then the higher ranked.
 - A search needs each of its words somewhere in the term's name or id, whatever the case. Filters apply only to the ranking, so an open term shows all its relatives.

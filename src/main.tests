@@ -100,3 +100,10 @@ test "annotations to a term that the vocabulary lacks are pointed out" {
   expect main() == 0
   expect last_screen().contains("Annotations to 1 unknown or obsolete term were skipped.")
 }
+
+test "a list that's longer than the measured genes is questioned" {
+  run_as_written()
+  Fs.files["measured"] = copy "A\nC\n".bytes
+  Stdin.after(1s, "q")
+  expect main() == 0 and last_screen().contains("Are the two files swapped?")
+}

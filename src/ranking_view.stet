@@ -7,6 +7,8 @@ import ./chance
 import ./filter { Filter }
 import ./term_table { Column }
 
+const caution = Style { color: :yellow }
+
 pub fn show(analysis: Analysis, edit browser: Browser) {
   summary(analysis)
   ui.panel(title(analysis, browser), height: :fill, () => ui.with_size((width, _) => {
@@ -83,13 +85,18 @@ fn summary(analysis: Analysis) {
 
   ui.styled_text([
     Run { text: compared, style: Style { bold: true } },
-    Run { text: warning, style: Style { color: :yellow } },
+    Run { text: warning, style: caution },
   ])
+
+  if analysis.all.listed + left_out > analysis.all.total() {
+    question = "Your list has more genes than were measured. Are the two files swapped?"
+    ui.text(question, style: caution)
+  }
 
   unknown = analysis.annotations.unknown_terms.size
   if unknown > 0 {
     terms = unknown.with_noun("unknown or obsolete term", "unknown or obsolete terms")
-    ui.text("Annotations to {terms} were skipped.", style: Style { color: :yellow })
+    ui.text("Annotations to {terms} were skipped.", style: caution)
   }
 
   tested = analysis.scores.size.with_noun("term", "terms")

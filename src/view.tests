@@ -35,6 +35,7 @@ test "the ranking says what was compared, and begins with the most surprising te
   screen = screen_after("")
   expect screen.contains("Your 27 genes among 184 measured (2 more left out as not measured)")
   expect screen.contains("29 terms tested, 11 significant at q ≤ 0.05")
+  expect not screen.contains("swapped") and not screen.contains("skipped")
   expect selection_after("") == "1 DNA damage response 22 41 6.0 1.9e-11"
   expect selection_after(down).starts_with("2 ")
   expect selection_after(end).starts_with("29 ")
