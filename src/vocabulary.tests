@@ -40,3 +40,41 @@ test "a cycle is spelled out" {
 
   panic("the cycle was accepted")
 }
+
+fn Entry.goes_by(self, id: Str) -> Bool { ([@id] + @other_ids).has(id) }
+
+// Whether some way up from this entry is at least so many steps long.
+fn can_climb(entries: [Entry], from: Entry, steps: Int) -> Bool {
+  steps == 0
+    or entries.any(
+      above => from.parent_ids.any(id => above.goes_by(id)) and can_climb(entries, above, steps - 1)
+    )
+}
+
+// The claims only cover a vocabulary that's accepted, so this says which ones are.
+test "a vocabulary of three terms is refused only for a flaw that it has" {
+  parents: List<List<Text>> = [[], ["a"], ["b"], ["c"], ["x"], ["a", "b"], ["c", "x"]]
+  other_ids: List<List<Text>> = [[], ["a"], ["b"], ["x"], ["x", "x"]]
+  entries = [
+    Entry { id: "a", other_ids: other_ids[each(0..5)], parent_ids: parents[each(0..7)] },
+    entry("b", parents[each(0..7)]),
+    entry("c", parents[each(0..7)]),
+  ]
+
+  flaw: Flaw? = {
+    _ = Vocabulary(entries)
+    none
+  } catch e {
+    e
+  }
+
+  match flaw {
+    some(:shared_id(id)) => expect entries.count(other => other.goes_by(id)) > 1
+    some(:unknown_parent(child, parent)) => {
+      expect entries.any(other => other.id == child and other.parent_ids.has(parent))
+      expect not entries.any(other => other.goes_by(parent))
+    }
+    some(:cycle(_)) => expect entries.any(from => can_climb(entries, from, entries.size))
+    none => expect not entries.any(from => can_climb(entries, from, entries.size))
+  }
+}
