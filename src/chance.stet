@@ -2,7 +2,7 @@
 
 // A probability, kept as its natural logarithm. A strong result can be far below 1e-308, where
 // floats would round to 0 and tie.
-pub data Chance { ln: F64 }
+pub data Chance { ln: F64 } where ln.is_finite()
 
 pub const certain = Chance { ln: 0.0 }
 
@@ -78,13 +78,41 @@ fn ln_choose(taken: Size, left: Size) -> F64 {
 
 fn ln_factorial(n: Size) -> F64 { F64(n + 1).ln_gamma() }
 
+// Accepting the best `accepted` of `tests` tests, of which the last has this p-value, gives a false
+// discovery rate of p × tests / accepted. This is its logarithm.
+pub spec fn ln_rate(p: Chance, accepted: Size, tests: Size) -> F64 {
+  p.ln + (F64(tests) / F64(accepted)).ln()
+}
+
+// `q` is the lowest rate of any cutoff that accepts the test at this position, and at most 1.
+pub spec fn is_q_value(q: Chance, ascending: [Chance], at: Size) -> Bool {
+  q.ln <= 0.0
+    and every last in at..ascending.size {
+      q.ln <= ln_rate(ascending[last], last + 1, ascending.size)
+    }
+    and (q.ln == 0.0 or any last in at..ascending.size {
+      q.ln == ln_rate(ascending[last], last + 1, ascending.size)
+    })
+}
+
 // Corrects the p-values of all the tests, given smallest first, by Benjamini and Hochberg's method.
 // Each result, or q-value, is the false discovery rate at which that test would first be accepted.
 pub fn q_values(ascending: [Chance]) -> List<Chance> {
   claim result.size == ascending.size
+  claim every at, q in result { is_q_value(q, ascending, at) }
+  claim every at, q in result {
+    every earlier in result[..at] { earlier.ln <= q.ln }
+  }
 
   var corrected = List.filled(ascending.size, certain), lowest = certain.ln
   for at, p in reverse ascending {
+    invariant corrected.size == ascending.size
+    invariant lowest == if at < ascending.size { corrected[at].ln } else { 0.0 }
+    invariant every done in at..ascending.size { is_q_value(corrected[done], ascending, done) }
+    invariant every i in at..ascending.size {
+      every j in at..i { corrected[j].ln <= corrected[i].ln }
+    }
+
     lowest = min(lowest, p.ln + (F64(ascending.size) / F64(at + 1)).ln())
     corrected[at] = Chance { ln: lowest }
   }

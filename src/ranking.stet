@@ -7,8 +7,15 @@ pub data Score { term: TermIndex, p: Chance, q: Chance }
 
 pub fn Score.is_significant(self) -> Bool { @q.is_small() }
 
-// Takes the counts of each term, and of the whole experiment. Of terms that tie, the smaller comes
-// first, and a child before its parent.
+// The more surprising term comes first. Of terms that tie, the smaller does, and then the later in
+// the vocabulary, which puts a child before its parent.
+pub spec fn comes_before(a: Score, a_counts: Counts, b: Score, b_counts: Counts) -> Bool {
+  if a.p.ln != b.p.ln { return a.p.ln < b.p.ln }
+  (a_size, b_size) = (a_counts.listed + a_counts.unlisted, b_counts.listed + b_counts.unlisted)
+  if a_size != b_size { a_size < b_size } else { a.term > b.term }
+}
+
+// Takes the counts of each term, and of the whole experiment.
 pub fn rank(counts: [Counts], all: Counts) -> List<Score> {
   // Whether a term is tested doesn't depend on how many of its genes are listed.
   claim result.size == counts.count(inside => inside.listed + inside.unlisted > 0)
@@ -20,6 +27,17 @@ pub fn rank(counts: [Counts], all: Counts) -> List<Score> {
   claim every score in result {
     score.term < counts.size
       and identical(score.p, chance.p_value(counts[score.term], all.minus(counts[score.term])))
+  }
+
+  claim every at, later in result {
+    every score in result[..at] {
+      comes_before(score, counts[score.term], later, counts[later.term])
+    }
+  }
+
+  claim every at, score in result { chance.is_q_value(score.q, result.map(each => each.p), at) }
+  claim every at, later in result {
+    every score in result[..at] { score.q.ln <= later.q.ln }
   }
 
   var scores = List<Score>()
