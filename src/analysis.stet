@@ -22,6 +22,12 @@ pub type Analysis {
   pub readonly explanations: List<Explanation> = [],
   places: List<Size?>,
 }
+  claim @members.size == @vocabulary.terms.size and @places.size == @members.size
+  // A term's place leads to its own score, and each score is at its term's place.
+  claim every term, place in @places {
+    place is not some(at) or at < @scores.size and @scores[at].term == term
+  }
+  claim every at, score in @scores { score.term < @places.size and @places[score.term] == at }
 
 pub fn Analysis.new(
   take experiment: Experiment,
@@ -40,7 +46,34 @@ pub fn Analysis.new(
       == if members.counts.listed + members.counts.unlisted > 0 { 1 } else { 0 }
   }
 
-  claim every score in result.scores { score.term < vocabulary.terms.size }
+  // The score that the screen reads for a term comes from that term's own counts.
+  claim every term, members in result.members {
+    match result.score(term) {
+      some(score) => score.term == term
+        and identical(score.p, chance.p_value(members.counts, result.all.minus(members.counts)))
+      none => members.counts.listed + members.counts.unlisted == 0
+    }
+  }
+
+  claim every at, later in result.scores {
+    every score in result.scores[..at] {
+      ranking.comes_before(
+        score,
+        result.members[score.term].counts,
+        later,
+        result.members[later.term].counts,
+      ) and score.q.ln <= later.q.ln
+    }
+  }
+
+  claim every at, score in result.scores {
+    chance.is_q_value(score.q, result.scores.map(each => each.p), at)
+  }
+
+  // The screen names genes and terms from the same inputs that were counted.
+  claim identical(result.experiment, experiment)
+    and identical(result.vocabulary, vocabulary)
+    and identical(result.annotations, annotations)
 
   members = membership.members_by_term(experiment.is_listed, vocabulary, annotations.direct)
   listed = experiment.listed_count()
@@ -48,7 +81,16 @@ pub fn Analysis.new(
   scores = ranking.rank(members.map(under => under.counts), all)
 
   var places = List<Size?>.filled(members.size, none)
-  for place, score in scores { places[score.term] = place }
+  for place, score in scores {
+    invariant places.size == members.size
+    invariant every term, found in places {
+      found is not some(at) or at < place and scores[at].term == term
+    }
+
+    invariant every at in 0..place { places[scores[at].term] == at }
+
+    places[score.term] = place
+  }
 
   // An explanation needs the scores of the term's children, so these come last.
   var analysis = Analysis { experiment, vocabulary, annotations, all, scores, members, places }
@@ -63,6 +105,8 @@ pub fn Analysis.place(self, term: TermIndex) -> Size? { @places[term] }
 pub fn Analysis.score(self, term: TermIndex) -> Score? { @scores[try @place(term)] }
 
 pub fn Analysis.is_significant(self, term: TermIndex) -> Bool {
+  claim result == any score in @scores { score.term == term and score.q.is_small() }
+
   @score(term) is some(score) and score.is_significant()
 }
 

@@ -16,6 +16,8 @@ pub fn Counts.total(self) -> Size { @listed + @unlisted }
 
 // The counts of the genes that remain when some of them are taken out.
 pub fn Counts.minus(self, part: Counts) -> Counts {
+  claim result.listed + part.listed == @listed and result.unlisted + part.unlisted == @unlisted
+
   Counts { listed: @listed - part.listed, unlisted: @unlisted - part.unlisted }
 }
 

@@ -24,6 +24,8 @@ pub fn rank(counts: [Counts], all: Counts) -> List<Score> {
       == if inside.listed + inside.unlisted > 0 { 1 } else { 0 }
   }
 
+  claim result.all_distinct(score => score.term)
+
   claim every score in result {
     score.term < counts.size
       and identical(score.p, chance.p_value(counts[score.term], all.minus(counts[score.term])))
