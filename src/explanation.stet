@@ -21,9 +21,19 @@ pub type Explanation =
 // A child's genes are all among its parent's, so taking them out leaves the genes outside the term
 // as they were.
 pub fn remainder(analysis: Analysis, term: TermIndex, child: TermIndex) -> Remainder {
+  claim result.child == child
+
   inside = analysis.members[term].counts
   counts = inside.minus(analysis.members[child].counts)
   Remainder { child, counts, p: chance.p_value(counts, analysis.all.minus(inside)) }
+}
+
+// The child that leaves the least surprise is preferred, and of two that tie, the higher ranked.
+pub spec fn is_preferred(analysis: Analysis, rest: Remainder, other: Remainder) -> Bool {
+  if rest.p.ln != other.p.ln { return rest.p.ln > other.p.ln }
+  analysis.place(rest.child) is some(place)
+    and analysis.place(other.child) is some(other_place)
+    and place <= other_place
 }
 
 pub fn explain(analysis: Analysis, term: TermIndex) -> Explanation {
@@ -42,18 +52,76 @@ pub fn explain(analysis: Analysis, term: TermIndex) -> Explanation {
     }
   }
 
-  if not analysis.is_significant(term) { return :nothing_to_explain }
-
-  // The child that leaves the least surprise comes first, and of two that tie, the higher ranked.
-  remainders = analysis.in_ranked_order(analysis.vocabulary.terms[term].children)
-    .filter(child => analysis.place(child) is not none)
-    .map(child => remainder(analysis, term, child))
-    .sorted_by(rest => -rest.p.ln)
-  nearest = remainders.first() else return :no_children
-  if remainders.first_where(rest => not rest.p.is_small() and analysis.is_significant(rest.child))
-      is some(rest) {
-    return :one_child(rest)
+  claim (result is :nothing_to_explain) == not analysis.is_significant(term)
+  claim if analysis.is_significant(term) {
+    (result is :no_children) == every child in children { analysis.place(child) is none }
   }
 
+  // The numbers that are shown are those of the child that's named.
+  claim if result is :one_child(rest) | :shared(rest) | :inconclusive(rest) {
+    children.has(rest.child)
+      and analysis.place(rest.child) is not none
+      and identical(rest, remainder(analysis, term, rest.child))
+  }
+
+  // Of the children that could explain the term, the preferred one is named.
+  claim if result is :one_child(rest) {
+    every child in children {
+      if analysis.is_significant(child) and not remainder(analysis, term, child).p.is_small() {
+        is_preferred(analysis, rest, remainder(analysis, term, child))
+      }
+    }
+  }
+
+  // If none could, the one that's named comes nearest of all that were tested.
+  claim if result is :shared(rest) | :inconclusive(rest) {
+    every child in children {
+      analysis.place(child) is none
+        or is_preferred(analysis, rest, remainder(analysis, term, child))
+    }
+  }
+
+  claim if result is :shared(rest) { rest.p.is_small() }
+  claim if result is :inconclusive(rest) { not rest.p.is_small() }
+
+  if not analysis.is_significant(term) { return :nothing_to_explain }
+
+  tested = tested_remainders(analysis, term)
+  nearest = preferred(analysis, tested) else return :no_children
+  explaining = tested.filter(rest => not rest.p.is_small() and analysis.is_significant(rest.child))
+  if preferred(analysis, explaining) is some(rest) { return :one_child(rest) }
+
   if nearest.p.is_small() { :shared(nearest) } else { :inconclusive(nearest) }
+}
+
+// What's left without each child that was tested.
+fn tested_remainders(analysis: Analysis, term: TermIndex) -> List<Remainder> {
+  spec children = analysis.vocabulary.terms[term].children
+  claim every rest in result {
+    children.has(rest.child)
+      and analysis.place(rest.child) is not none
+      and identical(rest, remainder(analysis, term, rest.child))
+  }
+
+  claim every child in children {
+    analysis.place(child) is none or any rest in result { rest.child == child }
+  }
+
+  analysis.vocabulary.terms[term].children
+    .filter(child => analysis.place(child) is not none)
+    .map(child => remainder(analysis, term, child))
+}
+
+fn preferred(analysis: Analysis, remainders: [Remainder]) -> Remainder? {
+  proved require every rest in remainders {
+    rest.child < analysis.members.size and analysis.place(rest.child) is not none
+  }
+
+  claim (result is none) == remainders.is_empty()
+  claim if result is some(best) {
+    (any rest in remainders { identical(rest, best) })
+      and every rest in remainders { is_preferred(analysis, best, rest) }
+  }
+
+  remainders.min_by(rest => (-rest.p.ln, analysis.place(rest.child) else panic("it was tested")))
 }
