@@ -70,6 +70,21 @@ pub fn Analysis.new(
     chance.is_q_value(score.q, result.scores.map(each => each.p), at)
   }
 
+  // The verdict that the screen reads for a term is that term's own.
+  claim result.explanations.size == vocabulary.terms.size
+  claim every term, verdict in result.explanations {
+    identical(verdict, explanation.explain(result, term))
+  }
+
+  claim every term, verdict in result.explanations {
+    if verdict is :one_child(rest) {
+      vocabulary.terms[term].children.has(rest.child)
+        and result.is_significant(term)
+        and result.is_significant(rest.child)
+        and not explanation.remainder(result, term, rest.child).p.is_small()
+    }
+  }
+
   // The screen names genes and terms from the same inputs that were counted.
   claim identical(result.experiment, experiment)
     and identical(result.vocabulary, vocabulary)
