@@ -23,6 +23,10 @@ pub type Analysis {
   places: List<Size?>,
 }
   claim @members.size == @vocabulary.terms.size and @places.size == @members.size
+  claim @annotations.direct.size == @members.size
+  claim every term, members in @members {
+    membership.is_right(members, @experiment.is_listed, @vocabulary, @annotations.direct, term)
+  }
   // A term's place leads to its own score, and each score is at its term's place.
   claim every term, place in @places {
     place is not some(at) or at < @scores.size and @scores[at].term == term
@@ -66,6 +70,16 @@ pub fn Analysis.new(
     }
   }
 
+  // Of a child and its parent that tie, the child comes first.
+  claim every term, parent in vocabulary.terms {
+    every child in parent.children {
+      if result.place(child) is some(at) {
+        result.place(term) is some(parent_at)
+          and (result.scores[at].p.ln != result.scores[parent_at].p.ln or at < parent_at)
+      }
+    }
+  }
+
   claim every at, score in result.scores {
     chance.is_q_value(score.q, result.scores.map(each => each.p), at)
   }
@@ -91,6 +105,15 @@ pub fn Analysis.new(
     and identical(result.annotations, annotations)
 
   members = membership.members_by_term(experiment.is_listed, vocabulary, annotations.direct)
+  prove every term, parent in vocabulary.terms {
+    every child in parent.children {
+      members[child].counts.listed <= members[term].counts.listed
+        and members[child].counts.unlisted <= members[term].counts.unlisted
+    }
+  } by {
+    membership.splits_at_child(experiment.is_listed, vocabulary, annotations.direct, term, child)
+  }
+
   listed = experiment.listed_count()
   all = Counts { listed, unlisted: experiment.measured.size - listed }
   scores = ranking.rank(members.map(under => under.counts), all)

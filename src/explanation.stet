@@ -1,6 +1,7 @@
 // Decides whether one child explains why a term is significant.
 import ./analysis { Analysis }
 import ./chance { Chance, Counts }
+import ./membership
 import ./vocabulary { TermIndex }
 
 // What's left of a term when one child's genes are taken out of the experiment. `p` is uncorrected.
@@ -21,7 +22,25 @@ pub type Explanation =
 // A child's genes are all among its parent's, so taking them out leaves the genes outside the term
 // as they were.
 pub fn remainder(analysis: Analysis, term: TermIndex, child: TermIndex) -> Remainder {
+  spec is_listed = analysis.experiment.is_listed
+  spec vocabulary = analysis.vocabulary
+  spec direct = analysis.annotations.direct
   claim result.child == child
+
+  // What's left is exactly the term's genes that aren't the child's.
+  claim if vocabulary.terms[term].children.has(child) {
+    result.counts.listed
+        == membership.count_without(is_listed, vocabulary, direct, term, child, true)
+      and result.counts.unlisted
+        == membership.count_without(is_listed, vocabulary, direct, term, child, false)
+  } by {
+    membership.splits_at_child(is_listed, vocabulary, direct, term, child)
+  }
+
+  claim identical(
+    result.p,
+    chance.p_value(result.counts, analysis.all.minus(analysis.members[term].counts)),
+  )
 
   inside = analysis.members[term].counts
   counts = inside.minus(analysis.members[child].counts)

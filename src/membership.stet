@@ -1,7 +1,7 @@
 // Works out which genes are under each term.
 import ./chance { Counts }
 import ./experiment { Gene }
-import ./vocabulary { Vocabulary }
+import ./vocabulary { TermIndex, Vocabulary }
 
 part proofs/membership
 
@@ -36,6 +36,40 @@ pub spec fn count_under(
   )
 }
 
+// The same, for the genes that are under this term but not under this child.
+pub spec fn count_without(
+  is_listed: [Bool],
+  vocabulary: Vocabulary,
+  direct: [List<Gene>],
+  term: Int,
+  child: Int,
+  wanted: Bool,
+) -> Int {
+  range_list(0, is_listed.size).count(
+    gene => 0 <= gene < min(is_listed.size, 1 << 56)
+      and is_under(vocabulary, direct, term, gene)
+      and not is_under(vocabulary, direct, child, gene)
+      and is_listed[gene] == wanted
+  )
+}
+
+// A term has all the genes of each child, so its counts are the child's and the rest's together.
+pub proof fn splits_at_child(
+  is_listed: [Bool],
+  vocabulary: Vocabulary,
+  direct: [List<Gene>],
+  term: TermIndex,
+  child: TermIndex,
+) {
+  require direct.size == vocabulary.terms.size, term < direct.size
+  require vocabulary.terms[term].children.has(child)
+  claim every wanted: Bool {
+    count_under(is_listed, vocabulary, direct, term, wanted)
+      == count_under(is_listed, vocabulary, direct, child, wanted)
+        + count_without(is_listed, vocabulary, direct, term, child, wanted)
+  }
+}
+
 // The members are exactly the genes under the term, and each is listed and counted once.
 pub spec fn is_right(
   members: Members,
@@ -61,7 +95,7 @@ pub fn members_by_term(
   vocabulary: Vocabulary,
   direct: [List<Gene>],
 ) -> List<Members> {
-  claim result.size == vocabulary.terms.size
+  claim result.size == vocabulary.terms.size and direct.size == result.size
   claim every term, members in result { is_right(members, is_listed, vocabulary, direct, term) }
 
   var by_term = List<Members>()
