@@ -36,10 +36,19 @@ pub type Browser {
   pub sheet: Sheet? = none,
 }
 
-pub fn Browser.new(analysis: Analysis) -> Browser { Browser { rows: Filter {}.rows(analysis) } }
+pub fn Browser.new(analysis: Analysis) -> Browser {
+  claim result.filter == Filter {} and result.rows == analysis.scores.map(score => score.term)
+
+  Browser { rows: Filter {}.rows(analysis) }
+}
 
 // The selected term stays selected if it passes the new filter.
 pub fn Browser.set_filter(edit self, analysis: Analysis, take filter: Filter) {
+  claim @filter == filter and @rows == filter.rows(analysis)
+  claim if (old @rows).get(old @selected) is some(term) and @rows.has(term) {
+    @rows.get(@selected) == term
+  }
+
   rows = filter.rows(analysis)
   @selected = if @rows.get(@selected) is some(term) { rows.find(term) else 0 } else { 0 }
   (@filter, @rows) = (filter, rows)
