@@ -19,13 +19,30 @@ type Annotation { gene: Str, gene_id: Str? = none, term_id: Str, is_negated: Boo
 const min_gaf_columns = 15
 
 pub fn Annotations.new(vocabulary: Vocabulary) -> Annotations {
+  claim result.direct.size == vocabulary.terms.size
+  claim every genes in result.direct { genes.is_empty() }
+
   Annotations { direct: vocabulary.terms.map(_ => List<Gene>()) }
 }
 
 // Takes one line at a time, since a GAF file can have hundreds of megabytes.
 pub fn Annotations.add_line(edit self, line: [u8], experiment: Experiment, vocabulary: Vocabulary) {
+  // A line gives the gene that it names to the term that it names, and changes no other term.
+  claim @direct.size == (old @direct).size
+  claim every term, genes in @direct {
+    if not is_skipped(line)
+        and parse(line) is some(annotation)
+        and not annotation.is_negated
+        and vocabulary.find(annotation.term_id) == term
+        and annotation.measured_gene(experiment) is some(gene) {
+      genes == (old @direct)[term] + [gene]
+    } else {
+      genes == (old @direct)[term]
+    }
+  }
+
   @lines_read += 1
-  if line.trim().is_empty() or line.starts_with("!") or line.starts_with("#") { return }
+  if is_skipped(line) { return }
   annotation = parse(line) else fail BadLine {
     number: @lines_read,
     problem: "expected a gene, a tab and a term's id, or the columns of a GAF file, in UTF-8",
@@ -40,7 +57,22 @@ pub fn Annotations.add_line(edit self, line: [u8], experiment: Experiment, vocab
 }
 
 fn Annotation.measured_gene(self, experiment: Experiment) -> Gene? {
+  claim match result {
+    some(gene) => gene < experiment.measured.size
+      and if experiment.measured.has(@gene) {
+        experiment.name(gene) == @gene
+      } else {
+        @gene_id == experiment.name(gene)
+      }
+    none => not experiment.measured.has(@gene)
+      and (@gene_id is not some(id) or not experiment.measured.has(id))
+  }
+
   experiment.find(@gene) else experiment.find(try @gene_id)
+}
+
+fn is_skipped(line: [u8]) -> Bool {
+  line.trim().is_empty() or line.starts_with("!") or line.starts_with("#")
 }
 
 fn parse(line: [u8]) -> Annotation? {
