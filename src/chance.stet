@@ -1,4 +1,5 @@
 // How surprising a term's share of the listed genes is, alone and among many tests.
+import ./wide { Wide }
 
 // A probability, kept as its natural logarithm. A strong result can be far below 1e-308, where
 // floats would round to 0 and tie.
@@ -42,43 +43,47 @@ pub fn Chance.text(self) -> Text {
 
 // The chance that a list of the same size, drawn at random from all these genes, would have at
 // least as many inside. This is a one-sided Fisher's exact test.
+//
+// Different counts can be equally likely, and rounding mustn't decide which is ranked first. So the
+// odds are worked out with digits to spare, and rounded once.
 pub fn p_value(inside: Counts, outside: Counts) -> Chance {
   if inside.listed == 0 or outside.unlisted == 0 { return certain }
-  if inside.listed * outside.unlisted >= inside.unlisted * outside.listed {
-    return Chance { ln: ln_tail(inside, outside) }
+
+  (as_many, fewer) = (tail(inside, outside, from: 1.0), tail(outside, inside, from: 0.0))
+  (fraction, exponent) = fewer.sum.over(as_many.sum).high.frexp()
+  doublings = exponent + fewer.doublings - as_many.doublings
+
+  // The chance is 1 / (1 + odds), where the odds against may be too large for a float.
+  if doublings > 1000 {
+    return Chance { ln: -fraction.ln() - F64(doublings) * 2.0.ln() }
   }
 
-  // There are fewer inside than expected, so the short tail is the other one: that of having more
-  // outside.
-  more_outside = Counts { listed: outside.listed + 1, unlisted: outside.unlisted - 1 }
-  fewer_inside = Counts { listed: inside.listed - 1, unlisted: inside.unlisted + 1 }
-  Chance { ln: (-ln_tail(more_outside, fewer_inside).exp()).log1p() }
+  Chance { ln: -fraction.ldexp(doublings).log1p() }
 }
 
-// Adds up the hypergeometric distribution from `inside.listed` upward. That has to be at or past
-// its peak, so that no step is larger than the first and the sum can't overflow.
-fn ln_tail(inside: Counts, outside: Counts) -> F64 {
-  ln_first = ln_choose(inside.listed, inside.unlisted)
-    + ln_choose(outside.listed, outside.unlisted)
-    - ln_choose(inside.listed + outside.listed, inside.unlisted + outside.unlisted)
-  var sum = 1.0, step = 1.0
+// The number sum × 2^doublings.
+type Tail { sum: Wide, doublings: Int }
+
+// Adds up the lists that have more inside than this one, as a multiple of those that have just as
+// many, starting from a given sum.
+fn tail(inside: Counts, outside: Counts, from: F64) -> Tail {
+  var sum = Wide(from), step = Wide(1.0), doublings = 0
   for moved in 0..min(inside.unlisted, outside.listed) {
-    step *= F64(inside.unlisted - moved) * F64(outside.listed - moved)
-    step /= F64(inside.listed + moved + 1) * F64(outside.unlisted + moved + 1)
+    step = step.times(F64(inside.unlisted - moved) * F64(outside.listed - moved))
+      .over(Wide(F64(inside.listed + moved + 1) * F64(outside.unlisted + moved + 1)))
 
-    // The steps only shrink, so once one is too small to count, so are the rest.
-    if sum + step == sum { break }
-    sum += step
+    // The steps rise to one peak, so once one is too small to count, so are the rest.
+    if step.high < sum.high * 1e-30 { break }
+    sum = sum.plus(step)
+
+    if sum.high > 1e75 {
+      shrink = 1.0.ldexp(-250)
+      (sum, step, doublings) = (sum.times(shrink), step.times(shrink), doublings + 250)
+    }
   }
 
-  ln_first + sum.ln()
+  Tail { sum, doublings }
 }
-
-fn ln_choose(taken: Size, left: Size) -> F64 {
-  ln_factorial(taken + left) - ln_factorial(taken) - ln_factorial(left)
-}
-
-fn ln_factorial(n: Size) -> F64 { F64(n + 1).ln_gamma() }
 
 // Accepting the best `accepted` of `tests` tests, of which the last has this p-value, gives a false
 // discovery rate of p × tests / accepted. This is its logarithm.

@@ -29,6 +29,41 @@ test "a p-value is the share of all possible lists that do at least as well" {
   }
 }
 
+// Rounding used to tell these apart, and so decided which term came first.
+test "different counts that are equally likely have the very same p-value" {
+  expect p_of(1, 2, 4, 12) == p_of(2, 5, 4, 12)
+  expect p_of(1, 5, 13, 40) == p_of(2, 9, 13, 40)
+  expect p_of(60, 100, 10_000, 20_000) == p_of(9_960, 19_900, 10_000, 20_000)
+  for hits in [1, 2, 50, 5_000] {
+    expect p_of(hits, 2 * hits - 1, 10_000, 20_000) == chance(0.5)
+  }
+}
+
+fn choose(n: Int, k: Int) -> Int {
+  if k == 0 { 1 } else { choose(n - 1, k - 1) * n / k }
+}
+
+test "in every experiment of up to 24 genes, p-values are in the same order as the exact counts" {
+  for measured in 1..=24 {
+    for listed in 0..=measured {
+      var scored = List<(Int, Chance)>()
+      for size in 0..=measured {
+        var lists = 0
+        for hits in reverse max(size + listed - measured, 0)..=min(size, listed) {
+          lists += choose(size, hits) * choose(measured - size, listed - hits)
+          scored.push((lists, p_of(hits, size, listed, measured)))
+        }
+      }
+
+      scored.sort_by(((lists, _)) => lists)
+      for at in 1..scored.size {
+        ((fewer, p), (more, next_p)) = (scored[at - 1], scored[at])
+        expect if fewer == more { p == next_p } else { p.ln < next_p.ln }
+      }
+    }
+  }
+}
+
 // The logarithms come from exact sums of Python's whole numbers.
 test "p-values are right at the size of a genome, however small they get" {
   cases = [

@@ -81,3 +81,9 @@ test "of terms that tie, the narrower comes first" {
   scores = rank([small, small, large], Counts { listed: 1, unlisted: 9 })
   expect scores.map(score => score.term) == [1, 0, 2]
 }
+
+test "terms tie whenever they're equally likely, though their counts differ" {
+  // Half the genes are listed, so each of these has a p-value of exactly a half.
+  counts = [0, 1, 2, 3].map(unlisted => Counts { listed: unlisted + 1, unlisted })
+  expect rank(counts, Counts { listed: 92, unlisted: 92 }).map(score => score.term) == [0, 1, 2, 3]
+}
