@@ -1,94 +1,121 @@
-// Compares the analysis with a slow model that works on names, straight from the spec's words.
-import ./vocabulary { Entry }
+// Compares the analysis with the slow model.
+import ./chance { Chance }
+import ./model { Fraction, Kind, Model, Verdict, World }
 
 type Term = Int where 0 <= it < 6
 type GeneNumber = Int where 0 <= it < 12
 
 // The larger term of each link is under the smaller.
-data World {
+data SmallWorld {
   links: List<(Term, Term)>,
   given: List<(GeneNumber, Term)>,
   measured: List<GeneNumber>,
   listed: List<GeneNumber>,
 }
 
-fn World.parents(self, term: Int) -> List<Int> {
-  @links.filter_map(((a, b)) => if a != b and max(a, b) == term { min(a, b) } else { none })
-}
-
-fn World.analyze(self) -> Analysis {
-  experiment = Experiment(@listed.map(gene => "g{gene}"), @measured.map(gene => "g{gene}"))
-  vocabulary = Vocabulary(List.filled_by(6, at => Entry {
-    id: "t{5 - at}",
-    parent_ids: @parents(5 - at).map(parent => "t{parent}"),
-  }))
-
-  var annotations = Annotations(vocabulary)
-  for (gene, term) in @given {
-    annotations.add_line("g{gene}\tt{term}", experiment, vocabulary)
+fn SmallWorld.world(self) -> World {
+  World {
+    parents: List.filled_by(
+      6,
+      term => @links.filter_map(((a, b)) => if a != b and max(a, b) == term {
+        Int(min(a, b))
+      } else {
+        none
+      }),
+    ),
+    given: @given.map(((gene, term)) => (Int(gene), Int(term))),
+    measured: @measured.map(gene => Int(gene)),
+    listed: @listed.map(gene => Int(gene)),
   }
-
-  Analysis(experiment, vocabulary, annotations)
 }
 
-fn World.leads_to(self, from: Int, term: Int) -> Bool {
-  from == term or Set.of(@parents(from)).any(parent => @leads_to(parent, term))
+// The model's number for a term.
+fn Analysis.number(self, term: TermIndex) -> Int {
+  @vocabulary.terms[term].id.trim_prefix("t").to_int() else panic("an id is a t and a number")
 }
 
-fn World.genes_under(self, term: Int) -> Set<GeneNumber> {
-  Set.of(@measured)
-    .filter(gene => @given.any(((named, given)) => named == gene and @leads_to(given, term)))
-}
+fn is_near(found: Chance, exact: Fraction) -> Bool { (found.ln - exact.value().ln()).abs() < 1e-12 }
 
-fn choose(n: Int, k: Int) -> Int {
-  if k < 0 or k > n { 0 } else if k == 0 { 1 } else { choose(n - 1, k - 1) * n / k }
-}
-
-fn World.p_value(self, term: Int) -> F64 {
-  (genes, measured) = (@genes_under(term), Set.of(@measured))
-  listed = measured.count(gene => @listed.has(gene))
-  var ways = 0
-  for hits in genes.count(gene => @listed.has(gene))..=listed {
-    ways += choose(genes.size, hits) * choose(measured.size - genes.size, listed - hits)
-  }
-
-  F64(ways) / F64(choose(measured.size, listed))
-}
-
-test "genes, scores and order agree with the model" (world: World) {
-  analysis = world.analyze()
-  tested = [0, 1, 2, 3, 4, 5].filter(term => not world.genes_under(term).is_empty())
-  ps = tested.map(term => world.p_value(term))
-  expect analysis.scores.size == tested.size
+// Returns the model's verdict on each term.
+fn expect_agreement(world: World) -> List<Verdict> {
+  (analysis, slow) = (world.analyze(), Model(world))
+  ranked = analysis.scores.map(score => analysis.number(score.term))
+  expect ranked.sorted() == slow.tested()
   expect analysis.scores.map(score => score.p.ln).is_sorted()
   expect analysis.scores.map(score => score.q.ln).is_sorted()
+  expect_order(slow, ranked)
 
-  for term in 0..6 {
+  List.filled_by(world.parents.size, term => {
     index = analysis.vocabulary.find("t{term}") else panic("every term is in the vocabulary")
     names = analysis.members[index].genes.map(gene => "{analysis.experiment.name(gene)}")
-    expect names == world.genes_under(term).map(gene => "g{gene}").sorted()
-    expect (analysis.score(index) is not none) == tested.has(term)
-
-    score = analysis.score(index) else continue
-    p = world.p_value(term)
-    var q = 1.0
-    for cutoff in ps.filter(other => other >= p) {
-      q = min(q, cutoff * F64(ps.size) / F64(ps.count(other => other <= cutoff)))
+    expect names == slow.genes[term].map(gene => "g{gene}").sorted()
+    expect analysis.place(index) == ranked.find(term)
+    expect (analysis.score(index) is not none) == ranked.has(term)
+    expect analysis.is_significant(index) == slow.is_significant(term)
+    if analysis.score(index) is some(score) {
+      expect is_near(score.p, slow.ps[term]) and is_near(score.q, slow.q_value(term))
     }
 
-    expect (score.p.ln.exp() - p).abs() < 1e-12 and (score.q.ln.exp() - q).abs() < 1e-12
+    verdict = slow.verdict(term, ranked)
+    expect_verdict(analysis, index, slow, verdict)
+    verdict
+  })
+}
+
+fn expect_order(slow: Model, ranked: [Int]) {
+  for at, later in ranked {
+    for term in ranked[..at] {
+      if slow.ps[term].is_below(slow.ps[later]) { continue }
+      expect slow.ps[term] == slow.ps[later] and slow.genes[term].size <= slow.genes[later].size
+      expect not slow.world.leads_to(later, term)
+    }
   }
 }
 
-test "unmeasured genes and repeated lines change no score" (world: World, extra: List<Term>) {
-  unmeasured =
-    List<GeneNumber>.filled_by(12, gene => gene).filter(gene => not world.measured.has(gene))
-  noisy = World {
-    links: world.links,
-    given: world.given + world.given + unmeasured.flat_map(gene => extra.map(term => (gene, term))),
-    measured: world.measured + world.measured,
-    listed: unmeasured + world.listed + world.listed,
+fn expect_verdict(analysis: Analysis, index: TermIndex, slow: Model, verdict: Verdict) {
+  (kind, named): (Kind, explanation.Remainder?) = match analysis.explanations[index] {
+    :nothing_to_explain => (:nothing_to_explain, none)
+    :no_children => (:no_children, none)
+    :one_child(rest) => (:one_child, rest)
+    :shared(rest) => (:shared, rest)
+    :inconclusive(rest) => (:inconclusive, rest)
   }
 
-  expect noisy.analyze().scores == world.analyze().scores
+  expect kind == verdict.kind and analysis.is_explained(index) == (kind is :one_child)
+  rest = named else return
+  (term, child) = (analysis.number(index), analysis.number(rest.child))
+  left = slow.genes[term].difference(slow.genes[child])
+  expect child == verdict.children[0] and is_near(rest.p, slow.p_without(term, child))
+  expect rest.counts.total() == left.size
+  expect rest.counts.listed == left.count(gene => slow.world.listed.has(gene))
+}
+
+test "a small experiment agrees with the model" (small: SmallWorld) {
+  _ = expect_agreement(small.world())
+}
+
+test "a larger experiment agrees with the model" (seed: u64) {
+  _ = expect_agreement(model.large_world(seed))
+}
+
+test "the larger experiments reach every verdict, and a choice among children" {
+  var verdicts = List<Verdict>()
+  for seed in u64(0)..200 { verdicts.extend(expect_agreement(model.large_world(seed))) }
+  for kind in Kind.all { expect verdicts.count(verdict => verdict.kind == kind) >= 5 }
+  for kind in [Kind.one_child, :shared, :inconclusive] {
+    expect verdicts.any(verdict => verdict.kind == kind and verdict.children.size > 1)
+  }
+}
+
+test "unmeasured genes and repeated lines change no score" (small: SmallWorld, extra: List<Term>) {
+  unmeasured =
+    List<GeneNumber>.filled_by(12, gene => gene).filter(gene => not small.measured.has(gene))
+  noisy = SmallWorld {
+    links: small.links,
+    given: small.given + small.given + unmeasured.flat_map(gene => extra.map(term => (gene, term))),
+    measured: small.measured + small.measured,
+    listed: unmeasured + small.listed + small.listed,
+  }
+
+  expect noisy.world().analyze().scores == small.world().analyze().scores
 }

@@ -1,0 +1,144 @@
+// Made-up experiments, and a slow model of their results for other tests to use. The model works on
+// sets and exact fractions, straight from the words of the spec and the notes.
+import random
+import ./analysis { Analysis }
+import ./annotations { Annotations }
+import ./experiment { Experiment }
+import ./obo
+import ./vocabulary { Vocabulary }
+
+// Terms and genes are numbers here, and go by names such as t3 and g7 in the analysis.
+pub data World {
+  // For each term, its parents, which have lower numbers.
+  parents: List<List<Int>>,
+  // A gene and a term.
+  given: List<(Int, Int)>,
+  measured: List<Int>,
+  listed: List<Int>,
+}
+
+// Has 16 terms and 56 genes. Most of the genes of a few terms are listed, so that there are results
+// to explain.
+pub fn large_world(seed: u64) -> World {
+  var rng = random.new(seed)
+  parents =
+    List.filled_by(16, term => List.filled_by(min(term, rng.below(4)), _ => rng.below(term)))
+  var given = List<(Int, Int)>(), listed = List.filled_by(3, _ => rng.below(56))
+  for term in 0..parents.size {
+    is_planted = rng.chance(0.25)
+    for _ in 0..rng.below(7) {
+      gene = if is_planted { rng.below(14) } else { rng.below(56) }
+      given.push((gene, term))
+      if is_planted and rng.chance(0.9) { listed.push(gene) }
+    }
+  }
+
+  measured = List.filled_by(56, gene => gene).filter(_ => rng.chance(0.9))
+  World { parents, given, measured, listed }
+}
+
+// Runs the real code, on a vocabulary in which each child comes before its parents.
+pub fn World.analyze(self) -> Analysis {
+  experiment = Experiment(@listed.map(gene => "g{gene}"), @measured.map(gene => "g{gene}"))
+  var file = ""
+  for term, parents in reverse @parents {
+    file.add("[Term]\nid: t{term}\n")
+    for parent in parents { file.add("is_a: t{parent}\n") }
+  }
+
+  vocabulary = Vocabulary(obo.parse(file))
+  var annotations = Annotations(vocabulary)
+  for (gene, term) in @given {
+    annotations.add_line("g{gene}\tt{term}", experiment, vocabulary)
+  }
+
+  Analysis(experiment, vocabulary, annotations)
+}
+
+pub data Fraction { top: Int, bottom: Int }
+
+pub fn Fraction.is_below(self, other: Fraction) -> Bool {
+  i128(@top) * i128(other.bottom) < i128(other.top) * i128(@bottom)
+}
+
+pub fn Fraction.is_small(self) -> Bool { not Fraction { top: 1, bottom: 20 }.is_below(self) }
+
+pub fn Fraction.value(self) -> F64 { F64(@top) / F64(@bottom) }
+
+// These lists have an item for each term.
+pub data Model { world: World, genes: List<Set<Int>>, ps: List<Fraction> }
+
+pub fn Model.new(world: World) -> Model {
+  genes = List.filled_by(world.parents.size, term => world.genes_under(term))
+  Model { world, genes, ps: genes.map(under => world.p_value(under, Set.of(world.measured))) }
+}
+
+pub fn World.leads_to(self, from: Int, term: Int) -> Bool {
+  from == term or Set.of(@parents[from]).any(parent => @leads_to(parent, term))
+}
+
+fn World.genes_under(self, term: Int) -> Set<Int> {
+  Set.of(@measured)
+    .filter(gene => @given.any(((named, given)) => named == gene and @leads_to(given, term)))
+}
+
+fn choose(n: Int, k: Int) -> Int {
+  if k < 0 or k > n { 0 } else if k == 0 { 1 } else { choose(n - 1, k - 1) * n / k }
+}
+
+fn World.p_value(self, genes: Set<Int>, among: Set<Int>) -> Fraction {
+  listed = among.count(gene => @listed.has(gene))
+  var ways = 0
+  for hits in genes.count(gene => @listed.has(gene))..=listed {
+    ways += choose(genes.size, hits) * choose(among.size - genes.size, listed - hits)
+  }
+
+  Fraction { top: ways, bottom: choose(among.size, listed) }
+}
+
+pub fn Model.tested(self) -> List<Int> {
+  List.filled_by(@genes.size, term => term).filter(term => not @genes[term].is_empty())
+}
+
+pub fn Model.q_value(self, term: Int) -> Fraction {
+  ps = @tested().map(other => @ps[other])
+  var q = Fraction { top: 1, bottom: 1 }
+  for cutoff in ps.filter(p => not p.is_below(@ps[term])) {
+    accepted = ps.count(p => not cutoff.is_below(p))
+    rate = Fraction { top: cutoff.top * ps.size, bottom: cutoff.bottom * accepted }
+    if rate.is_below(q) { q = rate }
+  }
+
+  q
+}
+
+pub fn Model.is_significant(self, term: Int) -> Bool {
+  not @genes[term].is_empty() and @q_value(term).is_small()
+}
+
+// The term's p-value in an experiment that never measured the child's genes.
+pub fn Model.p_without(self, term: Int, child: Int) -> Fraction {
+  taken_out = @genes[child]
+  @world.p_value(@genes[term].difference(taken_out), Set.of(@world.measured).difference(taken_out))
+}
+
+pub type Kind = nothing_to_explain | no_children | one_child | shared | inconclusive
+
+// The first of `children` is the one to name, and the rest are those that it's preferred to.
+pub data Verdict { kind: Kind, children: List<Int> = [] }
+
+// The rules leave some of the ranking's order open, so this is told what it is.
+pub fn Model.verdict(self, term: Int, ranking: [Int]) -> Verdict {
+  if not @is_significant(term) { return Verdict { kind: :nothing_to_explain } }
+
+  var children = ranking.filter(child => @world.parents[child].has(term))
+  if children.is_empty() { return Verdict { kind: :no_children } }
+
+  children.sort_with((a, b) => @p_without(term, b).is_below(@p_without(term, a)))
+  explaining =
+    children.filter(child => @is_significant(child) and not @p_without(term, child).is_small())
+  if not explaining.is_empty() { return Verdict { kind: :one_child, children: explaining } }
+
+  is_shared = children.all(child => @p_without(term, child).is_small())
+  Verdict { kind: if is_shared { :shared } else { :inconclusive }, children }
+}
