@@ -1,6 +1,9 @@
 // A Session runs the view on the sample experiment, with no terminal.
 import extra/tui { Frame }
+import ./explanation { Explanation }
+import ./model
 import ./sample
+import ./term_table
 
 const down = "\x1b[B"
 const escape = "\x1b"
@@ -11,7 +14,10 @@ fn render(edit session: ui.Session, analysis: Analysis, edit browser: Browser) -
 }
 
 fn frame_after(keys: Str, size: (Int, Int) = (80, 24)) -> Frame {
-  analysis = sample.analyze()
+  frame_of(sample.analyze(), keys, size)
+}
+
+fn frame_of(analysis: Analysis, keys: Str, size: (Int, Int)) -> Frame {
   var browser = Browser(analysis), session = ui.Session.new(size)
   session.send_keys(keys, uses_alt: false)
   render(edit session, analysis, edit browser)
@@ -136,6 +142,81 @@ test "whatever keys and clicks came before, each row reads as it does with no fi
   }
 }
 
+// The claims end at the analysis and the list of rows, and the next two tests go on from there to
+// the screen.
+test "under any filter, the screen has the rows that pass, each with its own numbers" (seed: u64) {
+  analysis = model.large_world(seed).analyze()
+  (only_significant, hides_explained) = (each(false, true), each(false, true))
+  search = each("", "1")
+
+  var expected = List<Text>()
+  for place, score in analysis.scores {
+    (id, counts) = (analysis.vocabulary.terms[score.term].id, analysis.members[score.term].counts)
+    is_explained = analysis.explanations[score.term] is :one_child(_)
+    if only_significant and not score.q.is_small() { continue }
+    if hides_explained and is_explained or not id.contains(search) { continue }
+
+    mean = F64(counts.total() * analysis.all.listed) / F64(analysis.experiment.measured.size)
+    name = if is_explained { "↓ {id}" } else { id }
+    numbers = "{counts.listed} {counts.total()} {term_table.amount_text(mean)}"
+    expected.push("{place + 1} {id} {name} {numbers} {score.p.text()} {score.q.text()}")
+  }
+
+  keys = "{"s".repeat(Int(only_significant))}{"e".repeat(Int(hides_explained))}/{search}\r"
+  lines = frame_of(analysis, keys, (120, 30)).text().lines().map(line => words_of(line))
+  expect lines.filter(line => line.bytes.first() is some('0'..='9') and not line.contains("tested"))
+    == expected
+  expect lines.any(line => line.starts_with("{analysis.scores.size} term"))
+}
+
+test "an open term gives its own score, verdict and genes" {
+  // This experiment has every verdict.
+  analysis = model.large_world(21).analyze()
+  for place, score in analysis.scores {
+    screen = words_of(frame_of(analysis, "{down.repeat(place)}\r", (200, 70)).text())
+    expect screen.starts_with("{analysis.vocabulary.name(score.term)} ")
+    expect screen.contains(
+      "{if score.q.is_small() { "Significant" } else { "Not significant" }}: p = {score.p.text()}, and q = {score.q.text()} after allowing for {analysis.scores.size} tests."
+    )
+    expect screen.contains(verdict_sentences(analysis, analysis.explanations[score.term]))
+
+    names = analysis.members[score.term].genes.map(gene => {
+      "{if analysis.experiment.is_listed[gene] { "●" } else { "" }}{analysis.experiment.name(gene)}"
+    })
+
+    expect genes_on(screen).sorted() == names.sorted()
+  }
+}
+
+// The model's genes are a g and a number. Hers keep their mark.
+fn genes_on(screen: Str) -> List<Text> {
+  screen.replace("● g", "●g")
+    .words()
+    .map(word => "{word}")
+    .filter(word => word.trim_prefix("●").strip_prefix("g")?.to_int() is not none)
+}
+
+fn verdict_sentences(analysis: Analysis, verdict: Explanation) -> Text {
+  rest = match verdict {
+    :nothing_to_explain => return "There's no significant result for a child to explain."
+    :no_children => return "No child explains this. The term has no child with measured genes."
+    :one_child(rest) | :shared(rest) | :inconclusive(rest) => rest
+  }
+
+  (child, genes) = (analysis.vocabulary.name(rest.child), rest.counts.total())
+  left = if genes == 0 {
+    "no genes are left"
+  } else {
+    "you have {rest.counts.listed} of the {genes.with_noun("gene", "genes")} left (p = {rest.p.text()})"
+  }
+
+  match verdict {
+    :one_child(_) => "One child explains this: {child}. Without it, {left}."
+    :shared(_) => "No one child explains this. Even without {child}, which comes nearest, {left}."
+    else => "No one child explains this. Without {child}, {left}, but that child isn't significant"
+  }
+}
+
 test "i names the genes that were left out, and those that have no term" {
   screen = screen_after("i")
   expect screen.contains("Your genes that weren't measured: 2, left out DMC1 FDXR")
@@ -143,6 +224,14 @@ test "i names the genes that were left out, and those that have no term" {
   expect screen.contains("All measured genes that have no term: 5, still counted")
   expect screen.contains("Terms that have no measured gene: 1, not tested")
   expect screen.contains("unknown or obsolete: none")
+}
+
+test "i names every gene that was left out, however many lines that takes" {
+  listed = List.filled_by(20, gene => gene)
+  world = model.World { parents: [[]], given: [(0, 0)], measured: [0, 20], listed }
+  names = listed[1..].map(gene => "g{gene}").join(" ")
+  expect words_of(frame_of(world.analyze(), "i", (80, 24)).text())
+    .contains("weren't measured: 19, left out {names} Your genes that have no term: none")
 }
 
 test "the help closes onto the screen that it covered" {
