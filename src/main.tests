@@ -66,8 +66,9 @@ test "it says so if there's no terminal" {
 }
 
 test "a missing file is named" {
-  _ = Fs.files.swap_remove("measured")
-  expect complaint("list", "A") == "genes-share: measured: no such file or folder"
+  file = each("measured", "terms", "functions")
+  _ = Fs.files.swap_remove(file)
+  expect complaint("list", "A") == "genes-share: {file}: no such file or folder"
 }
 
 test "a bad line is reported with its file and its number" {
@@ -86,6 +87,8 @@ test "a vocabulary that can't be used is refused" {
   expect complaint("terms", "[Term]") == "genes-share: terms, line 1: this term has no id"
   expect complaint("terms", "[Term]\nid: a\nis_a: b")
     == "genes-share: terms: a is under b, which is missing or obsolete"
+  expect complaint("terms", "[Term]\nid: a\n[Term]\nid: b\nalt_id: a")
+    == "genes-share: terms: two terms have the id a"
 }
 
 test "annotations that can't be used are refused" {
@@ -106,4 +109,15 @@ test "a list that's longer than the measured genes is questioned" {
   Fs.files["measured"] = copy "A\nC\n".bytes
   Stdin.after(1s, "q")
   expect main() == 0 and last_screen().contains("Are the two files swapped?")
+}
+
+test "a byte-order mark and CR LF, as Windows writes them, lose no gene or term" {
+  run_as_written()
+  for _, edit bytes in Fs.files { bytes = concat(["\u{feff}", bytes.replace("\n", "\r\n")]) }
+  Stdin.after(1s, "q")
+  expect main() == 0
+  expect last_screen().contains("Your 2 genes among 5 measured  (1 more left out")
+    and last_screen().contains("2 terms tested")
+    and not last_screen().contains("skipped")
+    and last_screen().lines().any(line => line.contains("repair") and line.contains("0.30"))
 }
