@@ -90,7 +90,6 @@ pub fn Vocabulary.new(entries: [Entry]) -> Vocabulary {
     parents = find_parents(entry, by_id)
     spec before = terms
     for place, parent in parents {
-      invariant terms.size == at
       invariant every done in parents[..place] { done < at }
       invariant every other, term in terms {
         term == Term { ..before[other], children: term.children }
@@ -149,16 +148,6 @@ fn index_by_id(entries: [Entry]) -> Map<Text, Size> {
 
   var by_id = Map<Text, Size>()
   for at, entry in entries {
-    invariant every id: Text {
-      by_id.get(id) is not some(done) or done < at and entries[done].has_id(id)
-    }
-
-    invariant every done in 0..at {
-      every id: Text {
-        if entries[done].has_id(id) { by_id.get(id) == done }
-      }
-    }
-
     ids = [entry.id] + entry.other_ids
     for place, id in ids {
       invariant every other: Text {
