@@ -50,17 +50,23 @@ A term's p-value is the chance that a random list of as many measured genes woul
 One child *explains* a term if both are significant, and the rest of the term has p > 0.05 once the child's genes are taken out of the experiment. That's a guide to which term to report, and not a further test.
 
 ## What's proved, and what's only tested
-Proved, for any input:
-- A term's genes are exactly those given to it or to a term below it. Each is listed once and counted once, however many paths lead there.
-- The genes compared are exactly those that you measured, and one counts as yours exactly if it's on your list. The genes recorded as left out are exactly those of yours that weren't measured.
-- The ranking has each term that has a measured gene exactly once, and no other term.
-- A child is said to explain a term only if it meets the rule above, and if any child meets it, one is named. The scores that the rule looks at are only tested.
+Proved for any input, of a run that gets as far as its results. Nothing is proved about whether it does.
+- **The vocabulary.** One that's accepted has a term for each entry and no other. A term is found by its own ids and no others, its parents are exactly those that its entry names, and its children are exactly the terms that have it as a parent. Turning the file's text into entries is only tested, and so is which vocabularies are refused.
+- **The annotations.** A line gives the measured gene that it names to the term that it names, and changes no other term. Telling a comment from an annotation, splitting a line into columns and feeding in every line are only tested.
+- **The genes compared** are exactly those that you measured, and one counts as yours exactly if it's on your list. The genes recorded as left out are exactly those of yours that weren't measured. Reading the two lists is only tested.
+- **A term's genes** are exactly those given to it or to a term below it. Each is listed once and counted once, however many paths lead there.
+- **The ranking** has each term that has a measured gene exactly once, and no other term. The smallest p-value comes first. Of terms that tie, the smaller comes first, and a child before its parent.
+- **A term's score** is its own, and its p-value is worked out from its own counts and those of the other measured genes. That the working gives Fisher's exact test is only tested.
+- **A q-value** follows Benjamini and Hochberg's formula over every term in the ranking. It's at most 1, and never falls as you go down the ranking. The formula is proved as the computer works it out, in rounded logarithms. That it's close to the exact value, and never below the p-value, is only tested.
+- **A term's verdict** is its own. A child is said to explain it only if it meets the rule above, and if any child does, the one that leaves the least surprise is named, and then the higher ranked. If none does, the child named as nearest is chosen in the same way. What's left without a child counts exactly the term's genes that aren't the child's. The comparison with 0.05 is only tested.
+- **A filter** gives exactly the ranked terms that pass it, once each and in the ranking's order, and with no filter it gives them all. Matching a search's words to a name is only tested.
 
-The screen has no way to change the results, which the compiler checks, and a filter gives only a list of terms. That a row reads the same under any filter is also tested, with generated keys and clicks.
+The screen has no way to change the results, which the compiler checks, and a filter gives only a list of terms.
 
-Checked on every run: no term is below itself.
+Checked on every run: no term is below itself, and the logarithm of each p-value and q-value is a finite number.
 
-Only tested:
-- The p-values, the q-values and the ranking's order. They're compared with a count of every possible list in small experiments, with exact arithmetic in large ones, and with a slow model on generated vocabularies.
-- Reading the files, which includes linking terms to their parents and matching annotations to genes.
-- What's drawn on the screen.
+How the rest is tested:
+- The p-values are compared with a count of every possible list in small experiments, and with exact arithmetic in large ones. In every experiment of up to 24 genes, two of them tie exactly when the true chances do.
+- A slow model in exact fractions gives the same genes, scores, order and verdicts, on generated experiments of up to 16 terms and 56 genes.
+- What's drawn on the screen is only tested. It's compared with the results on generated experiments, and a row has to read the same after generated keys and clicks.
+- The built program is run on the sample, and on a genome's worth of generated data.
