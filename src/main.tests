@@ -121,3 +121,19 @@ test "a byte-order mark and CR LF, as Windows writes them, lose no gene or term"
     and not last_screen().contains("skipped")
     and last_screen().lines().any(line => line.contains("repair") and line.contains("0.30"))
 }
+
+test "a gene whose name ends in a no-break space in every file keeps its terms" {
+  run_as_written()
+  for _, edit bytes in Fs.files { bytes = bytes.replace("B", "B\u{a0}") }
+  Stdin.after(1s, "q")
+  expect main() == 0
+  expect last_screen().lines().any(line => line.contains("repair") and line.contains("0.30"))
+}
+
+test "a gene counts once in lists that were joined from two files with byte-order marks" {
+  run_as_written()
+  for file in ["list", "measured"] { Fs.files[file].extend("\u{feff}A\n") }
+  Stdin.after(1s, "q")
+  expect main() == 0
+  expect last_screen().contains("Your 2 genes among 5 measured")
+}
