@@ -1,0 +1,90 @@
+import system { FakeDisk }
+
+with Fs, Disk = FakeDisk.new()
+
+// Each ~ is a place where blanks may stand: around a line, a column or a word.
+const templates: List<(Text, Text)> = [
+  ("list", "~# mine~\n~A~\n~\n~B~\n~A~\n~X~\n"),
+  ("measured", "~A~\n~B~\n~C~\n~D~\n~P5~\n~B~\n"),
+  (
+    "terms",
+    """
+      ~[Typedef]~
+      ~id~:~part_of~
+      ~
+      ~[Term]~
+      ~id~:~T:1~
+      ~name~:~DNA repair~! a comment
+      ~def~:~"Mends it."~ []
+      ~[Term]~
+      ~id~:~T:2~
+      ~alt_id~:~T:8~
+      ~is_a~:~T:1~ ~\{source="x"}~
+      ~[Term]~
+      ~id~:~T:3~
+      ~relationship~:~part_of~ ~T:2~! a comment
+      ~[Term]~
+      ~id~:~T:4~
+      ~is_obsolete~:~true~
+      """,
+  ),
+  (
+    "functions",
+    """
+      ~# genes~
+      ~A~\t~T:8~
+      ~
+      ~X~\t~T:1~
+      ~B~\t~T:4~
+      ~!gaf-version: 2.2~
+      ~DB\t~P2~\t~B~\t~enables~\t~T:3~{"\t".repeat(12)}
+      ~DB\t~P4~\t~D~\t~NOT~|~enables~\t~T:1~{"\t".repeat(12)}
+      ~DB\t~P5~\t~E~\t~\t~T:1~{"\t".repeat(12)}
+      """,
+  ),
+]
+
+// What spreadsheets, web pages and joined files leave beside a name.
+table Blank         | text: Str {
+  nothing           | ""
+  space             | " "
+  no_break_space    | "\u{a0}"
+  thin_space        | "\u{2009}"
+  ideographic_space | "\u{3000}"
+  zero_width_space  | "\u{200b}"
+  direction_mark    | "\u{200e}"
+  byte_order_mark   | "\u{feff}"
+}
+
+// Fills the places with these blanks in turn, and loads the files.
+fn read_with(blanks: [Blank]) -> Analysis {
+  var place = 0
+  for (file, template) in templates {
+    var text = ""
+    for char in template.chars {
+      if char != '~' {
+        text.push_char(char)
+      } else if not blanks.is_empty() {
+        text.add(blanks[place % blanks.size].text)
+        place += 1
+      }
+    }
+
+    Fs.files[file] = text.into_bytes()
+  }
+
+  read_all(Files {
+    listed: "list",
+    measured: "measured",
+    vocabulary: "terms",
+    annotations: "functions",
+  })
+}
+
+test "files that look the same give the same results" (blanks: List<Blank>) {
+  run_as_written()
+  plain = read_with([])
+  expect plain.members.map(under => under.genes) == [[0, 1, 4], [0, 1], [1]]
+  expect plain.experiment.left_out.keys() == ["X"]
+  expect read_with(blanks) == plain
+}
