@@ -17,6 +17,7 @@
 
 ## Other rules that a user would notice
 - Gene names match exactly, with case, since `dl` and `Dl` are different genes in a fly.
+- Spaces of any kind and invisible characters, such as a byte-order mark, are dropped from around a name, an id, a line and a search's words.
 - Blank lines and lines that begin with `#` are skipped in the lists and the annotations, and so are annotations that begin with `!`.
 - A line of a gene list that has several tab-separated columns is refused. A heading counts as a gene, unless it begins with `#`.
 - A GAF line is matched by its symbol if that was measured, and otherwise by its database's id. Synonyms aren't used. A line with the qualifier NOT is skipped, and doesn't cancel another line. All evidence codes count.

@@ -1,6 +1,7 @@
 // Reads which genes have which functions, from a GAF file or from lines of a gene, a tab and a
 // term.
 import ./bad_line { BadLine }
+import ./blanks
 import ./experiment { Experiment, Gene }
 import ./vocabulary { Vocabulary }
 
@@ -72,18 +73,19 @@ fn Annotation.measured_gene(self, experiment: Experiment) -> Gene? {
 }
 
 fn is_skipped(line: [u8]) -> Bool {
-  line.trim().is_empty() or line.starts_with("!") or line.starts_with("#")
+  text = line.utf8_lossy()
+  blanks.trim(text).bytes.first() is none | some('!' | '#')
 }
 
 fn parse(line: [u8]) -> Annotation? {
   columns = line.split('\t').list()
   if columns.size >= min_gaf_columns {
     return Annotation {
-      gene: try columns[2].trim().utf8(),
+      gene: blanks.trim(try columns[2].utf8()),
       gene_id: try name_in(columns[1]),
       term_id: try name_in(columns[4]),
-      is_negated: columns[3].split('|')
-        .any(qualifier => qualifier.trim().equals_no_case_ascii("NOT")),
+      is_negated: (try columns[3].utf8()).split('|')
+        .any(qualifier => blanks.trim(qualifier).equals_no_case_ascii("NOT")),
     }
   }
 
@@ -92,6 +94,6 @@ fn parse(line: [u8]) -> Annotation? {
 }
 
 fn name_in(column: [u8]) -> Str? {
-  name = try column.trim().utf8()
+  name = blanks.trim(try column.utf8())
   if name.is_empty() { none } else { name }
 }

@@ -1,6 +1,7 @@
 // Chooses which rows of the ranking are on the screen.
 import text_search
 import ./analysis { Analysis }
+import ./blanks
 import ./vocabulary { Term, TermIndex }
 
 pub data Filter { search: Text = "", only_significant: Bool = false, hides_explained: Bool = false }
@@ -43,6 +44,6 @@ fn Filter.keeps(self, analysis: Analysis, term: TermIndex) -> Bool {
 fn Filter.matches(self, term: Term) -> Bool {
   claim if @search.is_empty() { result }
 
-  @search.words()
+  blanks.words(@search)
     .all(word => text_search.contains(term.name, word) or text_search.contains(term.id, word))
 }

@@ -9,6 +9,7 @@ fn names(filter: Filter) -> List<Text> {
 test "a search needs each of its words in the name or the id, in any case" {
   expect names(Filter { search: "REPAIR  dna" }) == ["DNA repair"]
   expect names(Filter { search: "fn:0006" }) == ["DNA damage response"]
+  expect names(Filter { search: "\u{200b}dna\u{a0}repair\u{a0}" }) == ["DNA repair"]
   expect names(Filter { search: " " }).size == 29 and names(Filter { search: "zebra" }).is_empty()
 }
 

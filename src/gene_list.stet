@@ -1,12 +1,12 @@
 // Reads a file that has one gene's name on each line.
-import unicode
 import ./bad_line { BadLine }
+import ./blanks
 
 // Skips blank lines, and comments that begin with #.
 pub fn parse(text: Str) -> List<Text> {
   var names = List<Text>()
   for index, line in text.lines() {
-    name = unicode.trim(line)
+    name = blanks.trim(line)
     if name.is_empty() or name.starts_with("#") { continue }
 
     // Guessing which column has the genes could drop most of them unnoticed.

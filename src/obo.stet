@@ -1,5 +1,6 @@
 // Reads the OBO format, in which the Gene Ontology and similar vocabularies are published.
 import ./bad_line { BadLine }
+import ./blanks
 import ./vocabulary { Entry }
 
 // A [Term] stanza, and the line on which it begins.
@@ -9,7 +10,7 @@ type Stanza { line_number: Size, entry: Entry = Entry { id: "" }, is_obsolete: B
 pub fn parse(text: Str) -> List<Entry> {
   var stanzas = List<Stanza>(), is_in_term = false
   for index, raw_line in text.lines() {
-    line = without_comment(raw_line).trim()
+    line = blanks.trim(without_comment(raw_line))
     if line.starts_with("[") {
       is_in_term = line == "[Term]"
       if is_in_term { stanzas.push(Stanza { line_number: index + 1 }) }
@@ -29,24 +30,24 @@ fn Stanza.add_line(edit self, line: Str, number: Size) {
   (tag, some(value)) = line.cut(':')
     else fail BadLine { number, problem: "expected a tag, a colon and a value" }
 
-  match tag.trim() {
+  match blanks.trim(tag) {
     "id" if @entry.id.is_empty() => @entry.id = id_in(value, 0, number)
     "id" => fail BadLine { number, problem: "this term already has an id" }
     "alt_id" => @entry.other_ids.push(id_in(value, 0, number))
-    "name" => @entry.name = unescape(value.trim())
-    "def" => @entry.definition = unescape(quoted_part(value.trim()))
-    "is_obsolete" => @is_obsolete = value.words().first() == "true"
+    "name" => @entry.name = unescape(blanks.trim(value))
+    "def" => @entry.definition = unescape(quoted_part(blanks.trim(value)))
+    "is_obsolete" => @is_obsolete = blanks.words(value).first() == "true"
     "is_a" => @entry.parent_ids.push(id_in(value, 0, number))
 
     // Other relations don't make a term narrower: what regulates a process isn't part of it.
-    "relationship" if value.words().first() is some("part_of" | "BFO:0000050") =>
+    "relationship" if blanks.words(value).first() is some("part_of" | "BFO:0000050") =>
       @entry.parent_ids.push(id_in(value, 1, number))
     else => {}
   }
 }
 
 fn id_in(value: Str, word: Size, number: Size) -> Str {
-  value.words().get(word) else fail BadLine { number, problem: "expected a term's id" }
+  blanks.words(value).get(word) else fail BadLine { number, problem: "expected a term's id" }
 }
 
 // A comment begins at a ! that's neither escaped nor in quotes.
