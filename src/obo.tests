@@ -41,3 +41,12 @@ test "no value makes the reader panic" (value: Text) {
   tag = each("id", "name", "def", "is_a", "relationship")
   _ = parse("[Term]\n{tag}: {each("", "\"")}{value}\nid: a") catch _ { return }
 }
+
+test "a line that names two parents doesn't lose the second" {
+  expect parse("[Term]\nid: a\nis_a: b c") fails BadLine { number: 3, .. }
+}
+
+test "an id with a space isn't mistaken for another that begins the same" {
+  text = "[Term]\nid: DNA repair\n[Term]\nid: checkpoint\nis_a: DNA damage"
+  expect parse(text) fails BadLine { number: 2, .. }
+}
