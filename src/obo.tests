@@ -50,3 +50,30 @@ test "an id with a space isn't mistaken for another that begins the same" {
   text = "[Term]\nid: DNA repair\n[Term]\nid: checkpoint\nis_a: DNA damage"
   expect parse(text) fails BadLine { number: 2, .. }
 }
+
+table Piece | text: Str {
+  a         | "a"
+  b         | "GO:2"
+  space     | " "
+  comma     | ","
+  modifier  | ` {source="x y"} b`
+}
+
+test "a term's ids are read just as they were written, or the file is refused" (
+  pieces: List<Piece>,
+) {
+  id = "c{pieces.map(piece => piece.text).join("")}".trim()
+  (lines, written) = each(
+    ("id: {id}", Entry { id }),
+    ("id: t\nalt_id: {id}", Entry { id: "t", other_ids: [id] }),
+    ("id: t\nis_a: {id}", Entry { id: "t", parent_ids: [id] }),
+    ("id: t\nrelationship: part_of {id}", Entry { id: "t", parent_ids: [id] }),
+  )
+
+  read = parse("[Term]\n{lines}{each("", " ! a comment", ` {source="x y"}`)}") catch _ {
+    expect id.has(' ')
+    return
+  }
+
+  expect read == [written]
+}
