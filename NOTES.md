@@ -23,7 +23,7 @@
 - A GAF line is matched by its symbol if that was measured, and otherwise by its database's id. Synonyms aren't used. A line with the qualifier NOT is skipped, and doesn't cancel another line. All evidence codes count.
 - A term's `alt_id` stands for it. Obsolete terms are dropped, and annotations to them or to unknown terms are skipped, with a warning.
 - All of a vocabulary's branches are ranked and corrected together.
-- A vocabulary is refused if it has a cycle, an id that two terms share, or a parent that's missing or obsolete.
+- A vocabulary is refused if it has a cycle, an id that two terms share, a parent that's missing or obsolete, or anything after an id but modifiers in braces and a comment. Modifiers are ignored, so a link that one makes conditional, such as by `gci_relation`, always counts.
 - The program also refuses to start if there's nothing to compare: none of the listed genes was measured, every measured gene is listed, or no measured gene has a term. A refusal exits with 1.
 - A list that has more genes than were measured is accepted, with a warning that the files may be swapped.
 - Of terms with the same p-value, the smaller comes first, and a child before its parent.

@@ -46,23 +46,37 @@ fn Stanza.add_line(edit self, line: Str, number: Size) {
   }
 }
 
-fn id_in(value: Str, word: Size, number: Size) -> Str {
-  blanks.words(value).get(word) else fail BadLine { number, problem: "expected a term's id" }
+// The id is at this position among the value's words, and has to be the last of them.
+fn id_in(value: Str, position: Size, number: Size) -> Str {
+  words = blanks.words(without_modifiers(value))
+  if words.size != position + 1 {
+    fail BadLine { number, problem: "expected one term's id, with no spaces in it" }
+  }
+
+  words[position]
 }
 
-// A comment begins at a ! that's neither escaped nor in quotes.
-fn without_comment(line: Str) -> Str {
+fn without_comment(line: Str) -> Str { line[..find_mark(line, '!') else line.size] }
+
+// A value may end with modifiers, which are in braces.
+fn without_modifiers(value: Str) -> Str {
+  if find_mark(value, '}') != value.size - 1 { return value }
+  value[..find_mark(value, '{') else value.size]
+}
+
+// Finds the first such byte that's neither escaped nor in quotes.
+fn find_mark(text: Str, mark: u8) -> Size? {
   var is_quoted = false, is_escaped = false
-  for at, byte in line.bytes {
+  for at, byte in text.bytes {
     if not is_escaped {
-      if byte == '!' and not is_quoted { return line[..at] }
+      if byte == mark and not is_quoted { return at }
       if byte == '"' { is_quoted = not is_quoted }
     }
 
     is_escaped = byte == '\\' and not is_escaped
   }
 
-  line
+  none
 }
 
 // A definition is written in quotes, and followed by its sources.
