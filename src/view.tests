@@ -252,3 +252,10 @@ test "a small screen drops the definition, and still has a term's parents and ch
 test "a screen of any size can be drawn" (columns: u8, rows: u8) {
   _ = frame_after(each("", "\r", "/", "?", "i"), (Int(columns), Int(rows)))
 }
+
+test "a term that just misses the threshold isn't said to have q = 0.050" {
+  genes = List.filled_by(397, gene => gene)
+  world = model.World { parents: [[]], given: [(0, 0)], measured: genes, listed: genes[..20] }
+  expect words_of(frame_of(world.analyze(), "\r", (80, 24)).text())
+    .contains("Not significant: p = 0.0504, and q = 0.0504 ")
+}
