@@ -119,3 +119,11 @@ test "a chance is shown with two digits" {
   expect shown == ["1", "1", "0.50", "0.031", "0.0010", "0.0010", "4.2e-4", "1.0e-7"]
   expect Chance { ln: -2000.0 }.text() == "2.6e-869"
 }
+
+test "a chance reads as near its value, and on its own side of the threshold" (nudge: i8) {
+  // These come ever closer to the threshold, from both sides.
+  p = chance(0.05 + F64(nudge) * 10.0.powi(-each(4..16)))
+  expect p.text().to_float() is some(shown)
+    and (shown <= 0.05) == p.is_small()
+    and (shown - p.ln.exp()).abs() < 0.000_501
+}
