@@ -26,6 +26,7 @@
 - A vocabulary is refused if it has a cycle, an id that two terms share, a parent that's missing or obsolete, or anything after an id but modifiers in braces and a comment. Modifiers are ignored, so a link that one makes conditional, such as by `gci_relation`, always counts.
 - The program also refuses to start if there's nothing to compare: none of the listed genes was measured, every measured gene is listed, or no measured gene has a term. A refusal exits with 1.
 - A list that has more genes than were measured is accepted, with a warning that the files may be swapped.
+- A p-value or a q-value is shown with two digits, or with more if it's above 0.05 and would otherwise read as 0.050.
 - Of terms with the same p-value, the smaller comes first, and a child before its parent.
 - If several children could each explain a term, the one that leaves the least surprise is named, and then the higher ranked.
 - A search needs each of its words somewhere in the term's name or id, whatever the case. Filters apply only to the ranking, so an open term shows all its relatives.

@@ -26,8 +26,19 @@ pub fn Counts.minus(self, part: Counts) -> Counts {
 // decide the case of exactly 1 in 20.
 pub fn Chance.is_small(self) -> Bool { @ln <= threshold.ln() + 1e-9 }
 
-// Gives two significant digits, as in 0.031 or 4.2e-7.
+// Gives two significant digits, as in 0.031 or 4.2e-7, or as many as it takes to show that a chance
+// is above the threshold, as in 0.0504.
 pub fn Chance.text(self) -> Text {
+  var text = @two_digits(), places = 3
+  while not @is_small() and text.to_float() == threshold {
+    places += 1
+    text = @ln.exp().to_fixed(places)
+  }
+
+  text
+}
+
+fn Chance.two_digits(self) -> Text {
   log10 = @ln / 10.0.ln()
   var exponent = log10.floor().to_int() else panic("a Chance is finite")
   var digits = (10.0.pow(log10 - F64(exponent)) * 10.0).round()
