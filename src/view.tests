@@ -1,9 +1,12 @@
 // A Session runs the view on the sample experiment, with no terminal.
 import extra/tui { Frame }
+import ./annotations { Annotations }
+import ./experiment { Experiment }
 import ./explanation { Explanation }
 import ./model
 import ./sample
 import ./term_table
+import ./vocabulary { Entry, Vocabulary }
 
 const down = "\x1b[B"
 const escape = "\x1b"
@@ -258,4 +261,19 @@ test "a term that just misses the threshold isn't said to have q = 0.050" {
   world = model.World { parents: [[]], given: [(0, 0)], measured: genes, listed: genes[..20] }
   expect words_of(frame_of(world.analyze(), "\r", (80, 24)).text())
     .contains("Not significant: p = 0.0504, and q = 0.0504 ")
+}
+
+// The term "open" has these genes, of which the first is hers, and is at the top of the ranking.
+fn analyze_genes(genes: [Text]) -> Analysis {
+  experiment = Experiment(genes[..1], genes + ["other"])
+  vocabulary = Vocabulary([Entry { id: "open" }])
+  var annotations = Annotations(vocabulary)
+  for gene in genes { annotations.add_line("{gene}\topen", experiment, vocabulary) }
+  Analysis(experiment, vocabulary, annotations)
+}
+
+test "a mouse's Ensembl ids can be told apart on a screen of 80 columns" {
+  analysis = analyze_genes(["ENSMUSG00000059552", "ENSMUSG00000059553"])
+  screen = frame_of(analysis, "\r", (80, 24)).text()
+  expect screen.contains("● ENSMUSG00000059552") and screen.contains("  ENSMUSG00000059553")
 }
