@@ -277,3 +277,15 @@ test "a mouse's Ensembl ids can be told apart on a screen of 80 columns" {
   screen = frame_of(analysis, "\r", (80, 24)).text()
   expect screen.contains("● ENSMUSG00000059552") and screen.contains("  ENSMUSG00000059553")
 }
+
+type NameLength = Int where 0 <= it <= 100
+type Columns = Int where 40 <= it <= 200
+
+test "an open term shows the whole of each gene's name" (length: NameLength, columns: Columns) {
+  stem = each("g", "遺").repeat(length)
+  lines = frame_of(analyze_genes(["{stem}1", "{stem}2"]), "\r", (columns, 70)).text().lines()
+
+  // The genes are in the rightmost box.
+  shown = lines.filter_map(line => try (try line.strip_suffix("│")).split_text("│").last())
+  expect shown.join("").replace(" ", "") == "●{stem}1{stem}2"
+}
