@@ -1,4 +1,5 @@
 // The screen of one term: its score, its parents, its children and its genes.
+import unicode
 import extra/term_ui as ui
 import extra/tui { Run, Style }
 import ./analysis { Analysis }
@@ -10,25 +11,28 @@ import ./vocabulary { TermIndex }
 // A box of terms has two borders and a heading.
 const box_rows = 3
 
+// The box of genes has two borders, a mark, a space and a scroll bar.
+const box_columns = 5
+
 // Returns the parent or child that the researcher has just chosen to open.
 pub fn show(analysis: Analysis, edit visit: Visit) -> TermIndex? {
   var opened: TermIndex? = none
-  ui.with_size((_, height) => {
+  ui.with_size((width, height) => {
     // The definition and the parents get a share of the screen, to leave room for the children.
     heading(analysis, visit.term, definition_rows: height / 20 * 2)
     ui.text(score_sentences(analysis, visit.term))
     explanation_text(analysis, visit.term)
-    opened = boxes(analysis, edit visit, parent_rows: max(height / 4 - 2, 1))
+    opened = boxes(analysis, edit visit, width, parent_rows: max(height / 4 - 2, 1))
   })
 
   opened
 }
 
-fn boxes(analysis: Analysis, edit visit: Visit, parent_rows: Size) -> TermIndex? {
+fn boxes(analysis: Analysis, edit visit: Visit, width: Size, parent_rows: Size) -> TermIndex? {
   ui.autofocus(visit.pane.name)
   var opened: TermIndex? = none
   ui.row(height: :fill, () => {
-    ui.column(width: :weighted(3), () => {
+    ui.column(width: :fill, () => {
       term = analysis.vocabulary.terms[visit.term]
       parent_height = ui.Length.fixed(min(term.parents.size, parent_rows) + box_rows)
       parent = relatives(analysis, :parents, term.parents, parent_height, edit visit.parent_row)
@@ -36,7 +40,7 @@ fn boxes(analysis: Analysis, edit visit: Visit, parent_rows: Size) -> TermIndex?
       opened = parent else child
     })
 
-    genes(analysis, edit visit)
+    genes(analysis, edit visit, width)
   })
 
   for pane in Pane.all {
@@ -124,20 +128,28 @@ fn relatives(
   opened
 }
 
-fn genes(analysis: Analysis, edit visit: Visit) {
+fn genes(analysis: Analysis, edit visit: Visit, screen_width: Size) {
   all = analysis.members[visit.term].genes
   is_listed = analysis.experiment.is_listed
   yours_first = all.filter(gene => is_listed[gene]) + all.filter(gene => not is_listed[gene])
-  ui.panel("{Pane.genes.title} (● yours)", width: :weighted(1), () => {
+
+  // Ids often differ only at their ends, so the box widens for a long name, and then wraps it.
+  longest = all.map(gene => unicode.display_width(analysis.experiment.name(gene))).max() else 0
+  width = (longest + box_columns).clamp(screen_width / 4, screen_width / 3)
+  ui.panel("{Pane.genes.title} (● yours)", width: :fixed(width), () => {
     if all.is_empty() { return ui.label("None measured", style: ui.theme().muted) }
     visit.gene_row = ui.list(Pane.genes.name, yours_first.size, visit.gene_row, row => {
       gene = yours_first[row]
-      name = analysis.experiment.name(gene)
-      if is_listed[gene] {
-        ui.label("● {name}", style: Style { color: :cyan })
+      (mark, style) = if is_listed[gene] {
+        ("● ", Style { color: :cyan })
       } else {
-        ui.label("  {name}")
+        ("  ", Style {})
       }
+
+      ui.row(() => {
+        ui.label(mark, style: style, width: :fixed(2))
+        ui.text(analysis.experiment.name(gene), style: style, width: :fill)
+      })
     })
   })
 }
