@@ -289,3 +289,36 @@ test "an open term shows the whole of each gene's name" (length: NameLength, col
   shown = lines.filter_map(line => try (try line.strip_suffix("│")).split_text("│").last())
   expect shown.join("").replace(" ", "") == "●{stem}1{stem}2"
 }
+
+// Returns the page of a significant term that has this many parents, and as many children. All
+// their names begin with the same words.
+fn page_with_relatives(words: Str, relatives: Size, size: (Int, Int)) -> Text {
+  parent_ids = List.filled_by(relatives, at => "parent{at}")
+  child_ids = List.filled_by(relatives, at => "child{at}")
+  definition = "What it does. ".repeat(60)
+  vocabulary = Vocabulary(
+    parent_ids.map(id => Entry { id, name: "above {words}" })
+      + [Entry { id: "GO:0016705", name: "open {words}", definition, parent_ids }]
+      + child_ids.map(id => Entry { id, name: "below {words}", parent_ids: ["GO:0016705"] })
+  )
+
+  genes = List.filled_by(200, gene => "g{gene}")
+  experiment = Experiment(genes[..20], genes)
+  var annotations = Annotations(vocabulary)
+  for at, gene in genes[..20] {
+    annotations.add_line("{gene}\t{child_ids[at % relatives]}", experiment, vocabulary)
+  }
+
+  analysis = Analysis(experiment, vocabulary, annotations)
+  frame_of(analysis, "/GO:0016705\r\r", size).text()
+}
+
+// How many rows of the page's boxes have this word.
+fn rows_with(page: Str, word: Str) -> Size {
+  page.lines().count(line => line.starts_with("│") and line.contains(word))
+}
+
+test "a term with a long name doesn't list three parents and no child" {
+  page = page_with_relatives("with incorporation of one atom of oxygen, ".repeat(3), 3, (60, 24))
+  expect rows_with(page, "above") > 0 and rows_with(page, "below") > 0
+}
