@@ -322,3 +322,23 @@ test "a term with a long name doesn't list three parents and no child" {
   page = page_with_relatives("with incorporation of one atom of oxygen, ".repeat(3), 3, (60, 24))
   expect rows_with(page, "above") > 0 and rows_with(page, "below") > 0
 }
+
+type Words = Int where 0 <= it <= 30
+type Relatives = Int where 1 <= it <= 8
+type Rows = Int where 10 <= it <= 50
+
+// On a narrower screen, a row has no room for the word by which it's counted.
+type ReadableColumns = Int where 60 <= it <= 200
+
+test "parents never crowd out the children, and a screen of 80 by 24 has room for both" (
+  words: Words,
+  relatives: Relatives,
+  columns: ReadableColumns,
+  rows: Rows,
+) {
+  size = each((80, 24), (Int(columns), Int(rows)))
+  page = page_with_relatives("oxidation ".repeat(words), relatives, size)
+  (parents, children) = (rows_with(page, "above"), rows_with(page, "below"))
+  expect parents <= max(children, 1)
+  expect size.0 < 80 or size.1 < 24 or parents > 0 and children > 0
+}
