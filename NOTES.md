@@ -30,3 +30,4 @@
 - Of terms with the same p-value, the smaller comes first, and a child before its parent.
 - If several children could each explain a term, the one that leaves the least surprise is named, and then the higher ranked.
 - A search needs each of its words somewhere in the term's name or id, whatever the case. Filters apply only to the ranking, so an open term shows all its relatives.
+- A term's page is made for a screen of at least 80 by 24. On a smaller one, its sentences come first, and its boxes may have no room. A gene's name is wrapped, and never cut.

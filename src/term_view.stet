@@ -17,18 +17,20 @@ const box_columns = 5
 // Returns the parent or child that the researcher has just chosen to open.
 pub fn show(analysis: Analysis, edit visit: Visit) -> TermIndex? {
   var opened: TermIndex? = none
-  ui.with_size((width, height) => {
-    // The definition and the parents get a share of the screen, to leave room for the children.
-    heading(analysis, visit.term, definition_rows: height / 20 * 2)
+  ui.with_size((_, screen_height) => {
+    // The definition gets a share of the screen, to leave room for the boxes.
+    heading(analysis, visit.term, definition_rows: screen_height / 20 * 2)
     ui.text(score_sentences(analysis, visit.term))
     explanation_text(analysis, visit.term)
-    opened = boxes(analysis, edit visit, width, parent_rows: max(height / 4 - 2, 1))
+    ui.with_size((width, height) => { opened = boxes(analysis, edit visit, width, height) })
   })
 
   opened
 }
 
-fn boxes(analysis: Analysis, edit visit: Visit, width: Size, parent_rows: Size) -> TermIndex? {
+fn boxes(analysis: Analysis, edit visit: Visit, width: Size, height: Size) -> TermIndex? {
+  // The parents get up to a third of the rows for terms, and the children get the rest.
+  parent_rows = max((height - 2 * box_rows) / 3, 1)
   ui.autofocus(visit.pane.name)
   var opened: TermIndex? = none
   ui.row(height: :fill, () => {
