@@ -220,6 +220,59 @@ fn verdict_sentences(analysis: Analysis, verdict: Explanation) -> Text {
   }
 }
 
+test "an open term lists all its parents and children, and Enter opens the one that's selected" (
+  seed: u64,
+  choice: u8,
+) {
+  world = model.large_world(seed)
+  analysis = world.analyze()
+  if analysis.scores.is_empty() { return }
+  place = choice % analysis.scores.size
+  id = analysis.vocabulary.terms[analysis.scores[place].term].id
+  number = id.trim_prefix("t").to_int() else panic("an id is a t and a number")
+  numbers = List.filled_by(world.parents.size, other => other)
+  parents = in_ranked_order(analysis, numbers.filter(other => world.parents[number].has(other)))
+  children = in_ranked_order(analysis, numbers.filter(other => world.parents[other].has(number)))
+
+  // These two boxes are in the first 90 columns, below the sentences.
+  open = "{down.repeat(place)}\r"
+  lines = frame_of(analysis, open, (120, 50))
+    .text()
+    .lines()
+    .filter(line => line.starts_with("╭") or line.starts_with("│"))
+    .map(line => words_of(line.char_list()[..90].map(char => "{char}").join("")))
+    .filter(line => not line.is_empty())
+  expect lines == box_of(analysis, "Parents", parents) + box_of(analysis, "Children", children)
+
+  to_parents = if children.is_empty() { "" } else { "\t\t" }
+  for (tabs, relatives) in [(to_parents, parents), ("", children)] {
+    for row, relative in relatives {
+      page = frame_of(analysis, "{open}{tabs}{down.repeat(row)}\r", (80, 24)).text()
+      expect page.starts_with("{analysis.vocabulary.name(relative)} ")
+    }
+  }
+}
+
+// Takes the model's numbers. Terms that weren't tested come last, in the vocabulary's order.
+fn in_ranked_order(analysis: Analysis, numbers: [Int]) -> List<Size> {
+  terms = numbers.filter_map(number => analysis.vocabulary.find("t{number}")).sorted()
+  ranked = analysis.scores.map(score => score.term).filter(term => terms.has(term))
+  ranked + terms.filter(term => not ranked.has(term))
+}
+
+fn box_of(analysis: Analysis, title: Str, terms: [Size]) -> List<Text> {
+  heading = if terms.is_empty() { "None" } else { "Term Yours Measured q-value" }
+  var lines: List<Text> = ["{title} ({terms.size})", heading]
+  for term in terms {
+    mark = if analysis.explanations[term] is :one_child(_) { "↓ " } else { "" }
+    counts = analysis.members[term].counts
+    q = analysis.score(term).map(score => score.q.text()) else "-"
+    lines.push("{mark}{analysis.vocabulary.name(term)} {counts.listed} {counts.total()} {q}")
+  }
+
+  lines
+}
+
 test "i names the genes that were left out, and those that have no term" {
   screen = screen_after("i")
   expect screen.contains("Your genes that weren't measured: 2, left out DMC1 FDXR")
