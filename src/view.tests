@@ -169,7 +169,22 @@ test "under any filter, the screen has the rows that pass, each with its own num
   lines = frame_of(analysis, keys, (120, 30)).text().lines().map(line => words_of(line))
   expect lines.filter(line => line.bytes.first() is some('0'..='9') and not line.contains("tested"))
     == expected
-  expect lines.any(line => line.starts_with("{analysis.scores.size} term"))
+  tested = analysis.scores.size.with_noun("term", "terms")
+  significant = analysis.scores.count(score => score.q.is_small())
+  expect lines[1].starts_with("{tested} tested, {significant} significant at")
+}
+
+test "only a significant term is marked in green, and its bar goes by its q-value" (seed: u64) {
+  analysis = model.large_world(seed).analyze()
+  rows = frame_of(analysis, "", (120, 30)).runs()[4..][..analysis.scores.size].map(row => copy row)
+  for place, score in analysis.scores {
+    expect rows[place].any(run => run.style.color == :green) == score.q.is_small()
+
+    // The best term's bar has 10 cells, or else q = 1e-4 would.
+    text = rows[place].map(run => run.text).join("")
+    cells = F64(text.count("━")) + F64(text.count("╸")) / 2.0
+    expect (cells - 10.0 * score.q.ln / min(analysis.scores[0].q.ln, 1e-4.ln())).abs() < 0.251
+  }
 }
 
 test "an open term gives its own score, verdict and genes" {
@@ -182,6 +197,11 @@ test "an open term gives its own score, verdict and genes" {
       "{if score.q.is_small() { "Significant" } else { "Not significant" }}: p = {score.p.text()}, and q = {score.q.text()} after allowing for {analysis.scores.size} tests."
     )
     expect screen.contains(verdict_sentences(analysis, analysis.explanations[score.term]))
+
+    counts = analysis.members[score.term].counts
+    mean = F64(counts.total()) * F64(analysis.all.listed) / F64(analysis.experiment.measured.size)
+    times = term_table.amount_text(F64(counts.listed) / mean)
+    expect screen.contains("{times} times the {term_table.amount_text(mean)} expected.")
 
     names = analysis.members[score.term].genes.map(gene => {
       "{if analysis.experiment.is_listed[gene] { "●" } else { "" }}{analysis.experiment.name(gene)}"
@@ -288,6 +308,12 @@ test "i names every gene that was left out, however many lines that takes" {
   names = listed[1..].map(gene => "g{gene}").join(" ")
   expect words_of(frame_of(world.analyze(), "i", (80, 24)).text())
     .contains("weren't measured: 19, left out {names} Your genes that have no term: none")
+}
+
+test "i names every one of her genes that has no term" {
+  world = model.World { parents: [[]], given: [(0, 0)], measured: [0, 1, 2, 3], listed: [0, 1, 3] }
+  expect words_of(frame_of(world.analyze(), "i", (80, 24)).text())
+    .contains("no term: 2, still counted g1 g3 All measured genes that have no term: 3,")
 }
 
 test "the help closes onto the screen that it covered" {
