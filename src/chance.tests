@@ -77,6 +77,28 @@ test "p-values are right at the size of a genome, however small they get" {
   for (p, exact_ln) in cases { expect (p.ln - exact_ln).abs() < 1e-9 }
 }
 
+// An error here could part two terms that tie.
+test "a p-value that's a long sum is right to its last digit" {
+  cases = [
+    (p_of(2, 80, 300, 20_000), -1.084561384981279),
+    (p_of(4_990, 10_000, 10_000, 20_000), -0.4832744493612462),
+    (p_of(5_001, 10_000, 10_000, 20_000), -0.7044946892336993),
+    (p_of(2_550, 5_000, 10_000, 20_000), -2.9379774767338236),
+  ]
+  for (p, exact_ln) in cases { expect (p.ln / exact_ln - 1.0).abs() <= F64.epsilon() }
+}
+
+test "p-values stay right as they pass the smallest float" {
+  // A term whose genes are all listed has the chance of drawing each in turn.
+  var exact_ln = 0.0
+  for size in 1..=300 {
+    exact_ln += (F64(1_001 - size) / F64(20_001 - size)).ln()
+    expect (p_of(size, size, 1_000, 20_000).ln - exact_ln).abs() < 1e-9
+  }
+
+  expect exact_ln.exp() == 0.0
+}
+
 test "a p-value is a probability, and one more hit never raises it" (
   a: u16,
   b: u16,
