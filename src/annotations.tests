@@ -39,3 +39,17 @@ test "any other line is refused" {
   line = each("A T", "A\t", "\tT", "A\tT\tNOT")
   expect read_lines(["# genes", line]) fails BadLine { number: 2, .. }
 }
+
+test "a GAF line needs 15 columns, so one that was cut short is refused" {
+  count = each(3..=17)
+  line = gaf("1", "A", "").split('\t').list()[..count].join("\t")
+  if count < 15 {
+    expect read_lines([line]) fails BadLine { number: 1, .. }
+  } else {
+    expect read_lines([line]).direct == [[0]]
+  }
+}
+
+test "NOT counts in any case and at any place among the qualifiers" {
+  expect read_lines([gaf("1", "A", each("not", "enables|Not"))]).direct[0].is_empty()
+}

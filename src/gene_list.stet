@@ -21,5 +21,6 @@ pub fn parse(text: Str) -> List<Text> {
 }
 
 expect parse("\u{feff}# up\r\n TP53 \r\n\r\nMDM2\t\nPIP1;2") == ["TP53", "MDM2", "PIP1;2"]
+expect parse("Su(var) 3-9") == ["Su(var) 3-9"]
 expect parse("") == []
 expect parse("TP53\nMDM2\t2.5\n") fails BadLine { number: 2, .. }

@@ -111,6 +111,14 @@ test "a list that's longer than the measured genes is questioned" {
   expect main() == 0 and last_screen().contains("Are the two files swapped?")
 }
 
+test "a list that's just as long as the measured genes isn't questioned" {
+  run_as_written()
+  Fs.files["measured"] = copy "A\nB\nC\n".bytes
+  Stdin.after(1s, "q")
+  expect main() == 0 and last_screen().contains("among 3 measured")
+  expect not last_screen().contains("swapped")
+}
+
 test "a byte-order mark and CR LF, as Windows writes them, lose no gene or term" {
   run_as_written()
   for _, edit bytes in Fs.files { bytes = concat(["\u{feff}", bytes.replace("\n", "\r\n")]) }

@@ -32,6 +32,7 @@ test "obsolete terms and other stanzas are skipped" {
   expect parse(text) == [Entry { id: "b" }]
 }
 
+expect parse("[Term]\nid: a\nis_obsolete: false") == [Entry { id: "a" }]
 expect parse("[Term]\nid: a\n\n[Term]\nname: b") fails BadLine { number: 4, .. }
 expect parse("[Term]\nid: a\nid: b") fails BadLine { number: 3, .. }
 expect parse("[Term]\nid: a\nis_a: ! nothing") fails BadLine { number: 3, .. }
