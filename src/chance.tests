@@ -33,6 +33,9 @@ test "a p-value is the share of all possible lists that do at least as well" {
 test "different counts that are equally likely have the very same p-value" {
   expect p_of(1, 2, 4, 12) == p_of(2, 5, 4, 12)
   expect p_of(1, 5, 13, 40) == p_of(2, 9, 13, 40)
+  expect p_of(13, 41, 68, 120) == p_of(12, 39, 68, 120)
+  expect p_of(53, 79, 80, 120) == p_of(55, 82, 80, 120)
+  expect p_of(57, 82, 81, 120) == p_of(55, 79, 81, 120)
   expect p_of(60, 100, 10_000, 20_000) == p_of(9_960, 19_900, 10_000, 20_000)
   for hits in [1, 2, 50, 5_000] {
     expect p_of(hits, 2 * hits - 1, 10_000, 20_000) == chance(0.5)
