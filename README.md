@@ -52,7 +52,7 @@ One child *explains* a term if both are significant, and the rest of the term ha
 ## What's proved, and what's only tested
 Proved for any input, of a run that gets as far as its results. Nothing is proved about whether it does.
 - **The vocabulary.** One that's accepted has a term for each entry and no other. A term is found by its own ids and no others, its parents are exactly those that its entry names, and its children are exactly the terms that have it as a parent. Turning the file's text into entries is only tested, and so is which vocabularies are refused.
-- **The annotations.** A line gives the measured gene that it names to the term that it names, and changes no other term. Telling a comment from an annotation, splitting a line into columns and feeding in every line are only tested.
+- **The annotations.** A line gives the measured gene that it names to the term that it names, and changes no other term. Telling a comment from an annotation, reading the names and the qualifier NOT from a line, noting unknown terms and feeding in every line are only tested.
 - **The genes compared** are exactly those that you measured, and one counts as yours exactly if it's on your list. The genes recorded as left out are exactly those of yours that weren't measured. Reading the two lists is only tested.
 - **A term's genes** are exactly those given to it or to a term below it. Each is listed once and counted once, however many paths lead there.
 - **The ranking** has each term that has a measured gene exactly once, and no other term. The smallest p-value comes first. Of terms that tie, the smaller comes first, and a child before its parent.
@@ -68,5 +68,6 @@ Checked on every run: no term is below itself, and the logarithm of each p-value
 How the rest is tested:
 - The p-values are compared with a count of every possible list in small experiments, and with exact arithmetic in large ones. In every experiment of up to 24 genes, two of them tie exactly when the true chances do.
 - A slow model in exact fractions gives the same genes, scores, order and verdicts, on generated experiments of up to 16 terms and 56 genes.
-- What's drawn on the screen is only tested. It's compared with the results on generated experiments, and a row has to read the same after generated keys and clicks.
+- The four files give the same results whatever spaces and invisible characters are put around their names. A vocabulary's generated ids are read as written, or refused.
+- What's drawn on the screen is only tested. The ranking, and an open term's parents and children, are compared with the results on generated experiments, and its score, verdict and genes on one that has every verdict. A row has to read the same after generated keys and clicks. Long names are tried on screens of generated sizes.
 - The built program is run on the sample, and on a genome's worth of generated data.
