@@ -145,3 +145,33 @@ test "a gene counts once in lists that were joined from two files with byte-orde
   expect main() == 0
   expect last_screen().contains("Your 2 genes among 5 measured")
 }
+
+// Has a line for each number, with that between the two texts.
+fn numbered(before: Str, first: Int, last: Int, after: Str = "") -> Text {
+  List.filled_by(last - first + 1, at => "{before}{first + at}{after}\n").join("")
+}
+
+fn write_file(file: Str, contents: Str) { Fs.files[file] = copy contents.bytes }
+
+// Runs main with these keys, and returns its last screen with one space between words.
+fn screen_after(keys: Str) -> Text {
+  run_as_written()
+  if not keys.is_empty() { Stdin.after(1s, keys) }
+  Stdin.after(2s, "q")
+  expect main() == 0
+  last_screen().replace("│", " ").words().list().join(" ")
+}
+
+fn write_files_that_partly_match() {
+  write_file("measured", numbered("g", 1, 6000))
+  write_file("list", numbered("g", 1401, 1600))
+  write_file("terms", "[Term]\nid: T:1\n")
+  write_file("functions", numbered("g", 1, 1500, "\tT:1"))
+}
+
+test "a term that every annotated gene has isn't significant, however few names match" {
+  write_files_that_partly_match()
+  screen = screen_after("\r")
+  expect screen.contains("Not significant: p = 1, and q = 1 after allowing for 1 test.")
+  expect screen.contains("You have 100 of its 1,500 measured genes, 1.0 times the 100.0 expected.")
+}
