@@ -43,8 +43,12 @@ pub fn Analysis.new(
     membership.is_right(members, experiment.is_listed, vocabulary, annotations.direct, term)
   }
 
-  claim result.all.listed == experiment.is_listed.count(is_listed => is_listed)
-  claim result.all.listed + result.all.unlisted == experiment.measured.size
+  // The genes that are compared are exactly the measured genes that have a term.
+  claim result.all.listed
+    == membership.count_with_terms(experiment.is_listed, annotations.direct, true)
+  claim result.all.unlisted
+    == membership.count_with_terms(experiment.is_listed, annotations.direct, false)
+
   claim every term, members in result.members {
     result.scores.count(score => score.term == term)
       == if members.counts.listed + members.counts.unlisted > 0 { 1 } else { 0 }

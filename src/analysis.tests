@@ -119,3 +119,33 @@ test "unmeasured genes and repeated lines change no score" (small: SmallWorld, e
 
   expect noisy.world().analyze().scores == small.world().analyze().scores
 }
+
+// The genes are numbered from 100 here, so they're new, but their names sort among the others.
+test "adding genes with no term to either list changes no score, order or verdict" (
+  seed: u64,
+  measured: List<GeneNumber>,
+  listed: List<GeneNumber>,
+  given_unknown_term: List<GeneNumber>,
+) {
+  world = model.large_world(seed)
+  padded = World {
+    parents: world.parents,
+    given: world.given + given_unknown_term.map(gene => (100 + gene, 99)),
+    measured: world.measured + measured.map(gene => 100 + gene),
+    listed: world.listed + listed.map(gene => 100 + gene),
+  }
+
+  (before, after) = (world.analyze(), padded.analyze())
+  expect after.scores == before.scores and after.explanations == before.explanations
+  expect after.scores.all(score => after.expected(score.term) == before.expected(score.term))
+}
+
+test "a term that has every gene with a term is never a surprise" (small: SmallWorld) {
+  analysis = small.world().analyze()
+  for score in analysis.scores {
+    genes = analysis.members[score.term].genes
+    if analysis.members.all(other => other.genes.all(gene => genes.has(gene))) {
+      expect score.p.text() == "1" and score.q.text() == "1"
+    }
+  }
+}

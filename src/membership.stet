@@ -53,6 +53,19 @@ pub spec fn count_without(
   )
 }
 
+pub spec fn has_term(direct: [List<Gene>], gene: Gene) -> Bool {
+  any genes in direct { genes.has(gene) }
+}
+
+// The same, for the genes that have any term at all.
+pub spec fn count_with_terms(is_listed: [Bool], direct: [List<Gene>], wanted: Bool) -> Int {
+  range_list(0, is_listed.size).count(
+    gene => 0 <= gene < min(is_listed.size, 1 << 56)
+      and has_term(direct, gene)
+      and is_listed[gene] == wanted
+  )
+}
+
 // A term has all the genes of each child, so its counts are the child's and the rest's together.
 pub proof fn splits_at_child(
   is_listed: [Bool],

@@ -70,7 +70,12 @@ pub data Model { world: World, genes: List<Set<Int>>, ps: List<Fraction> }
 
 pub fn Model.new(world: World) -> Model {
   genes = List.filled_by(world.parents.size, term => world.genes_under(term))
-  Model { world, genes, ps: genes.map(under => world.p_value(under, Set.of(world.measured))) }
+  Model { world, genes, ps: genes.map(under => world.p_value(under, world.compared())) }
+}
+
+// The measured genes that have a term.
+pub fn World.compared(self) -> Set<Int> {
+  Set.of(@measured).filter(gene => @given.any(((named, _)) => named == gene))
 }
 
 pub fn World.leads_to(self, from: Int, term: Int) -> Bool {
@@ -119,7 +124,7 @@ pub fn Model.is_significant(self, term: Int) -> Bool {
 // The term's p-value in an experiment that never measured the child's genes.
 pub fn Model.p_without(self, term: Int, child: Int) -> Fraction {
   taken_out = @genes[child]
-  @world.p_value(@genes[term].difference(taken_out), Set.of(@world.measured).difference(taken_out))
+  @world.p_value(@genes[term].difference(taken_out), @world.compared().difference(taken_out))
 }
 
 pub type Kind = nothing_to_explain | no_children | one_child | shared | inconclusive
