@@ -1,6 +1,6 @@
 # What These Genes Share
 
-A terminal browser that ranks the gene functions that turn up unusually often in your list of genes, compared with all those that you measured. Open a term to see its parents, its children, its genes, and whether one child explains the result.
+A terminal browser that ranks the gene functions that turn up unusually often in your list of genes, compared with all those that you measured and that have a known function. Open a term to see its parents, its children, its genes, and whether one child explains the result.
 
 To build it, and try it on a small made-up experiment:
 
@@ -9,14 +9,16 @@ To build it, and try it on a small made-up experiment:
       --vocabulary sample/vocabulary.obo --annotations sample/annotations.tsv
 
 ```
-Your 27 genes among 184 measured  (2 more left out as not measured)
+Comparing 26 of your genes among 179 measured genes that have a term
+Left out of your list: 2 not measured, 1 with no term
+Left out of all 184 measured: 5 with no term
 29 terms tested, 11 significant at q ≤ 0.05. ↓ means that one child explains it.
 ╭ Ranking ─────────────────────────────────────────────────────────────────────╮
 │ #   Term                          Yours Measured Expected q-value Surprise   │
-│ 1   DNA damage response              22       41      6.0 1.9e-11 ━━━━━━━━━━┃│
-│ 2 ↓ response to stress               24       61      9.0  1.6e-9 ━━━━━━━━  ┃│
-│ 3   double-strand break repair       12       15      2.2  2.7e-8 ━━━━━━━   ┃│
-│ 4 ↓ DNA repair                       13       30      4.4  1.2e-4 ━━━╸      ┃│
+│ 1   DNA damage response              22       41      6.0 7.6e-12 ━━━━━━━━━━┃│
+│ 2 ↓ response to stress               24       61      8.9 4.4e-10 ━━━━━━━━╸ ┃│
+│ 3   double-strand break repair       12       15      2.2  2.2e-8 ━━━━━━━   ┃│
+│ 4 ↓ DNA repair                       13       30      4.4  1.1e-4 ━━━╸      ┃│
 ```
 
 ## Your files
@@ -26,6 +28,8 @@ Your 27 genes among 184 measured  (2 more left out as not measured)
 | `--measured` | All the genes that you measured, including those, one on each line |
 | `--vocabulary` | The terms, in OBO format, such as the Gene Ontology's go-basic.obo. `is_a` and `part_of` make a parent |
 | `--annotations` | Which genes have which terms: an uncompressed GAF file, or a gene, a tab and a term's id on each line |
+
+Use one kind of name throughout: either the annotations' symbols, or their database's ids. Each name in the measured file is one gene, and synonyms aren't matched.
 
 The program only reads these files, and writes none. Generated files as large as the Gene Ontology and a human GAF (48,000 terms and a million annotations) load in about a second.
 
@@ -45,7 +49,9 @@ The program only reads these files, and writes none. Generated files as large as
 | `q` | Quit |
 
 ## The numbers
-A term's p-value is the chance that a random list of as many measured genes would have at least as many under it as yours (Fisher's exact test, one-sided). Its q-value allows for testing every term that has a measured gene (Benjamini-Hochberg), and it's significant at q ≤ 0.05.
+Only the measured genes that have a term are compared. A gene has none if no usable line of the annotations gives it one: a line with NOT, or with an obsolete or unknown term, doesn't count. Such genes are left out of your list and the background alike. The ranking counts them, and `i` names yours.
+
+A term's p-value is the chance that a random list of as many of the compared genes would have at least as many under it as yours (Fisher's exact test, one-sided). Its q-value allows for testing every term that has a measured gene (Benjamini-Hochberg), and it's significant at q ≤ 0.05.
 
 One child *explains* a term if both are significant, and the rest of the term has p > 0.05 once the child's genes are taken out of the experiment. That's a guide to which term to report, and not a further test.
 
@@ -53,10 +59,10 @@ One child *explains* a term if both are significant, and the rest of the term ha
 Proved for any input, of a run that gets as far as its results. Nothing is proved about whether it does.
 - **The vocabulary.** One that's accepted has a term for each entry and no other. A term is found by its own ids and no others, its parents are exactly those that its entry names, and its children are exactly the terms that have it as a parent. Turning the file's text into entries is only tested, and so is which vocabularies are refused.
 - **The annotations.** A line gives the measured gene that it names to the term that it names, and changes no other term. Telling a comment from an annotation, reading the names and the qualifier NOT from a line, noting unknown terms and feeding in every line are only tested.
-- **The genes compared** are exactly those that you measured, and one counts as yours exactly if it's on your list. The genes recorded as left out are exactly those of yours that weren't measured. Reading the two lists is only tested.
+- **The genes compared** are exactly those that you measured and that have a term, and one counts as yours exactly if it's on your list. The genes recorded as not measured are exactly those of yours that weren't, and those recorded as having no term are exactly the measured genes that have none. Each measured gene is counted once, as compared or as having no term. Reading the two lists is only tested.
 - **A term's genes** are exactly those given to it or to a term below it. Each is listed once and counted once, however many paths lead there.
 - **The ranking** has each term that has a measured gene exactly once, and no other term. The smallest p-value comes first. Of terms that tie, the smaller comes first, and a child before its parent.
-- **A term's score** is its own, and its p-value is worked out from its own counts and those of the other measured genes. That the working gives Fisher's exact test is only tested.
+- **A term's score** is its own, and its p-value is worked out from its own counts and those of the other genes that are compared. That the working gives Fisher's exact test is only tested.
 - **A q-value** follows Benjamini and Hochberg's formula over every term in the ranking. It's at most 1, and never falls as you go down the ranking. The formula is proved as the computer works it out, in rounded logarithms. That it's close to the exact value, and never below the p-value, is only tested.
 - **A term's verdict** is its own. A child is said to explain it only if it meets the rule above, and if any child does, the one that leaves the least surprise is named, and then the higher ranked. If none does, the child named as nearest is chosen in the same way. What's left without a child counts exactly the term's genes that aren't the child's. The comparison with 0.05 is only tested.
 - **A filter** gives exactly the ranked terms that pass it, once each and in the ranking's order, and with no filter it gives them all. Matching a search's words to a name is only tested.
@@ -67,7 +73,8 @@ Checked on every run: no term is below itself, and the logarithm of each p-value
 
 How the rest is tested:
 - The p-values are compared with a count of every possible list in small experiments, and with exact arithmetic in large ones. In every experiment of up to 24 genes, two of them tie exactly when the true chances do.
-- A slow model in exact fractions gives the same genes, scores, order and verdicts, on generated experiments of up to 16 terms and 56 genes.
+- A slow model in exact fractions gives the same genes, scores, order and verdicts, on generated experiments of up to 17 terms and 56 genes.
+- On generated experiments, adding genes with no term to either list changes no score, order or verdict, and the screen counts and names each left-out gene of yours for just one reason.
 - The four files give the same results whatever spaces and invisible characters are put around their names. A vocabulary's generated ids are read as written, or refused.
 - What's drawn on the screen is only tested. The ranking, and an open term's parents and children, are compared with the results on generated experiments, and its score, verdict and genes on one that has every verdict. A row has to read the same after generated keys and clicks. Long names are tried on screens of generated sizes.
 - The built program is run on the sample, and on a genome's worth of generated data.

@@ -12,8 +12,10 @@ pub type Analysis {
   pub readonly experiment: Experiment,
   pub readonly vocabulary: Vocabulary,
   pub readonly annotations: Annotations,
-  // The counts of all the measured genes.
+  // The counts of all the genes that are compared, which are the measured genes that have a term.
   pub readonly all: Counts,
+  // The other measured genes, which are left out of every count and score.
+  pub readonly without_terms: Members,
   // One score for each term that was tested, the most surprising first.
   pub readonly scores: List<Score>,
 
@@ -48,6 +50,16 @@ pub fn Analysis.new(
     == membership.count_with_terms(experiment.is_listed, annotations.direct, true)
   claim result.all.unlisted
     == membership.count_with_terms(experiment.is_listed, annotations.direct, false)
+
+  // Each of the other measured genes is recorded as left out, and is counted once.
+  claim every gene: Gene {
+    result.without_terms.genes.has(gene)
+      == (gene < experiment.measured.size and not membership.has_term(annotations.direct, gene))
+  }
+
+  claim result.all.listed + result.without_terms.counts.listed
+    == experiment.is_listed.count(is_listed => is_listed)
+  claim result.all.total() + result.without_terms.counts.total() == experiment.measured.size
 
   claim every term, members in result.members {
     result.scores.count(score => score.term == term)
@@ -119,7 +131,8 @@ pub fn Analysis.new(
   }
 
   listed = experiment.listed_count()
-  all = Counts { listed, unlisted: experiment.measured.size - listed }
+  without_terms = membership.without_terms(experiment.is_listed, annotations.direct)
+  all = Counts { listed, unlisted: experiment.measured.size - listed }.minus(without_terms.counts)
   scores = ranking.rank(members.map(under => under.counts), all)
 
   var places = List<Size?>.filled(members.size, none)
@@ -135,7 +148,17 @@ pub fn Analysis.new(
   }
 
   // An explanation needs the scores of the term's children, so these come last.
-  var analysis = Analysis { experiment, vocabulary, annotations, all, scores, members, places }
+  var analysis = Analysis {
+    experiment,
+    vocabulary,
+    annotations,
+    all,
+    without_terms,
+    scores,
+    members,
+    places,
+  }
+
   analysis.explanations =
     List.filled_by(analysis.members.size, term => explanation.explain(analysis, term))
   analysis
@@ -162,14 +185,4 @@ pub fn Analysis.expected(self, term: TermIndex) -> F64 {
 // Sorts some terms as the ranking has them, with those that weren't tested at the end.
 pub fn Analysis.in_ranked_order(self, terms: [TermIndex]) -> List<TermIndex> {
   terms.sorted_by(term => @place(term) else @scores.size)
-}
-
-// The measured genes that are under no term. They still count among the genes outside each term.
-pub fn Analysis.genes_without_terms(self) -> List<Gene> {
-  var has_term = List.filled(@experiment.measured.size, false)
-  for genes in @annotations.direct {
-    for gene in genes { has_term[gene] = true }
-  }
-
-  List<Gene>.filled_by(has_term.size, gene => gene).filter(gene => not has_term[gene])
 }

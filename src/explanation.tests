@@ -3,7 +3,7 @@ import ./experiment { Experiment }
 import ./vocabulary { Entry, Vocabulary }
 
 // Genes 0 to 999 are measured, and 0 to 99 are listed. The term "parent" has the children "a" and
-// "b". Each item gives a term the genes from one number up to another.
+// "b", and "apart" has every gene. Each item gives a term the genes from one number up to another.
 fn analyze(given: [(Text, Int, Int)]) -> Analysis {
   genes = List.filled_by(1000, gene => "{gene}")
   experiment = Experiment(genes[..100], genes)
@@ -11,8 +11,13 @@ fn analyze(given: [(Text, Int, Int)]) -> Analysis {
     Entry { id: "parent" },
     Entry { id: "a", parent_ids: ["parent"] },
     Entry { id: "b", parent_ids: ["parent"] },
+    Entry { id: "apart" },
   ])
   var annotations = Annotations(vocabulary)
+  for gene in genes {
+    annotations.add_line("{gene}\tapart", experiment, vocabulary)
+  }
+
   for (term, from, to) in given {
     for gene in from..to {
       annotations.add_line("{gene}\t{term}", experiment, vocabulary)

@@ -8,8 +8,9 @@ fn disk_with_inputs() -> FakeDisk {
   var disk = FakeDisk.new()
   disk.files["list"] = copy "A\nB\nX\n".bytes
   disk.files["measured"] = copy "A\nB\nC\nD\nE\n".bytes
-  disk.files["terms"] = copy "[Term]\nid: T:1\nname: repair\n[Term]\nid: T:2\nis_a: T:1\n".bytes
-  disk.files["functions"] = copy "A\tT:2\nB\tT:2\nA\tT:1\nC\tT:1\nX\tT:1\n".bytes
+  disk.files["terms"] =
+    copy "[Term]\nid: T:1\nname: repair\n[Term]\nid: T:2\nis_a: T:1\n[Term]\nid: T:3\n".bytes
+  disk.files["functions"] = copy "A\tT:2\nB\tT:2\nA\tT:1\nC\tT:1\nX\tT:1\nD\tT:3\nE\tT:3\n".bytes
   disk
 }
 
@@ -43,8 +44,8 @@ test "q quits, and the terminal is put back" {
   run_as_written()  // If the q were lost, the program would rightly keep running.
   Stdin.after(1s, "q")
   expect main() == 0 and Terminal.mode is :normal
-  expect last_screen().contains("Your 2 genes among 5 measured")
-    and last_screen().lines().any(line => line.contains("repair") and line.contains("0.30"))
+  expect last_screen().contains("Comparing 2 of your genes among 5 measured")
+    and last_screen().lines().any(line => line.contains("repair") and line.contains("0.45"))
 }
 
 test "Ctrl-C isn't a success" {
@@ -124,10 +125,11 @@ test "a byte-order mark and CR LF, as Windows writes them, lose no gene or term"
   for _, edit bytes in Fs.files { bytes = concat(["\u{feff}", bytes.replace("\n", "\r\n")]) }
   Stdin.after(1s, "q")
   expect main() == 0
-  expect last_screen().contains("Your 2 genes among 5 measured  (1 more left out")
-    and last_screen().contains("2 terms tested")
+  expect last_screen().contains("Comparing 2 of your genes among 5 measured")
+    and last_screen().contains("Left out of your list: 1 not measured")
+    and last_screen().contains("3 terms tested")
     and not last_screen().contains("skipped")
-    and last_screen().lines().any(line => line.contains("repair") and line.contains("0.30"))
+    and last_screen().lines().any(line => line.contains("repair") and line.contains("0.45"))
 }
 
 test "a gene whose name ends in a no-break space in every file keeps its terms" {
@@ -135,7 +137,7 @@ test "a gene whose name ends in a no-break space in every file keeps its terms" 
   for _, edit bytes in Fs.files { bytes = bytes.replace("B", "B\u{a0}") }
   Stdin.after(1s, "q")
   expect main() == 0
-  expect last_screen().lines().any(line => line.contains("repair") and line.contains("0.30"))
+  expect last_screen().lines().any(line => line.contains("repair") and line.contains("0.45"))
 }
 
 test "a gene counts once in lists that were joined from two files with byte-order marks" {
@@ -143,7 +145,7 @@ test "a gene counts once in lists that were joined from two files with byte-orde
   for file in ["list", "measured"] { Fs.files[file].extend("\u{feff}A\n") }
   Stdin.after(1s, "q")
   expect main() == 0
-  expect last_screen().contains("Your 2 genes among 5 measured")
+  expect last_screen().contains("Comparing 2 of your genes among 5 measured")
 }
 
 // Has a line for each number, with that between the two texts.
@@ -174,4 +176,66 @@ test "a term that every annotated gene has isn't significant, however few names 
   screen = screen_after("\r")
   expect screen.contains("Not significant: p = 1, and q = 1 after allowing for 1 test.")
   expect screen.contains("You have 100 of its 1,500 measured genes, 1.0 times the 100.0 expected.")
+}
+
+test "the ranking says how many genes have no term" {
+  write_files_that_partly_match()
+  screen = screen_after("")
+  expect screen.contains("Comparing 100 of your genes among 1,500 measured")
+  expect screen.contains("your list: 100 with no term Left out of all 6,000 measured: 4,500 with")
+}
+
+test "a count of zero isn't mentioned" {
+  write_file("list", "A\nB\n")
+  expect not screen_after("").contains("Left out")
+}
+
+test "genes with no term don't make a list look longer than the measured genes" {
+  write_file("measured", "A\nB\nC\nD\nE\n{numbered("x", 1, 9)}")
+  write_file("list", "A\n{numbered("x", 1, 9)}")
+  expect not screen_after("").contains("swapped")
+}
+
+// R has the children P and B, and P has the child A. Thirty measured genes have a term, and thirty
+// have none, of which NA is on the list.
+fn write_four_terms() {
+  write_file("measured", numbered("g", 1, 30) + numbered("x", 1, 29) + "NA\n")
+  write_file("list", numbered("g", 1, 7) + "g11\nNA\n")
+  write_file(
+    "terms",
+    "[Term]\nid: R\n[Term]\nid: P\nis_a: R\n[Term]\nid: B\nis_a: R\n[Term]\nid: A\nalt_id: OLD:7\nis_a: P\n",
+  )
+  write_file(
+    "functions",
+    numbered("g", 1, 5, "\tA") + numbered("g", 6, 10, "\tP") + numbered("g", 11, 30, "\tB"),
+  )
+}
+
+fn expect_four_terms_ranked(screen: Str) {
+  expect screen.starts_with("Comparing 8 of your genes among 30 measured")
+  expect screen.contains("4 terms tested, 2 significant")
+  expect screen
+    .replace("━", "")
+    .replace("╸", "")
+    .words()
+    .list()
+    .join(" ")
+    .contains("1 A 5 5 1.3 8.4e-4 2 ↓ P 7 10 2.7 8.4e-4 3 B 1 20 5.3 1 4 R 8 30 8.0 1 ")
+}
+
+test "genes with no term don't put a parent above the child that explains it" {
+  write_four_terms()
+  expect_four_terms_ranked(screen_after(""))
+}
+
+test "genes with no term are in no term's score or verdict, and i names hers as left out" {
+  write_four_terms()
+  (keys, sentence) = each(
+    ("\r", "Significant: p = 3.9e-4, and q = 8.4e-4"),
+    ("\x1b[B\r", "Significant: p = 4.2e-4, and q = 8.4e-4"),
+    ("\x1b[B\r", "explains this: A. Without it, you have 2 of the 5 genes left (p = 0.091)."),
+    ("i", "Your genes that have no term: 1, left out NA "),
+  )
+
+  expect screen_after(keys).contains(sentence)
 }

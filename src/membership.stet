@@ -126,6 +126,38 @@ pub fn members_by_term(
   by_term
 }
 
+// The measured genes that no term was given, and how many of them are on the list.
+pub fn without_terms(is_listed: [Bool], direct: [List<Gene>]) -> Members {
+  claim has_no_repeats(result.genes)
+  claim every gene: Gene {
+    result.genes.has(gene) == (gene < is_listed.size and not has_term(direct, gene))
+  }
+
+  // These and the genes that have a term are all the measured genes, each counted once.
+  claim result.counts.listed + count_with_terms(is_listed, direct, true)
+    == is_listed.count(each => each)
+  claim result.counts.unlisted + count_with_terms(is_listed, direct, false)
+    == is_listed.size - is_listed.count(each => each)
+
+  var is_given = List.filled(is_listed.size, false)
+  for term, given in direct {
+    invariant every gene, is_marked in is_given { is_marked == has_term(direct[..term], gene) }
+
+    for at, gene in given {
+      invariant every other, is_marked in is_given {
+        is_marked == (has_term(direct[..term], other) or given[..at].has(other))
+      }
+
+      is_given[gene] = true
+    }
+  }
+
+  genes = List<Gene>.filled_by(is_given.size, gene => gene).filter(gene => not is_given[gene])
+  proof splits_by_terms(genes, is_listed, direct, true)
+  proof splits_by_terms(genes, is_listed, direct, false)
+  Members { genes, counts: count(genes, is_listed) }
+}
+
 fn genes_by_term(vocabulary: Vocabulary, direct: [List<Gene>]) -> List<List<Gene>> {
   require direct.size == vocabulary.terms.size
   claim result.size == vocabulary.terms.size

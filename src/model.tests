@@ -17,8 +17,8 @@ pub data World {
   listed: List<Int>,
 }
 
-// Has 16 terms and 56 genes. Most of the genes of a few terms are listed, so that there are results
-// to explain.
+// Has 17 terms and 56 genes. Most of the genes of a few terms are listed, so that there are results
+// to explain. The last term stands apart, and has most of the genes, so that most are compared.
 pub fn large_world(seed: u64) -> World {
   var rng = random.new(seed)
   parents =
@@ -34,7 +34,11 @@ pub fn large_world(seed: u64) -> World {
   }
 
   measured = List.filled_by(56, gene => gene).filter(_ => rng.chance(0.9))
-  World { parents, given, measured, listed }
+  for gene in 0..56 {
+    if rng.chance(0.9) { given.push((gene, parents.size)) }
+  }
+
+  World { parents: parents + [List<Int>()], given, measured, listed }
 }
 
 // Runs the real code, on a vocabulary in which each child comes before its parents.

@@ -1,6 +1,6 @@
 // The first screen: the terms, with the most surprising at the top.
 import extra/term_ui as ui
-import extra/tui { Run, Style }
+import extra/tui { Style }
 import ./analysis { Analysis }
 import ./browser { Browser }
 import ./chance
@@ -75,20 +75,19 @@ fn title(analysis: Analysis, browser: Browser) -> Text {
 }
 
 fn summary(analysis: Analysis) {
-  compared = "Your {analysis.all.listed.with_noun("gene", "genes")} among {analysis.all.total().with_commas()} measured"
-  left_out = analysis.experiment.left_out.size
-  warning = if left_out == 0 {
-    ""
-  } else {
-    "  ({left_out.with_commas()} more left out as not measured)"
-  }
+  (all, experiment) = (analysis.all, analysis.experiment)
+  ui.text(
+    "Comparing {all.listed.with_commas()} of your genes among {all.total().with_commas()} measured genes that have a term",
+    style: Style { bold: true },
+  )
 
-  ui.styled_text([
-    Run { text: compared, style: Style { bold: true } },
-    Run { text: warning, style: caution },
+  (unmeasured, without_terms) = (experiment.left_out.size, analysis.without_terms.counts)
+  left_out("your list", [(unmeasured, "not measured"), (without_terms.listed, "with no term")])
+  left_out("all {experiment.measured.size.with_commas()} measured", [
+    (without_terms.total(), "with no term"),
   ])
 
-  if analysis.all.listed + left_out > analysis.all.total() {
+  if experiment.listed_count() + unmeasured > experiment.measured.size {
     question = "Your list has more genes than were measured. Are the two files swapped?"
     ui.text(question, style: caution)
   }
@@ -104,6 +103,16 @@ fn summary(analysis: Analysis) {
   ui.text(
     "{tested} tested, {significant.with_commas()} significant at q ≤ {chance.threshold}. ↓ means that one child explains it."
   )
+}
+
+// Says how many genes were left out for each reason, unless none was.
+fn left_out(source: Str, reasons: [(Size, Text)]) {
+  parts = reasons
+    .filter(((count, _)) => count > 0)
+    .map(((count, reason)) => "{count.with_commas()} {reason}")
+  if not parts.is_empty() {
+    ui.text("Left out of {source}: {parts.join(", ")}", style: caution)
+  }
 }
 
 fn columns_for(width: Size) -> List<Column> {

@@ -29,7 +29,8 @@ fn help() -> List<Paragraph> {
     Paragraph {
       lead: "Yours and Measured",
       text: " count the genes under a term or any term below it, each once."
-        + " Expected is how many a random list as long as yours would have.",
+        + " Expected is how many a random list as long as yours would have."
+        + " Genes with no term are left out, of your list and of the measured genes alike.",
     },
     Paragraph {
       lead: "The p-value",
@@ -52,14 +53,14 @@ fn help() -> List<Paragraph> {
 
 fn inputs(analysis: Analysis) -> List<Paragraph> {
   experiment = analysis.experiment
-  without_terms = analysis.genes_without_terms()
+  without_terms = analysis.without_terms.genes
   yours_without_terms =
     without_terms.filter(gene => experiment.is_listed[gene]).map(gene => "{experiment.name(gene)}")
   untested = analysis.vocabulary.terms.size - analysis.scores.size
 
   names_under("Your genes that weren't measured", "left out", experiment.left_out.keys())
-    + names_under("Your genes that have no term", "still counted", yours_without_terms)
-    + [heading("All measured genes that have no term", without_terms.size, "still counted")]
+    + names_under("Your genes that have no term", "left out", yours_without_terms)
+    + [heading("All measured genes that have no term", without_terms.size, "left out")]
     + [heading("Terms that have no measured gene", untested, "not tested")]
     + names_under(
       "Annotations' terms that are unknown or obsolete",

@@ -42,24 +42,26 @@ fn selection_after(keys: Str) -> Text { words_of(ui.highlighted_text(frame_after
 
 test "the ranking says what was compared, and begins with the most surprising term" {
   screen = screen_after("")
-  expect screen.contains("Your 27 genes among 184 measured (2 more left out as not measured)")
+  expect screen.starts_with("Comparing 26 of your genes among 179 measured genes that have a term")
+  expect screen.contains("Left out of your list: 2 not measured, 1 with no term")
+  expect screen.contains("Left out of all 184 measured: 5 with no term")
   expect screen.contains("29 terms tested, 11 significant at q ≤ 0.05")
   expect not screen.contains("swapped") and not screen.contains("skipped")
-  expect selection_after("") == "1 DNA damage response 22 41 6.0 1.9e-11"
+  expect selection_after("") == "1 DNA damage response 22 41 6.0 7.6e-12"
   expect selection_after(down).starts_with("2 ")
   expect selection_after(end).starts_with("29 ")
 }
 
 test "a wide screen also has ids and p-values" {
   expect words_of(frame_after("", (120, 24)).text())
-    .contains("1 FN:0006 DNA damage response 22 41 6.0 6.7e-13 1.9e-11")
+    .contains("1 FN:0006 DNA damage response 22 41 6.0 2.6e-13 7.6e-12")
 }
 
 test "opening a term shows its score, parents, children and genes" {
   screen = screen_after("{down.repeat(3)}\r")
   expect screen.starts_with("DNA repair FN:0010 Restoring DNA after damage.")
   expect screen.contains("You have 13 of its 30 measured genes, 3.0 times the 4.4 expected.")
-  expect screen.contains("Significant: p = 2.0e-5, and q = 1.2e-4 after allowing for 29 tests.")
+  expect screen.contains("Significant: p = 1.6e-5, and q = 1.1e-4 after allowing for 29 tests.")
   expect screen.contains("DNA damage response 22 41") and screen.contains("DNA metabolism 13 48")
   expect screen.contains("Children (3)") and screen.contains("mismatch repair 0 7")
 }
@@ -78,10 +80,10 @@ test "Enter follows a child or a parent" {
 
 test "a term says whether one child explains it, and the ranking marks those that one does" {
   expect screen_after("{down.repeat(3)}\r").contains(
-    "One child explains this: double-strand break repair. Without it, you have 1 of the 15 genes left (p = 0.77)."
+    "One child explains this: double-strand break repair. Without it, you have 1 of the 15 genes left (p = 0.75)."
   )
   expect screen_after("\r").contains(
-    "No one child explains this. Even without DNA damage checkpoint, which comes nearest, you have 15 of the 32 genes left (p = 2.8e-9)."
+    "No one child explains this. Even without DNA damage checkpoint, which comes nearest, you have 15 of the 32 genes left (p = 1.2e-9)."
   )
   expect screen_after("{end}\r").contains("no significant result for a child to explain")
   expect screen_after("").contains("4 ↓ DNA repair") and screen_after("").contains("1 DNA damage")
@@ -103,9 +105,9 @@ test "a term with no measured genes can be opened, but has no score" {
 
 test "a filtered term keeps its rank and its score, and the number of tests stays" {
   keys = each("/dna repair\r", "s/dna repair{down}", "s{down}{down}{down}")
-  expect selection_after(keys) == "4 ↓ DNA repair 13 30 4.4 1.2e-4"
+  expect selection_after(keys) == "4 ↓ DNA repair 13 30 4.4 1.1e-4"
   expect screen_after(keys).contains("29 terms tested, 11 significant")
-  expect screen_after("{keys}\r").contains("q = 1.2e-4 after allowing for 29 tests")
+  expect screen_after("{keys}\r").contains("q = 1.1e-4 after allowing for 29 tests")
 }
 
 test "the title says what's filtered, and Esc shows everything again" {
@@ -141,14 +143,15 @@ test "whatever keys and clicks came before, each row reads as it does with no fi
 
     rows = lines.filter(line => line.contains(" FN:"))
     expect rows.size == browser.rows.size and rows.all(row => unfiltered.has(row))
-    expect lines[..2] == unfiltered[..2]
+    expect lines[..4] == unfiltered[..4]
   }
 }
 
 // The claims end at the analysis and the list of rows, and the next two tests go on from there to
 // the screen.
 test "under any filter, the screen has the rows that pass, each with its own numbers" (seed: u64) {
-  analysis = model.large_world(seed).analyze()
+  world = model.large_world(seed)
+  analysis = world.analyze()
   (only_significant, hides_explained) = (each(false, true), each(false, true))
   search = each("", "1")
 
@@ -159,7 +162,7 @@ test "under any filter, the screen has the rows that pass, each with its own num
     if only_significant and not score.q.is_small() { continue }
     if hides_explained and is_explained or not id.contains(search) { continue }
 
-    mean = F64(counts.total() * analysis.all.listed) / F64(analysis.experiment.measured.size)
+    mean = F64(counts.total() * analysis.all.listed) / F64(world.compared().size)
     name = if is_explained { "↓ {id}" } else { id }
     numbers = "{counts.listed} {counts.total()} {term_table.amount_text(mean)}"
     expected.push("{place + 1} {id} {name} {numbers} {score.p.text()} {score.q.text()}")
@@ -171,12 +174,15 @@ test "under any filter, the screen has the rows that pass, each with its own num
     == expected
   tested = analysis.scores.size.with_noun("term", "terms")
   significant = analysis.scores.count(score => score.q.is_small())
-  expect lines[1].starts_with("{tested} tested, {significant} significant at")
+  expect lines.any(line => line.starts_with("{tested} tested, {significant} significant at"))
 }
 
 test "only a significant term is marked in green, and its bar goes by its q-value" (seed: u64) {
   analysis = model.large_world(seed).analyze()
-  rows = frame_of(analysis, "", (120, 30)).runs()[4..][..analysis.scores.size].map(row => copy row)
+  frame = frame_of(analysis, "", (120, 30))
+  heading =
+    frame.text().lines().find_where(line => line.contains("Surprise")) else panic("no table")
+  rows = frame.runs()[heading + 1..][..analysis.scores.size].map(row => copy row)
   for place, score in analysis.scores {
     expect rows[place].any(run => run.style.color == :green) == score.q.is_small()
 
@@ -188,8 +194,11 @@ test "only a significant term is marked in green, and its bar goes by its q-valu
 }
 
 test "an open term gives its own score, verdict and genes" {
-  // This experiment has every verdict.
-  analysis = model.large_world(21).analyze()
+  world = model.large_world(21)
+  (analysis, slow) = (world.analyze(), model.Model(world))
+  expect model.Kind.all.all(
+    kind => slow.tested().any(term => slow.verdict(term, slow.tested()).kind == kind)
+  )
   for place, score in analysis.scores {
     screen = words_of(frame_of(analysis, "{down.repeat(place)}\r", (200, 70)).text())
     expect screen.starts_with("{analysis.vocabulary.name(score.term)} ")
@@ -199,7 +208,7 @@ test "an open term gives its own score, verdict and genes" {
     expect screen.contains(verdict_sentences(analysis, analysis.explanations[score.term]))
 
     counts = analysis.members[score.term].counts
-    mean = F64(counts.total()) * F64(analysis.all.listed) / F64(analysis.experiment.measured.size)
+    mean = F64(counts.total()) * F64(analysis.all.listed) / F64(world.compared().size)
     times = term_table.amount_text(F64(counts.listed) / mean)
     expect screen.contains("{times} times the {term_table.amount_text(mean)} expected.")
 
@@ -296,8 +305,8 @@ fn box_of(analysis: Analysis, title: Str, terms: [Size]) -> List<Text> {
 test "i names the genes that were left out, and those that have no term" {
   screen = screen_after("i")
   expect screen.contains("Your genes that weren't measured: 2, left out DMC1 FDXR")
-  expect screen.contains("Your genes that have no term: 1, still counted PVT1")
-  expect screen.contains("All measured genes that have no term: 5, still counted")
+  expect screen.contains("Your genes that have no term: 1, left out PVT1")
+  expect screen.contains("All measured genes that have no term: 5, left out")
   expect screen.contains("Terms that have no measured gene: 1, not tested")
   expect screen.contains("unknown or obsolete: none")
 }
@@ -313,7 +322,33 @@ test "i names every gene that was left out, however many lines that takes" {
 test "i names every one of her genes that has no term" {
   world = model.World { parents: [[]], given: [(0, 0)], measured: [0, 1, 2, 3], listed: [0, 1, 3] }
   expect words_of(frame_of(world.analyze(), "i", (80, 24)).text())
-    .contains("no term: 2, still counted g1 g3 All measured genes that have no term: 3,")
+    .contains("no term: 2, left out g1 g3 All measured genes that have no term: 3,")
+}
+
+test "each gene on her list is compared, or else is counted and named for one reason" (seed: u64) {
+  world = model.large_world(seed)
+  (listed, measured, compared) = (Set.of(world.listed), Set.of(world.measured), world.compared())
+  unmeasured = listed.difference(measured)
+  without_terms = listed.intersection(measured).difference(compared)
+
+  ranking = words_of(frame_of(world.analyze(), "", (80, 24)).text())
+  yours = listed.intersection(compared).size
+  expect ranking.starts_with("Comparing {yours} of your genes among {compared.size} measured")
+  (summary, in_all) = ranking.cut_text("Left out of all {measured.size} measured: ")
+  expect count_before(summary, " not measured") == unmeasured.size
+  expect count_before(summary, " with no term") == without_terms.size
+  expect count_before(in_all else "", " with no term") == measured.size - compared.size
+
+  sheet = words_of(frame_of(world.analyze(), "i", (80, 24)).text())
+  (first, rest) = sheet.cut_text("Your genes that have no term")
+  expect genes_on(first).sorted() == unmeasured.keys().map(gene => "g{gene}").sorted()
+  expect genes_on(rest else "").sorted() == without_terms.keys().map(gene => "g{gene}").sorted()
+}
+
+// A count that isn't mentioned is zero.
+fn count_before(text: Str, words: Str) -> Int? {
+  (before, some(_)) = text.cut_text(words) else return 0
+  (try before.words().last()).to_int()
 }
 
 test "the help closes onto the screen that it covered" {
@@ -337,8 +372,14 @@ test "a screen of any size can be drawn" (columns: u8, rows: u8) {
 
 test "a term that just misses the threshold isn't said to have q = 0.050" {
   genes = List.filled_by(397, gene => gene)
-  world = model.World { parents: [[]], given: [(0, 0)], measured: genes, listed: genes[..20] }
-  expect words_of(frame_of(world.analyze(), "\r", (80, 24)).text())
+
+  // Two terms share the other genes, and have all of hers. That ranks t0 last, where q equals p.
+  given = genes[..20].map(gene => (gene, 1))
+    + genes[..20].map(gene => (gene, 2))
+    + genes[20..].map(gene => (gene, 1 + gene % 2))
+    + [(0, 0)]
+  world = model.World { parents: [[], [], []], given, measured: genes, listed: genes[..20] }
+  expect words_of(frame_of(world.analyze(), "{end}\r", (80, 24)).text())
     .contains("Not significant: p = 0.0504, and q = 0.0504 ")
 }
 
@@ -379,11 +420,16 @@ fn page_with_relatives(words: Str, relatives: Size, size: (Int, Int)) -> Text {
     parent_ids.map(id => Entry { id, name: "above {words}" })
       + [Entry { id: "GO:0016705", name: "open {words}", definition, parent_ids }]
       + child_ids.map(id => Entry { id, name: "below {words}", parent_ids: ["GO:0016705"] })
+      + [Entry { id: "apart" }]
   )
 
   genes = List.filled_by(200, gene => "g{gene}")
   experiment = Experiment(genes[..20], genes)
   var annotations = Annotations(vocabulary)
+  for gene in genes {
+    annotations.add_line("{gene}\tapart", experiment, vocabulary)
+  }
+
   for at, gene in genes[..20] {
     annotations.add_line("{gene}\t{child_ids[at % relatives]}", experiment, vocabulary)
   }

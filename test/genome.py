@@ -8,7 +8,7 @@ from pathlib import Path
 from terminal import Browser
 
 TERMS, GENES, MEASURED, ANNOTATIONS = 48_000, 25_000, 20_000, 1_000_000
-PLANTED = 300
+WITHOUT_TERMS, PLANTED = 4_000, 300
 
 rng = random.Random(1)
 parents = [[]] + [
@@ -17,7 +17,10 @@ parents = [[]] + [
 ]
 
 # As in a real file, the same function is reported many times over.
-functions = [(rng.randrange(GENES), rng.randrange(TERMS // 2)) for _ in range(ANNOTATIONS // 4)]
+functions = [
+    (rng.randrange(WITHOUT_TERMS, GENES), rng.randrange(TERMS // 2))
+    for _ in range(ANNOTATIONS // 4)
+]
 under = [set() for _ in range(TERMS)]
 for gene, term in functions:
     if gene < MEASURED:
@@ -46,10 +49,17 @@ def shown(log10):
 
 # All of the planted term's genes are listed, so its p-value is the chance of drawing them all.
 size, tests = len(under[PLANTED]), sum(1 for genes in under if genes)
-log_p = math.log10(math.comb(len(listed), size)) - math.log10(math.comb(MEASURED, size))
+compared = under[0]
+mine = listed & compared
+log_p = math.log10(math.comb(len(mine), size)) - math.log10(math.comb(len(compared), size))
 
 browser = Browser(".")
-browser.wait_for(f"Your {len(listed):,} genes among 20,000", "5,000 more", f"{tests:,} terms tested")
+browser.wait_for(
+    f"Comparing {len(mine):,} of your genes among {len(compared):,} measured",
+    f"5,000 not measured, {len(listed - mine):,} with no term",
+    f"all 20,000 measured: {MEASURED - len(compared):,} with no term",
+    f"{tests:,} terms tested",
+)
 browser.press("\r")
 browser.wait_for(
     f"function {PLANTED} GO:",

@@ -23,6 +23,27 @@ proof fn counted_once(
   )
 }
 
+// `genes` are the measured genes that have no term.
+proof fn splits_by_terms(genes: [Gene], is_listed: [Bool], direct: [List<Gene>], wanted: Bool) {
+  require has_no_repeats(genes), every gene in genes { gene < is_listed.size }
+  require is_listed.size <= 1 << 56
+  require every gene: Gene {
+    genes.has(gene) == (gene < is_listed.size and not has_term(direct, gene))
+  }
+
+  claim genes.count(gene => is_listed[gene] == wanted) + count_with_terms(is_listed, direct, wanted)
+    == is_listed.count(each => each == wanted)
+
+  same_count(
+    genes,
+    is_listed.size,
+    gene => gene < is_listed.size and is_listed[gene] == wanted,
+    gene => 0 <= gene < min(is_listed.size, 1 << 56)
+      and not has_term(direct, gene)
+      and is_listed[gene] == wanted,
+  )
+}
+
 // Counting along a list with no repeats is the same as trying each number in turn.
 proof fn same_count(genes: [Gene], end: Int, in_list: fn(Gene) -> Bool, in_range: fn(Int) -> Bool) {
   require has_no_repeats(genes), every gene in genes { gene < end }
