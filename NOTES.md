@@ -24,7 +24,7 @@ None.
 - A term's `alt_id` stands for it in the files, but a search doesn't find it. Obsolete terms are dropped, and annotations to them or to unknown terms are skipped, with a warning.
 - All of a vocabulary's branches are ranked and corrected together.
 - A vocabulary is refused if it has a cycle, an id that two terms share, a parent that's missing or obsolete, or anything after an id but modifiers in braces and a comment. Modifiers are ignored, so a link that one makes conditional, such as by `gci_relation`, always counts. Those after a term's name stay part of it.
-- The program also refuses to start if there's nothing to compare: none of the listed genes was measured, every measured gene is listed, or no measured gene has a term. A refusal exits with 1.
+- The program also refuses to start if there's nothing to compare: none of the listed genes was measured, every measured gene is listed, no measured gene has a term, none of the listed genes that were measured has one, or every measured gene that has one is listed. It says the first of these that applies, and the last two come after any fault in a file. A refusal exits with 1.
 - A list that has more genes than were measured is accepted, with a warning that the files may be swapped.
 - A p-value or a q-value is shown with two digits, or with more if it's above 0.05 and would otherwise read as 0.050.
 - Of terms with the same p-value, the smaller comes first, and a child before its parent.

@@ -13,10 +13,21 @@ pub data Files { listed: Path, measured: Path, vocabulary: Path, annotations: Pa
 pub data LoadError { message: Text }
 
 pub fn read_all(files: Files) -> Analysis {
+  claim if succeeds { result.all.listed > 0 and result.all.unlisted > 0 }
+
   experiment = read_experiment(files)
   vocabulary = read_vocabulary(files.vocabulary)
   annotations = read_annotations(files.annotations, experiment, vocabulary)
-  Analysis(experiment, vocabulary, annotations)
+  analysis = Analysis(experiment, vocabulary, annotations)
+  if analysis.all.listed == 0 {
+    fail LoadError { message: "none of the measured genes on your list has a term" }
+  }
+
+  if analysis.all.unlisted == 0 {
+    fail LoadError { message: "every measured gene that has a term is on your list" }
+  }
+
+  analysis
 }
 
 fn read_experiment(files: Files) -> Experiment {

@@ -239,3 +239,27 @@ test "genes with no term are in no term's score or verdict, and i names hers as 
 
   expect screen_after(keys).contains(sentence)
 }
+
+test "a list is refused if none of its genes has a term, or if it has every gene that does" {
+  write_four_terms()
+  write_file("measured", numbered("g", 1, 30) + "x1\n")
+  expect complaint("list", "x1")
+    == "genes-share: none of the measured genes on your list has a term"
+  expect complaint("list", numbered("g", 1, 30))
+    == "genes-share: every measured gene that has a term is on your list"
+}
+
+test "the other refusals come before those about genes with no term" {
+  write_four_terms()
+  expect complaint("list", "y1").contains("none of the genes on your list is among the measured")
+  expect complaint("list", numbered("g", 1, 30) + numbered("x", 1, 29) + "NA").contains("swapped?")
+  write_file("list", "x1")
+  expect complaint("functions", "y1\tA").contains("it gives no measured gene a term")
+  expect complaint("functions", "g1\tA\ng2").contains("functions, line 2")
+}
+
+test "one gene of hers and one other are enough to compare" {
+  write_file("list", "A\nB\n")
+  write_file("functions", "A\tT:2\nC\tT:1\n")
+  expect screen_after("").starts_with("Comparing 1 of your genes among 2 measured")
+}
