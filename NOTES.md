@@ -15,6 +15,7 @@ None.
 ## Other rules that a user would notice
 - A term is tested if it has a measured gene under it, even if none of those is mine. Choosing the tests by my list would make the correction too kind.
 - Above the ranking are how many of my genes are compared and among how many, how many of mine weren't measured or have no term, and how many measured genes in all have none. A count of zero isn't mentioned. All of it can be read at 80 by 24.
+- If more than half of the measured genes have no term, the ranking also warns that their names may not match the annotations. Exactly half gets no warning.
 - Each name in the measured file is one gene, even if two are one gene's symbol and its database's id.
 - Gene names match exactly, with case, since `dl` and `Dl` are different genes in a fly.
 - Spaces of any kind and invisible characters, such as a byte-order mark, are dropped from around a name, an id, a line and a search's words.

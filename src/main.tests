@@ -178,11 +178,14 @@ test "a term that every annotated gene has isn't significant, however few names 
   expect screen.contains("You have 100 of its 1,500 measured genes, 1.0 times the 100.0 expected.")
 }
 
-test "the ranking says how many genes have no term" {
+const names_warning = "Most measured genes have no term. Their names may not match the annotations."
+
+test "the ranking says how many genes have no term, and questions the names" {
   write_files_that_partly_match()
   screen = screen_after("")
   expect screen.contains("Comparing 100 of your genes among 1,500 measured")
   expect screen.contains("your list: 100 with no term Left out of all 6,000 measured: 4,500 with")
+  expect screen.contains(names_warning)
 }
 
 test "a count of zero isn't mentioned" {
@@ -225,7 +228,9 @@ fn expect_four_terms_ranked(screen: Str) {
 
 test "genes with no term don't put a parent above the child that explains it" {
   write_four_terms()
-  expect_four_terms_ranked(screen_after(""))
+  screen = screen_after("")
+  expect_four_terms_ranked(screen)
+  expect not screen.contains(names_warning)
 }
 
 test "genes with no term are in no term's score or verdict, and i names hers as left out" {
@@ -262,4 +267,42 @@ test "one gene of hers and one other are enough to compare" {
   write_file("list", "A\nB\n")
   write_file("functions", "A\tT:2\nC\tT:1\n")
   expect screen_after("").starts_with("Comparing 1 of your genes among 2 measured")
+}
+
+test "the names are questioned only if more than half of the measured genes have no term" {
+  write_four_terms()
+  extra = each(28..=32)
+  write_file("measured", numbered("g", 1, 30) + numbered("x", 1, extra))
+  expect screen_after("").contains(names_warning) == (extra > 30)
+}
+
+test "a line with NOT, or with an unknown or obsolete term, gives a gene no term" {
+  write_four_terms()
+  unusable = each("U", "O")
+  Fs.files["measured"].extend("x30\n")
+  Fs.files["terms"].extend("[Term]\nid: O\nis_obsolete: true\n")
+  Fs.files["functions"].extend("DB\tP30\tx30\tNOT\tA{"\t".repeat(12)}\nx30\t{unusable}\n")
+  screen = screen_after("")
+  expect_four_terms_ranked(screen)
+  expect screen.contains("all 61 measured: 31 with no term") and screen.contains(names_warning)
+}
+
+test "every count and warning can be read at once, above the ranking, at 80 by 24" {
+  write_files_that_partly_match()
+  Fs.files["list"].extend(
+    numbered("g", 1, 1000) + numbered("g", 2001, 3000) + numbered("y", 1, 5000)
+  )
+  Fs.files["functions"].extend(numbered("g1\tU", 1, 1000))
+  lines = [
+    "Comparing 1,100 of your genes among 1,500 measured genes that have a term",
+    "Left out of your list: 5,000 not measured, 1,100 with no term",
+    "Left out of all 6,000 measured: 4,500 with no term",
+    names_warning,
+    "Your list has more genes than were measured. Are the two files swapped?",
+    "Annotations to 1,000 unknown or obsolete terms were skipped.",
+    "1 term tested, 0 significant at q ≤ 0.05. ↓ means that one child explains it.",
+  ]
+
+  screen = screen_after("")
+  expect screen.starts_with(lines.join(" ")) and screen.contains("1 T:1 1,100 1,500 1100.0 1 ")
 }

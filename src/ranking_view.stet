@@ -87,6 +87,11 @@ fn summary(analysis: Analysis) {
     (without_terms.total(), "with no term"),
   ])
 
+  if 2 * without_terms.total() > experiment.measured.size {
+    warning = "Most measured genes have no term. Their names may not match the annotations."
+    ui.text(warning, style: caution)
+  }
+
   if experiment.listed_count() + unmeasured > experiment.measured.size {
     question = "Your list has more genes than were measured. Are the two files swapped?"
     ui.text(question, style: caution)

@@ -47,6 +47,7 @@ test "the ranking says what was compared, and begins with the most surprising te
   expect screen.contains("Left out of all 184 measured: 5 with no term")
   expect screen.contains("29 terms tested, 11 significant at q ≤ 0.05")
   expect not screen.contains("swapped") and not screen.contains("skipped")
+  expect not screen.contains("may not match")
   expect selection_after("") == "1 DNA damage response 22 41 6.0 7.6e-12"
   expect selection_after(down).starts_with("2 ")
   expect selection_after(end).starts_with("29 ")
