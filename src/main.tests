@@ -306,3 +306,30 @@ test "every count and warning can be read at once, above the ranking, at 80 by 2
   screen = screen_after("")
   expect screen.starts_with(lines.join(" ")) and screen.contains("1 T:1 1,100 1,500 1100.0 1 ")
 }
+
+// Ends the file's lines with these in turn.
+fn end_lines(file: Str, endings: [Text]) {
+  lines = Fs.files[file].utf8_lossy().lines().map(line => "{line}")
+  write_file(
+    file,
+    List.filled_by(lines.size, at => lines[at] + endings[at % endings.size]).join(""),
+  )
+}
+
+test "lines may end in CR alone, or in LF, CR LF and CR by turns" {
+  write_four_terms()
+  endings: List<Text> = if each(false, true) { ["\n", "\r\n", "\r"] } else { ["\r"] }
+  for file in ["list", "measured", "terms", "functions"] { end_lines(file, endings) }
+  expect_four_terms_ranked(screen_after(""))
+}
+
+test "a term doesn't lose a parent that's named after a CR" {
+  write_four_terms()
+  Fs.files["terms"] = Fs.files["terms"].replace("\nis_a", "\nname:\ris_a")
+  expect_four_terms_ranked(screen_after(""))
+}
+
+test "a CR alone counts in a line's number, and CR LF counts once" {
+  write_four_terms()
+  expect complaint("list", "g1\rg2\r\ng3\t2.5").starts_with("genes-share: list, line 3: ")
+}
