@@ -56,13 +56,22 @@ table Blank         | text: Str {
   byte_order_mark   | "\u{feff}"
 }
 
-// Fills the places with these blanks in turn, and loads the files.
-fn read_with(blanks: [Blank]) -> Analysis {
-  var place = 0
+table Ending | text: Str {
+  lf         | "\n"
+  cr_lf      | "\r\n"
+  cr         | "\r"
+}
+
+// Fills the places with these blanks in turn, ends the lines likewise, and loads the files.
+fn read_with(blanks: [Blank], endings: [Ending] = []) -> Analysis {
+  var place = 0, line = 0
   for (file, template) in templates {
     var text = ""
     for char in template.chars {
-      if char != '~' {
+      if char == '\n' and not endings.is_empty() {
+        text.add(endings[line % endings.size].text)
+        line += 1
+      } else if char != '~' {
         text.push_char(char)
       } else if not blanks.is_empty() {
         text.add(blanks[place % blanks.size].text)
@@ -73,6 +82,10 @@ fn read_with(blanks: [Blank]) -> Analysis {
     Fs.files[file] = text.into_bytes()
   }
 
+  read_files()
+}
+
+fn read_files() -> Analysis {
   read_all(Files {
     listed: "list",
     measured: "measured",
@@ -87,4 +100,42 @@ test "files that look the same give the same results" (blanks: List<Blank>) {
   expect plain.members.map(under => under.genes) == [[0, 1, 4], [0, 1], [1]]
   expect plain.experiment.left_out.keys() == ["X"]
   expect read_with(blanks) == plain
+}
+
+test "how the lines end changes no result" (blanks: List<Blank>, endings: List<Ending>) {
+  run_as_written()
+  expect read_with(blanks, endings) == read_with([])
+}
+
+test "a bad line's number counts each ending once" (before: List<(Bool, Ending)>, last: Ending?) {
+  run_as_written()
+  _ = read_with([])
+  (file, comment, bad) = each(
+    ("list", "#", "A\t2.5"),
+    ("measured", "#", "A\t2.5"),
+    ("terms", "!", "[Term]"),
+    ("functions", "!", "A"),
+  )
+
+  var text = ""
+  for (is_empty, ending) in before {
+    // An empty line can't stand between a CR and an LF, since those two would be one ending.
+    if not is_empty or text.ends_with("\r") and ending is :lf { text.add(comment) }
+    text.add(ending.text)
+  }
+
+  Fs.files[file] = concat([text, bad, last?.text else ""])
+  expect refusal().starts_with("{file}, line {before.size + 1}: ")
+}
+
+test "a CR LF counts once wherever it falls in a long file of annotations" {
+  run_as_written()
+  _ = read_with([])
+  Fs.files["functions"] = concat([" ".repeat(each(0, 1)), "\r\n".repeat(70_000), "A"])
+  expect refusal().starts_with("functions, line 70001: ")
+}
+
+fn refusal() -> Text {
+  _ = read_files() catch e { return e.message }
+  "none"
 }
