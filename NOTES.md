@@ -11,6 +11,7 @@ None.
 5. Filtering the screen never changes a term's score or the number of tests it is corrected for.
 6. I'm never told that a child explains a result while the rest of the term is still unusual without it.
 7. Adding genes that have no term to either list never changes a score, the order of the terms or a verdict.
+8. How my files' lines end never changes a result.
 
 ## Other rules that a user would notice
 - A term is tested if it has a measured gene under it, even if none of those is mine. Choosing the tests by my list would make the correction too kind.
@@ -19,7 +20,7 @@ None.
 - Each name in the measured file is one gene, even if two are one gene's symbol and its database's id.
 - Gene names match exactly, with case, since `dl` and `Dl` are different genes in a fly.
 - Spaces of any kind and invisible characters, such as a byte-order mark, are dropped from around a name, an id, a line and a search's words.
-- Blank lines and lines that begin with `#` are skipped in the lists and the annotations, and so are annotations that begin with `!`. A line ends with LF or CR LF, and not with CR alone.
+- Blank lines and lines that begin with `#` are skipped in the lists and the annotations, and so are annotations that begin with `!`. In all four files, LF, CR LF and CR alone each end one line, in any mix, and a line's number in a message counts them so.
 - A line of a gene list that has several tab-separated columns is refused. Nothing guesses at headings or `NA`: they're genes like any other, and are left out since they have no term.
 - A GAF line is matched by its symbol if that was measured, and otherwise by its database's id. Synonyms aren't used. A line with the qualifier NOT is skipped, and doesn't cancel another line. All evidence codes count.
 - A term's `alt_id` stands for it in the files, but a search doesn't find it. Obsolete terms are dropped, and annotations to them or to unknown terms are skipped, with a warning.

@@ -60,7 +60,7 @@ fn read_vocabulary(path: Path) -> Vocabulary {
 
 fn read_annotations(path: Path, experiment: Experiment, vocabulary: Vocabulary) -> Annotations {
   var annotations = Annotations(vocabulary)
-  io.reader(path).each_line(line => annotations.add_line(line, experiment, vocabulary)) catch e {
+  each_line(path, line => annotations.add_line(line, experiment, vocabulary)) catch e {
     fail match e {
       BadLine(line) => bad_line_in(path, line)
       io.Error(error) => LoadError { message: error.unquoted() }
@@ -74,8 +74,16 @@ fn read_annotations(path: Path, experiment: Experiment, vocabulary: Vocabulary) 
   annotations
 }
 
+// LF, CR LF and CR alone each end one line of a file. In the result, every ending is an LF.
 fn read_text(path: Path) -> Text {
-  io.read_text(path) catch e { fail LoadError { message: e.unquoted() } }
+  text = io.read_text(path) catch e { fail LoadError { message: e.unquoted() } }
+  text.replace("\r\n", "\n").replace("\r", "\n")
+}
+
+// The reader takes off each LF or CR LF, so a CR that's left ends a line by itself. It holds all
+// that's between two LFs at once, which is the whole of a file that has none.
+fn each_line(path: Path, handle: fn([u8]) fails BadLine) {
+  io.reader(path).each_line(lines => for line in lines.split('\r') { handle(line) })
 }
 
 fn problem_in(path: Path, problem: Str) -> LoadError {

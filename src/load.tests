@@ -69,7 +69,10 @@ fn read_with(blanks: [Blank], endings: [Ending] = []) -> Analysis {
     var text = ""
     for char in template.chars {
       if char == '\n' and not endings.is_empty() {
-        text.add(endings[line % endings.size].text)
+        // A CR and an LF with nothing between them would be one ending, and so one line fewer.
+        ending = endings[line % endings.size]
+        if text.ends_with("\r") and ending is :lf { text.add(" ") }
+        text.add(ending.text)
         line += 1
       } else if char != '~' {
         text.push_char(char)
