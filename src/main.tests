@@ -333,3 +333,15 @@ test "a CR alone counts in a line's number, and CR LF counts once" {
   write_four_terms()
   expect complaint("list", "g1\rg2\r\ng3\t2.5").starts_with("genes-share: list, line 3: ")
 }
+
+test "a search finds a term by the whole of an older id, and changes no score" {
+  write_four_terms()
+  screen = screen_after("/old:7\r")
+  expect screen.contains("Showing 1 of 4") and screen.contains("1 A 5 5 1.3 8.4e-4")
+  expect screen.contains("4 terms tested")
+}
+
+test "a search doesn't find a term by a part of an older id" {
+  write_four_terms()
+  expect screen_after("/old\r").contains("No term passes the filter.")
+}
