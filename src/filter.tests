@@ -1,5 +1,9 @@
 import graph
+import unicode
+import ./annotations { Annotations }
+import ./experiment { Experiment }
 import ./sample
+import ./vocabulary { Entry, Vocabulary }
 
 fn names(filter: Filter) -> List<Text> {
   analysis = sample.analyze()
@@ -27,4 +31,39 @@ test "filters combine, and keep the ranking's order" {
     == ["double-strand break repair", "DNA repair"]
   expect names(Filter { search: "repair", hides_explained: true })
     == ["double-strand break repair", "base excision repair", "mismatch repair"]
+}
+
+// Some of these are parts of others.
+const older_ids: List<Text> = ["Go:1", "Go:12", "Go:123", "o:2", "Ölder:7"]
+
+type Owner = Int where 0 <= it < 3
+
+// Each older id goes to one of three terms, or to none.
+test "an older id finds the term that the files would mean by it, and no other" (
+  owners: [Owner?; 5],
+) {
+  entries = List.filled_by(3, term => Entry {
+    id: "t{term}",
+    name: if term == 0 { "wax" } else { "silk" },
+    other_ids: older_ids.filter(id => owners[older_ids.find(id) else panic("it's there")] == term),
+  })
+
+  (experiment, vocabulary) = (Experiment(["a"], ["a", "b"]), Vocabulary(entries))
+  var annotations = Annotations(vocabulary)
+  for entry in entries {
+    annotations.add_line("a\t{entry.id}", experiment, vocabulary)
+  }
+
+  analysis = Analysis(experiment, vocabulary, annotations)
+
+  for id in older_ids + ["Go:", "12", "Go:1234"] {
+    meant: List<TermIndex> = if vocabulary.find(id) is some(term) { [term] } else { [] }
+    for search in [id, unicode.lower(id), unicode.upper(id)] {
+      expect Filter { search }.rows(analysis) == meant
+
+      // The search's other words still have to match.
+      expect Filter { search: "wax {search}" }.rows(analysis)
+        == meant.filter(term => vocabulary.name(term) == "wax")
+    }
+  }
 }
