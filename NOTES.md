@@ -23,7 +23,7 @@ None.
 - Blank lines and lines that begin with `#` are skipped in the lists and the annotations, and so are annotations that begin with `!`. In all four files, LF, CR LF and CR alone each end one line, in any mix, and a line's number in a message counts them so.
 - A line of a gene list that has several tab-separated columns is refused. Nothing guesses at headings or `NA`: they're genes like any other, and are left out since they have no term.
 - A GAF line is matched by its symbol if that was measured, and otherwise by its database's id. Synonyms aren't used. A line with the qualifier NOT is skipped, and doesn't cancel another line. All evidence codes count.
-- A term's `alt_id` stands for it in the files, but a search doesn't find it. Obsolete terms are dropped, and annotations to them or to unknown terms are skipped, with a warning.
+- A term's `alt_id` stands for it in the files. Obsolete terms are dropped, and annotations to them or to unknown terms are skipped, with a warning.
 - All of a vocabulary's branches are ranked and corrected together.
 - A vocabulary is refused if it has a cycle, an id that two terms share, a parent that's missing or obsolete, or anything after an id but modifiers in braces and a comment. Modifiers are ignored, so a link that one makes conditional, such as by `gci_relation`, always counts. Those after a term's name stay part of it.
 - The program also refuses to start if there's nothing to compare: none of the listed genes was measured, every measured gene is listed, no measured gene has a term, none of the listed genes that were measured has one, or every measured gene that has one is listed. It says the first of these that applies, and the last two come after any fault in a file. A refusal exits with 1.
@@ -31,6 +31,6 @@ None.
 - A p-value or a q-value is shown with two digits, or with more if it's above 0.05 and would otherwise read as 0.050.
 - Of terms with the same p-value, the smaller comes first, and a child before its parent.
 - If several children could each explain a term, the one that leaves the least surprise is named, and then the higher ranked.
-- A search needs each of its words somewhere in the term's name or id, whatever the case. Filters apply only to the ranking, so an open term shows all its relatives.
+- A search needs each of its words somewhere in the term's name or id, or as the whole of one of its `alt_id`s, whatever the case. A part of an `alt_id` doesn't match. Filters apply only to the ranking, so an open term shows all its relatives.
 - Esc and a letter within 50 ms of it are read as Alt with that letter, which does nothing.
 - A term's page is made for a screen of at least 80 by 24. On a smaller one, its sentences come first, and its boxes may have no room. A gene's name is wrapped, and never cut.

@@ -40,7 +40,7 @@ The program only reads these files, and writes none. Generated files as large as
 | Enter | Open the selected term |
 | Tab | Move among a term's parents, children and genes |
 | Esc or Backspace, and `r` | Go back one step, and all the way to the ranking |
-| `/` | Search the ranking's names and ids |
+| `/` | Search the ranking's names and ids. An older id (`alt_id`) has to be typed whole |
 | `s` | Show only significant terms |
 | `e` | Hide the terms that one child explains |
 | Esc, in the ranking | Clear the filters |
@@ -65,7 +65,7 @@ Proved for any input, of a run that gets as far as its results. Nothing is prove
 - **A term's score** is its own, and its p-value is worked out from its own counts and those of the other genes that are compared. That the working gives Fisher's exact test is only tested.
 - **A q-value** follows Benjamini and Hochberg's formula over every term in the ranking. It's at most 1, and never falls as you go down the ranking. The formula is proved as the computer works it out, in rounded logarithms. That it's close to the exact value, and never below the p-value, is only tested.
 - **A term's verdict** is its own. A child is said to explain it only if it meets the rule above, and if any child does, the one that leaves the least surprise is named, and then the higher ranked. If none does, the child named as nearest is chosen in the same way. What's left without a child counts exactly the term's genes that aren't the child's. The comparison with 0.05 is only tested.
-- **A filter** gives exactly the ranked terms that pass it, once each and in the ranking's order, and with no filter it gives them all. Matching a search's words to a name is only tested.
+- **A filter** gives exactly the ranked terms that pass it, once each and in the ranking's order, and with no filter it gives them all. Matching a search's words to a name or an id is only tested.
 
 The screen has no way to change the results, which the compiler checks, and a filter gives only a list of terms.
 

@@ -44,6 +44,9 @@ fn Filter.keeps(self, analysis: Analysis, term: TermIndex) -> Bool {
 fn Filter.matches(self, term: Term) -> Bool {
   claim if @search.is_empty() { result }
 
-  blanks.words(@search)
-    .all(word => text_search.contains(term.name, word) or text_search.contains(term.id, word))
+  blanks.words(@search).all(word => {
+    text_search.contains(term.name, word)
+      or text_search.contains(term.id, word)
+      or term.other_ids.any(id => text_search.equals_no_case(id, word))
+  })
 }

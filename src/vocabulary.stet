@@ -19,6 +19,7 @@ pub data Term {
   id: Text,
   name: Text,
   definition: Text,
+  other_ids: List<Text>,
   parents: List<TermIndex>,
   children: List<TermIndex> = [],
 }
@@ -45,6 +46,7 @@ spec fn Term.is_made_from(self, entry: Entry, by_id: Map<Text, TermIndex>) -> Bo
   @id == entry.id
     and @name == entry.name
     and @definition == entry.definition
+    and @other_ids == entry.other_ids
     and every id in entry.parent_ids { by_id.has(id) }
     and every parent: TermIndex {
       @parents.has(parent) == any id in entry.parent_ids { by_id.get(id) == parent }
@@ -104,7 +106,13 @@ pub fn Vocabulary.new(entries: [Entry]) -> Vocabulary {
       terms[parent].children.push(at)
     }
 
-    terms.push(Term { id: entry.id, name: entry.name, definition: entry.definition, parents })
+    terms.push(Term {
+      id: entry.id,
+      name: entry.name,
+      definition: entry.definition,
+      other_ids: entry.other_ids,
+      parents,
+    })
   }
 
   Vocabulary { terms, by_id }
