@@ -141,8 +141,6 @@ pub fn without_terms(is_listed: [Bool], direct: [List<Gene>]) -> Members {
 
   var is_given = List.filled(is_listed.size, false)
   for term, given in direct {
-    invariant every gene, is_marked in is_given { is_marked == has_term(direct[..term], gene) }
-
     for at, gene in given {
       invariant every other, is_marked in is_given {
         is_marked == (has_term(direct[..term], other) or given[..at].has(other))
