@@ -15,13 +15,13 @@ None.
 
 ## Other rules that a user would notice
 - A term is tested if it has a measured gene under it, even if none of those is mine. Choosing the tests by my list would make the correction too kind.
-- Above the ranking are how many of my genes are compared and among how many, how many of mine weren't measured or have no term, and how many measured genes in all have none. A count of zero isn't mentioned. All of it can be read at 80 by 24.
+- Above the ranking are how many of my genes are compared and among how many, how many of mine weren't measured or have no term, and how many measured genes in all have none. A count of zero isn't mentioned. All of it can be read at 80 by 24. On a much smaller screen it comes first, and the ranking may have no room.
 - If more than half of the measured genes have no term, the ranking also warns that their names may not match the annotations. Exactly half gets no warning.
 - Each name in the measured file is one gene, even if two are one gene's symbol and its database's id.
 - Gene names match exactly, with case, since `dl` and `Dl` are different genes in a fly.
 - Spaces of any kind and invisible characters, such as a byte-order mark, are dropped from around a name, an id, a line and a search's words.
 - Blank lines and lines that begin with `#` are skipped in the lists and the annotations, and so are annotations that begin with `!`. In all four files, LF, CR LF and CR alone each end one line, in any mix, and a line's number in a message counts them so.
-- A line of a gene list that has several tab-separated columns is refused. Nothing guesses at headings or `NA`: they're genes like any other, and are left out since they have no term.
+- A line of a gene list that has several tab-separated columns is refused. Nothing guesses at headings or `NA`: they're names like any other, and are left out, since no annotation gives them a term.
 - A GAF line is matched by its symbol if that was measured, and otherwise by its database's id. Synonyms aren't used. A line with the qualifier NOT is skipped, and doesn't cancel another line. All evidence codes count.
 - A term's `alt_id` stands for it in the files. Obsolete terms are dropped, and annotations to them or to unknown terms are skipped, with a warning.
 - All of a vocabulary's branches are ranked and corrected together.
@@ -32,5 +32,5 @@ None.
 - Of terms with the same p-value, the smaller comes first, and a child before its parent.
 - If several children could each explain a term, the one that leaves the least surprise is named, and then the higher ranked.
 - A search needs each of its words somewhere in the term's name or id, or as the whole of one of its `alt_id`s, whatever the case. A part of an `alt_id` doesn't match. Filters apply only to the ranking, so an open term shows all its relatives.
-- Esc and a letter within 50 ms of it are read as Alt with that letter, which does nothing.
+- Esc and a letter within 50 ms of it are read as Alt with that letter, and not as two keys.
 - A term's page is made for a screen of at least 80 by 24. On a smaller one, its sentences come first, and its boxes may have no room. A gene's name is wrapped, and never cut.

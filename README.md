@@ -59,7 +59,7 @@ One child *explains* a term if both are significant, and the rest of the term ha
 Proved for any input, of a run that gets as far as its results. Nothing is proved about whether it does.
 - **The vocabulary.** One that's accepted has a term for each entry and no other. A term is found by its own ids and no others, its parents are exactly those that its entry names, and its children are exactly the terms that have it as a parent. Turning the file's text into entries is only tested, and so is which vocabularies are refused.
 - **The annotations.** A line gives the measured gene that it names to the term that it names, and changes no other term. Telling a comment from an annotation, reading the names and the qualifier NOT from a line, noting unknown terms and feeding in every line are only tested.
-- **The genes compared** are exactly those that you measured and that have a term, and one counts as yours exactly if it's on your list. The genes recorded as not measured are exactly those of yours that weren't, and those recorded as having no term are exactly the measured genes that have none. Each measured gene is counted once, as compared or as having no term. Reading the two lists is only tested.
+- **The genes compared** are exactly those that you measured and that have a term, and one counts as yours exactly if it's on your list. The genes recorded as not measured are exactly those of yours that weren't, and those recorded as having no term are exactly the measured genes that have none. Each measured gene is counted once, as compared or as having no term. Files that are accepted leave at least one of your genes and one other to compare. Reading the two lists is only tested, and so is which files are refused.
 - **A term's genes** are exactly those given to it or to a term below it. Each is listed once and counted once, however many paths lead there.
 - **The ranking** has each term that has a measured gene exactly once, and no other term. The smallest p-value comes first. Of terms that tie, the smaller comes first, and a child before its parent.
 - **A term's score** is its own, and its p-value is worked out from its own counts and those of the other genes that are compared. That the working gives Fisher's exact test is only tested.

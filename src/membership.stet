@@ -57,7 +57,7 @@ pub spec fn has_term(direct: [List<Gene>], gene: Gene) -> Bool {
   any genes in direct { genes.has(gene) }
 }
 
-// The same, for the genes that have any term at all.
+// Counts the measured genes with a term that are on the list, or else those that aren't.
 pub spec fn count_with_terms(is_listed: [Bool], direct: [List<Gene>], wanted: Bool) -> Int {
   range_list(0, is_listed.size).count(
     gene => 0 <= gene < min(is_listed.size, 1 << 56)
