@@ -9,6 +9,7 @@ const templates: List<(Text, Text)> = [
   (
     "terms",
     """
+      ~default-namespace~:~process~
       ~[Typedef]~
       ~id~:~part_of~
       ~
@@ -19,6 +20,7 @@ const templates: List<(Text, Text)> = [
       ~[Term]~
       ~id~:~T:2~
       ~alt_id~:~T:8~
+      ~namespace~:~function~
       ~is_a~:~T:1~ ~\{source="x"}~
       ~[Term]~
       ~id~:~T:3~
@@ -101,6 +103,8 @@ test "files that look the same give the same results" (blanks: List<Blank>) {
   run_as_written()
   plain = read_with([])
   expect plain.members.map(under => under.genes) == [[0, 1, 4], [0, 1], [1]]
+  expect plain.vocabulary.terms.filter_map(term => term.branch)
+    == ["process", "function", "process"]
   expect plain.experiment.left_out.keys() == ["X"]
   expect read_with(blanks) == plain
 }

@@ -345,3 +345,72 @@ test "a search doesn't find a term by a part of an older id" {
   write_four_terms()
   expect screen_after("/old\r").contains("No term passes the filter.")
 }
+
+// A GAF line for each of the genes with these numbers.
+fn gaf_lines(first: Int, last: Int, term: Str, code: Str) -> Text {
+  numbered("DB\tid\tg", first, last, "\t\t{term}\tPMID:1\t{code}{"\t".repeat(10)}")
+}
+
+// In the branch process, R has the children P and B, and P has the child A. In the branch function,
+// F has the child K, which is also part of P.
+fn write_two_branches() {
+  write_file("measured", numbered("g", 1, 40) + "x1\n")
+  write_file("list", numbered("g", 1, 7) + "g21\ng31\nx1\n")
+  stanzas = [
+    "default-namespace: process",
+    "id: R\nname: R",
+    "id: P\nname: P\nis_a: R",
+    "id: B\nname: B\nis_a: R",
+    "id: A\nname: A\nis_a: P",
+    "id: F\nname: F\nnamespace: function",
+    "id: K\nname: K\nnamespace: function\nis_a: F\nrelationship: part_of P",
+  ]
+
+  write_file("terms", stanzas.join("\n[Term]\n") + "\n")
+  write_file(
+    "functions",
+    curated_lines() + gaf_lines(21, 30, "B", "IEA") + gaf_lines(1, 1, "A", "IEA"),
+  )
+}
+
+fn curated_lines() -> Text {
+  [(1, 5, "A"), (6, 8, "P"), (9, 10, "K"), (11, 20, "B"), (31, 40, "F")]
+    .map(((first, last, term)) => gaf_lines(first, last, term, "IDA"))
+    .join("")
+}
+
+// The rows of the ranking on the last screen, without their ranks and bars.
+fn ranked_rows() -> List<Text> {
+  last_screen().lines().filter_map(line => {
+    words = (try line.strip_prefix("│")).words().filter(word => word == "↓" or word.is_ascii())
+    _ = try (try words.first()).to_int()
+    words[1..].join(" ")
+  })
+}
+
+fn expect_both_branches_ranked() {
+  expect ranked_rows() == [
+    "A 5 5 1.1 5.9e-4",
+    "↓ P 7 10 2.3 5.9e-4",
+    "R 8 30 6.8 0.53",
+    "F 1 12 2.7 1",
+    "B 1 20 4.5 1",
+    "K 0 2 0.45 1",
+  ]
+}
+
+test "with no option, both branches are ranked together" {
+  write_two_branches()
+  screen = screen_after("")
+  expect screen.starts_with("Comparing 9 of your genes among 40 measured")
+  expect screen.contains(
+    "your list: 1 with no term Left out of all 41 measured: 1 with no term 6 terms"
+  )
+  expect_both_branches_ranked()
+}
+
+test "a term's page shows its branch" {
+  write_two_branches()
+  (keys, heading) = each(("\r", "A A Branch: process You"), ("/K\r\r", "K K Branch: function You"))
+  expect screen_after(keys).starts_with(heading)
+}

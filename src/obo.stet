@@ -9,18 +9,27 @@ type Stanza { line_number: Size, entry: Entry = Entry { id: "" }, is_obsolete: B
 // Returns the terms that aren't obsolete.
 pub fn parse(text: Str) -> List<Entry> {
   var stanzas = List<Stanza>(), is_in_term = false
+  var is_in_header = true, default_branch: Text? = none
   for index, raw_line in text.lines() {
     line = blanks.trim(without_comment(raw_line))
     if line.starts_with("[") {
-      is_in_term = line == "[Term]"
+      (is_in_header, is_in_term) = (false, line == "[Term]")
       if is_in_term { stanzas.push(Stanza { line_number: index + 1 }) }
     } else if is_in_term and not line.is_empty() {
       stanzas[stanzas.size - 1].add_line(line, index + 1)
+    } else if is_in_header
+        and line.cut(':') is (tag, some(value))
+        and blanks.trim(tag) == "default-namespace" {
+      default_branch = branch_in(value)
     }
   }
 
   if stanzas.first_where(stanza => stanza.entry.id.is_empty()) is some(stanza) {
     fail BadLine { number: stanza.line_number, problem: "this term has no id" }
+  }
+
+  for edit stanza in stanzas {
+    if stanza.entry.branch is none { stanza.entry.branch = default_branch }
   }
 
   stanzas.filter_map(stanza => if stanza.is_obsolete { none } else { stanza.entry })
@@ -36,6 +45,7 @@ fn Stanza.add_line(edit self, line: Str, number: Size) {
     "alt_id" => @entry.other_ids.push(id_in(value, 0, number))
     "name" => @entry.name = unescape(blanks.trim(value))
     "def" => @entry.definition = unescape(quoted_part(blanks.trim(value)))
+    "namespace" => @entry.branch = branch_in(value)
     "is_obsolete" => @is_obsolete = blanks.words(value).first() == "true"
     "is_a" => @entry.parent_ids.push(id_in(value, 0, number))
 
@@ -54,6 +64,11 @@ fn id_in(value: Str, position: Size, number: Size) -> Str {
   }
 
   words[position]
+}
+
+fn branch_in(value: Str) -> Text? {
+  name = unescape(blanks.trim(without_modifiers(value)))
+  if name.is_empty() { none } else { name }
 }
 
 fn without_comment(line: Str) -> Str { line[..find_mark(line, '!') else line.size] }

@@ -32,6 +32,25 @@ test "obsolete terms and other stanzas are skipped" {
   expect parse(text) == [Entry { id: "b" }]
 }
 
+fn branches(text: Str) -> List<Text> { parse(text).map(entry => entry.branch else "(none)") }
+
+test "a term's branch is its namespace, or else the vocabulary's default, or else it has none" {
+  terms = "[Term]\nid: a\nnamespace: function\n[Term]\nid: b\n[Term]\nid: c\nnamespace:"
+  expect branches("default-namespace: process\n{terms}") == ["function", "process", "process"]
+  expect branches(each("", "default-namespace:\n") + terms) == ["function", "(none)", "(none)"]
+}
+
+test "a branch's name may have spaces, and loses its modifiers and comment" {
+  value = `cell\, part {source="x"} ! a comment`
+  expect branches("default-namespace: {value}\n[Term]\nid: a") == ["cell, part"]
+  expect branches("[Term]\nid: a\nnamespace: {value}") == ["cell, part"]
+}
+
+test "only the header gives a default branch, and another stanza's namespace is no term's" {
+  other = "[Typedef]\nnamespace: x\ndefault-namespace: y"
+  expect branches("no tag\n{other}\n[Term]\nid: a\ndefault-namespace: z\n{other}") == ["(none)"]
+}
+
 expect parse("[Term]\nid: a\nis_obsolete: false") == [Entry { id: "a" }]
 expect parse("[Term]\nid: a\n\n[Term]\nname: b") fails BadLine { number: 4, .. }
 expect parse("[Term]\nid: a\nid: b") fails BadLine { number: 3, .. }
@@ -39,7 +58,7 @@ expect parse("[Term]\nid: a\nis_a: ! nothing") fails BadLine { number: 3, .. }
 expect parse("[Term]\nid: a\nis_a") fails BadLine { number: 3, .. }
 
 test "no value makes the reader panic" (value: Text) {
-  tag = each("id", "name", "def", "is_a", "relationship")
+  tag = each("id", "name", "def", "namespace", "is_a", "relationship")
   _ = parse("[Term]\n{tag}: {each("", "\"")}{value}\nid: a") catch _ { return }
 }
 

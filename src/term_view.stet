@@ -54,9 +54,10 @@ fn boxes(analysis: Analysis, edit visit: Visit, width: Size, height: Size) -> Te
 
 fn heading(analysis: Analysis, index: TermIndex, definition_rows: Size) {
   term = analysis.vocabulary.terms[index]
+  branch = term.branch.map(name => "  Branch: {name}") else ""
   ui.styled_text([
     Run { text: analysis.vocabulary.name(index), style: Style { bold: true } },
-    Run { text: "  {term.id}", style: ui.theme().muted },
+    Run { text: "  {term.id}{branch}", style: ui.theme().muted },
   ])
 
   if not term.definition.is_empty() {

@@ -416,10 +416,10 @@ test "an open term shows the whole of each gene's name" (length: NameLength, col
 fn page_with_relatives(words: Str, relatives: Size, size: (Int, Int)) -> Text {
   parent_ids = List.filled_by(relatives, at => "parent{at}")
   child_ids = List.filled_by(relatives, at => "child{at}")
-  definition = "What it does. ".repeat(60)
+  (definition, branch) = ("What it does. ".repeat(60), "molecular_function")
   vocabulary = Vocabulary(
     parent_ids.map(id => Entry { id, name: "above {words}" })
-      + [Entry { id: "GO:0016705", name: "open {words}", definition, parent_ids }]
+      + [Entry { id: "GO:0016705", name: "open {words}", definition, branch, parent_ids }]
       + child_ids.map(id => Entry { id, name: "below {words}", parent_ids: ["GO:0016705"] })
       + [Entry { id: "apart" }]
   )

@@ -9,6 +9,7 @@ pub data Entry {
   id: Text,
   name: Text = "",
   definition: Text = "",
+  branch: Text? = none,
   other_ids: List<Text> = [],
   parent_ids: List<Text> = [],
 }
@@ -19,6 +20,7 @@ pub data Term {
   id: Text,
   name: Text,
   definition: Text,
+  branch: Text?,
   other_ids: List<Text>,
   parents: List<TermIndex>,
   children: List<TermIndex> = [],
@@ -46,6 +48,7 @@ spec fn Term.is_made_from(self, entry: Entry, by_id: Map<Text, TermIndex>) -> Bo
   @id == entry.id
     and @name == entry.name
     and @definition == entry.definition
+    and @branch == entry.branch
     and @other_ids == entry.other_ids
     and every id in entry.parent_ids { by_id.has(id) }
     and every parent: TermIndex {
@@ -110,6 +113,7 @@ pub fn Vocabulary.new(entries: [Entry]) -> Vocabulary {
       id: entry.id,
       name: entry.name,
       definition: entry.definition,
+      branch: entry.branch,
       other_ids: entry.other_ids,
       parents,
     })
