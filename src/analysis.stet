@@ -2,6 +2,7 @@
 // change, so nothing that she does on the screen can move a score.
 import ./annotations { Annotations }
 import ./chance { Counts }
+import ./choices { Choices, Untested }
 import ./experiment { Experiment, Gene }
 import ./explanation { Explanation }
 import ./membership { Members }
@@ -12,6 +13,7 @@ pub type Analysis {
   pub readonly experiment: Experiment,
   pub readonly vocabulary: Vocabulary,
   pub readonly annotations: Annotations,
+  pub readonly choices: Choices,
   // The counts of all the genes that are compared, which are the measured genes that have a term.
   pub readonly all: Counts,
   // The other measured genes, which are left out of every count and score.
@@ -21,6 +23,7 @@ pub type Analysis {
 
   // These have an item for each term. A place is a position in `scores`.
   pub readonly members: List<Members>,
+  pub readonly untested: List<Untested?>,
   pub readonly explanations: List<Explanation> = [],
   places: List<Size?>,
 }
@@ -39,6 +42,7 @@ pub fn Analysis.new(
   take experiment: Experiment,
   take vocabulary: Vocabulary,
   take annotations: Annotations,
+  take choices: Choices = Choices {},
 ) -> Analysis {
   claim result.members.size == vocabulary.terms.size
   claim every term, members in result.members {
@@ -61,9 +65,13 @@ pub fn Analysis.new(
     == experiment.is_listed.count(is_listed => is_listed)
   claim result.all.total() + result.without_terms.counts.total() == experiment.measured.size
 
-  claim every term, members in result.members {
-    result.scores.count(score => score.term == term)
-      == if members.counts.listed + members.counts.unlisted > 0 { 1 } else { 0 }
+  claim result.untested.size == vocabulary.terms.size
+  claim every term, reason in result.untested {
+    reason == choices.why_untested(result.members[term].genes.size)
+  }
+
+  claim every term, reason in result.untested {
+    result.scores.count(score => score.term == term) == if reason is none { 1 } else { 0 }
   }
 
   // The score that the screen reads for a term comes from that term's own counts.
@@ -71,7 +79,7 @@ pub fn Analysis.new(
     match result.score(term) {
       some(score) => score.term == term
         and identical(score.p, chance.p_value(members.counts, result.all.minus(members.counts)))
-      none => members.counts.listed + members.counts.unlisted == 0
+      none => result.untested[term] is not none
     }
   }
 
@@ -90,8 +98,11 @@ pub fn Analysis.new(
   claim every term, parent in vocabulary.terms {
     every child in parent.children {
       if result.place(child) is some(at) {
-        result.place(term) is some(parent_at)
-          and (result.scores[at].p.ln != result.scores[parent_at].p.ln or at < parent_at)
+        match result.place(term) {
+          some(parent_at) =>
+            result.scores[at].p.ln != result.scores[parent_at].p.ln or at < parent_at
+          none => result.untested[term] is some(:too_large)
+        }
       }
     }
   }
@@ -119,6 +130,7 @@ pub fn Analysis.new(
   claim identical(result.experiment, experiment)
     and identical(result.vocabulary, vocabulary)
     and identical(result.annotations, annotations)
+    and result.choices == choices
 
   members = membership.members_by_term(experiment.is_listed, vocabulary, annotations.direct)
   prove every term, parent in vocabulary.terms {
@@ -133,7 +145,9 @@ pub fn Analysis.new(
   listed = experiment.listed_count()
   without_terms = membership.without_terms(experiment.is_listed, annotations.direct)
   all = Counts { listed, unlisted: experiment.measured.size - listed }.minus(without_terms.counts)
-  scores = ranking.rank(members.map(under => under.counts), all)
+  untested = members.map(under => choices.why_untested(under.genes.size))
+  scores =
+    ranking.rank(members.map(under => under.counts), untested.map(reason => reason is none), all)
 
   var places = List<Size?>.filled(members.size, none)
   for place, score in scores {
@@ -152,10 +166,12 @@ pub fn Analysis.new(
     experiment,
     vocabulary,
     annotations,
+    choices,
     all,
     without_terms,
     scores,
     members,
+    untested,
     places,
   }
 
@@ -164,7 +180,7 @@ pub fn Analysis.new(
   analysis
 }
 
-// A term that has no measured genes isn't tested, so it has no place and no score.
+// A term that isn't tested has no place and no score.
 pub fn Analysis.place(self, term: TermIndex) -> Size? { @places[term] }
 
 pub fn Analysis.score(self, term: TermIndex) -> Score? { @scores[try @place(term)] }

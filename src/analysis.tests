@@ -51,6 +51,7 @@ fn expect_agreement(world: World) -> List<Verdict> {
     expect names == slow.genes[term].map(gene => "g{gene}").sorted()
     expect analysis.place(index) == ranked.find(term)
     expect (analysis.score(index) is not none) == ranked.has(term)
+    expect analysis.untested[index] == slow.why_untested(term)
     expect analysis.is_significant(index) == slow.is_significant(term)
     if analysis.score(index) is some(score) {
       expect is_near(score.p, slow.ps[term]) and is_near(score.q, slow.q_value(term))
@@ -96,6 +97,10 @@ test "a small experiment agrees with the model" (small: SmallWorld) {
 
 test "a larger experiment agrees with the model" (seed: u64) {
   _ = expect_agreement(model.large_world(seed))
+}
+
+test "an experiment with choices agrees with the model" (seed: u64) {
+  _ = expect_agreement(model.chosen_world(seed))
 }
 
 test "the larger experiments reach every verdict, and a choice among children" {
@@ -148,4 +153,24 @@ test "a term that has every gene with a term is never a surprise" (small: SmallW
       expect score.p.text() == "1" and score.q.text() == "1"
     }
   }
+}
+
+test "which terms are tested doesn't depend on her list" (seed: u64, listed: List<u8>) {
+  world = model.chosen_world(seed)
+  (hers, other) =
+    (world.analyze(), World { ..world, listed: listed.map(gene => gene % 56) }.analyze())
+  expect hers.scores.map(score => score.term).sorted()
+    == other.scores.map(score => score.term).sorted()
+}
+
+test "a size limit changes no count, gene or p-value" (seed: u64) {
+  world = model.chosen_world(seed)
+  limited = world.analyze()
+  unlimited = World {
+    ..world,
+    choices: Choices { ..world.choices, min_size: none, max_size: none },
+  }.analyze()
+
+  expect limited.all == unlimited.all and limited.members == unlimited.members
+  expect limited.scores.all(score => unlimited.score(score.term)?.p == score.p)
 }

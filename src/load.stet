@@ -3,6 +3,7 @@ import io
 import ./analysis { Analysis }
 import ./annotations { Annotations }
 import ./bad_line { BadLine }
+import ./choices { Choices }
 import ./experiment { Experiment }
 import ./gene_list
 import ./obo
@@ -12,19 +13,25 @@ pub data Files { listed: Path, measured: Path, vocabulary: Path, annotations: Pa
 
 pub data LoadError { message: Text }
 
-pub fn read_all(files: Files) -> Analysis {
-  claim if succeeds { result.all.listed > 0 and result.all.unlisted > 0 }
+pub fn read_all(files: Files, choices: Choices) -> Analysis {
+  claim if succeeds {
+    result.all.listed > 0 and result.all.unlisted > 0 and result.scores.size > 0
+  }
 
   experiment = read_experiment(files)
   vocabulary = read_vocabulary(files.vocabulary)
   annotations = read_annotations(files.annotations, experiment, vocabulary)
-  analysis = Analysis(experiment, vocabulary, annotations)
+  analysis = Analysis(experiment, vocabulary, annotations, choices)
   if analysis.all.listed == 0 {
     fail LoadError { message: "none of the measured genes on your list has a term" }
   }
 
   if analysis.all.unlisted == 0 {
     fail LoadError { message: "every measured gene that has a term is on your list" }
+  }
+
+  if analysis.scores.is_empty() {
+    fail LoadError { message: "your choices leave no term to test" }
   }
 
   analysis

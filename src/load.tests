@@ -91,12 +91,10 @@ fn read_with(blanks: [Blank], endings: [Ending] = []) -> Analysis {
 }
 
 fn read_files() -> Analysis {
-  read_all(Files {
-    listed: "list",
-    measured: "measured",
-    vocabulary: "terms",
-    annotations: "functions",
-  })
+  read_all(
+    Files { listed: "list", measured: "measured", vocabulary: "terms", annotations: "functions" },
+    Choices {},
+  )
 }
 
 test "files that look the same give the same results" (blanks: List<Blank>) {

@@ -7,6 +7,7 @@ import terminal
 import extra/term_ui as ui
 import ./analysis { Analysis }
 import ./browser { Browser }
+import ./choices { Choices, SizeLimit }
 import ./load
 import ./view
 
@@ -16,9 +17,15 @@ data Options {
   measured: cli.File,     // all the genes that were measured, one on each line
   vocabulary: cli.File,   // the terms, in OBO format
   annotations: cli.File,  // which genes have which terms: GAF, or a gene, a tab and a term
+  min_size: SizeLimit?,   // test only the terms with at least N compared genes
+  max_size: SizeLimit?,   // test only the terms with at most N compared genes
 }
+  where min_size is not some(least) or max_size is not some(most) or least <= most,
+    "--min-size is above --max-size"
 
-Options is cli.Cli
+Options is cli.Cli { min_size as "--min-size N", max_size as "--max-size N" }
+
+fn Options.choices(self) -> Choices { Choices { min_size: @min_size, max_size: @max_size } }
 
 // How long the program has to finish after a signal such as SIGTERM.
 const time_to_stop = 5s
@@ -46,7 +53,7 @@ fn main() -> u8 {
     annotations: options.annotations.path(),
   }
 
-  analysis = load.read_all(files) catch e {
+  analysis = load.read_all(files, options.choices()) catch e {
     return io.report(1, "genes-share: {system.unquoted_line(e.message)}")
   }
 

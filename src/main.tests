@@ -414,3 +414,52 @@ test "a term's page shows its branch" {
   (keys, heading) = each(("\r", "A A Branch: process You"), ("/K\r\r", "K K Branch: function You"))
   expect screen_after(keys).starts_with(heading)
 }
+
+fn choose(options: Str) {
+  Env.arguments = "{command_line} {options}".words().map(word => "{word}")
+}
+
+test "the ranking says which sizes were chosen, and tests only those" {
+  write_two_branches()
+  (options, sentence, tested) = each(
+    ("--min-size 12", "terms of at least 12 genes", "R F B"),
+    ("--max-size 5", "terms of at most 5 genes", "A K"),
+    ("--min-size 10 --max-size 10", "terms of 10 to 10 genes", "P"),
+  )
+
+  choose(options)
+  expect screen_after("")
+    .contains("among 40 measured genes that have a term You chose: {sentence} Left")
+  expect ranked_terms() == tested
+}
+
+fn ranked_terms() -> Text {
+  ranked_rows().filter_map(row => "{try row.trim_prefix("↓").words().first()}").join(" ")
+}
+
+// Returns what main complains of with these options, and its exit code.
+fn refusal(options: Str) -> (u8, Text) {
+  run_as_written()
+  choose(options)
+  (main(), Log.lines.last() else "nothing")
+}
+
+test "a bad option is refused before any file is read" {
+  Fs.files.clear()
+  (options, problem) = each(
+    ("--min-size 0", "--min-size: has to be at least 1"),
+    ("--max-size -3", "--max-size: has to be at least 1"),
+    ("--min-size 2.5", "--min-size has to be an integer"),
+    ("--max-size=", "--max-size has to be an integer"),
+    ("--min-size 11 --max-size 10", "--min-size is above --max-size"),
+  )
+
+  (code, message) = refusal(options)
+  expect code == 2 and message.contains(problem)
+}
+
+test "sizes that leave no term to test are refused" {
+  write_two_branches()
+  expect refusal(each("--min-size 41", "--max-size 1"))
+    == (1, "genes-share: your choices leave no term to test")
+}

@@ -3,6 +3,7 @@
 import random
 import ./analysis { Analysis }
 import ./annotations { Annotations }
+import ./choices { Choices, Untested }
 import ./experiment { Experiment }
 import ./obo
 import ./vocabulary { Vocabulary }
@@ -15,6 +16,7 @@ pub data World {
   given: List<(Int, Int)>,
   measured: List<Int>,
   listed: List<Int>,
+  choices: Choices = Choices {},
 }
 
 // Has 17 terms and 56 genes. Most of the genes of a few terms are listed, so that there are results
@@ -41,6 +43,14 @@ pub fn large_world(seed: u64) -> World {
   World { parents: parents + [List<Int>()], given, measured, listed }
 }
 
+// A large world, with any mix of choices.
+pub fn chosen_world(seed: u64) -> World {
+  var rng = random.new(~seed), world = large_world(seed)
+  if rng.chance(0.5) { world.choices.min_size = 1 + rng.below(8) }
+  if rng.chance(0.5) { world.choices.max_size = 8 + rng.below(20) }
+  world
+}
+
 // Runs the real code, on a vocabulary in which each child comes before its parents.
 pub fn World.analyze(self) -> Analysis {
   experiment = Experiment(@listed.map(gene => "g{gene}"), @measured.map(gene => "g{gene}"))
@@ -56,7 +66,7 @@ pub fn World.analyze(self) -> Analysis {
     annotations.add_line("g{gene}\tt{term}", experiment, vocabulary)
   }
 
-  Analysis(experiment, vocabulary, annotations)
+  Analysis(experiment, vocabulary, annotations, @choices)
 }
 
 pub data Fraction { top: Int, bottom: Int }
@@ -105,8 +115,19 @@ fn World.p_value(self, genes: Set<Int>, among: Set<Int>) -> Fraction {
   Fraction { top: ways, bottom: choose(among.size, listed) }
 }
 
+pub fn Model.why_untested(self, term: Int) -> Untested? {
+  (choices, size) = (@world.choices, @genes[term].size)
+  reasons: List<(Untested, Bool)> = [
+    (:no_genes, @genes[term].is_empty()),
+    (:too_small, choices.min_size.map(least => not size >= least) else false),
+    (:too_large, choices.max_size.map(most => not size <= most) else false),
+  ]
+
+  reasons.first_where(((_, applies)) => applies).map(((reason, _)) => reason)
+}
+
 pub fn Model.tested(self) -> List<Int> {
-  List.filled_by(@genes.size, term => term).filter(term => not @genes[term].is_empty())
+  List.filled_by(@genes.size, term => term).filter(term => @why_untested(term) is none)
 }
 
 pub fn Model.q_value(self, term: Int) -> Fraction {
@@ -122,7 +143,7 @@ pub fn Model.q_value(self, term: Int) -> Fraction {
 }
 
 pub fn Model.is_significant(self, term: Int) -> Bool {
-  not @genes[term].is_empty() and @q_value(term).is_small()
+  @why_untested(term) is none and @q_value(term).is_small()
 }
 
 // The term's p-value in an experiment that never measured the child's genes.

@@ -1,4 +1,4 @@
-// Scores every term that can be tested, and puts the most surprising first.
+// Scores every term that is to be tested, and puts the most surprising first.
 import ./chance { Chance, Counts }
 import ./vocabulary { TermIndex }
 
@@ -15,13 +15,12 @@ pub spec fn comes_before(a: Score, a_counts: Counts, b: Score, b_counts: Counts)
   if a_size != b_size { a_size < b_size } else { a.term > b.term }
 }
 
-// Takes the counts of each term, and of the whole experiment.
-pub fn rank(counts: [Counts], all: Counts) -> List<Score> {
-  // Whether a term is tested doesn't depend on how many of its genes are listed.
-  claim result.size == counts.count(inside => inside.listed + inside.unlisted > 0)
-  claim every term, inside in counts {
-    result.count(score => score.term == term)
-      == if inside.listed + inside.unlisted > 0 { 1 } else { 0 }
+// Takes the counts of each term and whether to test it, and the counts of the whole experiment.
+pub fn rank(counts: [Counts], is_tested: [Bool], all: Counts) -> List<Score> {
+  require is_tested.size == counts.size
+  claim result.size == is_tested.count(each => each)
+  claim every term in 0..counts.size {
+    result.count(score => score.term == term) == if is_tested[term] { 1 } else { 0 }
   }
 
   claim result.all_distinct(score => score.term)
@@ -44,12 +43,13 @@ pub fn rank(counts: [Counts], all: Counts) -> List<Score> {
 
   var scores = List<Score>()
   for term, inside in counts {
-    invariant every other, counted in counts {
+    invariant scores.size == is_tested[..term].count(each => each)
+    invariant every other in 0..counts.size {
       scores.count(score => score.term == other)
-        == if other < term and counted.listed + counted.unlisted > 0 { 1 } else { 0 }
+        == if other < term and is_tested[other] { 1 } else { 0 }
     }
 
-    if inside.total() == 0 { continue }
+    if not is_tested[term] { continue }
     scores.push(Score { term, p: chance.p_value(inside, all.minus(inside)), q: chance.certain })
   }
 
@@ -58,13 +58,13 @@ pub fn rank(counts: [Counts], all: Counts) -> List<Score> {
   scores
 }
 
-test "a term with none of the listed genes is still a test, but an empty one isn't" {
+test "a term with none of the listed genes is still a test, but one that's passed over isn't" {
   counts = [
     Counts { listed: 0, unlisted: 3 },
     Counts { listed: 0, unlisted: 0 },
     Counts { listed: 2, unlisted: 0 },
   ]
-  scores = rank(counts, Counts { listed: 2, unlisted: 8 })
+  scores = rank(counts, [true, false, true], Counts { listed: 2, unlisted: 8 })
   expect scores.map(score => (score.term, score.p.text(), score.q.text()))
     == [(2, "0.022", "0.044"), (0, "1", "1")]
   expect scores[0].is_significant() and not scores[1].is_significant()
@@ -72,18 +72,19 @@ test "a term with none of the listed genes is still a test, but an empty one isn
 
 test "terms are told apart even where a float's p-value would be 0" {
   counts = [Counts { listed: 900, unlisted: 0 }, Counts { listed: 950, unlisted: 0 }]
-  scores = rank(counts, Counts { listed: 1000, unlisted: 19_000 })
+  scores = rank(counts, [true; 2], Counts { listed: 1000, unlisted: 19_000 })
   expect scores.map(score => score.term) == [1, 0] and scores[1].p.ln.exp() == 0.0
 }
 
 test "of terms that tie, the narrower comes first" {
   (small, large) = (Counts { listed: 0, unlisted: 1 }, Counts { listed: 0, unlisted: 2 })
-  scores = rank([small, small, large], Counts { listed: 1, unlisted: 9 })
+  scores = rank([small, small, large], [true; 3], Counts { listed: 1, unlisted: 9 })
   expect scores.map(score => score.term) == [1, 0, 2]
 }
 
 test "terms tie whenever they're equally likely, though their counts differ" {
   // Half the genes are listed, so each of these has a p-value of exactly a half.
   counts = [0, 1, 2, 3].map(unlisted => Counts { listed: unlisted + 1, unlisted })
-  expect rank(counts, Counts { listed: 92, unlisted: 92 }).map(score => score.term) == [0, 1, 2, 3]
+  expect rank(counts, [true; 4], Counts { listed: 92, unlisted: 92 }).map(score => score.term)
+    == [0, 1, 2, 3]
 }

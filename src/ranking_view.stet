@@ -4,6 +4,7 @@ import extra/tui { Style }
 import ./analysis { Analysis }
 import ./browser { Browser }
 import ./chance
+import ./choices { Choices }
 import ./filter { Filter }
 import ./term_table { Column }
 
@@ -81,6 +82,9 @@ fn summary(analysis: Analysis) {
     style: Style { bold: true },
   )
 
+  chosen = choice_phrases(analysis.choices)
+  if not chosen.is_empty() { ui.text("You chose: {chosen.join("; ")}") }
+
   (unmeasured, without_terms) = (experiment.left_out.size, analysis.without_terms.counts)
   left_out("your list", [(unmeasured, "not measured"), (without_terms.listed, "with no term")])
   left_out("all {experiment.measured.size.with_commas()} measured", [
@@ -109,6 +113,20 @@ fn summary(analysis: Analysis) {
     "{tested} tested, {significant.with_commas()} significant at q ≤ {chance.threshold}. ↓ means that one child explains it."
   )
 }
+
+fn choice_phrases(choices: Choices) -> List<Text> {
+  var phrases = List<Text>()
+  match (choices.min_size, choices.max_size) {
+    (some(least), some(most)) => phrases.push("terms of {least.with_commas()} to {genes(most)}")
+    (some(least), none) => phrases.push("terms of at least {genes(least)}")
+    (none, some(most)) => phrases.push("terms of at most {genes(most)}")
+    (none, none) => {}
+  }
+
+  phrases
+}
+
+fn genes(count: Int) -> Text { count.with_noun("gene", "genes") }
 
 // Says how many genes were left out for each reason, unless none was.
 fn left_out(source: Str, reasons: [(Size, Text)]) {

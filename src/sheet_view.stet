@@ -4,6 +4,7 @@ import extra/tui { Run, Style }
 import ./analysis { Analysis }
 import ./browser { Sheet }
 import ./chance
+import ./choices { Untested }
 
 // A paragraph that begins with some words in bold.
 type Paragraph { lead: Text = "", text: Text }
@@ -39,7 +40,8 @@ fn help() -> List<Paragraph> {
     },
     Paragraph {
       lead: "The q-value",
-      text: " allows for testing every term that has a measured gene (Benjamini-Hochberg)."
+      text: " allows for every term that was tested (Benjamini-Hochberg): those that have a compared"
+        + " gene, and that fit any choices you made."
         + " A term is significant at q ≤ {chance.threshold}, and its Surprise grows as q shrinks."
         + " Filters only hide rows, and never change these numbers.",
     },
@@ -56,17 +58,29 @@ fn inputs(analysis: Analysis) -> List<Paragraph> {
   without_terms = analysis.without_terms.genes
   yours_without_terms =
     without_terms.filter(gene => experiment.is_listed[gene]).map(gene => "{experiment.name(gene)}")
-  untested = analysis.vocabulary.terms.size - analysis.scores.size
 
   names_under("Your genes that weren't measured", "left out", experiment.left_out.keys())
     + names_under("Your genes that have no term", "left out", yours_without_terms)
     + [heading("All measured genes that have no term", without_terms.size, "left out")]
-    + [heading("Terms that have no measured gene", untested, "not tested")]
+    + Untested.all.filter_map(reason => untested_heading(analysis, reason))
     + names_under(
       "Annotations' terms that are unknown or obsolete",
       "skipped",
       analysis.annotations.unknown_terms.keys(),
     )
+}
+
+// A reason that comes only from a choice isn't mentioned unless some term has it.
+fn untested_heading(analysis: Analysis, reason: Untested) -> Paragraph? {
+  count = analysis.untested.count(each => each == reason)
+  if count == 0 and reason is not :no_genes { return none }
+  heading(untested_title(reason), count, "not tested")
+}
+
+table untested_title(reason: Untested) -> Str {
+  :no_genes  => "Terms that have no compared gene"
+  :too_small => "Terms that are too small"
+  :too_large => "Terms that are too large"
 }
 
 fn heading(title: Str, count: Size, fate: Str) -> Paragraph {

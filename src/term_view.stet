@@ -4,6 +4,7 @@ import extra/term_ui as ui
 import extra/tui { Run, Style }
 import ./analysis { Analysis }
 import ./browser { Pane, Visit }
+import ./choices { Untested }
 import ./explanation { Remainder }
 import ./term_table { Column, amount_text }
 import ./vocabulary { TermIndex }
@@ -21,7 +22,7 @@ pub fn show(analysis: Analysis, edit visit: Visit) -> TermIndex? {
     // The definition gets a share of the screen, to leave room for the boxes.
     heading(analysis, visit.term, definition_rows: screen_height / 20 * 2)
     ui.text(score_sentences(analysis, visit.term))
-    explanation_text(analysis, visit.term)
+    if analysis.untested[visit.term] is none { explanation_text(analysis, visit.term) }
     ui.with_size((width, height) => { opened = boxes(analysis, edit visit, width, height) })
   })
 
@@ -69,17 +70,28 @@ fn heading(analysis: Analysis, index: TermIndex, definition_rows: Size) {
 }
 
 fn score_sentences(analysis: Analysis, term: TermIndex) -> Text {
-  place = analysis.place(term) else return "Not tested, since no measured gene is under it."
-  (score, counts) = (analysis.scores[place], analysis.members[term].counts)
+  counts = analysis.members[term].counts
+  share = "You have {counts.listed.with_commas()} of its {counts.total().with_noun("measured gene", "measured genes")}"
+  if analysis.untested[term] is some(reason) {
+    sentence = "Not tested, since {why(reason)}."
+    return if counts.total() == 0 { sentence } else { "{share}.\n{sentence}" }
+  }
+
+  score = analysis.score(term) else panic("a term that's tested has a score")
   expected = analysis.expected(term)
   times = F64(counts.listed) / expected
-  share = "You have {counts.listed.with_commas()} of its {counts.total().with_noun("measured gene", "measured genes")}"
   verdict = if score.is_significant() { "Significant" } else { "Not significant" }
   tests = analysis.scores.size.with_noun("test", "tests")
   """
     {share}, {amount_text(times)} times the {amount_text(expected)} expected.
     {verdict}: p = {score.p.text()}, and q = {score.q.text()} after allowing for {tests}.
     """
+}
+
+table why(reason: Untested) -> Str {
+  :no_genes  => "no compared gene is under it"
+  :too_small => "it's too small for the sizes that you chose"
+  :too_large => "it's too large for the sizes that you chose"
 }
 
 fn explanation_text(analysis: Analysis, term: TermIndex) {

@@ -1,6 +1,7 @@
 // A Session runs the view on the sample experiment, with no terminal.
 import extra/tui { Frame }
 import ./annotations { Annotations }
+import ./choices { Choices }
 import ./experiment { Experiment }
 import ./explanation { Explanation }
 import ./model
@@ -308,7 +309,7 @@ test "i names the genes that were left out, and those that have no term" {
   expect screen.contains("Your genes that weren't measured: 2, left out DMC1 FDXR")
   expect screen.contains("Your genes that have no term: 1, left out PVT1")
   expect screen.contains("All measured genes that have no term: 5, left out")
-  expect screen.contains("Terms that have no measured gene: 1, not tested")
+  expect screen.contains("Terms that have no compared gene: 1, not tested")
   expect screen.contains("unknown or obsolete: none")
 }
 
@@ -467,4 +468,17 @@ test "parents never crowd out the children, and a screen of 80 by 24 has room fo
   (parents, children) = (rows_with(page, "above"), rows_with(page, "below"))
   expect parents <= max(children, 1)
   expect size.0 < 80 or size.1 < 24 or parents > 0 and children > 0
+}
+
+test "size limits change the sample's q-values and verdicts, but not its p-values" {
+  analysis = sample.analyze(Choices { min_size: 10, max_size: 50 })
+  screen = words_of(frame_of(analysis, "", (120, 40)).text())
+  expect screen.starts_with("Comparing 26 of your genes among 179 measured")
+  expect screen.contains("19 terms tested, 6 significant")
+  expect screen.contains("1 FN:0006 DNA damage response 22 41 6.0 2.6e-13 5.0e-12")
+
+  search = "/cell cycle checkpoint\r"
+  row = words_of(ui.highlighted_text(frame_of(analysis, search, (80, 24))))
+  expect row.contains("cell cycle checkpoint") and row.ends_with(" 0.0085")
+  expect not row.contains("↓") and selection_after(search).contains("↓ cell cycle checkpoint")
 }

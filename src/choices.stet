@@ -1,0 +1,24 @@
+// What the researcher chose to have tested, which holds for the whole run.
+
+pub type SizeLimit = Int where it >= 1, "has to be at least 1"
+
+// A term's size is the number of compared genes under it, whether or not they're hers.
+pub data Choices { min_size: SizeLimit? = none, max_size: SizeLimit? = none }
+
+pub type Untested = no_genes | too_small | too_large
+
+// Gives the first reason that applies, or none for a term that's tested. It isn't told which genes
+// are on her list, since choosing the tests by that would make the correction too kind.
+pub fn Choices.why_untested(self, size: Size) -> Untested? {
+  if size == 0 { return :no_genes }
+  if @min_size is some(least) and size < least { return :too_small }
+  if @max_size is some(most) and size > most { return :too_large }
+
+  none
+}
+
+test "a size limit includes its own size, and an empty term is never just too small" {
+  choices = Choices { min_size: 2, max_size: 3 }
+  expect List.filled_by(5, size => choices.why_untested(size))
+    == [:no_genes, :too_small, none, none, :too_large]
+}
