@@ -32,6 +32,9 @@ pub type Analysis {
   claim every term, members in @members {
     membership.is_right(members, @experiment.is_listed, @vocabulary, @annotations.direct, term)
   }
+  claim every score in @scores {
+    score.term < @members.size and @members[score.term].genes.size > 0
+  }
   // A term's place leads to its own score, and each score is at its term's place.
   claim every term, place in @places {
     place is not some(at) or at < @scores.size and @scores[at].term == term
@@ -190,6 +193,8 @@ pub fn Analysis.is_significant(self, term: TermIndex) -> Bool {
 
   @score(term) is some(score) and score.is_significant()
 }
+
+pub fn Analysis.has_genes(self, term: TermIndex) -> Bool { not @members[term].genes.is_empty() }
 
 pub fn Analysis.is_explained(self, term: TermIndex) -> Bool { @explanations[term] is :one_child(_) }
 

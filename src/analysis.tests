@@ -45,6 +45,10 @@ fn expect_agreement(world: World) -> List<Verdict> {
   expect analysis.scores.map(score => score.q.ln).is_sorted()
   expect_order(slow, ranked)
 
+  // The untested terms come last, in the order in which the vocabulary has them.
+  numbers = List.filled_by(world.parents.size, index => analysis.number(index))
+  order = ranked + numbers.filter(term => not ranked.has(term))
+
   List.filled_by(world.parents.size, term => {
     index = analysis.vocabulary.find("t{term}") else panic("every term is in the vocabulary")
     names = analysis.members[index].genes.map(gene => "{analysis.experiment.name(gene)}")
@@ -57,7 +61,7 @@ fn expect_agreement(world: World) -> List<Verdict> {
       expect is_near(score.p, slow.ps[term]) and is_near(score.q, slow.q_value(term))
     }
 
-    verdict = slow.verdict(term, ranked)
+    verdict = slow.verdict(term, order)
     expect_verdict(analysis, index, slow, verdict)
     verdict
   })
@@ -110,6 +114,21 @@ test "the larger experiments reach every verdict, and a choice among children" {
   for kind in [Kind.one_child, :shared, :inconclusive] {
     expect verdicts.any(verdict => verdict.kind == kind and verdict.children.size > 1)
   }
+}
+
+test "the experiments with choices reach an untested child that comes nearest, and explains nothing" {
+  var kinds = List<Kind>()
+  for seed in u64(0)..200 {
+    world = model.chosen_world(seed)
+    tested = Model(world).tested()
+    for verdict in expect_agreement(world) {
+      if verdict.children.first() is some(child) and not tested.has(child) {
+        kinds.push(verdict.kind)
+      }
+    }
+  }
+
+  expect Set.of(kinds) == Set.of([Kind.shared, :inconclusive])
 }
 
 test "unmeasured genes and repeated lines change no score" (small: SmallWorld, extra: List<Term>) {

@@ -10,13 +10,14 @@ pub data Remainder { child: TermIndex, counts: Counts, p: Chance }
 pub type Explanation =
   // The term isn't significant.
   | nothing_to_explain
-  // It has none with a measured gene.
+  // It has none with a compared gene.
   | no_children
   // The child is significant, and the rest of the term isn't unusual.
   | one_child(Remainder)
   // The rest stays unusual whichever child is taken out. This child comes nearest.
   | shared(Remainder)
-  // The rest isn't unusual without this child, but no such child is significant by itself.
+  // The rest isn't unusual without this child, but each such child is either untested or not
+  // significant by itself.
   | inconclusive(Remainder)
 
 // A child's genes are all among its parent's, so taking them out leaves the genes outside the term
@@ -48,17 +49,18 @@ pub fn remainder(analysis: Analysis, term: TermIndex, child: TermIndex) -> Remai
 }
 
 // The child that leaves the least surprise is preferred, and of two that tie, the higher ranked.
+// A child that wasn't tested is below all those that were.
 pub spec fn is_preferred(analysis: Analysis, rest: Remainder, other: Remainder) -> Bool {
   if rest.p.ln != other.p.ln { return rest.p.ln > other.p.ln }
-  analysis.place(rest.child) is some(place)
-    and analysis.place(other.child) is some(other_place)
-    and place <= other_place
+  analysis.place(other.child) is not some(other_place)
+    or analysis.place(rest.child) is some(place) and place <= other_place
 }
 
 pub fn explain(analysis: Analysis, term: TermIndex) -> Explanation {
   spec children = analysis.vocabulary.terms[term].children
   claim if result is :one_child(rest) {
     children.has(rest.child)
+      and analysis.place(rest.child) is not none
       and analysis.is_significant(term)
       and analysis.is_significant(rest.child)
       and not remainder(analysis, term, rest.child).p.is_small()
@@ -73,13 +75,13 @@ pub fn explain(analysis: Analysis, term: TermIndex) -> Explanation {
 
   claim (result is :nothing_to_explain) == not analysis.is_significant(term)
   claim if analysis.is_significant(term) {
-    (result is :no_children) == every child in children { analysis.place(child) is none }
+    (result is :no_children) == every child in children { not analysis.has_genes(child) }
   }
 
   // The numbers that are shown are those of the child that's named.
   claim if result is :one_child(rest) | :shared(rest) | :inconclusive(rest) {
     children.has(rest.child)
-      and analysis.place(rest.child) is not none
+      and analysis.has_genes(rest.child)
       and identical(rest, remainder(analysis, term, rest.child))
   }
 
@@ -92,10 +94,10 @@ pub fn explain(analysis: Analysis, term: TermIndex) -> Explanation {
     }
   }
 
-  // If none could, the one that's named comes nearest of all that were tested.
+  // If none could, the one that's named comes nearest of all that have genes, tested or not.
   claim if result is :shared(rest) | :inconclusive(rest) {
     every child in children {
-      analysis.place(child) is none
+      not analysis.has_genes(child)
         or is_preferred(analysis, rest, remainder(analysis, term, child))
     }
   }
@@ -105,42 +107,41 @@ pub fn explain(analysis: Analysis, term: TermIndex) -> Explanation {
 
   if not analysis.is_significant(term) { return :nothing_to_explain }
 
-  tested = tested_remainders(analysis, term)
-  nearest = preferred(analysis, tested) else return :no_children
-  explaining = tested.filter(rest => not rest.p.is_small() and analysis.is_significant(rest.child))
+  candidates = remainders(analysis, term)
+  nearest = preferred(analysis, candidates) else return :no_children
+  explaining =
+    candidates.filter(rest => not rest.p.is_small() and analysis.is_significant(rest.child))
   if preferred(analysis, explaining) is some(rest) { return :one_child(rest) }
 
   if nearest.p.is_small() { :shared(nearest) } else { :inconclusive(nearest) }
 }
 
-// What's left without each child that was tested.
-fn tested_remainders(analysis: Analysis, term: TermIndex) -> List<Remainder> {
+// What's left without each child that has a compared gene.
+fn remainders(analysis: Analysis, term: TermIndex) -> List<Remainder> {
   spec children = analysis.vocabulary.terms[term].children
   claim every rest in result {
     children.has(rest.child)
-      and analysis.place(rest.child) is not none
+      and analysis.has_genes(rest.child)
       and identical(rest, remainder(analysis, term, rest.child))
   }
 
   claim every child in children {
-    analysis.place(child) is none or any rest in result { rest.child == child }
+    not analysis.has_genes(child) or any rest in result { rest.child == child }
   }
 
   analysis.vocabulary.terms[term].children
-    .filter(child => analysis.place(child) is not none)
+    .filter(child => analysis.has_genes(child))
     .map(child => remainder(analysis, term, child))
 }
 
-fn preferred(analysis: Analysis, remainders: [Remainder]) -> Remainder? {
-  proved require every rest in remainders {
-    rest.child < analysis.members.size and analysis.place(rest.child) is not none
-  }
+fn preferred(analysis: Analysis, candidates: [Remainder]) -> Remainder? {
+  proved require every rest in candidates { rest.child < analysis.members.size }
 
-  claim (result is none) == remainders.is_empty()
+  claim (result is none) == candidates.is_empty()
   claim if result is some(best) {
-    (any rest in remainders { identical(rest, best) })
-      and every rest in remainders { is_preferred(analysis, best, rest) }
+    (any rest in candidates { identical(rest, best) })
+      and every rest in candidates { is_preferred(analysis, best, rest) }
   }
 
-  remainders.min_by(rest => (-rest.p.ln, analysis.place(rest.child) else panic("it was tested")))
+  candidates.min_by(rest => (-rest.p.ln, analysis.place(rest.child) else analysis.scores.size))
 }

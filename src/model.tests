@@ -157,11 +157,13 @@ pub type Kind = nothing_to_explain | no_children | one_child | shared | inconclu
 // The first of `children` is the one to name, and the rest are those that it's preferred to.
 pub data Verdict { kind: Kind, children: List<Int> = [] }
 
-// The rules leave some of the ranking's order open, so this is told what it is.
-pub fn Model.verdict(self, term: Int, ranking: [Int]) -> Verdict {
+// The rules leave some of the ranking's order open, so this is told what it is. `order` has the
+// untested terms too, at its end.
+pub fn Model.verdict(self, term: Int, order: [Int]) -> Verdict {
   if not @is_significant(term) { return Verdict { kind: :nothing_to_explain } }
 
-  var children = ranking.filter(child => @world.parents[child].has(term))
+  var children =
+    order.filter(child => @world.parents[child].has(term) and not @genes[child].is_empty())
   if children.is_empty() { return Verdict { kind: :no_children } }
 
   children.sort_with((a, b) => @p_without(term, b).is_below(@p_without(term, a)))

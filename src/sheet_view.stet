@@ -48,7 +48,8 @@ fn help() -> List<Paragraph> {
     Paragraph {
       lead: "One child explains a term (↓)",
       text: " if both are significant, and the rest of the term has p > {chance.threshold}"
-        + " once the child's genes are taken out of the experiment.",
+        + " once the child's genes are taken out of the experiment."
+        + " A child that wasn't tested never does.",
     },
   ]
 }

@@ -53,7 +53,7 @@ fn cell(analysis: Analysis, term: TermIndex, column: Column) -> Text {
     :measured => counts.total().with_commas()
     :expected => amount_text(analysis.expected(term))
     :p => analysis.score(term).map(score => score.p.text()) else "-"
-    :q => analysis.score(term).map(score => score.q.text()) else "-"
+    :q => analysis.score(term).map(score => score.q.text()) else "untested"
     :surprise => bar(analysis, term)
   }
 }

@@ -97,10 +97,14 @@ table why(reason: Untested) -> Str {
 fn explanation_text(analysis: Analysis, term: TermIndex) {
   (verdict, reason): (Text, Text) = match analysis.explanations[term] {
     :nothing_to_explain => ("", "There's no significant result for a child to explain.")
-    :no_children => ("No child explains this.", " The term has no child with measured genes.")
+    :no_children => ("No child explains this.", " The term has no child with compared genes.")
     :one_child(rest) => (
       "One child explains this: {analysis.vocabulary.name(rest.child)}.",
       " Without it, {what_remains(rest)}.",
+    )
+    :shared(rest) | :inconclusive(rest) if analysis.untested[rest.child] is not none => (
+      "No one child explains this.",
+      " {analysis.vocabulary.name(rest.child)} comes nearest, but wasn't tested. Without it, {what_remains(rest)}.",
     )
     :shared(rest) => (
       "No one child explains this.",

@@ -100,7 +100,7 @@ test "going back restores the focus and the selection" {
 
 test "a term with no measured genes can be opened, but has no score" {
   cell_cycle = "{down.repeat(12)}\r"
-  expect selection_after("{cell_cycle}{end}").starts_with("meiosis 0 0 -")
+  expect selection_after("{cell_cycle}{end}").starts_with("meiosis 0 0 untested")
   screen = screen_after("{cell_cycle}{end}\r")
   expect screen.contains("Not tested") and not screen.contains("DMC1")
 }
@@ -233,7 +233,7 @@ fn genes_on(screen: Str) -> List<Text> {
 fn verdict_sentences(analysis: Analysis, verdict: Explanation) -> Text {
   rest = match verdict {
     :nothing_to_explain => return "There's no significant result for a child to explain."
-    :no_children => return "No child explains this. The term has no child with measured genes."
+    :no_children => return "No child explains this. The term has no child with compared genes."
     :one_child(rest) | :shared(rest) | :inconclusive(rest) => rest
   }
 
@@ -251,11 +251,30 @@ fn verdict_sentences(analysis: Analysis, verdict: Explanation) -> Text {
   }
 }
 
+test "a page says that the child it names wasn't tested, and not that it isn't significant" {
+  var pages = 0
+  for seed in u64(0)..200 {
+    analysis = model.chosen_world(seed).analyze()
+    for place, score in analysis.scores {
+      :shared(rest) | :inconclusive(rest) = analysis.explanations[score.term] else continue
+      screen = words_of(frame_of(analysis, "{down.repeat(place)}\r", (200, 30)).text())
+      is_untested = analysis.place(rest.child) is none
+      expect screen.contains(
+        "{analysis.vocabulary.name(rest.child)} comes nearest, but wasn't tested."
+      ) == is_untested
+      expect not (is_untested and screen.contains("isn't significant"))
+      pages += Int(is_untested)
+    }
+  }
+
+  expect pages >= 5
+}
+
 test "an open term lists all its parents and children, and Enter opens the one that's selected" (
   seed: u64,
   choice: u8,
 ) {
-  world = model.large_world(seed)
+  world = if each(false, true) { model.chosen_world(seed) } else { model.large_world(seed) }
   analysis = world.analyze()
   if analysis.scores.is_empty() { return }
   place = choice % analysis.scores.size
@@ -297,7 +316,7 @@ fn box_of(analysis: Analysis, title: Str, terms: [Size]) -> List<Text> {
   for term in terms {
     mark = if analysis.explanations[term] is :one_child(_) { "↓ " } else { "" }
     counts = analysis.members[term].counts
-    q = analysis.score(term).map(score => score.q.text()) else "-"
+    q = analysis.score(term).map(score => score.q.text()) else "untested"
     lines.push("{mark}{analysis.vocabulary.name(term)} {counts.listed} {counts.total()} {q}")
   }
 
