@@ -14,23 +14,27 @@ pub type Analysis {
   pub readonly vocabulary: Vocabulary,
   pub readonly annotations: Annotations,
   pub readonly choices: Choices,
-  // The counts of all the genes that are compared, which are the measured genes that have a term.
+  // The counts of all the genes that are compared, which are the measured genes that have a term
+  // and that her choices keep.
   pub readonly all: Counts,
   // The other measured genes, which are left out of every count and score.
   pub readonly without_terms: Members,
+  pub readonly left_by_choices: Members,
   // One score for each term that was tested, the most surprising first.
   pub readonly scores: List<Score>,
 
-  // These have an item for each term. A place is a position in `scores`.
+  // These have an item for each term. `counted` has the compared genes that were given that very
+  // term, and a place is a position in `scores`.
+  pub readonly counted: List<List<Gene>>,
   pub readonly members: List<Members>,
   pub readonly untested: List<Untested?>,
   pub readonly explanations: List<Explanation> = [],
   places: List<Size?>,
 }
   claim @members.size == @vocabulary.terms.size and @places.size == @members.size
-  claim @annotations.direct.size == @members.size
+  claim @counted.size == @members.size
   claim every term, members in @members {
-    membership.is_right(members, @experiment.is_listed, @vocabulary, @annotations.direct, term)
+    membership.is_right(members, @experiment.is_listed, @vocabulary, @counted, term)
   }
   claim every score in @scores {
     score.term < @members.size and @members[score.term].genes.size > 0
@@ -47,30 +51,53 @@ pub fn Analysis.new(
   take annotations: Annotations,
   take choices: Choices = Choices {},
 ) -> Analysis {
-  claim result.members.size == vocabulary.terms.size
-  claim every term, members in result.members {
-    membership.is_right(members, experiment.is_listed, vocabulary, annotations.direct, term)
+  // A gene keeps all of its terms if it's under some term of the chosen branch, and otherwise none.
+  claim result.counted.size == vocabulary.terms.size
+  claim every term, genes in result.counted {
+    every gene: Gene {
+      genes.has(gene)
+        == (annotations.direct[term].has(gene)
+          and membership.is_in_branch(vocabulary, annotations.direct, choices.branch, gene))
+    }
   }
 
-  // The genes that are compared are exactly the measured genes that have a term.
-  claim result.all.listed
-    == membership.count_with_terms(experiment.is_listed, annotations.direct, true)
-  claim result.all.unlisted
-    == membership.count_with_terms(experiment.is_listed, annotations.direct, false)
+  claim result.members.size == vocabulary.terms.size
+  claim every term, members in result.members {
+    membership.is_right(members, experiment.is_listed, vocabulary, result.counted, term)
+  }
 
-  // Each of the other measured genes is recorded as left out, and is counted once.
+  // The genes that are compared are exactly the measured genes that keep a term.
+  claim result.all.listed == membership.count_with_terms(experiment.is_listed, result.counted, true)
+  claim result.all.unlisted
+    == membership.count_with_terms(experiment.is_listed, result.counted, false)
+
+  // Each of the other measured genes is recorded as left out for one reason, and is counted once.
   claim every gene: Gene {
     result.without_terms.genes.has(gene)
       == (gene < experiment.measured.size and not membership.has_term(annotations.direct, gene))
   }
 
-  claim result.all.listed + result.without_terms.counts.listed
+  claim every gene: Gene {
+    result.left_by_choices.genes.has(gene)
+      == (gene < experiment.measured.size
+        and membership.has_term(annotations.direct, gene)
+        and not membership.has_term(result.counted, gene))
+  }
+
+  // What she chooses doesn't change how many genes have a term.
+  claim result.with_terms().listed
+    == membership.count_with_terms(experiment.is_listed, annotations.direct, true)
+  claim result.with_terms().unlisted
+    == membership.count_with_terms(experiment.is_listed, annotations.direct, false)
+
+  claim result.with_terms().listed + result.without_terms.counts.listed
     == experiment.is_listed.count(is_listed => is_listed)
-  claim result.all.total() + result.without_terms.counts.total() == experiment.measured.size
+  claim result.with_terms().total() + result.without_terms.counts.total()
+    == experiment.measured.size
 
   claim result.untested.size == vocabulary.terms.size
   claim every term, reason in result.untested {
-    reason == choices.why_untested(result.members[term].genes.size)
+    reason == choices.why_untested(vocabulary.terms[term].branch, result.members[term].genes.size)
   }
 
   claim every term, reason in result.untested {
@@ -104,7 +131,7 @@ pub fn Analysis.new(
         match result.place(term) {
           some(parent_at) =>
             result.scores[at].p.ln != result.scores[parent_at].p.ln or at < parent_at
-          none => result.untested[term] is some(:too_large)
+          none => result.untested[term] is some(:other_branch | :too_large)
         }
       }
     }
@@ -135,20 +162,28 @@ pub fn Analysis.new(
     and identical(result.annotations, annotations)
     and result.choices == choices
 
-  members = membership.members_by_term(experiment.is_listed, vocabulary, annotations.direct)
+  counted =
+    membership.in_branch(experiment.measured.size, vocabulary, annotations.direct, choices.branch)
+  members = membership.members_by_term(experiment.is_listed, vocabulary, counted)
   prove every term, parent in vocabulary.terms {
     every child in parent.children {
       members[child].counts.listed <= members[term].counts.listed
         and members[child].counts.unlisted <= members[term].counts.unlisted
     }
   } by {
-    membership.splits_at_child(experiment.is_listed, vocabulary, annotations.direct, term, child)
+    membership.splits_at_child(experiment.is_listed, vocabulary, counted, term, child)
   }
 
   listed = experiment.listed_count()
   without_terms = membership.without_terms(experiment.is_listed, annotations.direct)
-  all = Counts { listed, unlisted: experiment.measured.size - listed }.minus(without_terms.counts)
-  untested = members.map(under => choices.why_untested(under.genes.size))
+  left_by_choices = membership.dropped(experiment.is_listed, annotations.direct, counted)
+  all = Counts { listed, unlisted: experiment.measured.size - listed }
+    .minus(without_terms.counts)
+    .minus(left_by_choices.counts)
+  untested = List.filled_by(
+    members.size,
+    term => choices.why_untested(vocabulary.terms[term].branch, members[term].genes.size),
+  )
   scores =
     ranking.rank(members.map(under => under.counts), untested.map(reason => reason is none), all)
 
@@ -172,7 +207,9 @@ pub fn Analysis.new(
     choices,
     all,
     without_terms,
+    left_by_choices,
     scores,
+    counted,
     members,
     untested,
     places,
@@ -182,6 +219,9 @@ pub fn Analysis.new(
     List.filled_by(analysis.members.size, term => explanation.explain(analysis, term))
   analysis
 }
+
+// The counts of the genes that would be compared if she had chosen nothing.
+pub fn Analysis.with_terms(self) -> Counts { @all.plus(@left_by_choices.counts) }
 
 // A term that isn't tested has no place and no score.
 pub fn Analysis.place(self, term: TermIndex) -> Size? { @places[term] }

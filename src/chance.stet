@@ -15,6 +15,10 @@ pub data Counts { listed: Size, unlisted: Size }
 
 pub fn Counts.total(self) -> Size { @listed + @unlisted }
 
+pub fn Counts.plus(self, other: Counts) -> Counts {
+  Counts { listed: @listed + other.listed, unlisted: @unlisted + other.unlisted }
+}
+
 // The counts of the genes that remain when some of them are taken out.
 pub fn Counts.minus(self, part: Counts) -> Counts {
   claim result.listed + part.listed == @listed and result.unlisted + part.unlisted == @unlisted

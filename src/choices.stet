@@ -3,13 +3,14 @@
 pub type SizeLimit = Int where it >= 1, "has to be at least 1"
 
 // A term's size is the number of compared genes under it, whether or not they're hers.
-pub data Choices { min_size: SizeLimit? = none, max_size: SizeLimit? = none }
+pub data Choices { branch: Text? = none, min_size: SizeLimit? = none, max_size: SizeLimit? = none }
 
-pub type Untested = no_genes | too_small | too_large
+pub type Untested = other_branch | no_genes | too_small | too_large
 
 // Gives the first reason that applies, or none for a term that's tested. It isn't told which genes
 // are on her list, since choosing the tests by that would make the correction too kind.
-pub fn Choices.why_untested(self, size: Size) -> Untested? {
+pub fn Choices.why_untested(self, branch: Text?, size: Size) -> Untested? {
+  if @branch is not none and branch != @branch { return :other_branch }
   if size == 0 { return :no_genes }
   if @min_size is some(least) and size < least { return :too_small }
   if @max_size is some(most) and size > most { return :too_large }
@@ -19,6 +20,13 @@ pub fn Choices.why_untested(self, size: Size) -> Untested? {
 
 test "a size limit includes its own size, and an empty term is never just too small" {
   choices = Choices { min_size: 2, max_size: 3 }
-  expect List.filled_by(5, size => choices.why_untested(size))
+  expect List.filled_by(5, size => choices.why_untested(none, size))
     == [:no_genes, :too_small, none, none, :too_large]
+}
+
+test "a term that isn't in the very branch is in another, whatever its size" {
+  choices = Choices { branch: "process", min_size: 2, max_size: 3 }
+  branches: List<Text?> = [none, "Process", "function"]
+  expect choices.why_untested(branches[each(0..3)], each(0..5)) == :other_branch
+  expect choices.why_untested("process", 2) is none
 }

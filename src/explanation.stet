@@ -25,7 +25,7 @@ pub type Explanation =
 pub fn remainder(analysis: Analysis, term: TermIndex, child: TermIndex) -> Remainder {
   spec is_listed = analysis.experiment.is_listed
   spec vocabulary = analysis.vocabulary
-  spec direct = analysis.annotations.direct
+  spec direct = analysis.counted
   claim result.child == child
 
   // What's left is exactly the term's genes that aren't the child's.

@@ -22,19 +22,33 @@ pub fn read_all(files: Files, choices: Choices) -> Analysis {
   vocabulary = read_vocabulary(files.vocabulary)
   annotations = read_annotations(files.annotations, experiment, vocabulary)
   analysis = Analysis(experiment, vocabulary, annotations, choices)
-  if analysis.all.listed == 0 {
+  if analysis.with_terms().listed == 0 {
     fail LoadError { message: "none of the measured genes on your list has a term" }
   }
 
-  if analysis.all.unlisted == 0 {
+  if analysis.with_terms().unlisted == 0 {
     fail LoadError { message: "every measured gene that has a term is on your list" }
   }
 
-  if analysis.scores.is_empty() {
-    fail LoadError { message: "your choices leave no term to test" }
-  }
+  if problem_with_choices(analysis) is some(message) { fail LoadError { message } }
 
   analysis
+}
+
+fn problem_with_choices(analysis: Analysis) -> Text? {
+  if analysis.choices.branch is some(branch) {
+    branches = analysis.vocabulary.branches()
+    if not branches.has(branch) {
+      known = if branches.is_empty() { "no branches" } else { "these: {branches.join(", ")}" }
+      return "no term has the branch \"{branch}\". The vocabulary has {known}"
+    }
+  }
+
+  if analysis.all.listed == 0 { return "your choices leave none of your genes to compare" }
+  if analysis.all.unlisted == 0 { return "your choices leave only your genes to compare" }
+  if analysis.scores.is_empty() { return "your choices leave no term to test" }
+
+  none
 }
 
 fn read_experiment(files: Files) -> Experiment {

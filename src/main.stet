@@ -6,10 +6,13 @@ import system
 import terminal
 import extra/term_ui as ui
 import ./analysis { Analysis }
+import ./blanks
 import ./browser { Browser }
 import ./choices { Choices, SizeLimit }
 import ./load
 import ./view
+
+type BranchName = Text where not blanks.trim(it).is_empty(), "can't be empty"
 
 // Ranks the gene functions that turn up unusually often in your list of genes.
 data Options {
@@ -17,15 +20,24 @@ data Options {
   measured: cli.File,     // all the genes that were measured, one on each line
   vocabulary: cli.File,   // the terms, in OBO format
   annotations: cli.File,  // which genes have which terms: GAF, or a gene, a tab and a term
+  branch: BranchName?,    // test only the terms of this branch (namespace)
   min_size: SizeLimit?,   // test only the terms with at least N compared genes
   max_size: SizeLimit?,   // test only the terms with at most N compared genes
 }
   where min_size is not some(least) or max_size is not some(most) or least <= most,
     "--min-size is above --max-size"
 
-Options is cli.Cli { min_size as "--min-size N", max_size as "--max-size N" }
+Options is cli.Cli {
+  branch as "--branch NAME", min_size as "--min-size N", max_size as "--max-size N"
+}
 
-fn Options.choices(self) -> Choices { Choices { min_size: @min_size, max_size: @max_size } }
+fn Options.choices(self) -> Choices {
+  Choices {
+    branch: @branch.map(name => "{blanks.trim(name)}"),
+    min_size: @min_size,
+    max_size: @max_size,
+  }
+}
 
 // How long the program has to finish after a signal such as SIGTERM.
 const time_to_stop = 5s

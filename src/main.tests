@@ -451,6 +451,8 @@ test "a bad option is refused before any file is read" {
     ("--max-size -3", "--max-size: has to be at least 1"),
     ("--min-size 2.5", "--min-size has to be an integer"),
     ("--max-size=", "--max-size has to be an integer"),
+    ("--branch=", "--branch: can't be empty"),
+    ("--branch \u{a0}", "--branch: can't be empty"),
     ("--min-size 11 --max-size 10", "--min-size is above --max-size"),
   )
 
@@ -462,4 +464,120 @@ test "sizes that leave no term to test are refused" {
   write_two_branches()
   expect refusal(each("--min-size 41", "--max-size 1"))
     == (1, "genes-share: your choices leave no term to test")
+}
+
+const down = "\x1b[B"
+
+test "a branch compares only the genes under it, even those that come from another" {
+  write_two_branches()
+  choose("--branch process")
+  screen = screen_after("")
+  expect screen.starts_with("Comparing 8 of your genes among 30 measured")
+  expect screen.contains(
+    "You chose: the branch process Left out of your list: 1 with no term, 1 by your choices"
+  )
+  expect screen.contains("all 41 measured: 1 with no term, 10 by your choices 4 terms tested")
+  expect ranked_rows()
+    == ["A 5 5 1.3 8.4e-4", "↓ P 7 10 2.7 8.4e-4", "B 1 20 5.3 1", "R 8 30 8.0 1"]
+}
+
+test "a term of another branch is among the relatives, and opens with only the compared genes" {
+  write_two_branches()
+  choose("--branch process")
+  (p, k) = ("{down}\r", "{down}\r{down}\r")
+  another = "Not tested, since it's in another branch"
+  (keys, sentence) = each(
+    ("\r", "p = 3.9e-4, and q = 8.4e-4 after allowing for 4 tests."),
+    (p, "p = 4.2e-4, and q = 8.4e-4 after allowing for 4 tests. One child explains this: A."),
+    (p, "K 0 2 untested"),
+    (k, "K K Branch: function You have 0 of its 2 measured genes. {another}"),
+    ("{k}{down}\r", "F F Branch: function You have 0 of its 2 measured genes. {another}"),
+    ("i", "aren't compared: 1, left out by your choices g31 All other"),
+  )
+
+  expect screen_after(keys).contains(sentence)
+}
+
+test "a branch's term has the genes of another's below it, and that one's root has no others" {
+  write_two_branches()
+  choose("--branch process")
+  (keys, count) = each(("{down}\r", 10), ("{down}\r{down}\r{down}\r", 2))
+  genes = screen_after(keys)
+    .words()
+    .list()
+    .filter(word => word.strip_prefix("g")?.to_int() is not none)
+    .map(word => "{word}")
+  expect genes.size == count and genes.has("g9") and genes.has("g10")
+}
+
+test "genes that a branch leaves out aren't said to have no term" {
+  write_two_branches()
+  choose("--branch function")
+  screen = screen_after("")
+  expect screen.starts_with("Comparing 1 of your genes among 12 measured")
+  expect screen.contains("your list: 1 with no term, 8 by your choices")
+  expect screen.contains("all 41 measured: 1 with no term, 28 by your choices 2 terms tested")
+  expect ranked_rows() == ["K 0 2 0.17 1", "F 1 12 1.0 1"]
+}
+
+test "a search doesn't find an untested term" {
+  write_two_branches()
+  choose("--branch function")
+  expect screen_after("/A\r").contains("No term passes the filter.")
+}
+
+test "sizes within a branch change no count or p-value, and an untested child explains nothing" {
+  write_two_branches()
+  choose("--branch process --min-size 10 --max-size 20")
+  expect screen_after(each("", "e")).starts_with("Comparing 8 of your genes among 30 measured")
+  expect ranked_rows() == ["P 7 10 2.7 8.4e-4", "B 1 20 5.3 1"]
+}
+
+test "an untested term's page says why, and i counts the terms by those reasons" {
+  write_two_branches()
+  choose("--branch process --min-size 10 --max-size 20")
+  (keys, sentence) = each(
+    ("\r", "p = 4.2e-4, and q = 8.4e-4 after allowing for 2 tests. No one child explains this."),
+    ("\r", "A comes nearest, but wasn't tested. Without it, you have 2 of the 5 genes left"),
+    ("\r\r", "You have 5 of its 5 measured genes. Not tested, since it's too small"),
+    ("\r\t\t\r", "You have 8 of its 30 measured genes. Not tested, since it's too large"),
+    ("i", "Terms in another branch: 2, not tested Terms that have no compared gene: none"),
+    ("i", "too small: 1, not tested Terms that are too large: 1, not tested"),
+  )
+
+  screen = screen_after(keys)
+  expect screen.contains(sentence) and not screen.contains("significant")
+}
+
+test "a branch that no term in use has is refused, with the branches that there are" {
+  write_two_branches()
+  Fs.files["terms"].extend("[Term]\nid: O\nnamespace: former\nis_obsolete: true\n")
+  branch = each("Process", "former")
+  expect refusal("--branch {branch} --min-size 41")
+    == (
+      1,
+      `genes-share: no term has the branch "`
+        + branch
+        + `". The vocabulary has these: function, process`,
+    )
+
+  write_four_terms()
+  expect refusal("--branch {branch}").1.ends_with("The vocabulary has no branches")
+}
+
+test "a branch that leaves none of her genes, or only hers, is refused before the sizes are" {
+  write_two_branches()
+  options = "--branch function {each("", "--min-size 41")}"
+  write_file("list", "g1")
+  expect refusal(options) == (1, "genes-share: your choices leave none of your genes to compare")
+  write_file("list", "g9\ng10\n{numbered("g", 31, 40)}")
+  expect refusal(options) == (1, "genes-share: your choices leave only your genes to compare")
+}
+
+test "the refusals that need no choice come first, and are judged as if there were none" {
+  write_two_branches()
+  choose(each("--branch Process", "--branch function", "--min-size 41"))
+  expect complaint("list", "x1").ends_with("none of the measured genes on your list has a term")
+  expect complaint("list", numbered("g", 1, 40)).ends_with("that has a term is on your list")
+  expect complaint("functions", "g1\tA\ng2").contains("functions, line 2")
 }

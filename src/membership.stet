@@ -57,6 +57,18 @@ pub spec fn has_term(direct: [List<Gene>], gene: Gene) -> Bool {
   any genes in direct { genes.has(gene) }
 }
 
+// The gene is under some term of the branch. With no branch, any term will do.
+pub spec fn is_in_branch(
+  vocabulary: Vocabulary,
+  direct: [List<Gene>],
+  branch: Text?,
+  gene: Gene,
+) -> Bool {
+  branch is none or any at, term in vocabulary.terms {
+    term.branch == branch and is_under(vocabulary, direct, at, gene)
+  }
+}
+
 // Counts the measured genes with a term that are on the list, or else those that aren't.
 pub spec fn count_with_terms(is_listed: [Bool], direct: [List<Gene>], wanted: Bool) -> Int {
   range_list(0, is_listed.size).count(
@@ -139,21 +151,77 @@ pub fn without_terms(is_listed: [Bool], direct: [List<Gene>]) -> Members {
   claim result.counts.unlisted + count_with_terms(is_listed, direct, false)
     == is_listed.size - is_listed.count(each => each)
 
-  var is_given = List.filled(is_listed.size, false)
-  for term, given in direct {
+  is_given = marks(is_listed.size, direct)
+  genes = List<Gene>.filled_by(is_given.size, gene => gene).filter(gene => not is_given[gene])
+  proof splits_by_terms(genes, is_listed, direct, true)
+  proof splits_by_terms(genes, is_listed, direct, false)
+  Members { genes, counts: count(genes, is_listed) }
+}
+
+// The measured genes that have a term in `direct` but none in `counted`.
+pub fn dropped(is_listed: [Bool], direct: [List<Gene>], counted: [List<Gene>]) -> Members {
+  claim has_no_repeats(result.genes)
+  claim every gene: Gene {
+    result.genes.has(gene)
+      == (gene < is_listed.size and has_term(direct, gene) and not has_term(counted, gene))
+  }
+
+  claim if every gene: Gene { has_term(direct, gene) or not has_term(counted, gene) } {
+    result.counts.listed + count_with_terms(is_listed, counted, true)
+        == count_with_terms(is_listed, direct, true)
+      and result.counts.unlisted + count_with_terms(is_listed, counted, false)
+        == count_with_terms(is_listed, direct, false)
+  }
+
+  (is_given, is_counted) = (marks(is_listed.size, direct), marks(is_listed.size, counted))
+  genes = List<Gene>
+    .filled_by(is_listed.size, gene => gene)
+    .filter(gene => is_given[gene] and not is_counted[gene])
+  Members { genes, counts: count(genes, is_listed) }
+}
+
+// Keeps only the genes that are under some term of the branch. Those keep their other terms too.
+pub fn in_branch(
+  gene_count: Size,
+  vocabulary: Vocabulary,
+  direct: [List<Gene>],
+  branch: Text?,
+) -> List<List<Gene>> {
+  claim result.size == direct.size
+  claim every term, genes in result {
+    every gene: Gene {
+      genes.has(gene) == (direct[term].has(gene) and is_in_branch(vocabulary, direct, branch, gene))
+    }
+  }
+
+  if branch is none { return copy direct }
+
+  var by_term = genes_by_term(vocabulary, direct)
+  for at, term in vocabulary.terms {
+    if term.branch != branch { by_term[at].clear() }
+  }
+
+  is_kept = marks(gene_count, by_term)
+  direct.map(genes => genes.filter(gene => is_kept[gene]))
+}
+
+// For each measured gene, whether some term has it.
+fn marks(gene_count: Size, by_term: [List<Gene>]) -> List<Bool> {
+  claim result.size == gene_count
+  claim every gene, is_marked in result { is_marked == has_term(by_term, gene) }
+
+  var is_given = List.filled(gene_count, false)
+  for term, given in by_term {
     for at, gene in given {
       invariant every other, is_marked in is_given {
-        is_marked == (has_term(direct[..term], other) or given[..at].has(other))
+        is_marked == (has_term(by_term[..term], other) or given[..at].has(other))
       }
 
       is_given[gene] = true
     }
   }
 
-  genes = List<Gene>.filled_by(is_given.size, gene => gene).filter(gene => not is_given[gene])
-  proof splits_by_terms(genes, is_listed, direct, true)
-  proof splits_by_terms(genes, is_listed, direct, false)
-  Members { genes, counts: count(genes, is_listed) }
+  is_given
 }
 
 fn genes_by_term(vocabulary: Vocabulary, direct: [List<Gene>]) -> List<List<Gene>> {

@@ -16,6 +16,8 @@ pub data World {
   given: List<(Int, Int)>,
   measured: List<Int>,
   listed: List<Int>,
+  // The terms that have a branch.
+  branches: Map<Int, Text> = Map(),
   choices: Choices = Choices {},
 }
 
@@ -46,6 +48,13 @@ pub fn large_world(seed: u64) -> World {
 // A large world, with any mix of choices.
 pub fn chosen_world(seed: u64) -> World {
   var rng = random.new(~seed), world = large_world(seed)
+  for term in 0..world.parents.size {
+    if rng.chance(0.9) {
+      world.branches[term] = if rng.chance(0.7) { "process" } else { "part" }
+    }
+  }
+
+  if rng.chance(0.5) { world.choices.branch = "process" }
   if rng.chance(0.5) { world.choices.min_size = 1 + rng.below(8) }
   if rng.chance(0.5) { world.choices.max_size = 8 + rng.below(20) }
   world
@@ -57,6 +66,7 @@ pub fn World.analyze(self) -> Analysis {
   var file = ""
   for term, parents in reverse @parents {
     file.add("[Term]\nid: t{term}\n")
+    if @branches.get(term) is some(branch) { file.add("namespace: {branch}\n") }
     for parent in parents { file.add("is_a: t{parent}\n") }
   }
 
@@ -80,16 +90,31 @@ pub fn Fraction.is_small(self) -> Bool { not Fraction { top: 1, bottom: 20 }.is_
 pub fn Fraction.value(self) -> F64 { F64(@top) / F64(@bottom) }
 
 // These lists have an item for each term.
-pub data Model { world: World, genes: List<Set<Int>>, ps: List<Fraction> }
+pub data Model { world: World, compared: Set<Int>, genes: List<Set<Int>>, ps: List<Fraction> }
 
 pub fn Model.new(world: World) -> Model {
-  genes = List.filled_by(world.parents.size, term => world.genes_under(term))
-  Model { world, genes, ps: genes.map(under => world.p_value(under, world.compared())) }
+  compared = world.compared()
+  genes = List.filled_by(world.parents.size, term => world.genes_under(term).intersection(compared))
+  Model { world, compared, genes, ps: genes.map(under => world.p_value(under, compared)) }
 }
 
 // The measured genes that have a term.
-pub fn World.compared(self) -> Set<Int> {
+pub fn World.with_terms(self) -> Set<Int> {
   Set.of(@measured).filter(gene => @given.any(((named, _)) => named == gene))
+}
+
+// The measured genes that are under some term that her choice of branch allows.
+pub fn World.compared(self) -> Set<Int> {
+  var genes = Set<Int>()
+  for term in 0..@parents.size {
+    if @is_allowed(term) { genes.add_all(@genes_under(term)) }
+  }
+
+  genes
+}
+
+fn World.is_allowed(self, term: Int) -> Bool {
+  @choices.branch is not some(branch) or @branches.get(term) == branch
 }
 
 pub fn World.leads_to(self, from: Int, term: Int) -> Bool {
@@ -118,6 +143,7 @@ fn World.p_value(self, genes: Set<Int>, among: Set<Int>) -> Fraction {
 pub fn Model.why_untested(self, term: Int) -> Untested? {
   (choices, size) = (@world.choices, @genes[term].size)
   reasons: List<(Untested, Bool)> = [
+    (:other_branch, not @world.is_allowed(term)),
     (:no_genes, @genes[term].is_empty()),
     (:too_small, choices.min_size.map(least => not size >= least) else false),
     (:too_large, choices.max_size.map(most => not size <= most) else false),
@@ -149,7 +175,7 @@ pub fn Model.is_significant(self, term: Int) -> Bool {
 // The term's p-value in an experiment that never measured the child's genes.
 pub fn Model.p_without(self, term: Int, child: Int) -> Fraction {
   taken_out = @genes[child]
-  @world.p_value(@genes[term].difference(taken_out), @world.compared().difference(taken_out))
+  @world.p_value(@genes[term].difference(taken_out), @compared.difference(taken_out))
 }
 
 pub type Kind = nothing_to_explain | no_children | one_child | shared | inconclusive

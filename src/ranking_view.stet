@@ -86,9 +86,15 @@ fn summary(analysis: Analysis) {
   if not chosen.is_empty() { ui.text("You chose: {chosen.join("; ")}") }
 
   (unmeasured, without_terms) = (experiment.left_out.size, analysis.without_terms.counts)
-  left_out("your list", [(unmeasured, "not measured"), (without_terms.listed, "with no term")])
+  by_choices = analysis.left_by_choices.counts
+  left_out("your list", [
+    (unmeasured, "not measured"),
+    (without_terms.listed, "with no term"),
+    (by_choices.listed, "by your choices"),
+  ])
   left_out("all {experiment.measured.size.with_commas()} measured", [
     (without_terms.total(), "with no term"),
+    (by_choices.total(), "by your choices"),
   ])
 
   if 2 * without_terms.total() > experiment.measured.size {
@@ -116,6 +122,7 @@ fn summary(analysis: Analysis) {
 
 fn choice_phrases(choices: Choices) -> List<Text> {
   var phrases = List<Text>()
+  if choices.branch is some(branch) { phrases.push("the branch {branch}") }
   match (choices.min_size, choices.max_size) {
     (some(least), some(most)) => phrases.push("terms of {least.with_commas()} to {genes(most)}")
     (some(least), none) => phrases.push("terms of at least {genes(least)}")

@@ -5,6 +5,7 @@ import ./analysis { Analysis }
 import ./browser { Sheet }
 import ./chance
 import ./choices { Untested }
+import ./membership { Members }
 
 // A paragraph that begins with some words in bold.
 type Paragraph { lead: Text = "", text: Text }
@@ -31,7 +32,8 @@ fn help() -> List<Paragraph> {
       lead: "Yours and Measured",
       text: " count the genes under a term or any term below it, each once."
         + " Expected is how many a random list as long as yours would have."
-        + " Genes with no term are left out, of your list and of the measured genes alike.",
+        + " Genes with no term are left out, of your list and of the measured genes alike,"
+        + " and so are those that your choices leave out.",
     },
     Paragraph {
       lead: "The p-value",
@@ -55,20 +57,29 @@ fn help() -> List<Paragraph> {
 }
 
 fn inputs(analysis: Analysis) -> List<Paragraph> {
-  experiment = analysis.experiment
-  without_terms = analysis.without_terms.genes
-  yours_without_terms =
-    without_terms.filter(gene => experiment.is_listed[gene]).map(gene => "{experiment.name(gene)}")
-
+  (experiment, without_terms) = (analysis.experiment, analysis.without_terms)
   names_under("Your genes that weren't measured", "left out", experiment.left_out.keys())
-    + names_under("Your genes that have no term", "left out", yours_without_terms)
-    + [heading("All measured genes that have no term", without_terms.size, "left out")]
+    + names_under("Your genes that have no term", "left out", your_names(analysis, without_terms))
+    + [heading("All measured genes that have no term", without_terms.genes.size, "left out")]
+    + left_by_choices(analysis)
     + Untested.all.filter_map(reason => untested_heading(analysis, reason))
     + names_under(
       "Annotations' terms that are unknown or obsolete",
       "skipped",
       analysis.annotations.unknown_terms.keys(),
     )
+}
+
+fn left_by_choices(analysis: Analysis) -> List<Paragraph> {
+  (left, fate) = (analysis.left_by_choices, "left out by your choices")
+  if left.genes.is_empty() { return [] }
+  names_under("Your other genes that aren't compared", fate, your_names(analysis, left))
+    + [heading("All other measured genes that aren't compared", left.genes.size, fate)]
+}
+
+fn your_names(analysis: Analysis, members: Members) -> List<Text> {
+  experiment = analysis.experiment
+  members.genes.filter(gene => experiment.is_listed[gene]).map(gene => "{experiment.name(gene)}")
 }
 
 // A reason that comes only from a choice isn't mentioned unless some term has it.
@@ -79,9 +90,10 @@ fn untested_heading(analysis: Analysis, reason: Untested) -> Paragraph? {
 }
 
 table untested_title(reason: Untested) -> Str {
-  :no_genes  => "Terms that have no compared gene"
-  :too_small => "Terms that are too small"
-  :too_large => "Terms that are too large"
+  :other_branch => "Terms in another branch"
+  :no_genes     => "Terms that have no compared gene"
+  :too_small    => "Terms that are too small"
+  :too_large    => "Terms that are too large"
 }
 
 fn heading(title: Str, count: Size, fate: Str) -> Paragraph {

@@ -89,9 +89,10 @@ fn score_sentences(analysis: Analysis, term: TermIndex) -> Text {
 }
 
 table why(reason: Untested) -> Str {
-  :no_genes  => "no compared gene is under it"
-  :too_small => "it's too small for the sizes that you chose"
-  :too_large => "it's too large for the sizes that you chose"
+  :other_branch => "it's in another branch than the one that you chose"
+  :no_genes     => "no compared gene is under it"
+  :too_small    => "it's too small for the sizes that you chose"
+  :too_large    => "it's too large for the sizes that you chose"
 }
 
 fn explanation_text(analysis: Analysis, term: TermIndex) {
@@ -156,7 +157,7 @@ fn genes(analysis: Analysis, edit visit: Visit, screen_width: Size) {
   longest = all.map(gene => unicode.display_width(analysis.experiment.name(gene))).max() else 0
   width = (longest + box_columns).clamp(screen_width / 4, screen_width / 3)
   ui.panel("{Pane.genes.title} (● yours)", width: :fixed(width), () => {
-    if all.is_empty() { return ui.label("None measured", style: ui.theme().muted) }
+    if all.is_empty() { return ui.label("None compared", style: ui.theme().muted) }
     visit.gene_row = ui.list(Pane.genes.name, yours_first.size, visit.gene_row, row => {
       gene = yours_first[row]
       (mark, style) = if is_listed[gene] {

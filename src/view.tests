@@ -347,10 +347,12 @@ test "i names every one of her genes that has no term" {
 }
 
 test "each gene on her list is compared, or else is counted and named for one reason" (seed: u64) {
-  world = model.large_world(seed)
+  world = if each(false, true) { model.chosen_world(seed) } else { model.large_world(seed) }
   (listed, measured, compared) = (Set.of(world.listed), Set.of(world.measured), world.compared())
   unmeasured = listed.difference(measured)
-  without_terms = listed.intersection(measured).difference(compared)
+  with_terms = world.with_terms()
+  without_terms = listed.intersection(measured).difference(with_terms)
+  by_choices = listed.intersection(with_terms).difference(compared)
 
   ranking = words_of(frame_of(world.analyze(), "", (80, 24)).text())
   yours = listed.intersection(compared).size
@@ -358,12 +360,16 @@ test "each gene on her list is compared, or else is counted and named for one re
   (summary, in_all) = ranking.cut_text("Left out of all {measured.size} measured: ")
   expect count_before(summary, " not measured") == unmeasured.size
   expect count_before(summary, " with no term") == without_terms.size
-  expect count_before(in_all else "", " with no term") == measured.size - compared.size
+  expect count_before(in_all else "", " with no term") == measured.size - with_terms.size
+  expect count_before(summary, " by your choices") == by_choices.size
+  expect count_before(in_all else "", " by your choices") == with_terms.size - compared.size
 
   sheet = words_of(frame_of(world.analyze(), "i", (80, 24)).text())
   (first, rest) = sheet.cut_text("Your genes that have no term")
+  (second, third) = (rest else "").cut_text("Your other genes that aren't compared")
   expect genes_on(first).sorted() == unmeasured.keys().map(gene => "g{gene}").sorted()
-  expect genes_on(rest else "").sorted() == without_terms.keys().map(gene => "g{gene}").sorted()
+  expect genes_on(second).sorted() == without_terms.keys().map(gene => "g{gene}").sorted()
+  expect genes_on(third else "").sorted() == by_choices.keys().map(gene => "g{gene}").sorted()
 }
 
 // A count that isn't mentioned is zero.

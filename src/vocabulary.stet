@@ -130,6 +130,11 @@ pub fn Vocabulary.name(self, term: TermIndex) -> Str {
   if @terms[term].name.is_empty() { @terms[term].id } else { @terms[term].name }
 }
 
+// The branches that have a term, in alphabetical order.
+pub fn Vocabulary.branches(self) -> List<Text> {
+  Set.of(@terms.filter_map(term => term.branch)).into_list().sorted()
+}
+
 fn parents_first(entries: [Entry]) -> List<Entry> {
   claim if succeeds {
     result.size == entries.size
