@@ -51,13 +51,14 @@ pub fn Analysis.new(
   take annotations: Annotations,
   take choices: Choices = Choices {},
 ) -> Analysis {
-  // A gene keeps all of its terms if it's under some term of the chosen branch, and otherwise none.
+  // By the lines that are kept, a gene has all of its terms if it's under some term of the chosen
+  // branch, and otherwise none.
   claim result.counted.size == vocabulary.terms.size
   claim every term, genes in result.counted {
     every gene: Gene {
       genes.has(gene)
-        == (annotations.direct[term].has(gene)
-          and membership.is_in_branch(vocabulary, annotations.direct, choices.branch, gene))
+        == (annotations.kept[term].has(gene)
+          and membership.is_in_branch(vocabulary, annotations.kept, choices.branch, gene))
     }
   }
 
@@ -163,7 +164,7 @@ pub fn Analysis.new(
     and result.choices == choices
 
   counted =
-    membership.in_branch(experiment.measured.size, vocabulary, annotations.direct, choices.branch)
+    membership.in_branch(experiment.measured.size, vocabulary, annotations.kept, choices.branch)
   members = membership.members_by_term(experiment.is_listed, vocabulary, counted)
   prove every term, parent in vocabulary.terms {
     every child in parent.children {

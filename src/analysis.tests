@@ -193,3 +193,21 @@ test "a size limit changes no count, gene or p-value" (seed: u64) {
   expect limited.all == unlimited.all and limited.members == unlimited.members
   expect limited.scores.all(score => unlimited.score(score.term)?.p == score.p)
 }
+
+test "skipping a code gives the same scores, order and verdicts as deleting its lines" (seed: u64) {
+  world = model.chosen_world(seed)
+  choices = Choices { ..world.choices, skipped_codes: [] }
+  (skipped, deleted) =
+    (world.analyze(), World { ..world, given: world.kept(), codes: Map(), choices }.analyze())
+  expect skipped.scores == deleted.scores and skipped.explanations == deleted.explanations
+  expect skipped.members == deleted.members and skipped.all == deleted.all
+}
+
+test "no choice changes which genes have no term, or which terms are unknown" (seed: u64) {
+  // Without the last term, its lines name one that's unknown.
+  whole = model.chosen_world(seed)
+  world = World { ..whole, parents: whole.parents[..whole.parents.size - each(0, 1)] }
+  (chosen, plain) = (world.analyze(), World { ..world, choices: Choices {} }.analyze())
+  expect chosen.without_terms == plain.without_terms and chosen.with_terms() == plain.all
+  expect chosen.annotations.unknown_terms == plain.annotations.unknown_terms
+}

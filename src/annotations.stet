@@ -1,20 +1,37 @@
 // Reads which genes have which functions, from a GAF file or from lines of a gene, a tab and a
 // term.
+import unicode
 import ./bad_line { BadLine }
 import ./blanks
+import ./choices { Choices }
 import ./experiment { Experiment, Gene }
 import ./vocabulary { Vocabulary }
 
 pub type Annotations {
   // For each term, the measured genes that were given that very term. A gene may be repeated.
   pub readonly direct: List<List<Gene>>,
+  // The same, without the lines whose evidence she chose to skip.
+  pub readonly kept: List<List<Gene>>,
   // The ids that measured genes were given, but that are obsolete or aren't in the vocabulary.
   pub readonly unknown_terms: Set<Text> = Set(),
+  // The evidence codes that she chose to skip and that some line has, as the file spells them.
+  codes_found: Set<Text> = Set(),
   lines_read: Size = 0,
 }
+  claim @kept.size == @direct.size
+  claim every term, genes in @kept {
+    every gene in genes { @direct[term].has(gene) }
+  }
 
-// What one line says. A GAF line also has the id by which its database knows the gene.
-type Annotation { gene: Str, gene_id: Str? = none, term_id: Str, is_negated: Bool = false }
+// What one line says. A GAF line also has the id by which its database knows the gene, and an
+// evidence code.
+type Annotation {
+  gene: Str,
+  gene_id: Str? = none,
+  term_id: Str,
+  code: Str? = none,
+  is_negated: Bool = false,
+}
 
 // GAF 1 has 15 columns and GAF 2 has 17, of which the last two are often left off.
 const min_gaf_columns = 15
@@ -23,11 +40,18 @@ pub fn Annotations.new(vocabulary: Vocabulary) -> Annotations {
   claim result.direct.size == vocabulary.terms.size
   claim every genes in result.direct { genes.is_empty() }
 
-  Annotations { direct: vocabulary.terms.map(_ => List<Gene>()) }
+  empty = vocabulary.terms.map(_ => List<Gene>())
+  Annotations { direct: empty, kept: empty }
 }
 
 // Takes one line at a time, since a GAF file can have hundreds of megabytes.
-pub fn Annotations.add_line(edit self, line: [u8], experiment: Experiment, vocabulary: Vocabulary) {
+pub fn Annotations.add_line(
+  edit self,
+  line: [u8],
+  experiment: Experiment,
+  vocabulary: Vocabulary,
+  choices: Choices = Choices {},
+) {
   // A line gives the gene that it names to the term that it names, and changes no other term.
   claim @direct.size == (old @direct).size
   claim every term, genes in @direct {
@@ -42,6 +66,15 @@ pub fn Annotations.add_line(edit self, line: [u8], experiment: Experiment, vocab
     }
   }
 
+  // A line whose evidence is skipped adds nothing to what's kept, and any other adds the same.
+  claim every term, genes in @kept {
+    if parse(line) is some(annotation) and annotation.code is some(code) and choices.skips(code) {
+      genes == (old @kept)[term]
+    } else {
+      genes == (old @kept)[term] + @direct[term][(old @direct)[term].size..]
+    }
+  }
+
   @lines_read += 1
   if is_skipped(line) { return }
   annotation = parse(line) else fail BadLine {
@@ -49,12 +82,28 @@ pub fn Annotations.add_line(edit self, line: [u8], experiment: Experiment, vocab
     problem: "expected a gene, a tab and a term's id, or the columns of a GAF file, in UTF-8",
   }
 
+  var is_kept = true
+  if annotation.code is some(code) and choices.skips(code) {
+    @codes_found.add(code)
+    is_kept = false
+  }
+
   if annotation.is_negated { return }
   gene = annotation.measured_gene(experiment) else return
   match vocabulary.find(annotation.term_id) {
-    some(term) => @direct[term].push(gene)
+    some(term) => {
+      @direct[term].push(gene)
+      if is_kept { @kept[term].push(gene) }
+    }
     none => @unknown_terms.add(annotation.term_id)
   }
+}
+
+// The codes that she chose to skip, but that no line has.
+pub fn Annotations.missing_codes(self, choices: Choices) -> List<Text> {
+  choices.skipped_codes.filter(
+    code => not @codes_found.any(found => unicode.equals_no_case(found, code))
+  )
 }
 
 fn Annotation.measured_gene(self, experiment: Experiment) -> Gene? {
@@ -84,6 +133,7 @@ fn parse(line: [u8]) -> Annotation? {
       gene: blanks.trim(try columns[2].utf8()),
       gene_id: try name_in(columns[1]),
       term_id: try name_in(columns[4]),
+      code: name_in(columns[6]),
       is_negated: (try columns[3].utf8()).split('|')
         .any(qualifier => blanks.trim(qualifier).equals_no_case_ascii("NOT")),
     }

@@ -1,16 +1,16 @@
 import ./vocabulary { Entry }
 
 // The measured genes A, B and P53 are numbered 0, 1 and 2, and the only term is T.
-fn read_lines(lines: [Text]) -> Annotations {
+fn read_lines(lines: [Text], choices: Choices = Choices {}) -> Annotations {
   experiment = Experiment(listed: ["X"], measured: ["A", "B", "P53"])
   vocabulary = Vocabulary([Entry { id: "T", other_ids: ["merged"] }])
   var annotations = Annotations(vocabulary)
-  for line in lines { annotations.add_line(line, experiment, vocabulary) }
+  for line in lines { annotations.add_line(line, experiment, vocabulary, choices) }
   annotations
 }
 
-fn gaf(id: Str, symbol: Str, qualifier: Str) -> Text {
-  "DB\t{id}\t{symbol}\t{qualifier}\tT\tPMID:1\tIDA\t\tP\t\t\tprotein\ttaxon:1\t20200101\tDB\t\t"
+fn gaf(id: Str, symbol: Str, qualifier: Str, code: Str = "IDA") -> Text {
+  "DB\t{id}\t{symbol}\t{qualifier}\tT\tPMID:1\t{code}\t\tP\t\t\tprotein\ttaxon:1\t20200101\tDB\t\t"
 }
 
 test "two columns name a gene and a term" {
@@ -52,4 +52,35 @@ test "a GAF line needs 15 columns, so one that was cut short is refused" {
 
 test "NOT counts in any case and at any place among the qualifiers" {
   expect read_lines([gaf("1", "A", each("not", "enables|Not"))]).direct[0].is_empty()
+}
+
+test "a line is skipped by the whole of its evidence code in any case, and never if it has none" {
+  lines = [gaf("1", "A", "", " iEa "), gaf("2", "B", "", each("IE", "IEAX", "")), "P53\tT"]
+  annotations = read_lines(lines, Choices { skipped_codes: ["ND", "IeA"] })
+  expect annotations.direct == [[0, 1, 2]] and annotations.kept == [[1, 2]]
+}
+
+test "a code is missing only if no line has it, even one that gives no gene a term" {
+  choices = Choices { skipped_codes: ["iea", "TAS", "IEA"] }
+  line = each(
+    gaf("1", "A", "NOT", "IEA"),
+    gaf("1", "X", "", "IEA"),
+    gaf("1", "A", "", "IEA").replace("\tT\t", "\tU\t"),
+  )
+
+  comment = "!{gaf("1", "A", "", "TAS")}"
+  expect read_lines([comment, line], choices).missing_codes(choices) == ["TAS"]
+}
+
+test "a line that's skipped is still checked, and its unknown term is still noted" {
+  (choices, line) = (Choices { skipped_codes: ["IDA"] }, gaf("1", "A", ""))
+  expect read_lines([line.replace("\tT\t", "\tU\t")], choices).unknown_terms.keys() == ["U"]
+  expect read_lines([line.replace("\tT\t", "\t\t")], choices) fails BadLine { number: 1, .. }
+}
+
+test "a code that isn't UTF-8 doesn't make a line bad" {
+  (experiment, vocabulary) = (Experiment(["A"], ["A"]), Vocabulary([Entry { id: "T" }]))
+  var annotations = Annotations(vocabulary)
+  annotations.add_line(gaf("1", "A", "").bytes.replace("IDA", [0xff]), experiment, vocabulary)
+  expect annotations.kept == [[0]]
 }

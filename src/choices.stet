@@ -1,9 +1,22 @@
 // What the researcher chose to have tested, which holds for the whole run.
+import unicode
 
 pub type SizeLimit = Int where it >= 1, "has to be at least 1"
 
 // A term's size is the number of compared genes under it, whether or not they're hers.
-pub data Choices { branch: Text? = none, min_size: SizeLimit? = none, max_size: SizeLimit? = none }
+pub data Choices {
+  skipped_codes: List<Text> = [],
+  branch: Text? = none,
+  min_size: SizeLimit? = none,
+  max_size: SizeLimit? = none,
+}
+
+// Whether she chose to skip the lines that have this evidence code.
+pub fn Choices.skips(self, code: Str) -> Bool {
+  claim if @skipped_codes.is_empty() { not result }
+
+  @skipped_codes.any(skipped => unicode.equals_no_case(skipped, code))
+}
 
 pub type Untested = other_branch | no_genes | too_small | too_large
 

@@ -20,7 +20,7 @@ pub fn read_all(files: Files, choices: Choices) -> Analysis {
 
   experiment = read_experiment(files)
   vocabulary = read_vocabulary(files.vocabulary)
-  annotations = read_annotations(files.annotations, experiment, vocabulary)
+  annotations = read_annotations(files.annotations, experiment, vocabulary, choices)
   analysis = Analysis(experiment, vocabulary, annotations, choices)
   if analysis.with_terms().listed == 0 {
     fail LoadError { message: "none of the measured genes on your list has a term" }
@@ -79,9 +79,14 @@ fn read_vocabulary(path: Path) -> Vocabulary {
   Vocabulary(entries) catch flaw { fail problem_in(path, flaw.message()) }
 }
 
-fn read_annotations(path: Path, experiment: Experiment, vocabulary: Vocabulary) -> Annotations {
+fn read_annotations(
+  path: Path,
+  experiment: Experiment,
+  vocabulary: Vocabulary,
+  choices: Choices,
+) -> Annotations {
   var annotations = Annotations(vocabulary)
-  each_line(path, line => annotations.add_line(line, experiment, vocabulary)) catch e {
+  each_line(path, line => annotations.add_line(line, experiment, vocabulary, choices)) catch e {
     fail match e {
       BadLine(line) => bad_line_in(path, line)
       io.Error(error) => LoadError { message: error.unquoted() }

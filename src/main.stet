@@ -12,32 +12,40 @@ import ./choices { Choices, SizeLimit }
 import ./load
 import ./view
 
+type Codes = Text where not codes_in(it).has(""), "a code can't be empty"
 type BranchName = Text where not blanks.trim(it).is_empty(), "can't be empty"
 
 // Ranks the gene functions that turn up unusually often in your list of genes.
 data Options {
-  list: cli.File,         // your interesting genes, one on each line
-  measured: cli.File,     // all the genes that were measured, one on each line
-  vocabulary: cli.File,   // the terms, in OBO format
-  annotations: cli.File,  // which genes have which terms: GAF, or a gene, a tab and a term
-  branch: BranchName?,    // test only the terms of this branch (namespace)
-  min_size: SizeLimit?,   // test only the terms with at least N compared genes
-  max_size: SizeLimit?,   // test only the terms with at most N compared genes
+  list: cli.File,              // your interesting genes, one on each line
+  measured: cli.File,          // all the genes that were measured, one on each line
+  vocabulary: cli.File,        // the terms, in OBO format
+  annotations: cli.File,       // which genes have which terms: GAF, or a gene, a tab and a term
+  skip_evidence: List<Codes>,  // skip the GAF lines with these evidence codes, such as IEA,ND
+  branch: BranchName?,         // test only the terms of this branch (namespace)
+  min_size: SizeLimit?,        // test only the terms with at least N compared genes
+  max_size: SizeLimit?,        // test only the terms with at most N compared genes
 }
   where min_size is not some(least) or max_size is not some(most) or least <= most,
     "--min-size is above --max-size"
 
 Options is cli.Cli {
-  branch as "--branch NAME", min_size as "--min-size N", max_size as "--max-size N"
+  skip_evidence as "--skip-evidence CODES",
+  branch as "--branch NAME",
+  min_size as "--min-size N",
+  max_size as "--max-size N"
 }
 
 fn Options.choices(self) -> Choices {
   Choices {
+    skipped_codes: @skip_evidence.flat_map(codes => codes_in(codes)),
     branch: @branch.map(name => "{blanks.trim(name)}"),
     min_size: @min_size,
     max_size: @max_size,
   }
 }
+
+fn codes_in(option: Str) -> List<Text> { option.split(',').map(code => "{blanks.trim(code)}") }
 
 // How long the program has to finish after a signal such as SIGTERM.
 const time_to_stop = 5s

@@ -451,6 +451,9 @@ test "a bad option is refused before any file is read" {
     ("--max-size -3", "--max-size: has to be at least 1"),
     ("--min-size 2.5", "--min-size has to be an integer"),
     ("--max-size=", "--max-size has to be an integer"),
+    ("--skip-evidence IEA,", "--skip-evidence: a code can't be empty"),
+    ("--skip-evidence IEA,\u{a0},ND", "--skip-evidence: a code can't be empty"),
+    ("--skip-evidence=", "--skip-evidence: a code can't be empty"),
     ("--branch=", "--branch: can't be empty"),
     ("--branch \u{a0}", "--branch: can't be empty"),
     ("--min-size 11 --max-size 10", "--min-size is above --max-size"),
@@ -576,8 +579,78 @@ test "a branch that leaves none of her genes, or only hers, is refused before th
 
 test "the refusals that need no choice come first, and are judged as if there were none" {
   write_two_branches()
-  choose(each("--branch Process", "--branch function", "--min-size 41"))
+  choose(each("--branch Process", "--branch function", "--min-size 41", "--skip-evidence IDA,IEA"))
   expect complaint("list", "x1").ends_with("none of the measured genes on your list has a term")
   expect complaint("list", numbered("g", 1, 40)).ends_with("that has a term is on your list")
   expect complaint("functions", "g1\tA\ng2").contains("functions, line 2")
+}
+
+test "skipped evidence leaves out the genes that have no other, and a code that no line has is named" {
+  write_two_branches()
+  choose(each("--skip-evidence iea,TAS", "--skip-evidence iea --skip-evidence TAS"))
+  screen = screen_after("")
+  expect screen.starts_with("Comparing 8 of your genes among 30 measured")
+  expect screen.contains(
+    "You chose: to skip the evidence iea, TAS Left out of your list: 1 with no term, 1 by your choices"
+  )
+  expect screen.contains(
+    "all 41 measured: 1 with no term, 10 by your choices No line has the evidence TAS. 6 terms"
+  )
+  expect ranked_terms() == "A P R F K B"
+  expect ranked_rows()[..2] == ["A 5 5 1.3 0.0013", "↓ P 7 10 2.7 0.0013"]
+}
+
+test "i names her gene that has only skipped evidence, and another line keeps a gene in its term" {
+  write_two_branches()
+  choose("--skip-evidence iea,TAS")
+  (keys, words) = each(("i", "1, left out by your choices g21 All other"), ("\r", "● g1 "))
+  expect screen_after(keys).contains(words)
+}
+
+test "a line of two columns always counts" {
+  write_two_branches()
+  write_file(
+    "functions",
+    curated_lines() + numbered("g", 21, 30, "\tB") + gaf_lines(1, 1, "A", "IEA"),
+  )
+  choose("--skip-evidence iea,TAS")
+  expect not screen_after("").contains("by your choices")
+  expect_both_branches_ranked()
+}
+
+const three_choices = "--skip-evidence IEA --branch process --max-size 10"
+
+test "the choices work together, and can all be read above the ranking" {
+  write_two_branches()
+  choose(three_choices)
+  lines = [
+    "Comparing 7 of your genes among 20 measured genes that have a term",
+    "You chose: the branch process; terms of at most 10 genes; to skip the evidence IEA",
+    "Left out of your list: 1 with no term, 2 by your choices",
+    "Left out of all 41 measured: 1 with no term, 20 by your choices",
+    "3 terms tested, 2 significant",
+  ]
+
+  expect screen_after("").starts_with(lines.join(" "))
+  expect ranked_rows() == ["A 5 5 1.8 0.0023", "↓ P 7 10 3.5 0.0023", "B 0 10 3.5 1"]
+}
+
+test "a verdict and i go by all the choices together" {
+  write_two_branches()
+  choose(three_choices)
+  (keys, sentence) = each(
+    ("{down}\r", "explains this: A. Without it, you have 2 of the 5 genes left (p = 0.095)."),
+    ("i", "2, left out by your choices g21 g31 All other measured genes that aren't compared: 20,"),
+  )
+
+  expect screen_after(keys).contains(sentence)
+}
+
+test "skipped evidence that leaves only her genes, or no gene at all, is refused as her choice" {
+  write_two_branches()
+  write_file("list", "g1\n{numbered("g", 21, 30)}")
+  expect refusal("--skip-evidence IDA")
+    == (1, "genes-share: your choices leave only your genes to compare")
+  expect refusal("--skip-evidence IDA,IEA")
+    == (1, "genes-share: your choices leave none of your genes to compare")
 }

@@ -16,6 +16,8 @@ pub data World {
   given: List<(Int, Int)>,
   measured: List<Int>,
   listed: List<Int>,
+  // The evidence codes of GAF lines, by their places in `given`. The others have two columns.
+  codes: Map<Int, Text> = Map(),
   // The terms that have a branch.
   branches: Map<Int, Text> = Map(),
   choices: Choices = Choices {},
@@ -54,6 +56,13 @@ pub fn chosen_world(seed: u64) -> World {
     }
   }
 
+  codes: List<Text> = ["IDA", "IDA", "IDA", "IEA", "iea", "ND"]
+  for line in 0..world.given.size {
+    if rng.chance(0.8) { world.codes[line] = codes[rng.below(codes.size)] }
+  }
+
+  if rng.chance(0.5) { world.choices.skipped_codes.push("IEA") }
+  if rng.chance(0.3) { world.choices.skipped_codes.push("nd") }
   if rng.chance(0.5) { world.choices.branch = "process" }
   if rng.chance(0.5) { world.choices.min_size = 1 + rng.below(8) }
   if rng.chance(0.5) { world.choices.max_size = 8 + rng.below(20) }
@@ -72,8 +81,13 @@ pub fn World.analyze(self) -> Analysis {
 
   vocabulary = Vocabulary(obo.parse(file))
   var annotations = Annotations(vocabulary)
-  for (gene, term) in @given {
-    annotations.add_line("g{gene}\tt{term}", experiment, vocabulary)
+  for at, (gene, term) in @given {
+    line = match @codes.get(at) {
+      some(code) => "DB\tid\tg{gene}\t\tt{term}\t\t{code}{"\t".repeat(10)}"
+      none => "g{gene}\tt{term}"
+    }
+
+    annotations.add_line(line, experiment, vocabulary, @choices)
   }
 
   Analysis(experiment, vocabulary, annotations, @choices)
@@ -121,9 +135,19 @@ pub fn World.leads_to(self, from: Int, term: Int) -> Bool {
   from == term or Set.of(@parents[from]).any(parent => @leads_to(parent, term))
 }
 
+// The lines that are left when those with a skipped code are deleted.
+pub fn World.kept(self) -> List<(Int, Int)> {
+  skipped = @choices.skipped_codes.map(code => code.upper_ascii())
+  List
+    .filled_by(@given.size, at => at)
+    .filter(at => @codes.get(at) is not some(code) or not skipped.has(code.upper_ascii()))
+    .map(at => @given[at])
+}
+
 fn World.genes_under(self, term: Int) -> Set<Int> {
+  kept = @kept()
   Set.of(@measured)
-    .filter(gene => @given.any(((named, given)) => named == gene and @leads_to(given, term)))
+    .filter(gene => kept.any(((named, given)) => named == gene and @leads_to(given, term)))
 }
 
 fn choose(n: Int, k: Int) -> Int {

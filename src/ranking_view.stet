@@ -113,6 +113,11 @@ fn summary(analysis: Analysis) {
     ui.text("Annotations to {terms} were skipped.", style: caution)
   }
 
+  missing = analysis.annotations.missing_codes(analysis.choices)
+  if not missing.is_empty() {
+    ui.text("No line has the evidence {missing.join(", ")}.", style: caution)
+  }
+
   tested = analysis.scores.size.with_noun("term", "terms")
   significant = analysis.scores.count(score => score.is_significant())
   ui.text(
@@ -128,6 +133,10 @@ fn choice_phrases(choices: Choices) -> List<Text> {
     (some(least), none) => phrases.push("terms of at least {genes(least)}")
     (none, some(most)) => phrases.push("terms of at most {genes(most)}")
     (none, none) => {}
+  }
+
+  if not choices.skipped_codes.is_empty() {
+    phrases.push("to skip the evidence {choices.skipped_codes.join(", ")}")
   }
 
   phrases
