@@ -654,3 +654,45 @@ test "skipped evidence that leaves only her genes, or no gene at all, is refused
   expect refusal("--skip-evidence IDA,IEA")
     == (1, "genes-share: your choices leave none of your genes to compare")
 }
+
+// All of the Gene Ontology's codes, apart from IDA and IEA.
+const other_codes =
+  "EXP,IPI,IMP,IGI,IEP,HTP,HDA,HMP,HGI,HEP,IBA,IBD,IKR,IRD,ISS,ISO,ISA,ISM,IGC,RCA,TAS,NAS,IC,ND"
+
+test "every choice, count and warning can be read at 80 by 24, above five rows of the ranking" {
+  write_file("measured", numbered("g", 1, 50_000))
+  write_file(
+    "list",
+    numbered("g", 2, 22_000) + numbered("g", 30_001, 40_000) + numbered("y", 1, 20_000),
+  )
+  write_file(
+    "terms",
+    "default-namespace: biological_process\n[Term]\nid: T\n" + numbered("[Term]\nid: T", 1, 1000),
+  )
+  write_file(
+    "functions",
+    numbered("g", 1, 11_000, "\tT")
+      + gaf_lines(11_001, 22_000, "T", "IEA")
+      + numbered("g1\tT", 1, 1000)
+      + numbered("g1\tU", 1, 1000),
+  )
+
+  choose(
+    "--branch biological_process --min-size 1 --max-size 20000 --skip-evidence IEA,{other_codes}"
+  )
+  codes = other_codes.replace(",", ", ")
+  lines = [
+    "Comparing 10,999 of your genes among 11,000 measured genes that have a term",
+    "You chose: the branch biological_process; terms of 1 to 20,000 genes;",
+    "to skip the evidence IEA, {codes}",
+    "Left out of your list: 20,000 not measured, 10,000 with no term, 11,000 by your choices",
+    "Left out of all 50,000 measured: 28,000 with no term, 11,000 by your choices",
+    names_warning,
+    "Your list has more genes than were measured. Are the two files swapped?",
+    "Annotations to 1,000 unknown or obsolete terms were skipped.",
+    "No line has the evidence {codes}.",
+    "1,001 terms tested, 0 significant at q ≤ 0.05. ↓ means that one child explains it.",
+  ]
+
+  expect screen_after("").starts_with(lines.join(" ")) and ranked_rows().size >= 5
+}

@@ -11,7 +11,7 @@ import time
 
 
 class Browser:
-    def __init__(self, folder):
+    def __init__(self, folder, *options):
         self.keyboard, terminal = pty.openpty()
         fcntl.ioctl(terminal, termios.TIOCSWINSZ, struct.pack("4H", 30, 140, 0, 0))
         command = [
@@ -20,6 +20,7 @@ class Browser:
             f"--measured={folder}/measured.txt",
             f"--vocabulary={folder}/vocabulary.obo",
             f"--annotations={folder}/annotations.tsv",
+            *options,
         ]
         self.program = subprocess.Popen(command, stdin=terminal, stdout=terminal)
         os.close(terminal)
