@@ -9,6 +9,8 @@ import ./membership { Members }
 import ./ranking { Score }
 import ./vocabulary { TermIndex, Vocabulary }
 
+part proofs/analysis
+
 pub type Analysis {
   pub readonly experiment: Experiment,
   pub readonly vocabulary: Vocabulary,
@@ -37,7 +39,8 @@ pub type Analysis {
     membership.is_right(members, @experiment.is_listed, @vocabulary, @counted, term)
   }
   claim every score in @scores {
-    score.term < @members.size and @members[score.term].genes.size > 0
+    score.term < @members.size
+      and @members[score.term].counts.listed + @members[score.term].counts.unlisted > 0
   }
   // A term's place leads to its own score, and each score is at its term's place.
   claim every term, place in @places {
@@ -62,9 +65,28 @@ pub fn Analysis.new(
     }
   }
 
+  // So neither her list nor the sizes have any part in that.
+  claim identical(
+    result.counted,
+    membership.in_branch(experiment.measured.size, vocabulary, annotations.kept, choices.branch),
+  )
+
   claim result.members.size == vocabulary.terms.size
   claim every term, members in result.members {
     membership.is_right(members, experiment.is_listed, vocabulary, result.counted, term)
+  }
+
+  // Genes still pass up every link, even from another branch.
+  claim every term, members in result.members {
+    every gene: Gene {
+      members.genes.has(gene)
+        == (membership.is_under(vocabulary, annotations.kept, term, gene)
+          and membership.is_in_branch(vocabulary, annotations.kept, choices.branch, gene))
+    }
+  } by {
+    membership.branch_keeps_links(
+      vocabulary, annotations.kept, result.counted, choices.branch, term,
+    )
   }
 
   // The genes that are compared are exactly the measured genes that keep a term.
@@ -98,7 +120,8 @@ pub fn Analysis.new(
 
   claim result.untested.size == vocabulary.terms.size
   claim every term, reason in result.untested {
-    reason == choices.why_untested(vocabulary.terms[term].branch, result.members[term].genes.size)
+    reason
+      == choices.why_untested(vocabulary.terms[term].branch, result.members[term].counts.total())
   }
 
   claim every term, reason in result.untested {
@@ -128,13 +151,17 @@ pub fn Analysis.new(
   // Of a child and its parent that tie, the child comes first.
   claim every term, parent in vocabulary.terms {
     every child in parent.children {
-      if result.place(child) is some(at) {
-        match result.place(term) {
-          some(parent_at) =>
-            result.scores[at].p.ln != result.scores[parent_at].p.ln or at < parent_at
-          none => result.untested[term] is some(:other_branch | :too_large)
-        }
+      if result.place(child) is some(at) and result.place(term) is some(parent_at) {
+        result.scores[at].p.ln != result.scores[parent_at].p.ln or at < parent_at
       }
+    }
+  }
+
+  // A tested child's parent has genes enough to be tested.
+  claim every term, parent in vocabulary.terms {
+    every child in parent.children {
+      result.untested[child] is not none
+        or result.untested[term] is not some(:no_genes | :too_small)
     }
   }
 
@@ -183,7 +210,7 @@ pub fn Analysis.new(
     .minus(left_by_choices.counts)
   untested = List.filled_by(
     members.size,
-    term => choices.why_untested(vocabulary.terms[term].branch, members[term].genes.size),
+    term => choices.why_untested(vocabulary.terms[term].branch, members[term].counts.total()),
   )
   scores =
     ranking.rank(members.map(under => under.counts), untested.map(reason => reason is none), all)
@@ -235,7 +262,7 @@ pub fn Analysis.is_significant(self, term: TermIndex) -> Bool {
   @score(term) is some(score) and score.is_significant()
 }
 
-pub fn Analysis.has_genes(self, term: TermIndex) -> Bool { not @members[term].genes.is_empty() }
+pub fn Analysis.has_genes(self, term: TermIndex) -> Bool { @members[term].counts.total() > 0 }
 
 pub fn Analysis.is_explained(self, term: TermIndex) -> Bool { @explanations[term] is :one_child(_) }
 

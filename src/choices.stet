@@ -23,6 +23,14 @@ pub type Untested = other_branch | no_genes | too_small | too_large
 // Gives the first reason that applies, or none for a term that's tested. It isn't told which genes
 // are on her list, since choosing the tests by that would make the correction too kind.
 pub fn Choices.why_untested(self, branch: Text?, size: Size) -> Untested? {
+  spec is_in_branch = @branch is not some(chosen) or branch == chosen
+  spec least_size = @min_size else 1
+  claim (result is none)
+    == (is_in_branch and size >= least_size and (@max_size is not some(most) or size <= most))
+  claim (result is some(:other_branch)) == not is_in_branch
+  claim (result is some(:no_genes)) == (is_in_branch and size == 0)
+  claim (result is some(:too_small)) == (is_in_branch and 0 < size < least_size)
+
   if @branch is not none and branch != @branch { return :other_branch }
   if size == 0 { return :no_genes }
   if @min_size is some(least) and size < least { return :too_small }

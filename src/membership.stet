@@ -177,6 +177,8 @@ pub fn dropped(is_listed: [Bool], direct: [List<Gene>], counted: [List<Gene>]) -
   genes = List<Gene>
     .filled_by(is_listed.size, gene => gene)
     .filter(gene => is_given[gene] and not is_counted[gene])
+  proof splits_by_choices(genes, is_listed, direct, counted, true)
+  proof splits_by_choices(genes, is_listed, direct, counted, false)
   Members { genes, counts: count(genes, is_listed) }
 }
 

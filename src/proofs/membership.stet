@@ -44,6 +44,86 @@ proof fn splits_by_terms(genes: [Gene], is_listed: [Bool], direct: [List<Gene>],
   )
 }
 
+// `genes` are the measured genes that have a term in `direct` but none in `counted`.
+proof fn splits_by_choices(
+  genes: [Gene],
+  is_listed: [Bool],
+  direct: [List<Gene>],
+  counted: [List<Gene>],
+  wanted: Bool,
+) {
+  require has_no_repeats(genes), every gene in genes { gene < is_listed.size }
+  require is_listed.size <= 1 << 56
+  require every gene: Gene {
+    genes.has(gene)
+      == (gene < is_listed.size and has_term(direct, gene) and not has_term(counted, gene))
+  }
+
+  claim if every gene: Gene { has_term(direct, gene) or not has_term(counted, gene) } {
+    genes.count(gene => is_listed[gene] == wanted) + count_with_terms(is_listed, counted, wanted)
+      == count_with_terms(is_listed, direct, wanted)
+  }
+
+  same_count(
+    genes,
+    is_listed.size,
+    gene => gene < is_listed.size and is_listed[gene] == wanted,
+    gene => 0 <= gene < min(is_listed.size, 1 << 56)
+      and has_term(direct, gene)
+      and not has_term(counted, gene)
+      and is_listed[gene] == wanted,
+  )
+}
+
+// `counted` is `direct` with only the genes of the branch.
+pub proof fn branch_keeps_links(
+  vocabulary: Vocabulary,
+  direct: [List<Gene>],
+  counted: [List<Gene>],
+  branch: Text?,
+  term: TermIndex,
+) {
+  require counted.size == direct.size, direct.size == vocabulary.terms.size, term < direct.size
+  require every at, genes in counted {
+    every gene: Gene {
+      genes.has(gene) == (direct[at].has(gene) and is_in_branch(vocabulary, direct, branch, gene))
+    }
+  }
+
+  claim every gene: Gene {
+    is_under(vocabulary, counted, term, gene)
+      == (is_under(vocabulary, direct, term, gene)
+        and is_in_branch(vocabulary, direct, branch, gene))
+  }
+
+  decreases vocabulary.terms.size - term
+
+  prove every child in vocabulary.terms[term].children {
+    every gene: Gene {
+      is_under(vocabulary, counted, child, gene)
+        == (is_under(vocabulary, direct, child, gene)
+          and is_in_branch(vocabulary, direct, branch, gene))
+    }
+  } by {
+    branch_keeps_links(vocabulary, direct, counted, branch, child)
+  }
+}
+
+// A term's two counts have the same sum, whichever genes are on the list.
+pub proof fn size_ignores_list(
+  is_listed: [Bool],
+  other: [Bool],
+  vocabulary: Vocabulary,
+  direct: [List<Gene>],
+  term: Int,
+) {
+  require is_listed.size == other.size
+  claim count_under(is_listed, vocabulary, direct, term, true)
+      + count_under(is_listed, vocabulary, direct, term, false)
+    == count_under(other, vocabulary, direct, term, true)
+      + count_under(other, vocabulary, direct, term, false)
+}
+
 // Counting along a list with no repeats is the same as trying each number in turn.
 proof fn same_count(genes: [Gene], end: Int, in_list: fn(Gene) -> Bool, in_range: fn(Int) -> Bool) {
   require has_no_repeats(genes), every gene in genes { gene < end }
