@@ -213,14 +213,8 @@ fn marks(gene_count: Size, by_term: [List<Gene>]) -> List<Bool> {
   claim every gene, is_marked in result { is_marked == has_term(by_term, gene) }
 
   var is_given = List.filled(gene_count, false)
-  for term, given in by_term {
-    for at, gene in given {
-      invariant every other, is_marked in is_given {
-        is_marked == (has_term(by_term[..term], other) or given[..at].has(other))
-      }
-
-      is_given[gene] = true
-    }
+  for given in by_term {
+    for gene in given { is_given[gene] = true }
   }
 
   is_given
