@@ -26,8 +26,6 @@ data Options {
   min_size: SizeLimit?,        // test only the terms with at least N compared genes
   max_size: SizeLimit?,        // test only the terms with at most N compared genes
 }
-  where min_size is not some(least) or max_size is not some(most) or least <= most,
-    "--min-size is above --max-size"
 
 Options is cli.Cli {
   skip_evidence as "--skip-evidence CODES",
@@ -66,6 +64,12 @@ fn browse(analysis: Analysis) -> ui.Ending {
 
 fn main() -> u8 {
   options = cli.read<Options>("genes-share") catch e { return cli.report(e) }
+
+  // As a `where` on Options, this would keep `stet needs` from seeing which files are read.
+  if options.min_size is some(least) and options.max_size is some(most) and least > most {
+    return cli.report(cli.invalid("genes-share", "--min-size is above --max-size"))
+  }
+
   files = load.Files {
     listed: options.list.path(),
     measured: options.measured.path(),
