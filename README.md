@@ -33,6 +33,17 @@ Use one kind of name throughout: either the annotations' symbols, or their datab
 
 The program only reads these files, and writes none. Generated files as large as the Gene Ontology and a human GAF (48,000 terms and a million annotations) load in about a second.
 
+## Choosing what is tested
+These work in any mix, and hold for the whole run. Unlike the screen's filters, they change the scores, and the ranking says what you chose.
+
+| Option | What it does |
+|-|-|
+| `--skip-evidence IEA,ND` | Skips each GAF line that has one of these evidence codes, in any case. Two-column lines always count. You're warned of a code that no line has |
+| `--branch NAME` | Tests only that branch's terms, and compares only the genes under them. A term's branch is its `namespace`, or else the vocabulary's `default-namespace`. Genes still pass up links from other branches |
+| `--min-size N`, `--max-size N` | Test only the terms with at least, or at most, N compared genes, yours or not. The same genes are compared |
+
+An untested term isn't in the ranking, but you can open it from a parent or a child. Its page has its counts and genes, and says why it wasn't tested.
+
 ## Keys
 | Key | What it does |
 |-|-|
@@ -44,27 +55,27 @@ The program only reads these files, and writes none. Generated files as large as
 | `s` | Show only significant terms |
 | `e` | Hide the terms that one child explains |
 | Esc, in the ranking | Clear the filters |
-| `i` | List what was left out of your files |
+| `i` | List what was left out of your files, and count the untested terms |
 | `?` | Explain the numbers |
 | `q` | Quit |
 
 ## The numbers
-Only the measured genes that have a term are compared. A gene has none if no usable line of the annotations gives it one: a line with NOT, or with an obsolete or unknown term, doesn't count. Such genes are left out of your list and the background alike. The ranking counts them, and `i` names yours.
+Only the measured genes that have a term are compared. A gene has none if no usable line of the annotations gives it one: a line with NOT, or with an obsolete or unknown term, doesn't count. Such genes are left out of your list and the background alike. So is a gene that has a term, but only by evidence that you skip or only outside your branch, which is left out "by your choices". The ranking counts both kinds, and `i` names yours.
 
-A term's p-value is the chance that a random list of as many of the compared genes would have at least as many under it as yours (Fisher's exact test, one-sided). Its q-value allows for testing every term that has a measured gene (Benjamini-Hochberg), and it's significant at q ≤ 0.05.
+A term's p-value is the chance that a random list of as many of the compared genes would have at least as many under it as yours (Fisher's exact test, one-sided). Its q-value allows for exactly the terms tested (Benjamini-Hochberg), which are those that have a compared gene and fit your choices. It's significant at q ≤ 0.05.
 
-One child *explains* a term if both are significant, and the rest of the term has p > 0.05 once the child's genes are taken out of the experiment. That's a guide to which term to report, and not a further test.
+One child *explains* a term if both are significant, and the rest of the term has p > 0.05 once the child's genes are taken out of the experiment. An untested child never does. That's a guide to which term to report, and not a further test.
 
 ## What's proved, and what's only tested
 Proved for any input, of a run that gets as far as its results. Nothing is proved about whether it does.
-- **The vocabulary.** One that's accepted has a term for each entry and no other. A term is found by its own ids and no others, its parents are exactly those that its entry names, and its children are exactly the terms that have it as a parent. Turning the file's text into entries is only tested, and so is which vocabularies are refused.
-- **The annotations.** A line gives the measured gene that it names to the term that it names, and changes no other term. Telling a comment from an annotation, reading the names and the qualifier NOT from a line, noting unknown terms and feeding in every line are only tested.
-- **The genes compared** are exactly those that you measured and that have a term, and one counts as yours exactly if it's on your list. The genes recorded as not measured are exactly those of yours that weren't, and those recorded as having no term are exactly the measured genes that have none. Each measured gene is counted once, as compared or as having no term. Files that are accepted leave at least one of your genes and one other to compare. Reading the two lists is only tested, and so is which files are refused.
-- **A term's genes** are exactly those given to it or to a term below it. Each is listed once and counted once, however many paths lead there.
-- **The ranking** has each term that has a measured gene exactly once, and no other term. The smallest p-value comes first. Of terms that tie, the smaller comes first, and a child before its parent.
-- **A term's score** is its own, and its p-value is worked out from its own counts and those of the other genes that are compared. That the working gives Fisher's exact test is only tested.
+- **The vocabulary.** One that's accepted has a term for each entry and no other. A term is found by its own ids and no others, it has its entry's branch, its parents are exactly those that its entry names, and its children are exactly the terms that have it as a parent. Turning the file's text into entries is only tested, including which branch each has, and so is which vocabularies are refused.
+- **The annotations.** A line gives the measured gene that it names to the term that it names, and changes no other term. A line whose evidence you skip adds nothing to what's counted, and skipping changes nothing about any other line. Telling a comment from an annotation, reading the names, the qualifier NOT and the evidence code from a line, matching that code to yours, noting unknown terms and missing codes, and feeding in every line are only tested.
+- **The genes compared** are exactly those that you measured and that have a term by a line that isn't skipped. If you chose a branch, they also have to be under one of its terms by such lines. One counts as yours exactly if it's on your list. The genes recorded as not measured are exactly those of yours that weren't, and those recorded as having no term are exactly the measured genes that have none, even by a skipped line. Each measured gene is counted once: as compared, as having no term, or as left out by your choices. A run that's accepted has at least one of your genes and one other to compare, and a term to test. Reading the two lists and the options is only tested, and so is which runs are refused.
+- **A term's genes** are exactly the compared genes that a line that isn't skipped gives to it or to a term below it, in any branch. Each is listed once and counted once, however many paths lead there.
+- **The ranking** has each term that's in your branch, has a compared gene and is within your sizes exactly once, and no other term. Each other term has the first reason that applies. With the same annotations, any other list of the measured genes has the same terms tested. The smallest p-value comes first. Of terms that tie, the smaller comes first, and a child before its parent.
+- **A term's score** is its own, and its p-value is worked out from its own counts and those of the other genes that are compared. A size limit changes no term's counts, and no p-value of a term that's still tested. That the working gives Fisher's exact test is only tested.
 - **A q-value** follows Benjamini and Hochberg's formula over every term in the ranking. It's at most 1, and never falls as you go down the ranking. The formula is proved as the computer works it out, in rounded logarithms. That it's close to the exact value, and never below the p-value, is only tested.
-- **A term's verdict** is its own. A child is said to explain it only if it meets the rule above, and if any child does, the one that leaves the least surprise is named, and then the higher ranked. If none does, the child named as nearest is chosen in the same way. What's left without a child counts exactly the term's genes that aren't the child's. The comparison with 0.05 is only tested.
+- **A term's verdict** is its own. A child is said to explain it only if it was tested and meets the rule above, and if any child does, the one that leaves the least surprise is named, and then the higher ranked. If none does, the child named as nearest is chosen in the same way, among all that have a compared gene. What's left without a child counts exactly the term's genes that aren't the child's. The comparison with 0.05 is only tested.
 - **A filter** gives exactly the ranked terms that pass it, once each and in the ranking's order, and with no filter it gives them all. Matching a search's words to a name or an id is only tested.
 
 The screen has no way to change the results, which the compiler checks, and a filter gives only a list of terms.
@@ -73,8 +84,9 @@ Checked on every run: no term is below itself, and the logarithm of each p-value
 
 How the rest is tested:
 - The p-values are compared with a count of every possible list in small experiments, and with exact arithmetic in large ones. In every experiment of up to 24 genes, two of them tie exactly when the true chances do.
-- A slow model in exact fractions gives the same genes, scores, order and verdicts, on generated experiments of up to 17 terms and 56 genes.
+- A slow model in exact fractions gives the same genes, scores, order and verdicts, on generated experiments of up to 17 terms and 56 genes, with and without generated choices.
+- On generated experiments, skipping an evidence code gives the same scores, order and verdicts as deleting its lines.
 - On generated experiments, adding genes with no term to either list changes no score, order or verdict, and the screen counts and names each left-out gene of yours for just one reason.
 - The four files give the same results whatever spaces and invisible characters are put around their names, and however their lines end. A bad line's number is checked after generated endings. A vocabulary's generated ids are read as written, or refused.
-- What's drawn on the screen is only tested. The ranking, and an open term's parents and children, are compared with the results on generated experiments, and its score, verdict and genes on one that has every verdict. A row has to read the same after generated keys and clicks. Long names are tried on screens of generated sizes.
-- The built program is run on the sample, and on a genome's worth of generated data.
+- What's drawn on the screen is only tested. The ranking, and an open term's parents and children, are compared with the results on generated experiments, and its score, verdict and genes on one that has every verdict. A row has to read the same after generated keys and clicks. Long names are tried on screens of generated sizes. The ranking keeps five rows at 80 by 24 with a genome's counts, every warning and 25 skipped codes.
+- The built program is run on the sample, and on a genome's worth of generated data, with no option and with all four.
