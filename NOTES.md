@@ -18,7 +18,7 @@ None.
 
 ## Other rules that a user would notice
 - A term is tested if it's in the branch that I chose, has a compared gene under it, even if none of those is mine, and is within the sizes that I chose. Choosing the tests by my list would make the correction too kind.
-- An untested term has counts and genes, but no score or verdict. Its page gives the first reason that applies: another branch, no compared gene, too small or too large. `i` counts the terms by those reasons, and mentions a branch or a size only if it ruled some term out. Among parents and children it has `untested` for a q-value.
+- An untested term has counts and genes, but no score or verdict. Its page gives the first reason that applies: another branch, no compared gene, too small or too large. `i` counts the terms by those reasons, and mentions a branch or a size only if it ruled some term out. Among parents and children it comes after the tested ones, and has `untested` for a q-value.
 - An untested child never explains a term. If it has a compared gene it can still be named as the child that comes nearest, and the page then says that it wasn't tested. In a tie, a tested child is named.
 - A gene is left out by my choices if it would be compared without them, and isn't with them. The counts of genes with no term, and the warnings about names and unknown terms, are the same whatever I choose.
 - Above the ranking are what I chose, how many of my genes are compared and among how many, how many of mine were left out for each reason, and how many measured genes in all have no term or were left out by my choices. A count of zero isn't mentioned. All of it can be read at 80 by 24, above at least five rows of the ranking. On a much smaller screen it comes first, and the ranking may have no room.

@@ -280,9 +280,13 @@ test "an open term lists all its parents and children, and Enter opens the one t
   place = choice % analysis.scores.size
   id = analysis.vocabulary.terms[analysis.scores[place].term].id
   number = id.trim_prefix("t").to_int() else panic("an id is a t and a number")
-  numbers = List.filled_by(world.parents.size, other => other)
-  parents = in_ranked_order(analysis, numbers.filter(other => world.parents[number].has(other)))
-  children = in_ranked_order(analysis, numbers.filter(other => world.parents[other].has(number)))
+  child_numbers = List
+    .filled_by(world.parents.size, other => other)
+    .filter(other => world.parents[other].has(number))
+
+  // Untested parents are in the order that the term names them, and children in the vocabulary's.
+  parents = in_ranked_order(analysis, terms_of(analysis, Set.of(world.parents[number]).into_list()))
+  children = in_ranked_order(analysis, terms_of(analysis, child_numbers).sorted())
 
   // These two boxes are in the first 90 columns, below the sentences.
   open = "{down.repeat(place)}\r"
@@ -303,9 +307,13 @@ test "an open term lists all its parents and children, and Enter opens the one t
   }
 }
 
-// Takes the model's numbers. Terms that weren't tested come last, in the vocabulary's order.
-fn in_ranked_order(analysis: Analysis, numbers: [Int]) -> List<Size> {
-  terms = numbers.filter_map(number => analysis.vocabulary.find("t{number}")).sorted()
+// Takes the model's numbers.
+fn terms_of(analysis: Analysis, numbers: [Int]) -> List<Size> {
+  numbers.filter_map(number => analysis.vocabulary.find("t{number}"))
+}
+
+// Terms that weren't tested come last, in the order that they had.
+fn in_ranked_order(analysis: Analysis, terms: [Size]) -> List<Size> {
   ranked = analysis.scores.map(score => score.term).filter(term => terms.has(term))
   ranked + terms.filter(term => not ranked.has(term))
 }
