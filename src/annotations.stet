@@ -12,6 +12,10 @@ pub type Annotations {
   pub readonly direct: List<List<Gene>>,
   // The same, without the lines whose evidence she chose to skip.
   pub readonly kept: List<List<Gene>>,
+  // Likewise for the lines with NOT, which say that a gene lacks the term. The lists above still
+  // have the lines that these overrule.
+  pub readonly denied: List<List<Gene>>,
+  pub readonly kept_denied: List<List<Gene>>,
   // The ids that measured genes were given, but that are obsolete or aren't in the vocabulary.
   pub readonly unknown_terms: Set<Text> = Set(),
   // The evidence codes that she chose to skip and that some line has, as the file spells them.
@@ -19,6 +23,7 @@ pub type Annotations {
   lines_read: Size = 0,
 }
   claim @kept.size == @direct.size
+  claim @denied.size == @direct.size and @kept_denied.size == @direct.size
   claim every term, genes in @kept {
     every gene in genes { @direct[term].has(gene) }
   }
@@ -39,9 +44,10 @@ const min_gaf_columns = 15
 pub fn Annotations.new(vocabulary: Vocabulary) -> Annotations {
   claim result.direct.size == vocabulary.terms.size
   claim every genes in result.direct { genes.is_empty() }
+  claim every genes in result.denied + result.kept_denied { genes.is_empty() }
 
   empty = vocabulary.terms.map(_ => List<Gene>())
-  Annotations { direct: empty, kept: empty }
+  Annotations { direct: empty, kept: empty, denied: empty, kept_denied: empty }
 }
 
 // Takes one line at a time, since a GAF file can have hundreds of megabytes.
@@ -66,12 +72,33 @@ pub fn Annotations.add_line(
     }
   }
 
+  // A line with NOT is matched in the same way.
+  claim every term, genes in @denied {
+    if not is_skipped(line)
+        and parse(line) is some(annotation)
+        and annotation.is_negated
+        and vocabulary.find(annotation.term_id) == term
+        and annotation.measured_gene(experiment) is some(gene) {
+      genes == (old @denied)[term] + [gene]
+    } else {
+      genes == (old @denied)[term]
+    }
+  }
+
   // A line whose evidence is skipped adds nothing to what's kept, and any other adds the same.
   claim every term, genes in @kept {
     if parse(line) is some(annotation) and annotation.code is some(code) and choices.skips(code) {
       genes == (old @kept)[term]
     } else {
       genes == (old @kept)[term] + @direct[term][(old @direct)[term].size..]
+    }
+  }
+
+  claim every term, genes in @kept_denied {
+    if parse(line) is some(annotation) and annotation.code is some(code) and choices.skips(code) {
+      genes == (old @kept_denied)[term]
+    } else {
+      genes == (old @kept_denied)[term] + @denied[term][(old @denied)[term].size..]
     }
   }
 
@@ -88,14 +115,17 @@ pub fn Annotations.add_line(
     is_kept = false
   }
 
-  if annotation.is_negated { return }
   gene = annotation.measured_gene(experiment) else return
   match vocabulary.find(annotation.term_id) {
+    some(term) if annotation.is_negated => {
+      @denied[term].push(gene)
+      if is_kept { @kept_denied[term].push(gene) }
+    }
     some(term) => {
       @direct[term].push(gene)
       if is_kept { @kept[term].push(gene) }
     }
-    none => @unknown_terms.add(annotation.term_id)
+    none => if not annotation.is_negated { @unknown_terms.add(annotation.term_id) }
   }
 }
 

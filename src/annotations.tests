@@ -22,8 +22,24 @@ test "a GAF line is matched by its symbol, or else by its database's id" {
   expect read_lines(lines).direct == [[1, 2]]
 }
 
-test "a line that says a gene does NOT have a function is skipped" {
-  expect read_lines([gaf("1", "A", "NOT|enables"), gaf("2", "B", "NOT")]).direct[0].is_empty()
+test "a line that says a gene does NOT have a function denies it the term, and gives it none" {
+  annotations = read_lines([gaf("1", "A", "NOT|enables"), gaf("2", "B", "NOT")])
+  expect annotations.direct[0].is_empty() and annotations.denied == [[0, 1]]
+}
+
+test "a NOT line is matched by a database's id and an older id too" {
+  expect read_lines([gaf("P53", "TP53", "NOT").replace("\tT\t", "\tmerged\t")]).denied == [[2]]
+}
+
+test "a NOT line for an unmeasured gene or an unknown term is ignored, and the term isn't noted" {
+  annotations = read_lines([gaf("1", "X", "NOT"), gaf("1", "A", "NOT").replace("\tT\t", "\tU\t")])
+  expect annotations.denied[0].is_empty() and annotations.unknown_terms.is_empty()
+}
+
+test "a NOT line is skipped by its evidence code like any other" {
+  lines = [gaf("1", "A", "NOT", "IKR"), gaf("2", "B", "NOT")]
+  annotations = read_lines(lines, Choices { skipped_codes: ["IKR"] })
+  expect annotations.denied == [[0, 1]] and annotations.kept_denied == [[1]]
 }
 
 test "a gene that wasn't measured is skipped, even if it's on the list" {
@@ -51,7 +67,8 @@ test "a GAF line needs 15 columns, so one that was cut short is refused" {
 }
 
 test "NOT counts in any case and at any place among the qualifiers" {
-  expect read_lines([gaf("1", "A", each("not", "enables|Not"))]).direct[0].is_empty()
+  annotations = read_lines([gaf("1", "A", each("not", "enables|Not"))])
+  expect annotations.direct[0].is_empty() and annotations.denied == [[0]]
 }
 
 test "a line is skipped by the whole of its evidence code in any case, and never if it has none" {
