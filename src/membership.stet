@@ -208,7 +208,7 @@ pub fn in_branch(
 }
 
 // For each measured gene, whether some term has it.
-fn marks(gene_count: Size, by_term: [List<Gene>]) -> List<Bool> {
+pub fn marks(gene_count: Size, by_term: [List<Gene>]) -> List<Bool> {
   claim result.size == gene_count
   claim every gene, is_marked in result { is_marked == has_term(by_term, gene) }
 
@@ -220,7 +220,7 @@ fn marks(gene_count: Size, by_term: [List<Gene>]) -> List<Bool> {
   is_given
 }
 
-fn genes_by_term(vocabulary: Vocabulary, direct: [List<Gene>]) -> List<List<Gene>> {
+pub fn genes_by_term(vocabulary: Vocabulary, direct: [List<Gene>]) -> List<List<Gene>> {
   require direct.size == vocabulary.terms.size
   claim result.size == vocabulary.terms.size
   claim every genes in result { has_no_repeats(genes) }

@@ -1,0 +1,63 @@
+// Works out which of the annotations' lines are overruled by a line with NOT. For each term,
+// `given` has the genes that a line gives to that very term, and `denied` has those that a NOT line
+// names.
+import ./experiment { Gene }
+import ./membership
+import ./vocabulary { Vocabulary }
+
+// A gene that lacks a function lacks each narrower one too, or it would pass back up from there.
+pub spec fn is_ruled_out(
+  vocabulary: Vocabulary,
+  denied: [List<Gene>],
+  term: Int,
+  gene: Gene,
+) -> Bool {
+  decreases term
+
+  if not 0 <= term < min(vocabulary.terms.size, denied.size) { return false }
+  denied[term].has(gene) or any parent in vocabulary.terms[term].parents {
+    is_ruled_out(vocabulary, denied, parent, gene)
+  }
+}
+
+// What's left of `given` without the lines that are overruled.
+pub fn standing(
+  gene_count: Size,
+  vocabulary: Vocabulary,
+  given: [List<Gene>],
+  denied: [List<Gene>],
+) -> List<List<Gene>> {
+  claim result.size == given.size
+  claim every term, genes in result {
+    every gene: Gene {
+      genes.has(gene)
+        == (given[term].has(gene) and not is_ruled_out(vocabulary, denied, term, gene))
+    }
+  }
+
+  ruled_out = ruled_out_by_term(gene_count, vocabulary, given, denied)
+  List.filled_by(given.size, term => given[term].filter(gene => not ruled_out[term].has(gene)))
+}
+
+// For each term, the genes that would be under it but are ruled out. It leaves out the other genes
+// that are ruled out, since a NOT line near the root would put its gene in nearly every set.
+fn ruled_out_by_term(
+  gene_count: Size,
+  vocabulary: Vocabulary,
+  given: [List<Gene>],
+  denied: [List<Gene>],
+) -> List<Set<Gene>> {
+  is_disputed = membership.marks(gene_count, denied)
+  disputed = given.map(genes => genes.filter(gene => is_disputed[gene]))
+
+  // Parents come before their children, and have all of their genes.
+  var by_term = List<Set<Gene>>()
+  for term, genes in membership.genes_by_term(vocabulary, disputed) {
+    (own, parents) = (Set.of(denied[term]), vocabulary.terms[term].parents)
+    ruled_out =
+      genes.filter(gene => own.has(gene) or parents.any(parent => by_term[parent].has(gene)))
+    by_term.push(Set.of(ruled_out))
+  }
+
+  by_term
+}
