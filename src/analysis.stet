@@ -6,6 +6,7 @@ import ./choices { Choices, Untested }
 import ./experiment { Experiment, Gene }
 import ./explanation { Explanation }
 import ./membership { Members }
+import ./overruling
 import ./ranking { Score }
 import ./vocabulary { TermIndex, Vocabulary }
 
@@ -54,21 +55,29 @@ pub fn Analysis.new(
   take annotations: Annotations,
   take choices: Choices = Choices {},
 ) -> Analysis {
+  // The lines that no NOT line overrules: of them all, and of those that she didn't skip.
+  spec direct = old overruling.standing(
+    experiment.measured.size, vocabulary, annotations.direct, annotations.denied,
+  )
+  spec kept = old overruling.standing(
+    experiment.measured.size, vocabulary, annotations.kept, annotations.kept_denied,
+  )
+
   // By the lines that are kept, a gene has all of its terms if it's under some term of the chosen
   // branch, and otherwise none.
   claim result.counted.size == vocabulary.terms.size
   claim every term, genes in result.counted {
     every gene: Gene {
       genes.has(gene)
-        == (annotations.kept[term].has(gene)
-          and membership.is_in_branch(vocabulary, annotations.kept, choices.branch, gene))
+        == (kept[term].has(gene)
+          and membership.is_in_branch(vocabulary, kept, choices.branch, gene))
     }
   }
 
   // So neither her list nor the sizes have any part in that.
   claim identical(
     result.counted,
-    membership.in_branch(experiment.measured.size, vocabulary, annotations.kept, choices.branch),
+    membership.in_branch(experiment.measured.size, vocabulary, kept, choices.branch),
   )
 
   claim result.members.size == vocabulary.terms.size
@@ -80,13 +89,11 @@ pub fn Analysis.new(
   claim every term, members in result.members {
     every gene: Gene {
       members.genes.has(gene)
-        == (membership.is_under(vocabulary, annotations.kept, term, gene)
-          and membership.is_in_branch(vocabulary, annotations.kept, choices.branch, gene))
+        == (membership.is_under(vocabulary, kept, term, gene)
+          and membership.is_in_branch(vocabulary, kept, choices.branch, gene))
     }
   } by {
-    membership.branch_keeps_links(
-      vocabulary, annotations.kept, result.counted, choices.branch, term,
-    )
+    membership.branch_keeps_links(vocabulary, kept, result.counted, choices.branch, term)
   }
 
   // The genes that are compared are exactly the measured genes that keep a term.
@@ -97,21 +104,24 @@ pub fn Analysis.new(
   // Each of the other measured genes is recorded as left out for one reason, and is counted once.
   claim every gene: Gene {
     result.without_terms.genes.has(gene)
-      == (gene < experiment.measured.size and not membership.has_term(annotations.direct, gene))
+      == (gene < experiment.measured.size
+        and not membership.has_term(direct, gene)
+        and not membership.has_term(result.counted, gene))
   }
 
   claim every gene: Gene {
     result.left_by_choices.genes.has(gene)
       == (gene < experiment.measured.size
-        and membership.has_term(annotations.direct, gene)
+        and membership.has_term(direct, gene)
         and not membership.has_term(result.counted, gene))
   }
 
-  // What she chooses doesn't change how many genes have a term.
-  claim result.with_terms().listed
-    == membership.count_with_terms(experiment.is_listed, annotations.direct, true)
-  claim result.with_terms().unlisted
-    == membership.count_with_terms(experiment.is_listed, annotations.direct, false)
+  // What she chooses doesn't change how many genes have a term, unless she skips a NOT line.
+  claim if annotations.kept_denied == annotations.denied {
+    result.with_terms().listed == membership.count_with_terms(experiment.is_listed, direct, true)
+      and result.with_terms().unlisted
+        == membership.count_with_terms(experiment.is_listed, direct, false)
+  }
 
   claim result.with_terms().listed + result.without_terms.counts.listed
     == experiment.is_listed.count(is_listed => is_listed)
@@ -190,8 +200,9 @@ pub fn Analysis.new(
     and identical(result.annotations, annotations)
     and result.choices == choices
 
-  counted =
-    membership.in_branch(experiment.measured.size, vocabulary, annotations.kept, choices.branch)
+  gene_count = experiment.measured.size
+  standing = overruling.standing(gene_count, vocabulary, annotations.kept, annotations.kept_denied)
+  counted = membership.in_branch(gene_count, vocabulary, standing, choices.branch)
   members = membership.members_by_term(experiment.is_listed, vocabulary, counted)
   prove every term, parent in vocabulary.terms {
     every child in parent.children {
@@ -203,8 +214,10 @@ pub fn Analysis.new(
   }
 
   listed = experiment.listed_count()
-  without_terms = membership.without_terms(experiment.is_listed, annotations.direct)
-  left_by_choices = membership.dropped(experiment.is_listed, annotations.direct, counted)
+  without_choices =
+    overruling.standing(gene_count, vocabulary, annotations.direct, annotations.denied)
+  without_terms = membership.without_terms(experiment.is_listed, without_choices, counted)
+  left_by_choices = membership.dropped(experiment.is_listed, without_choices, counted)
   all = Counts { listed, unlisted: experiment.measured.size - listed }
     .minus(without_terms.counts)
     .minus(left_by_choices.counts)
@@ -248,7 +261,7 @@ pub fn Analysis.new(
   analysis
 }
 
-// The counts of the genes that would be compared if she had chosen nothing.
+// The counts of the genes that are compared, or would be if she had chosen nothing.
 pub fn Analysis.with_terms(self) -> Counts { @all.plus(@left_by_choices.counts) }
 
 // A term that isn't tested has no place and no score.

@@ -22,6 +22,11 @@ pub fn read_all(files: Files, choices: Choices) -> Analysis {
   vocabulary = read_vocabulary(files.vocabulary)
   annotations = read_annotations(files.annotations, experiment, vocabulary, choices)
   analysis = Analysis(experiment, vocabulary, annotations, choices)
+  if analysis.with_terms().total() == 0 {
+    problem = "it gives no measured gene a term of the vocabulary. Do the names match?"
+    fail problem_in(files.annotations, problem)
+  }
+
   if analysis.with_terms().listed == 0 {
     fail LoadError { message: "none of the measured genes on your list has a term" }
   }
@@ -91,10 +96,6 @@ fn read_annotations(
       BadLine(line) => bad_line_in(path, line)
       io.Error(error) => LoadError { message: error.unquoted() }
     }
-  }
-
-  if annotations.direct.all(genes => genes.is_empty()) {
-    fail problem_in(path, "it gives no measured gene a term of the vocabulary. Do the names match?")
   }
 
   annotations

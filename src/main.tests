@@ -696,3 +696,165 @@ test "every choice, count and warning can be read at 80 by 24, above five rows o
 
   expect screen_after("").starts_with(lines.join(" ")) and ranked_rows().size >= 5
 }
+
+// R has the children P and B, and P has the children A and C. These lines follow the others.
+fn write_five_terms(lines: Str) {
+  write_file("measured", numbered("g", 1, 30))
+  write_file("list", numbered("g", 1, 5) + "g7\ng13\n")
+  stanzas = [
+    "id: R\nname: R",
+    "id: P\nname: P\nis_a: R",
+    "id: B\nname: B\nis_a: R",
+    "id: A\nname: A\nalt_id: A0\nis_a: P",
+    "id: C\nname: C\nis_a: P",
+  ]
+
+  write_file("terms", stanzas.map(stanza => "[Term]\n{stanza}\n").join(""))
+  write_file("functions", automatic_lines() + lines)
+}
+
+fn automatic_lines() -> Text {
+  [(1, 6, "A"), (2, 2, "C"), (7, 12, "C"), (3, 3, "B"), (13, 30, "B")]
+    .map(((first, last, term)) => gaf_lines(first, last, term, "IEA"))
+    .join("")
+}
+
+fn not_line(gene: Str, term: Str) -> Text {
+  "DB\tid\t{gene}\tNOT|enables\t{term}\tPMID:1\tIDA{"\t".repeat(10)}\n"
+}
+
+// The keys that open a tested term.
+fn open(term: Str) -> Text { "/{term}\r\r" }
+
+// The numbers of the genes on a term's page.
+fn genes_of(term: Str) -> List<Int> {
+  screen_after(open(term)).words().filter_map(word => word.strip_prefix("g")?.to_int()).sorted()
+}
+
+fn expect_ranked_as_without_not() {
+  expect screen_after("").starts_with(
+    "Comparing 7 of your genes among 30 measured genes that have a term 5 terms tested"
+  )
+  expect ranked_rows()[..2] == ["A 5 6 1.4 0.0041", "↓ P 6 12 2.8 0.021"]
+}
+
+test "NOT lines with nothing to overrule change nothing, and get no warning" {
+  write_five_terms(each("", not_line("g13", "A") + not_line("g99", "A") + not_line("g1", "Z")))
+  expect_ranked_as_without_not()
+}
+
+test "a NOT line takes a gene out of its term's counts and score, with no new line in the ranking" {
+  write_five_terms(not_line("g2", "A"))
+  expect screen_after("").starts_with(
+    "Comparing 7 of your genes among 30 measured genes that have a term 5 terms tested"
+  )
+  expect ranked_rows()[..2] == ["A 4 5 1.2 0.021", "↓ P 6 12 2.8 0.021"]
+}
+
+test "a term that lost a gene has the p-value of those that are left" {
+  write_five_terms(not_line("g2", "A"))
+  expect screen_after(open("A")).contains("Significant: p = 0.0058, and q = 0.021")
+}
+
+test "a gene is off its NOT's page, and on a broader term's only if another line leads there" {
+  (gene, term, is_listed) = each(
+    (2, "A", false),
+    (2, "C", true),
+    (2, "P", true),
+    (3, "P", false),
+    (3, "B", true),
+    (3, "R", true),
+  )
+
+  write_five_terms(not_line("g{gene}", "A"))
+  genes = genes_of(term)
+  expect not genes.is_empty() and genes.has(gene) == is_listed
+}
+
+test "an overruled line gives nothing to a broader term, which may then not be significant" {
+  write_five_terms(not_line("g3", "A"))
+  expect screen_after("").contains("5 terms tested, 1 significant")
+  expect ranked_rows()[..2] == ["A 4 5 1.2 0.029", "P 5 11 2.6 0.11"]
+}
+
+// Rules g1 out of A, in each of the ways that have to come to the same.
+fn rule_out_g1() {
+  line = not_line("g1", "A")
+  write_five_terms("")
+  write_file(
+    "functions",
+    each(
+      line + automatic_lines(),
+      automatic_lines() + line,
+      line + automatic_lines() + line,
+      automatic_lines() + not_line("g1", "A0"),
+      automatic_lines() + not_line("other", "A").replace("\tid\t", "\tg1\t"),
+      automatic_lines() + line.replace("NOT|enables", "NOT"),
+      automatic_lines() + line + "g1\tA\n",
+    ),
+  )
+}
+
+test "a gene whose only line is overruled has no term, however that's written" {
+  rule_out_g1()
+  lines = [
+    "Comparing 6 of your genes among 29 measured genes that have a term",
+    "Left out of your list: 1 with no term",
+    "Left out of all 30 measured: 1 with no term",
+    "5 terms tested, 2 significant",
+  ]
+
+  expect screen_after("").starts_with(lines.join(" "))
+  expect ranked_rows()[..2] == ["A 4 5 1.0 0.015", "↓ P 5 11 2.3 0.046"]
+}
+
+test "a NOT line for a gene that isn't hers takes it out of the background" {
+  write_five_terms(not_line("g6", "A"))
+  expect screen_after("").starts_with(
+    "Comparing 7 of your genes among 29 measured genes that have a term Left out of all 30 measured: 1 with no term 5 terms"
+  )
+  expect ranked_rows()[0] == "A 5 5 1.2 8.8e-4"
+}
+
+test "a term's size doesn't count a gene that's ruled out" {
+  write_five_terms(not_line("g2", "A"))
+  choose("--min-size 6")
+  (keys, sentence) = each(
+    ("", "4 terms tested"),
+    ("\r", "q = 0.034 after allowing for 4 tests. No one child explains this."),
+    ("\r{down}\r", "You have 4 of its 5 measured genes. Not tested, since it's too small"),
+  )
+
+  expect screen_after(keys).contains(sentence)
+  if keys.is_empty() { expect ranked_rows()[0] == "P 6 12 2.8 0.034" }
+}
+
+test "a NOT line for a broader term rules its gene out of that and all below it" {
+  write_five_terms(not_line("g2", "P") + not_line("g3", "P"))
+  term = each("P", "A", "C", "B")
+  genes = genes_of(term)
+  expect not genes.is_empty() and not genes.has(2) and genes.has(3) == (term == "B")
+}
+
+test "a NOT line whose evidence is skipped overrules nothing, and its gene isn't left out" {
+  write_five_terms(not_line("g1", "A"))
+  choose("--skip-evidence IDA")
+  expect screen_after("").starts_with(
+    "Comparing 7 of your genes among 30 measured genes that have a term You chose: to skip the evidence IDA 5 terms"
+  )
+  expect ranked_rows()[..2] == ["A 5 6 1.4 0.0041", "↓ P 6 12 2.8 0.021"]
+}
+
+test "NOT lines that leave nothing to compare are refused, unless they're skipped" {
+  (first, last, problem) = each(
+    (1, 30, "functions: it gives no measured gene a term"),
+    (1, 13, "none of the measured genes on your list has a term"),
+    (6, 30, "every measured gene that has a term is on your list"),
+  )
+
+  write_five_terms(List.filled_by(last - first + 1, at => not_line("g{first + at}", "R")).join(""))
+  (code, message) = refusal("")
+  expect code == 1 and message.contains(problem)
+  choose("--skip-evidence IDA")
+  expect screen_after("").starts_with("Comparing 7 of your genes among 30 measured")
+}

@@ -78,6 +78,20 @@ pub spec fn count_with_terms(is_listed: [Bool], direct: [List<Gene>], wanted: Bo
   )
 }
 
+// The same, for those with a term in either of two sets of lines.
+pub spec fn count_with_either(
+  is_listed: [Bool],
+  direct: [List<Gene>],
+  counted: [List<Gene>],
+  wanted: Bool,
+) -> Int {
+  range_list(0, is_listed.size).count(
+    gene => 0 <= gene < min(is_listed.size, 1 << 56)
+      and (has_term(direct, gene) or has_term(counted, gene))
+      and is_listed[gene] == wanted
+  )
+}
+
 // A term has all the genes of each child, so its counts are the child's and the rest's together.
 pub proof fn splits_at_child(
   is_listed: [Bool],
@@ -138,23 +152,27 @@ pub fn members_by_term(
   by_term
 }
 
-// The measured genes that no term was given, and how many of them are on the list.
-pub fn without_terms(is_listed: [Bool], direct: [List<Gene>]) -> Members {
+// The measured genes with no term in `direct` or in `counted`, and how many of them are on the
+// list.
+pub fn without_terms(is_listed: [Bool], direct: [List<Gene>], counted: [List<Gene>]) -> Members {
   claim has_no_repeats(result.genes)
   claim every gene: Gene {
-    result.genes.has(gene) == (gene < is_listed.size and not has_term(direct, gene))
+    result.genes.has(gene)
+      == (gene < is_listed.size and not has_term(direct, gene) and not has_term(counted, gene))
   }
 
   // These and the genes that have a term are all the measured genes, each counted once.
-  claim result.counts.listed + count_with_terms(is_listed, direct, true)
+  claim result.counts.listed + count_with_either(is_listed, direct, counted, true)
     == is_listed.count(each => each)
-  claim result.counts.unlisted + count_with_terms(is_listed, direct, false)
+  claim result.counts.unlisted + count_with_either(is_listed, direct, counted, false)
     == is_listed.size - is_listed.count(each => each)
 
-  is_given = marks(is_listed.size, direct)
-  genes = List<Gene>.filled_by(is_given.size, gene => gene).filter(gene => not is_given[gene])
-  proof splits_by_terms(genes, is_listed, direct, true)
-  proof splits_by_terms(genes, is_listed, direct, false)
+  (is_given, is_counted) = (marks(is_listed.size, direct), marks(is_listed.size, counted))
+  genes = List<Gene>
+    .filled_by(is_listed.size, gene => gene)
+    .filter(gene => not is_given[gene] and not is_counted[gene])
+  proof splits_by_terms(genes, is_listed, direct, counted, true)
+  proof splits_by_terms(genes, is_listed, direct, counted, false)
   Members { genes, counts: count(genes, is_listed) }
 }
 
@@ -166,12 +184,10 @@ pub fn dropped(is_listed: [Bool], direct: [List<Gene>], counted: [List<Gene>]) -
       == (gene < is_listed.size and has_term(direct, gene) and not has_term(counted, gene))
   }
 
-  claim if every gene: Gene { has_term(direct, gene) or not has_term(counted, gene) } {
-    result.counts.listed + count_with_terms(is_listed, counted, true)
-        == count_with_terms(is_listed, direct, true)
-      and result.counts.unlisted + count_with_terms(is_listed, counted, false)
-        == count_with_terms(is_listed, direct, false)
-  }
+  claim result.counts.listed + count_with_terms(is_listed, counted, true)
+    == count_with_either(is_listed, direct, counted, true)
+  claim result.counts.unlisted + count_with_terms(is_listed, counted, false)
+    == count_with_either(is_listed, direct, counted, false)
 
   (is_given, is_counted) = (marks(is_listed.size, direct), marks(is_listed.size, counted))
   genes = List<Gene>

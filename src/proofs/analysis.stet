@@ -39,6 +39,7 @@ pub fn only_lines_and_branch_count(
   other_choices: Choices,
 ) -> ProofOnly<Bool> {
   require annotations.kept == other_annotations.kept, choices.branch == other_choices.branch
+  require annotations.kept_denied == other_annotations.kept_denied
   claim result
 
   first = Analysis(experiment, vocabulary, annotations, choices)

@@ -24,14 +24,22 @@ proof fn counted_once(
 }
 
 // `genes` are the measured genes that have no term.
-proof fn splits_by_terms(genes: [Gene], is_listed: [Bool], direct: [List<Gene>], wanted: Bool) {
+proof fn splits_by_terms(
+  genes: [Gene],
+  is_listed: [Bool],
+  direct: [List<Gene>],
+  counted: [List<Gene>],
+  wanted: Bool,
+) {
   require has_no_repeats(genes), every gene in genes { gene < is_listed.size }
   require is_listed.size <= 1 << 56
   require every gene: Gene {
-    genes.has(gene) == (gene < is_listed.size and not has_term(direct, gene))
+    genes.has(gene)
+      == (gene < is_listed.size and not has_term(direct, gene) and not has_term(counted, gene))
   }
 
-  claim genes.count(gene => is_listed[gene] == wanted) + count_with_terms(is_listed, direct, wanted)
+  claim genes.count(gene => is_listed[gene] == wanted)
+      + count_with_either(is_listed, direct, counted, wanted)
     == is_listed.count(each => each == wanted)
 
   same_count(
@@ -40,6 +48,7 @@ proof fn splits_by_terms(genes: [Gene], is_listed: [Bool], direct: [List<Gene>],
     gene => gene < is_listed.size and is_listed[gene] == wanted,
     gene => 0 <= gene < min(is_listed.size, 1 << 56)
       and not has_term(direct, gene)
+      and not has_term(counted, gene)
       and is_listed[gene] == wanted,
   )
 }
@@ -59,10 +68,9 @@ proof fn splits_by_choices(
       == (gene < is_listed.size and has_term(direct, gene) and not has_term(counted, gene))
   }
 
-  claim if every gene: Gene { has_term(direct, gene) or not has_term(counted, gene) } {
-    genes.count(gene => is_listed[gene] == wanted) + count_with_terms(is_listed, counted, wanted)
-      == count_with_terms(is_listed, direct, wanted)
-  }
+  claim genes.count(gene => is_listed[gene] == wanted)
+      + count_with_terms(is_listed, counted, wanted)
+    == count_with_either(is_listed, direct, counted, wanted)
 
   same_count(
     genes,
