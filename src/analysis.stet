@@ -23,6 +23,8 @@ pub type Analysis {
   // The other measured genes, which are left out of every count and score.
   pub readonly without_terms: Members,
   pub readonly left_by_choices: Members,
+  // The measured genes that had a line overruled, whether or not they're compared.
+  pub readonly overruled: List<Gene>,
   // One score for each term that was tested, the most surprising first.
   pub readonly scores: List<Score>,
 
@@ -128,6 +130,16 @@ pub fn Analysis.new(
   claim result.with_terms().total() + result.without_terms.counts.total()
     == experiment.measured.size
 
+  // Any line can be overruled, but only by a NOT line that isn't skipped. Each gene counts once.
+  claim membership.has_no_repeats(result.overruled)
+  claim every gene: Gene {
+    result.overruled.has(gene)
+      == (gene < experiment.measured.size
+        and overruling.has_overruled_line(
+          vocabulary, annotations.direct, annotations.kept_denied, gene,
+        ))
+  }
+
   claim result.untested.size == vocabulary.terms.size
   claim every term, reason in result.untested {
     reason
@@ -218,6 +230,8 @@ pub fn Analysis.new(
     overruling.standing(gene_count, vocabulary, annotations.direct, annotations.denied)
   without_terms = membership.without_terms(experiment.is_listed, without_choices, counted)
   left_by_choices = membership.dropped(experiment.is_listed, without_choices, counted)
+  overruled =
+    overruling.overruled_genes(gene_count, vocabulary, annotations.direct, annotations.kept_denied)
   all = Counts { listed, unlisted: experiment.measured.size - listed }
     .minus(without_terms.counts)
     .minus(left_by_choices.counts)
@@ -249,6 +263,7 @@ pub fn Analysis.new(
     all,
     without_terms,
     left_by_choices,
+    overruled,
     scores,
     counted,
     members,

@@ -161,7 +161,7 @@ fn screen_after(keys: Str) -> Text {
   if not keys.is_empty() { Stdin.after(1s, keys) }
   Stdin.after(2s, "q")
   expect main() == 0
-  last_screen().replace("│", " ").words().list().join(" ")
+  last_screen().replace("│", " ").replace("┃", " ").words().list().join(" ")
 }
 
 fn write_files_that_partly_match() {
@@ -857,4 +857,46 @@ test "NOT lines that leave nothing to compare are refused, unless they're skippe
   expect code == 1 and message.contains(problem)
   choose("--skip-evidence IDA")
   expect screen_after("").starts_with("Comparing 7 of your genes among 30 measured")
+}
+
+// What i says when these genes of hers had a line overruled, among this many measured ones.
+fn overruled_sentences(names: Str, count: Int) -> Text {
+  fate = "ruled out of a term by NOT"
+  yours = if names.is_empty() { "none" } else { "{names.words().count()}, {fate} {names}" }
+  in_all = if count == 0 { "none" } else { "{count}, {fate}" }
+  "Your genes with an overruled line: {yours} All measured genes with an overruled line: {in_all} "
+}
+
+test "i counts each measured gene that had a line overruled once, and names hers" {
+  (lines, names, count) = each(
+    (not_line("g13", "A") + not_line("g99", "A") + not_line("g1", "Z"), "", 0),
+    (not_line("g2", "A"), "g2", 1),
+    (not_line("g6", "A"), "", 1),
+    (
+      not_line("g2", "A") + not_line("g2", "C") + not_line("g7", "R") + not_line("g8", "P"),
+      "g2 g7",
+      3,
+    ),
+  )
+
+  write_five_terms(lines)
+  screen = screen_after("i")
+  expect screen.contains(overruled_sentences(names, count))
+  expect screen.contains("unknown or obsolete: none")
+}
+
+test "i names a gene as overruled and as having no term, however that's written" {
+  rule_out_g1()
+  screen = screen_after("i")
+  expect screen.contains(
+    "no term: 1, left out g1 All measured genes that have no term: 1, left out"
+  )
+  expect screen.contains(overruled_sentences("g1", 1))
+}
+
+test "a skipped line can be overruled, but a skipped NOT line overrules nothing" {
+  write_five_terms(not_line("g1", "A") + numbered("g", 2, 30, "\tR"))
+  (code, names, count) = each(("IEA", "g1", 1), ("IDA", "", 0))
+  choose("--skip-evidence {code}")
+  expect screen_after("i").contains(overruled_sentences(names, count))
 }

@@ -20,6 +20,17 @@ pub spec fn is_ruled_out(
   }
 }
 
+pub spec fn has_overruled_line(
+  vocabulary: Vocabulary,
+  given: [List<Gene>],
+  denied: [List<Gene>],
+  gene: Gene,
+) -> Bool {
+  any term, genes in given {
+    genes.has(gene) and is_ruled_out(vocabulary, denied, term, gene)
+  }
+}
+
 // What's left of `given` without the lines that are overruled.
 pub fn standing(
   gene_count: Size,
@@ -37,6 +48,25 @@ pub fn standing(
 
   ruled_out = ruled_out_by_term(gene_count, vocabulary, given, denied)
   List.filled_by(given.size, term => given[term].filter(gene => not ruled_out[term].has(gene)))
+}
+
+// The measured genes that had a line overruled, in ascending order.
+pub fn overruled_genes(
+  gene_count: Size,
+  vocabulary: Vocabulary,
+  given: [List<Gene>],
+  denied: [List<Gene>],
+) -> List<Gene> {
+  claim membership.has_no_repeats(result)
+  claim every gene: Gene {
+    result.has(gene) == (gene < gene_count and has_overruled_line(vocabulary, given, denied, gene))
+  }
+
+  ruled_out = ruled_out_by_term(gene_count, vocabulary, given, denied)
+  overruled =
+    List.filled_by(given.size, term => given[term].filter(gene => ruled_out[term].has(gene)))
+  is_overruled = membership.marks(gene_count, overruled)
+  List<Gene>.filled_by(gene_count, gene => gene).filter(gene => is_overruled[gene])
 }
 
 // For each term, the genes that would be under it but are ruled out. It leaves out the other genes

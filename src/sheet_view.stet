@@ -5,7 +5,7 @@ import ./analysis { Analysis }
 import ./browser { Sheet }
 import ./chance
 import ./choices { Untested }
-import ./membership { Members }
+import ./experiment { Gene }
 
 // A paragraph that begins with some words in bold.
 type Paragraph { lead: Text = "", text: Text }
@@ -59,7 +59,11 @@ fn help() -> List<Paragraph> {
 fn inputs(analysis: Analysis) -> List<Paragraph> {
   (experiment, without_terms) = (analysis.experiment, analysis.without_terms)
   names_under("Your genes that weren't measured", "left out", experiment.left_out.keys())
-    + names_under("Your genes that have no term", "left out", your_names(analysis, without_terms))
+    + names_under(
+      "Your genes that have no term",
+      "left out",
+      your_names(analysis, without_terms.genes),
+    )
     + [heading("All measured genes that have no term", without_terms.genes.size, "left out")]
     + left_by_choices(analysis)
     + Untested.all.filter_map(reason => untested_heading(analysis, reason))
@@ -68,18 +72,25 @@ fn inputs(analysis: Analysis) -> List<Paragraph> {
       "skipped",
       analysis.annotations.unknown_terms.keys(),
     )
+    + overruled(analysis)
 }
 
 fn left_by_choices(analysis: Analysis) -> List<Paragraph> {
   (left, fate) = (analysis.left_by_choices, "left out by your choices")
   if left.genes.is_empty() { return [] }
-  names_under("Your other genes that aren't compared", fate, your_names(analysis, left))
+  names_under("Your other genes that aren't compared", fate, your_names(analysis, left.genes))
     + [heading("All other measured genes that aren't compared", left.genes.size, fate)]
 }
 
-fn your_names(analysis: Analysis, members: Members) -> List<Text> {
+fn overruled(analysis: Analysis) -> List<Paragraph> {
+  (genes, fate) = (analysis.overruled, "ruled out of a term by NOT")
+  names_under("Your genes with an overruled line", fate, your_names(analysis, genes))
+    + [heading("All measured genes with an overruled line", genes.size, fate)]
+}
+
+fn your_names(analysis: Analysis, genes: [Gene]) -> List<Text> {
   experiment = analysis.experiment
-  members.genes.filter(gene => experiment.is_listed[gene]).map(gene => "{experiment.name(gene)}")
+  genes.filter(gene => experiment.is_listed[gene]).map(gene => "{experiment.name(gene)}")
 }
 
 // A reason that comes only from a choice isn't mentioned unless some term has it.
