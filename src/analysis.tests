@@ -1,4 +1,5 @@
 // Compares the analysis with the slow model.
+import random
 import ./chance { Chance }
 import ./model { Fraction, Kind, Model, Verdict, World }
 
@@ -107,6 +108,10 @@ test "an experiment with choices agrees with the model" (seed: u64) {
   _ = expect_agreement(model.chosen_world(seed))
 }
 
+test "an experiment with NOT lines agrees with the model" (seed: u64) {
+  _ = expect_agreement(model.disputed_world(seed))
+}
+
 test "the larger experiments reach every verdict, and a choice among children" {
   var verdicts = List<Verdict>()
   for seed in u64(0)..200 { verdicts.extend(expect_agreement(model.large_world(seed))) }
@@ -195,10 +200,10 @@ test "a size limit changes no count, gene or p-value" (seed: u64) {
 }
 
 test "skipping a code gives the same scores, order and verdicts as deleting its lines" (seed: u64) {
-  world = model.chosen_world(seed)
+  world = if each(false, true) { model.disputed_world(seed) } else { model.chosen_world(seed) }
   choices = Choices { ..world.choices, skipped_codes: [] }
   (skipped, deleted) =
-    (world.analyze(), World { ..world, given: world.kept(), codes: Map(), choices }.analyze())
+    (world.analyze(), World { ..world.with_lines(world.kept()), choices }.analyze())
   expect skipped.scores == deleted.scores and skipped.explanations == deleted.explanations
   expect skipped.members == deleted.members and skipped.all == deleted.all
 }
@@ -210,4 +215,48 @@ test "no choice changes which genes have no term, or which terms are unknown" (s
   (chosen, plain) = (world.analyze(), World { ..world, choices: Choices {} }.analyze())
   expect chosen.without_terms == plain.without_terms and chosen.with_terms() == plain.all
   expect chosen.annotations.unknown_terms == plain.annotations.unknown_terms
+}
+
+test "the order of the lines changes no score, order or verdict" (seed: u64, order: u64) {
+  world = model.disputed_world(seed)
+  var places = world.places(), rng = random.new(order)
+  rng.shuffle(edit places)
+  (before, after) = (world.analyze(), world.with_lines(places).analyze())
+  expect after.scores == before.scores and after.explanations == before.explanations
+  expect after.members == before.members and after.overruled == before.overruled
+}
+
+test "a NOT line keeps its gene out of its term, and changes no other gene's terms" (
+  seed: u64,
+  line: u8,
+  term: u8,
+) {
+  world = model.disputed_world(seed)
+  (gene, denied) = (world.given[line % world.given.size].0, term % world.parents.size)
+  var disputed = copy world
+  disputed.deny(gene, denied, "IDA")
+  (before, after) = (world.analyze(), disputed.analyze())
+  found = after.experiment.find("g{gene}")
+  for index, members in after.members {
+    expect members.genes.filter(other => other != found)
+      == before.members[index].genes.filter(other => other != found)
+    if after.number(index) == denied { expect members.genes.all(other => other != found) }
+  }
+}
+
+test "NOT lines that have nothing to overrule change nothing" (seed: u64, lines: List<(u8, u8)>) {
+  world = model.chosen_world(seed)
+  var disputed = copy world
+  for (a, b) in lines {
+    (gene, term) = (Int(a) % 56, b % world.parents.size)
+    if not world.given.any(((named, given)) => named == gene and world.leads_to(given, term)) {
+      disputed.deny(gene, term, "IDA")
+    }
+  }
+
+  (before, after) = (world.analyze(), disputed.analyze())
+  expect after.scores == before.scores and after.explanations == before.explanations
+  expect after.members == before.members and after.overruled.is_empty()
+  expect after.without_terms == before.without_terms
+    and after.left_by_choices == before.left_by_choices
 }

@@ -18,6 +18,8 @@ pub data World {
   listed: List<Int>,
   // The evidence codes of GAF lines, by their places in `given`. The others have two columns.
   codes: Map<Int, Text> = Map(),
+  // The places of the GAF lines that have NOT.
+  negated: Set<Int> = Set(),
   // The terms that have a branch.
   branches: Map<Int, Text> = Map(),
   choices: Choices = Choices {},
@@ -69,6 +71,42 @@ pub fn chosen_world(seed: u64) -> World {
   world
 }
 
+// A world with choices, and NOT lines. Most of them name a line's own term, or one above it.
+pub fn disputed_world(seed: u64) -> World {
+  var rng = random.new(seed ^ 1), world = chosen_world(seed)
+  lines = copy world.given
+  codes: List<Text> = ["IDA", "IKR", "IEA", "ND"]
+  for _ in 0..rng.below(20) {
+    (gene, given) = lines[rng.below(lines.size)]
+    terms = List
+      .filled_by(world.parents.size, term => term)
+      .filter(term => world.leads_to(given, term) or rng.chance(0.05))
+    world.deny(gene, terms[rng.below(terms.size)], codes[rng.below(codes.size)])
+  }
+
+  world
+}
+
+// Adds a NOT line.
+pub fn World.deny(edit self, gene: Int, term: Int, code: Str) {
+  @codes[@given.size] = code
+  @negated.add(@given.size)
+  @given.push((gene, term))
+}
+
+// Has only the lines at these places, in this order.
+pub fn World.with_lines(self, places: [Int]) -> World {
+  var world = World { ..self, given: places.map(at => @given[at]), codes: Map(), negated: Set() }
+  for at, from in places {
+    if @codes.get(from) is some(code) { world.codes[at] = code }
+    if @negated.has(from) { world.negated.add(at) }
+  }
+
+  world
+}
+
+pub fn World.places(self) -> List<Int> { List.filled_by(@given.size, at => at) }
+
 // Runs the real code, on a vocabulary in which each child comes before its parents.
 pub fn World.analyze(self) -> Analysis {
   experiment = Experiment(@listed.map(gene => "g{gene}"), @measured.map(gene => "g{gene}"))
@@ -82,8 +120,9 @@ pub fn World.analyze(self) -> Analysis {
   vocabulary = Vocabulary(obo.parse(file))
   var annotations = Annotations(vocabulary)
   for at, (gene, term) in @given {
+    qualifier = if @negated.has(at) { "NOT|enables" } else { "" }
     line = match @codes.get(at) {
-      some(code) => "DB\tid\tg{gene}\t\tt{term}\t\t{code}{"\t".repeat(10)}"
+      some(code) => "DB\tid\tg{gene}\t{qualifier}\tt{term}\t\t{code}{"\t".repeat(10)}"
       none => "g{gene}\tt{term}"
     }
 
@@ -112,9 +151,10 @@ pub fn Model.new(world: World) -> Model {
   Model { world, compared, genes, ps: genes.map(under => world.p_value(under, compared)) }
 }
 
-// The measured genes that have a term.
+// The measured genes that are compared, or that have a term when no line is skipped.
 pub fn World.with_terms(self) -> Set<Int> {
-  Set.of(@measured).filter(gene => @given.any(((named, _)) => named == gene))
+  lines = @standing(@places())
+  Set.of(@measured).filter(gene => lines.any(((named, _)) => named == gene)).union(@compared())
 }
 
 // The measured genes that are under some term that her choice of branch allows.
@@ -135,17 +175,35 @@ pub fn World.leads_to(self, from: Int, term: Int) -> Bool {
   from == term or Set.of(@parents[from]).any(parent => @leads_to(parent, term))
 }
 
-// The lines that are left when those with a skipped code are deleted.
-pub fn World.kept(self) -> List<(Int, Int)> {
+// The places of the lines that are left when those with a skipped code are deleted.
+pub fn World.kept(self) -> List<Int> {
   skipped = @choices.skipped_codes.map(code => code.upper_ascii())
-  List
-    .filled_by(@given.size, at => at)
-    .filter(at => @codes.get(at) is not some(code) or not skipped.has(code.upper_ascii()))
-    .map(at => @given[at])
+  @places().filter(at => @codes.get(at) is not some(code) or not skipped.has(code.upper_ascii()))
+}
+
+// Whether the line would put its gene under the term of a NOT line for that gene, among these.
+fn World.is_overruled(self, at: Int, among: [Int]) -> Bool {
+  (gene, term) = @given[at]
+  not @negated.has(at)
+    and @negated.any(
+      other => @given[other].0 == gene and among.has(other) and @leads_to(term, @given[other].1)
+    )
+}
+
+// The lines that give a gene a term, in a file that has only those at these places.
+fn World.standing(self, places: [Int]) -> List<(Int, Int)> {
+  places.filter(at => not @negated.has(at) and not @is_overruled(at, places)).map(at => @given[at])
+}
+
+// The measured genes that had a line overruled.
+pub fn World.overruled(self) -> Set<Int> {
+  kept = @kept()
+  Set.of(@places().filter(at => @is_overruled(at, kept)).map(at => @given[at].0))
+    .intersection(Set.of(@measured))
 }
 
 fn World.genes_under(self, term: Int) -> Set<Int> {
-  kept = @kept()
+  kept = @standing(@kept())
   Set.of(@measured)
     .filter(gene => kept.any(((named, given)) => named == gene and @leads_to(given, term)))
 }

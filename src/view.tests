@@ -355,7 +355,7 @@ test "i names every one of her genes that has no term" {
 }
 
 test "each gene on her list is compared, or else is counted and named for one reason" (seed: u64) {
-  world = if each(false, true) { model.chosen_world(seed) } else { model.large_world(seed) }
+  world = each(model.large_world(seed), model.chosen_world(seed), model.disputed_world(seed))
   (listed, measured, compared) = (Set.of(world.listed), Set.of(world.measured), world.compared())
   unmeasured = listed.difference(measured)
   with_terms = world.with_terms()
@@ -373,11 +373,24 @@ test "each gene on her list is compared, or else is counted and named for one re
   expect count_before(in_all else "", " by your choices") == with_terms.size - compared.size
 
   sheet = words_of(frame_of(world.analyze(), "i", (80, 24)).text())
-  (first, rest) = sheet.cut_text("Your genes that have no term")
+  (reasons, _) = sheet.cut_text("Your genes with an overruled line")
+  (first, rest) = reasons.cut_text("Your genes that have no term")
   (second, third) = (rest else "").cut_text("Your other genes that aren't compared")
   expect genes_on(first).sorted() == unmeasured.keys().map(gene => "g{gene}").sorted()
   expect genes_on(second).sorted() == without_terms.keys().map(gene => "g{gene}").sorted()
   expect genes_on(third else "").sorted() == by_choices.keys().map(gene => "g{gene}").sorted()
+}
+
+test "i counts the genes that had a line overruled, and names hers" (seed: u64) {
+  world = model.disputed_world(seed)
+  overruled = world.overruled()
+  names = overruled.intersection(Set.of(world.listed)).keys().map(gene => "g{gene}").sorted()
+  sheet = words_of(frame_of(world.analyze(), "i{end}", (80, 24)).text())
+  (_, rest) = sheet.cut_text("Your genes with an overruled line: ")
+  (yours, in_all) = (rest else "").cut_text("All measured genes with an overruled line: ")
+  expect genes_on(yours) == names
+  expect count_before(yours, ", ruled out") == names.size
+  expect in_all is some(words) and count_before(words, ", ruled out") == overruled.size
 }
 
 // A count that isn't mentioned is zero.
