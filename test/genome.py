@@ -1,6 +1,7 @@
 #!/usr/bin/env python3
 """Browses an experiment as large as the Gene Ontology on a human genome, and checks the best term's
-numbers against sets and exact whole numbers, first with no option and then with them all."""
+numbers against sets and exact whole numbers, first with no option, then with them all, and then
+with NOT lines."""
 import math
 import random
 from pathlib import Path
@@ -107,4 +108,33 @@ browser.wait_for(
 )
 browser.press("\r")
 browser.wait_for(*planted_page(len(curated[PLANTED]), kept, tests), "Branch: biological_process")
+browser.quit()
+
+# Most genes get a NOT line, for one of their terms or a term anywhere above it, up to the root.
+denied = [set() for _ in range(GENES)]
+with open("annotations.tsv", "a") as file:
+    for gene, term in rng.sample(functions, 30_000):
+        while term > 0 and rng.random() < 0.7:
+            term = rng.choice(sorted(parents[term]))
+        denied[gene].add(term)
+        file.write(f"DB\tP{gene}\tG{gene}\tNOT|involved_in\tGO:{term:07}\t")
+        file.write(f"PMID:1\tIDA\t{other_columns}\n")
+
+above = []
+for term in range(TERMS):
+    above.append({term}.union(*(above[parent] for parent in parents[term])))
+standing = genes_by_term((gene, term) for gene, term in functions if not denied[gene] & above[term])
+overruled = {gene for gene, term in functions if gene < MEASURED and denied[gene] & above[term]}
+left, tests = standing[0], sum(1 for genes in standing if genes)
+
+browser = Browser(".")
+browser.wait_for(
+    f"Comparing {len(listed & left):,} of your genes among {len(left):,} measured",
+    f"all 20,000 measured: {MEASURED - len(left):,} with no term",
+    f"{tests:,} terms tested",
+)
+browser.press("\r")
+browser.wait_for(*planted_page(len(standing[PLANTED]), left, tests))
+browser.press("i\x1b[F")
+browser.wait_for(f"All measured genes with an overruled line: {len(overruled):,}, ruled out")
 browser.quit()
