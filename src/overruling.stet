@@ -46,6 +46,8 @@ pub fn standing(
     }
   }
 
+  if denied.all(genes => genes.is_empty()) { return copy given }
+
   ruled_out = ruled_out_by_term(gene_count, vocabulary, given, denied)
   List.filled_by(given.size, term => given[term].filter(gene => not ruled_out[term].has(gene)))
 }
@@ -61,6 +63,8 @@ pub fn overruled_genes(
   claim every gene: Gene {
     result.has(gene) == (gene < gene_count and has_overruled_line(vocabulary, given, denied, gene))
   }
+
+  if denied.all(genes => genes.is_empty()) { return [] }
 
   ruled_out = ruled_out_by_term(gene_count, vocabulary, given, denied)
   overruled =
