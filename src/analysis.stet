@@ -98,6 +98,13 @@ pub fn Analysis.new(
     membership.branch_keeps_links(vocabulary, kept, result.counted, choices.branch, term)
   }
 
+  // A gene is never under a term that a NOT line denies it, unless she skipped that line.
+  claim every term, members in result.members {
+    every gene in annotations.kept_denied[term] { not members.genes.has(gene) }
+  } by {
+    overruling.stays_out(vocabulary, kept, annotations.kept_denied, term, gene)
+  }
+
   // The genes that are compared are exactly the measured genes that keep a term.
   claim result.all.listed == membership.count_with_terms(experiment.is_listed, result.counted, true)
   claim result.all.unlisted
@@ -228,6 +235,13 @@ pub fn Analysis.new(
   listed = experiment.listed_count()
   without_choices =
     overruling.standing(gene_count, vocabulary, annotations.direct, annotations.denied)
+  prove if annotations.kept_denied == annotations.denied {
+    every gene: Gene {
+      membership.has_term(without_choices, gene) or not membership.has_term(counted, gene)
+    }
+  }
+
+  proof membership.either_is_larger(experiment.is_listed, without_choices, counted)
   without_terms = membership.without_terms(experiment.is_listed, without_choices, counted)
   left_by_choices = membership.dropped(experiment.is_listed, without_choices, counted)
   overruled =

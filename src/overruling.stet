@@ -3,7 +3,9 @@
 // names.
 import ./experiment { Gene }
 import ./membership
-import ./vocabulary { Vocabulary }
+import ./vocabulary { TermIndex, Vocabulary }
+
+part proofs/overruling
 
 // A gene that lacks a function lacks each narrower one too, or it would pass back up from there.
 pub spec fn is_ruled_out(
@@ -12,6 +14,7 @@ pub spec fn is_ruled_out(
   term: Int,
   gene: Gene,
 ) -> Bool {
+  claim if result { membership.has_term(denied, gene) }
   decreases term
 
   if not 0 <= term < min(vocabulary.terms.size, denied.size) { return false }
@@ -38,6 +41,7 @@ pub fn standing(
   given: [List<Gene>],
   denied: [List<Gene>],
 ) -> List<List<Gene>> {
+  require given.size == vocabulary.terms.size, denied.size == given.size
   claim result.size == given.size
   claim every term, genes in result {
     every gene: Gene {
@@ -59,6 +63,7 @@ pub fn overruled_genes(
   given: [List<Gene>],
   denied: [List<Gene>],
 ) -> List<Gene> {
+  require given.size == vocabulary.terms.size, denied.size == given.size
   claim membership.has_no_repeats(result)
   claim every gene: Gene {
     result.has(gene) == (gene < gene_count and has_overruled_line(vocabulary, given, denied, gene))
@@ -81,12 +86,29 @@ fn ruled_out_by_term(
   given: [List<Gene>],
   denied: [List<Gene>],
 ) -> List<Set<Gene>> {
+  require given.size == vocabulary.terms.size, denied.size == given.size
+  claim result.size == given.size
+  claim every term, genes in result {
+    every gene in given[term] {
+      genes.has(gene) == is_ruled_out(vocabulary, denied, term, gene)
+    }
+  }
+
   is_disputed = membership.marks(gene_count, denied)
   disputed = given.map(genes => genes.filter(gene => is_disputed[gene]))
 
   // Parents come before their children, and have all of their genes.
   var by_term = List<Set<Gene>>()
   for term, genes in membership.genes_by_term(vocabulary, disputed) {
+    invariant by_term.size == term
+    invariant every done, found in by_term {
+      every gene: Gene {
+        found.has(gene)
+          == (membership.is_under(vocabulary, disputed, done, gene)
+            and is_ruled_out(vocabulary, denied, done, gene))
+      }
+    }
+
     (own, parents) = (Set.of(denied[term]), vocabulary.terms[term].parents)
     ruled_out =
       genes.filter(gene => own.has(gene) or parents.any(parent => by_term[parent].has(gene)))

@@ -151,3 +151,12 @@ proof fn same_count(genes: [Gene], end: Int, in_list: fn(Gene) -> Bool, in_range
     )
   }
 }
+
+pub proof fn either_is_larger(is_listed: [Bool], direct: [List<Gene>], counted: [List<Gene>]) {
+  claim if every gene: Gene { has_term(direct, gene) or not has_term(counted, gene) } {
+    every wanted: Bool {
+      count_with_either(is_listed, direct, counted, wanted)
+        == count_with_terms(is_listed, direct, wanted)
+    }
+  }
+}
