@@ -34,6 +34,17 @@ pub spec fn has_overruled_line(
   }
 }
 
+spec fn has_conflict(
+  vocabulary: Vocabulary,
+  given: [List<Gene>],
+  denied: [List<Gene>],
+  gene: Gene,
+) -> Bool {
+  any term, genes in denied {
+    genes.has(gene) and membership.is_under(vocabulary, given, term, gene)
+  }
+}
+
 // What's left of `given` without the lines that are overruled.
 pub fn standing(
   gene_count: Size,
@@ -48,6 +59,15 @@ pub fn standing(
       genes.has(gene)
         == (given[term].has(gene) and not is_ruled_out(vocabulary, denied, term, gene))
     }
+  }
+
+  // A gene loses no line unless a NOT line names a term that it would otherwise be under.
+  claim every term, genes in given {
+    every gene in genes {
+      if not has_conflict(vocabulary, given, denied, gene) { result[term].has(gene) }
+    }
+  } by {
+    needs_a_conflict(vocabulary, given, denied, term, gene)
   }
 
   if denied.all(genes => genes.is_empty()) { return copy given }

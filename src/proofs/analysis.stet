@@ -28,8 +28,95 @@ pub fn tests_ignore_the_list(
   )
 }
 
+// The lines that are kept say the same of this gene, in whatever order and however often.
+spec fn keep_same_lines(annotations: Annotations, other: Annotations, gene: Gene) -> Bool {
+  membership.agree_on(annotations.kept, other.kept, gene)
+    and membership.agree_on(annotations.kept_denied, other.kept_denied, gene)
+}
+
+// The run counts what's left of the kept lines, for the genes that are then in the branch.
+spec fn counts_what_stands(run: Analysis, standing: [List<Gene>]) -> Bool {
+  standing.size == run.counted.size
+    and run.annotations.kept.size == standing.size
+    and every term, genes in standing {
+      every gene: Gene {
+        genes.has(gene)
+            == (run.annotations.kept[term].has(gene)
+              and not overruling.is_ruled_out(
+                run.vocabulary, run.annotations.kept_denied, term, gene,
+              ))
+          and run.counted[term].has(gene)
+            == (genes.has(gene)
+              and membership.is_in_branch(run.vocabulary, standing, run.choices.branch, gene))
+      }
+    }
+}
+
+proof fn counts_own_lines(
+  first: Analysis,
+  standing: [List<Gene>],
+  second: Analysis,
+  other: [List<Gene>],
+  gene: Gene,
+) {
+  require counts_what_stands(first, standing), counts_what_stands(second, other)
+  require identical(first.vocabulary, second.vocabulary),
+    first.choices.branch == second.choices.branch
+  require keep_same_lines(first.annotations, second.annotations, gene)
+  claim membership.agree_on(first.counted, second.counted, gene)
+
+  vocabulary = first.vocabulary
+  prove every term in 0..standing.size { standing[term].has(gene) == other[term].has(gene) } by {
+    overruling.ruling_goes_by_own_lines(
+      vocabulary, first.annotations.kept_denied, second.annotations.kept_denied, term, gene,
+    )
+  }
+
+  prove every term in 0..standing.size {
+    membership.is_under(vocabulary, standing, term, gene)
+      == membership.is_under(vocabulary, other, term, gene)
+  } by {
+    membership.under_goes_by_own_lines(vocabulary, standing, other, term, gene)
+  }
+}
+
+// A gene's terms go only by its own lines, so no line for another gene changes them, NOT or not.
+pub fn terms_go_by_own_lines(
+  experiment: Experiment,
+  vocabulary: Vocabulary,
+  annotations: Annotations,
+  other_annotations: Annotations,
+  choices: Choices,
+  gene: Gene,
+) -> ProofOnly<Bool> {
+  proved require keep_same_lines(annotations, other_annotations, gene)
+  claim result
+
+  first = Analysis(experiment, vocabulary, annotations, choices)
+  second = Analysis(experiment, vocabulary, other_annotations, choices)
+  (standing, other) = (first.standing(), second.standing())
+  proof counts_own_lines(first, standing, second, other, gene)
+  prove every term in 0..vocabulary.terms.size {
+    first.members[term].genes.has(gene) == second.members[term].genes.has(gene)
+  } by {
+    membership.under_goes_by_own_lines(vocabulary, first.counted, second.counted, term, gene)
+  }
+
+  proof_only(
+    every term in 0..vocabulary.terms.size {
+      first.members[term].genes.has(gene) == second.members[term].genes.has(gene)
+    }
+  )
+}
+
+fn Analysis.standing(self) -> List<List<Gene>> {
+  overruling.standing(
+    @experiment.measured.size, @vocabulary, @annotations.kept, @annotations.kept_denied,
+  )
+}
+
 // Two runs that keep the same lines and choose the same branch have the same counts and p-values,
-// whatever sizes they choose and whatever other lines they skip.
+// whatever order the lines are in, whatever sizes they choose and whatever other lines they skip.
 pub fn only_lines_and_branch_count(
   experiment: Experiment,
   vocabulary: Vocabulary,
@@ -38,12 +125,26 @@ pub fn only_lines_and_branch_count(
   other_annotations: Annotations,
   other_choices: Choices,
 ) -> ProofOnly<Bool> {
-  require annotations.kept == other_annotations.kept, choices.branch == other_choices.branch
-  require annotations.kept_denied == other_annotations.kept_denied
+  require choices.branch == other_choices.branch
+  proved require every gene: Gene { keep_same_lines(annotations, other_annotations, gene) }
   claim result
 
   first = Analysis(experiment, vocabulary, annotations, choices)
   second = Analysis(experiment, vocabulary, other_annotations, other_choices)
+  (standing, other) = (first.standing(), second.standing())
+  prove every gene: Gene { membership.agree_on(first.counted, second.counted, gene) } by {
+    counts_own_lines(first, standing, second, other, gene)
+  }
+
+  proof membership.total_goes_by_lines(experiment.is_listed, first.counted, second.counted)
+  prove every term in 0..vocabulary.terms.size {
+    first.members[term].counts == second.members[term].counts
+  } by {
+    membership.counts_go_by_lines(
+      experiment.is_listed, vocabulary, first.counted, second.counted, term,
+    )
+  }
+
   proof_only(
     first.all == second.all and every term in 0..vocabulary.terms.size {
       first.members[term].counts == second.members[term].counts

@@ -160,3 +160,59 @@ pub proof fn either_is_larger(is_listed: [Bool], direct: [List<Gene>], counted: 
     }
   }
 }
+
+// The two sets of lines name the gene for the same terms, in whatever order and however often.
+pub spec fn agree_on(lines: [List<Gene>], other: [List<Gene>], gene: Gene) -> Bool {
+  lines.size == other.size
+    and every term, genes in lines { genes.has(gene) == other[term].has(gene) }
+}
+
+pub proof fn under_goes_by_own_lines(
+  vocabulary: Vocabulary,
+  lines: [List<Gene>],
+  other: [List<Gene>],
+  term: TermIndex,
+  gene: Gene,
+) {
+  require agree_on(lines, other, gene), term < vocabulary.terms.size
+  claim is_under(vocabulary, lines, term, gene) == is_under(vocabulary, other, term, gene)
+  decreases vocabulary.terms.size - term
+
+  prove every child in vocabulary.terms[term].children {
+    is_under(vocabulary, lines, child, gene) == is_under(vocabulary, other, child, gene)
+  } by {
+    under_goes_by_own_lines(vocabulary, lines, other, child, gene)
+  }
+}
+
+pub proof fn counts_go_by_lines(
+  is_listed: [Bool],
+  vocabulary: Vocabulary,
+  lines: [List<Gene>],
+  other: [List<Gene>],
+  term: TermIndex,
+) {
+  require every gene: Gene { agree_on(lines, other, gene) }
+  require term < vocabulary.terms.size
+  claim every wanted: Bool {
+    count_under(is_listed, vocabulary, lines, term, wanted)
+      == count_under(is_listed, vocabulary, other, term, wanted)
+  }
+
+  prove every gene: Gene {
+    is_under(vocabulary, lines, term, gene) == is_under(vocabulary, other, term, gene)
+  } by {
+    under_goes_by_own_lines(vocabulary, lines, other, term, gene)
+  }
+}
+
+pub proof fn total_goes_by_lines(is_listed: [Bool], lines: [List<Gene>], other: [List<Gene>]) {
+  require every gene: Gene { agree_on(lines, other, gene) }
+  claim every wanted: Bool {
+    count_with_terms(is_listed, lines, wanted) == count_with_terms(is_listed, other, wanted)
+  }
+
+  prove every gene: Gene { has_term(lines, gene) == has_term(other, gene) } by {
+    prove agree_on(lines, other, gene)
+  }
+}
