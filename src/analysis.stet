@@ -258,7 +258,6 @@ pub fn Analysis.new(
 
   var places = List<Size?>.filled(members.size, none)
   for place, score in scores {
-    invariant places.size == members.size
     invariant every term, found in places {
       found is not some(at) or at < place and scores[at].term == term
     }

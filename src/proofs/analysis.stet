@@ -75,8 +75,6 @@ proof fn counts_own_lines(
   prove every term in 0..standing.size {
     membership.is_under(vocabulary, standing, term, gene)
       == membership.is_under(vocabulary, other, term, gene)
-  } by {
-    membership.under_goes_by_own_lines(vocabulary, standing, other, term, gene)
   }
 }
 

@@ -201,8 +201,6 @@ pub proof fn counts_go_by_lines(
 
   prove every gene: Gene {
     is_under(vocabulary, lines, term, gene) == is_under(vocabulary, other, term, gene)
-  } by {
-    under_goes_by_own_lines(vocabulary, lines, other, term, gene)
   }
 }
 
@@ -212,7 +210,5 @@ pub proof fn total_goes_by_lines(is_listed: [Bool], lines: [List<Gene>], other: 
     count_with_terms(is_listed, lines, wanted) == count_with_terms(is_listed, other, wanted)
   }
 
-  prove every gene: Gene { has_term(lines, gene) == has_term(other, gene) } by {
-    prove agree_on(lines, other, gene)
-  }
+  prove every gene: Gene { has_term(lines, gene) == has_term(other, gene) }
 }

@@ -24,7 +24,6 @@ pub proof fn stays_out(
       not membership.is_under(vocabulary, lines, child, gene)
     }
   } by {
-    prove vocabulary.terms[child].parents.has(term)
     stays_out(vocabulary, lines, denied, child, gene)
   }
 }
@@ -68,7 +67,6 @@ proof fn needs_a_conflict(
       not is_ruled_out(vocabulary, denied, parent, gene)
     }
   } by {
-    prove vocabulary.terms[parent].children.has(term)
     needs_a_conflict(vocabulary, given, denied, parent, gene)
   }
 }
