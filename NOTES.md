@@ -19,7 +19,7 @@
 12. A gene is never in the list of genes, the counts or the score of a term that a NOT line rules it out of, unless I skip that line's evidence.
 13. The order of my annotations' lines never changes a score, the order of the terms or a verdict.
 14. A NOT line never changes which terms another gene has.
-15. Only an overruled line is lost: with no NOT line, or none that has anything to overrule, every line counts.
+15. With no NOT line, or none that has anything to overrule, the results are those of the other lines alone.
 
 ## Other rules that a user would notice
 - A term is tested if it's in the branch that I chose, has a compared gene under it, even if none of those is mine, and is within the sizes that I chose. Choosing the tests by my list would make the correction too kind.

@@ -33,6 +33,11 @@ Use one kind of name throughout: either the annotations' symbols, or their datab
 
 The program only reads these files, and writes none. Generated files as large as the Gene Ontology and a human GAF (48,000 terms and a million annotations) load in about a second.
 
+## A curator's NOT
+A GAF line with the qualifier NOT rules its gene out of its term. It overrules every line that gives the gene that term or a narrower one, wherever it is in the file. An overruled line gives the gene nothing, in broader terms either, though another of its lines may still lead there. `i` counts the measured genes that had a line overruled, and names yours.
+
+A NOT line that names an unmeasured gene, or an unknown or obsolete term, is ignored. So is one whose evidence code you skip, so skipping a code can put a gene back in a term.
+
 ## Choosing what is tested
 These work in any mix, and hold for the whole run. Unlike the screen's filters, they change the scores, and the ranking says what you chose.
 
@@ -55,12 +60,12 @@ An untested term isn't in the ranking, but you can open it from a parent or a ch
 | `s` | Show only significant terms |
 | `e` | Hide the terms that one child explains |
 | Esc, in the ranking | Clear the filters |
-| `i` | List what was left out of your files, and count the untested terms |
+| `i` | List what was left out of your files or overruled, and count the untested terms |
 | `?` | Explain the numbers |
 | `q` | Quit |
 
 ## The numbers
-Only the measured genes that have a term are compared. A gene has none if no usable line of the annotations gives it one: a line with NOT, or with an obsolete or unknown term, doesn't count. Such genes are left out of your list and the background alike. So is a gene that has a term, but only by evidence that you skip or only outside your branch, which is left out "by your choices". The ranking counts both kinds, and `i` names yours.
+Only the measured genes that have a term are compared. A gene has none if no usable line of the annotations gives it one: a line that has NOT, is overruled, or has an obsolete or unknown term doesn't count. Such genes are left out of your list and the background alike. So is a gene that has a term, but only by evidence that you skip or only outside your branch, which is left out "by your choices". The ranking counts both kinds, and `i` names yours.
 
 A term's p-value is the chance that a random list of as many of the compared genes would have at least as many under it as yours (Fisher's exact test, one-sided). Its q-value allows for exactly the terms tested (Benjamini-Hochberg), which are those that have a compared gene and fit your choices. It's significant at q ≤ 0.05.
 
@@ -69,9 +74,10 @@ One child *explains* a term if both are significant, and the rest of the term ha
 ## What's proved, and what's only tested
 Proved for any input, of a run that gets as far as its results. Nothing is proved about whether it does.
 - **The vocabulary.** One that's accepted has a term for each entry and no other. A term is found by its own ids and no others, it has its entry's branch, its parents are exactly those that its entry names, and its children are exactly the terms that have it as a parent. Turning the file's text into entries is only tested, including which branch each has, and so is which vocabularies are refused.
-- **The annotations.** A line gives the measured gene that it names to the term that it names, and changes no other term. A line whose evidence you skip adds nothing to what's counted, and skipping changes nothing about any other line. Telling a comment from an annotation, reading the names, the qualifier NOT and the evidence code from a line, matching that code to yours, noting unknown terms and missing codes, and feeding in every line are only tested.
-- **The genes compared** are exactly those that you measured and that have a term by a line that isn't skipped. If you chose a branch, they also have to be under one of its terms by such lines. One counts as yours exactly if it's on your list. The genes recorded as not measured are exactly those of yours that weren't, and those recorded as having no term are exactly the measured genes that have none, even by a skipped line. Each measured gene is counted once: as compared, as having no term, or as left out by your choices. A run that's accepted has at least one of your genes and one other to compare, and a term to test. Reading the two lists and the options is only tested, and so is which runs are refused.
-- **A term's genes** are exactly the compared genes that a line that isn't skipped gives to it or to a term below it, in any branch. Each is listed once and counted once, however many paths lead there.
+- **The annotations.** A line is recorded for the measured gene and the term that it names, as giving the term or, with NOT, as denying it, and for no other term. A line whose evidence you skip isn't among those that are counted or that overrule, and skipping changes nothing about how any other line is read. Telling a comment from an annotation, reading the names, the qualifier NOT and the evidence code from a line, matching that code to yours, noting unknown terms and missing codes, and feeding in every line are only tested.
+- **A NOT line** that isn't skipped keeps its gene out of its term's genes and counts, by every path. A line *stands* exactly if it isn't skipped, and no such NOT line names its gene with its term or one above it. A gene loses no line unless a NOT line names a term that it would otherwise be under. A gene's terms go only by its own lines, and the order of the lines changes no term's genes, counts or p-value. The genes recorded as having a line overruled are exactly those that had one, each once.
+- **The genes compared** are exactly those that you measured and that have a term by a line that stands. If you chose a branch, they also have to be under one of its terms by such lines. One counts as yours exactly if it's on your list. The genes recorded as not measured are exactly those of yours that weren't, and those recorded as having no term are exactly the measured genes that aren't compared, and would have none if you skipped nothing. Each measured gene is counted once: as compared, as having no term, or as left out by your choices. A run that's accepted has at least one of your genes and one other to compare, and a term to test. Reading the two lists and the options is only tested, and so is which runs are refused.
+- **A term's genes** are exactly the compared genes that a line that stands gives to it or to a term below it, in any branch. Each is listed once and counted once, however many paths lead there.
 - **The ranking** has each term that's in your branch, has a compared gene and is within your sizes exactly once, and no other term. Each other term has the first reason that applies. With the same annotations, any other list of the measured genes has the same terms tested. The smallest p-value comes first. Of terms that tie, the smaller comes first, and a child before its parent.
 - **A term's score** is its own, and its p-value is worked out from its own counts and those of the other genes that are compared. A size limit changes no term's counts, and no p-value of a term that's still tested. That the working gives Fisher's exact test is only tested.
 - **A q-value** follows Benjamini and Hochberg's formula over every term in the ranking. It's at most 1, and never falls as you go down the ranking. The formula is proved as the computer works it out, in rounded logarithms. That it's close to the exact value, and never below the p-value, is only tested.
@@ -84,9 +90,10 @@ Checked on every run: no term is below itself, and the logarithm of each p-value
 
 How the rest is tested:
 - The p-values are compared with a count of every possible list in small experiments, and with exact arithmetic in large ones. In every experiment of up to 24 genes, two of them tie exactly when the true chances do.
-- A slow model in exact fractions gives the same genes, scores, order and verdicts, on generated experiments of up to 17 terms and 56 genes, with and without generated choices.
-- On generated experiments, skipping an evidence code gives the same scores, order and verdicts as deleting its lines.
+- A slow model in exact fractions gives the same genes, scores, order and verdicts, on generated experiments of up to 17 terms and 56 genes, with and without generated choices and NOT lines.
+- On generated experiments, skipping an evidence code gives the same scores, order and verdicts as deleting its lines, including those with NOT.
+- On generated experiments, shuffling the lines changes no q-value, order or verdict, and nor do NOT lines that have nothing to overrule. `i` counts and names the same overruled genes as the slow model.
 - On generated experiments, adding genes with no term to either list changes no score, order or verdict, and the screen counts and names each left-out gene of yours for just one reason.
 - The four files give the same results whatever spaces and invisible characters are put around their names, and however their lines end. A bad line's number is checked after generated endings. A vocabulary's generated ids are read as written, or refused.
 - What's drawn on the screen is only tested. The ranking, and an open term's parents and children, are compared with the results on generated experiments, and its score, verdict and genes on one that has every verdict. A row has to read the same after generated keys and clicks. Long names are tried on screens of generated sizes. The ranking keeps five rows at 80 by 24 with a genome's counts, every warning and 25 skipped codes.
-- The built program is run on the sample, and on a genome's worth of generated data, with no option and with all four.
+- The built program is run on the sample, and on a genome's worth of generated data, with no option, with all four, and with 30,000 NOT lines.
