@@ -72,19 +72,31 @@ A term's p-value is the chance that a random list of as many of the compared gen
 One child *explains* a term if both are significant, and the rest of the term has p > 0.05 once the child's genes are taken out of the experiment. An untested child never does. That's a guide to which term to report, and not a further test.
 
 ## What's proved, and what's only tested
-Proved for any input, of a run that gets as far as its results. Nothing is proved about whether it does.
-- **The vocabulary.** One that's accepted has a term for each entry and no other. A term is found by its own ids and no others, it has its entry's branch, its parents are exactly those that its entry names, and its children are exactly the terms that have it as a parent. Turning the file's text into entries is only tested, including which branch each has, and so is which vocabularies are refused.
-- **The annotations.** A line is recorded for the measured gene and the term that it names, as giving the term or, with NOT, as denying it, and for no other term. A line whose evidence you skip isn't among those that are counted or that overrule, and skipping changes nothing about how any other line is read. Telling a comment from an annotation, reading the names, the qualifier NOT and the evidence code from a line, matching that code to yours, noting unknown terms and missing codes, and feeding in every line are only tested.
-- **A NOT line** that isn't skipped keeps its gene out of its term's genes and counts, by every path. A line *stands* exactly if it isn't skipped, and no such NOT line names its gene with its term or one above it. A gene loses no line unless a NOT line names a term that it would otherwise be under. A gene's terms go only by its own lines, and the order of the lines changes no term's genes, counts or p-value. The genes recorded as having a line overruled are exactly those that had one, each once.
-- **The genes compared** are exactly those that you measured and that have a term by a line that stands. If you chose a branch, they also have to be under one of its terms by such lines. One counts as yours exactly if it's on your list. The genes recorded as not measured are exactly those of yours that weren't, and those recorded as having no term are exactly the measured genes that aren't compared, and would have none if you skipped nothing. Each measured gene is counted once: as compared, as having no term, or as left out by your choices. A run that's accepted has at least one of your genes and one other to compare, and a term to test. Reading the two lists and the options is only tested, and so is which runs are refused.
-- **A term's genes** are exactly the compared genes that a line that stands gives to it or to a term below it, in any branch. Each is listed once and counted once, however many paths lead there.
-- **The ranking** has each term that's in your branch, has a compared gene and is within your sizes exactly once, and no other term. Each other term has the first reason that applies. With the same annotations, any other list of the measured genes has the same terms tested. The smallest p-value comes first. Of terms that tie, the smaller comes first, and a child before its parent.
-- **A term's score** is its own, and its p-value is worked out from its own counts and those of the other genes that are compared. A size limit changes no term's counts, and no p-value of a term that's still tested. That the working gives Fisher's exact test is only tested.
-- **A q-value** follows Benjamini and Hochberg's formula over every term in the ranking. It's at most 1, and never falls as you go down the ranking. The formula is proved as the computer works it out, in rounded logarithms. That it's close to the exact value, and never below the p-value, is only tested.
-- **A term's verdict** is its own. A child is said to explain it only if it was tested and meets the rule above, and if any child does, the one that leaves the least surprise is named, and then the higher ranked. If none does, the child named as nearest is chosen in the same way, among all that have a compared gene. What's left without a child counts exactly the term's genes that aren't the child's. The comparison with 0.05 is only tested.
-- **A filter** gives exactly the ranked terms that pass it, once each and in the ranking's order, and with no filter it gives them all. Matching a search's words to a name or an id is only tested.
+These rules are proved for any run that gets as far as its results. They start from what was read from your files and options, and end before anything is drawn.
+- **The vocabulary** has just the terms that were read, each with its own ids, branch and parents. A term's children are exactly the terms that have it as a parent.
+- **A line of the annotations** goes to the gene and the term that it names, and to no other. A GAF line goes to just one of your names: its symbol if you measured that, and otherwise its database's id.
+- **A line counts** exactly if it gives a measured gene a term of the vocabulary, you don't skip its evidence, and no NOT line overrules it. A NOT line that you skip overrules nothing.
+- **A NOT line** that you don't skip keeps its gene out of its term's genes and counts. It overrules just that gene's lines for that term and the narrower ones. The genes reported as having a line overruled are exactly those that had one, even a line that you skip.
+- **A gene's terms** depend on no other gene's lines. The order of the lines changes no term's genes, counts or p-value.
+- **The genes compared** are exactly the measured genes with a line that counts. If you chose a branch, they also have to be under one of its terms. One is yours exactly if it's on your list. There's always at least one of yours, one other, and a term to test.
+- **A gene that's left out** has just one reason. It's "not measured" if it's only on your list. It's left out "by your choices" if it would be compared had you chosen nothing. Otherwise it has "no term".
+- **A term's genes** are exactly the compared genes with a line that counts, for that term or one below it in any branch. Each is listed and counted once, however many paths lead there.
+- **The terms tested** are exactly those that are in your branch, have a compared gene and are within your sizes. Which genes are on your list has no part in that. An untested term's reason is the first of those that it fails.
+- **The ranking** has each tested term once, with the smallest p-value first. In a tie the smaller term comes first, and a child before its parent.
+- **A term's p-value** is worked out from its own counts and those of the other compared genes. A size limit changes no counts, and no p-value of a term that's still tested.
+- **A q-value** follows Benjamini and Hochberg's formula over all the tested terms, with the computer's rounding. It's at most 1, and never falls as you go down the ranking.
+- **A child explains a term** only if it was tested and meets the rule under "The numbers", and no such child is overlooked. The rest of the term is exactly its genes that aren't the child's. Of several such children, the one that leaves the least surprise is named, and in a tie the higher ranked. If there's none, the child that "comes nearest" is chosen in the same way.
+- **A filter** gives exactly the ranked terms that pass it, once each and in the ranking's order. With no filter, none is hidden.
 
-The screen has no way to change the results, which the compiler checks, and a filter gives only a list of terms.
+These are only tested:
+- **Reading your files and options,** and passing all that was read to the proved code. That includes recognizing a NOT, an evidence code, a parent and a branch, the warnings, and which files and runs are refused.
+- **The arithmetic:** that a p-value is Fisher's exact test, that equal chances tie, that a q-value is close to the exact one and never below its p-value, and that Expected is right.
+- **The comparison with 0.05,** on which "significant" and "explains" depend.
+- **Which children can come nearest.** It should be all those with a compared gene, tested or not.
+- **Matching a search's words** to a name or an id.
+- **All that's drawn on the screen.**
+
+The compiler checks that nothing you do on the screen, such as filtering, can change the results.
 
 Checked on every run: no term is below itself, and the logarithm of each p-value and q-value is a finite number.
 
@@ -93,7 +105,7 @@ How the rest is tested:
 - A slow model in exact fractions gives the same genes, scores, order and verdicts, on generated experiments of up to 17 terms and 56 genes, with and without generated choices and NOT lines.
 - On generated experiments, skipping an evidence code gives the same scores, order and verdicts as deleting its lines, including those with NOT.
 - On generated experiments, shuffling the lines changes no q-value, order or verdict, and nor do NOT lines that have nothing to overrule. `i` counts and names the same overruled genes as the slow model.
-- On generated experiments, adding genes with no term to either list changes no score, order or verdict, and the screen counts and names each left-out gene of yours for just one reason.
+- On generated experiments, adding genes with no term to either list changes no score, order or verdict, and the screen counts and names each left-out gene of yours for just one reason. There's one known exception, in REVIEWS.md: measuring both a NOT line's symbol and its database's id can change a score.
 - The four files give the same results whatever spaces and invisible characters are put around their names, and however their lines end. A bad line's number is checked after generated endings. A vocabulary's generated ids are read as written, or refused.
-- What's drawn on the screen is only tested. The ranking, and an open term's parents and children, are compared with the results on generated experiments, and its score, verdict and genes on one that has every verdict. A row has to read the same after generated keys and clicks. Long names are tried on screens of generated sizes. The ranking keeps five rows at 80 by 24 with a genome's counts, every warning and 25 skipped codes.
+- On the screen, the ranking and an open term's parents and children are compared with the results on generated experiments, and its score, verdict and genes on one that has every verdict. A row has to read the same after generated keys and clicks. Long names are tried on screens of generated sizes. The ranking keeps five rows at 80 by 24 with a genome's counts, every warning and 25 skipped codes.
 - The built program is run on the sample, and on a genome's worth of generated data, with no option, with all four, and with 30,000 NOT lines.
