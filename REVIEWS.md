@@ -27,3 +27,37 @@ These look deliberate, or come from a damaged file. Each can give a wrong result
 5. **A conditional link always counts.** With `relationship: part_of B {gci_relation="part_of", gci_filler="NCBITaxon:7954"}` in A, B goes from 2 of 19 genes to 6 of 24, whatever the species.
 6. **Of two joined vocabularies, the second gets the first's `default-namespace`.** `--branch` with the first's name then tests the second's terms too, and corrects for them.
 7. **Some damaged files are accepted.** A vocabulary cut before its last line, C's `is_a: P`, makes C a root, and P's q goes from 0.021 to 0.0021. A GAF line cut within its second column is ignored. Of two GAF lines that were joined with no line ending, the second is lost, even if it's a NOT line.
+
+## 2027-01-09, of 5604881
+One more small bug, which needs a vocabulary with a wrapped line. The code is the same as in the review above, so its bug is still open. "The ticket's files" are the same too.
+
+### Tried, on the built program in a terminal
+- Terms' pages and moving among them, on 299 generated experiments with 70 random actions each, against a separate model in exact fractions. They had branches, size limits, filters, and accented and double-width names. Every page's numbers, verdict, named child, relatives and visible genes were right, with each kind of verdict seen. Enter always opened the selected term, also after going back, filtering or reading `i`.
+- Ways to write OBO and GAF that the tests don't have, odd spellings of the options, and genes that share a name.
+- Holding Esc, typing ahead, clicking during a search, suspending and resizing, closing the terminal, `NO_COLOR`, and running with no terminal.
+- 60,000 genes and 45,000 terms at 80 by 24. No number was cut, even a q-value of 4.0e-10900, and a key took 3 ms on the largest term's page, or 30 ms in a search. A vocabulary of 480 MB loaded in 8 s, and a significant term with 30,000 children in 4 s.
+
+### Bug: a wrapped line that begins with `[` silently loses the rest of its term
+- **Input.** The ticket's files with a NOT line for g3 and A, as in its case 3. Give C a definition whose source is wrapped onto the next line:
+
+      [Term]
+      id: C
+      name: C
+      def: "Does C." \
+        [GOC:ab]
+      is_a: P
+
+- **Right answer.** Case 3's, as with the definition on one line, since a definition has no part in a score and `is_a` makes a parent. P has 5 of 11 genes and q = 0.11, and isn't significant. Refusing the file would also do, as the program does for a wrapped line with no colon.
+- **What it did.** It dropped `is_a: P`. P has 4 of 5 genes and q = 0.014, and its page says "Significant" and "One child explains this: A". C isn't among its children. There's no warning, and nothing in `i`. The ranking is the same without the backslash.
+
+As I recall, OBO 1.2 lets a backslash continue a line, and the Gene Ontology's own files don't wrap. I couldn't check either here.
+
+### For the owner to decide
+These go on from the seven above, and also start from the ticket's files. All but the last can give a wrong result with no warning.
+
+8. **A gene whose only line says "no data" is compared.** GAF files give such a gene a root term with the code ND. Measure 270 more genes, each with one ND line for R. C goes from q = 0.89 to 0.015, and A no longer explains P. That's the harm for which genes with no term are left out. `--skip-evidence ND` puts it right, but without it README.md's "have a known function" doesn't hold. This is the likeliest to matter, since it needs only ordinary files.
+9. **Two genes with one symbol are merged, even across species.** A line for A with the symbol g13, but another database id and another taxon, takes A's q from 0.0041 to 4.0e-4. Such a NOT line with the symbol g1 rules her g1 out of A.
+10. **A line can go to the wrong gene with one kind of name throughout.** A line for A about an unmeasured gene, whose database's id happens to be g13, puts the measured g13 under A, and q is again 4.0e-4.
+11. **Other spellings of a link are ignored.** With `relationship: OBO_REL:part_of P` in place of C's `is_a: P`, or with only `intersection_of` lines, C is a root, and P's q goes from 0.021 to 0.0021.
+12. **A NOT that's slightly misspelled counts as a line that gives the term.** With the qualifier `NOT enables`, or `"NOT|enables"` in quotes, a line for g13 and A puts g13 under A, and q goes from 0.0041 to 4.0e-4. A NOT line that begins with a stray tab is ignored.
+13. **A two-column file is refused for a trailing tab, or for a gene with an empty term,** as a spreadsheet may save it. The message names the line. A gene list accepts a trailing tab, and NOTES.md says that spaces of any kind are dropped from around a line.
