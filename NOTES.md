@@ -1,8 +1,7 @@
 # Notes
 
 ## Open questions about the spec
-- Should a NOT line also overrule its gene's lines for narrower terms? The ticket's cases only have NOT on a term with no children. For now it does, since that's the only way to keep the gene out of the NOT's term and still keep rule 2.
-- Should a NOT line count when I skip its evidence code? For now it doesn't, by rule 11. So skipping a code can put a gene back in a term.
+None.
 
 ## Rules that must always hold
 1. A gene counts once under a term, however many paths lead there and however often my files repeat it.
