@@ -346,9 +346,14 @@ test "a search doesn't find a term by a part of an older id" {
   expect screen_after("/old\r").contains("No term passes the filter.")
 }
 
+// A gene's database id is its symbol after a P.
+fn gaf_line(gene: Str, qualifier: Str, term: Str, code: Str) -> Text {
+  "DB\tP{gene}\t{gene}\t{qualifier}\t{term}\tPMID:1\t{code}{"\t".repeat(10)}\n"
+}
+
 // A GAF line for each of the genes with these numbers.
-fn gaf_lines(first: Int, last: Int, term: Str, code: Str) -> Text {
-  numbered("DB\tid\tg", first, last, "\t\t{term}\tPMID:1\t{code}{"\t".repeat(10)}")
+fn gaf_lines(first: Int, last: Int, term: Str, code: Str, qualifier: Str = "") -> Text {
+  List.filled_by(last - first + 1, at => gaf_line("g{first + at}", qualifier, term, code)).join("")
 }
 
 // In the branch process, R has the children P and B, and P has the child A. In the branch function,
@@ -719,9 +724,7 @@ fn automatic_lines() -> Text {
     .join("")
 }
 
-fn not_line(gene: Str, term: Str) -> Text {
-  "DB\tid\t{gene}\tNOT|enables\t{term}\tPMID:1\tIDA{"\t".repeat(10)}\n"
-}
+fn not_line(gene: Str, term: Str) -> Text { gaf_line(gene, "NOT|enables", term, "IDA") }
 
 // The keys that open a tested term.
 fn open(term: Str) -> Text { "/{term}\r\r" }
@@ -788,7 +791,7 @@ fn rule_out_g1() {
       automatic_lines() + line,
       line + automatic_lines() + line,
       automatic_lines() + not_line("g1", "A0"),
-      automatic_lines() + not_line("other", "A").replace("\tid\t", "\tg1\t"),
+      automatic_lines() + not_line("X", "A").replace("PX", "g1"),
       automatic_lines() + line.replace("NOT|enables", "NOT"),
       automatic_lines() + line + "g1\tA\n",
     ),
@@ -899,4 +902,52 @@ test "a skipped line can be overruled, but a skipped NOT line overrules nothing"
   (code, names, count) = each(("IEA", "g1", 1), ("IDA", "", 0))
   choose("--skip-evidence {code}")
   expect screen_after("i").contains(overruled_sentences(names, count))
+}
+
+// The results of the five terms when no other line counts. Returns the screen.
+fn expect_usual_results() -> Text {
+  screen = screen_after("")
+  expect screen.starts_with("Comparing 7 of your genes among 30 measured")
+  expect ranked_rows()
+    == ["A 5 6 1.4 0.0041", "↓ P 6 12 2.8 0.021", "C 2 7 1.6 0.89", "B 2 19 4.4 1", "R 7 30 7.0 1"]
+  screen
+}
+
+// She also measured g31 to g300, which have only these lines, and g31 is on her list.
+fn write_unstudied_genes(lines: Str) {
+  write_five_terms(lines)
+  Fs.files["measured"].extend(numbered("g", 31, 300))
+  Fs.files["list"].extend("g31\n")
+}
+
+test "genes whose only lines say that there's no data have no term, and aren't compared" {
+  write_unstudied_genes(gaf_lines(31, 300, "R", each("ND", "nd")))
+  choose(each("", "--skip-evidence ND"))
+  screen = expect_usual_results()
+  expect screen.contains("your list: 1 with no term Left out of all 300 measured: 270 with no term")
+  expect not screen.contains("No line has the evidence")
+}
+
+test "i names her gene that has no data as having no term" {
+  write_unstudied_genes(gaf_lines(31, 300, "R", each("ND", "nd")))
+  choose(each("", "--skip-evidence ND"))
+  expect screen_after("i").contains("Your genes that have no term: 1, left out g31 All")
+}
+
+test "an ND line puts no gene in a branch or a term, and rules none out" {
+  write_five_terms(
+    gaf_lines(31, 300, "F", "IEA")
+      + gaf_lines(31, 300, "R", "ND")
+      + gaf_line("g13", "", "A", "ND")
+      + gaf_line("g1", "NOT|enables", "A", "ND")
+  )
+  Fs.files["measured"].extend(numbered("g", 31, 300))
+  Fs.files["terms"] = concat([
+    "default-namespace: process\n",
+    Fs.files["terms"],
+    "[Term]\nid: F\nnamespace: function\n",
+  ])
+
+  choose("--branch process")
+  expect expect_usual_results().contains("Left out of all 300 measured: 270 by your choices")
 }
