@@ -260,3 +260,24 @@ test "NOT lines that have nothing to overrule change nothing" (seed: u64, lines:
   expect after.without_terms == before.without_terms
     and after.left_by_choices == before.left_by_choices
 }
+
+// The experiment has 56 genes and 17 terms, so some of these lines name others.
+test "adding ND lines changes no score, order or verdict, and nobody's reason for being left out" (
+  seed: u64,
+  lines: List<(u8, u8, Bool)>,
+) {
+  world = model.disputed_world(seed)
+  spellings: List<Text> = ["ND", "nd", "Nd"]
+  var padded = copy world
+  for at, (gene, term, is_negated) in lines {
+    padded.codes[padded.given.size] = spellings[at % spellings.size]
+    if is_negated { padded.negated.add(padded.given.size) }
+    padded.given.push((gene % 60, term % 18))
+  }
+
+  (before, after) = (world.analyze(), padded.analyze())
+  expect after.scores == before.scores and after.explanations == before.explanations
+  expect after.members == before.members and after.overruled == before.overruled
+  expect after.without_terms == before.without_terms
+    and after.left_by_choices == before.left_by_choices
+}

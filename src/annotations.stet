@@ -102,6 +102,16 @@ pub fn Annotations.add_line(
     }
   }
 
+  // A line that says there's no data changes nothing from which a score is worked out.
+  claim if parse(line) is some(annotation)
+      and annotation.code is some(code)
+      and unicode.equals_no_case(code, "ND") {
+    @direct == old @direct
+      and @kept == old @kept
+      and @denied == old @denied
+      and @kept_denied == old @kept_denied
+  }
+
   @lines_read += 1
   if is_skipped(line) { return }
   annotation = parse(line) else fail BadLine {

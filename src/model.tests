@@ -58,12 +58,13 @@ pub fn chosen_world(seed: u64) -> World {
     }
   }
 
-  codes: List<Text> = ["IDA", "IDA", "IDA", "IEA", "iea", "ND"]
+  codes: List<Text> = ["IDA", "IDA", "IDA", "IDA", "IEA", "iea", "TAS", "ND"]
   for line in 0..world.given.size {
     if rng.chance(0.8) { world.codes[line] = codes[rng.below(codes.size)] }
   }
 
   if rng.chance(0.5) { world.choices.skipped_codes.push("IEA") }
+  if rng.chance(0.3) { world.choices.skipped_codes.push("tas") }
   if rng.chance(0.3) { world.choices.skipped_codes.push("nd") }
   if rng.chance(0.5) { world.choices.branch = "process" }
   if rng.chance(0.5) { world.choices.min_size = 1 + rng.below(8) }
@@ -181,18 +182,27 @@ pub fn World.kept(self) -> List<Int> {
   @places().filter(at => @codes.get(at) is not some(code) or not skipped.has(code.upper_ascii()))
 }
 
+fn World.is_no_data(self, at: Int) -> Bool {
+  @codes.get(at) is some(code) and code.upper_ascii() == "ND"
+}
+
+fn World.gives_term(self, at: Int) -> Bool { not @negated.has(at) and not @is_no_data(at) }
+
 // Whether the line would put its gene under the term of a NOT line for that gene, among these.
 fn World.is_overruled(self, at: Int, among: [Int]) -> Bool {
   (gene, term) = @given[at]
-  not @negated.has(at)
+  @gives_term(at)
     and @negated.any(
-      other => @given[other].0 == gene and among.has(other) and @leads_to(term, @given[other].1)
+      other => @given[other].0 == gene
+        and among.has(other)
+        and not @is_no_data(other)
+        and @leads_to(term, @given[other].1)
     )
 }
 
 // The lines that give a gene a term, in a file that has only those at these places.
 fn World.standing(self, places: [Int]) -> List<(Int, Int)> {
-  places.filter(at => not @negated.has(at) and not @is_overruled(at, places)).map(at => @given[at])
+  places.filter(at => @gives_term(at) and not @is_overruled(at, places)).map(at => @given[at])
 }
 
 // The measured genes that had a line overruled.
