@@ -19,6 +19,7 @@ None.
 13. The order of my annotations' lines never changes a score, the order of the terms or a verdict.
 14. A NOT line never changes which terms another gene has.
 15. With no NOT line, or none that has anything to overrule, the results are those of the other lines alone.
+16. Adding ND lines to files that are accepted never changes a score, the order of the terms or a verdict.
 
 ## Other rules that a user would notice
 - A term is tested if it's in the branch that I chose, has a compared gene under it, even if none of those is mine, and is within the sizes that I chose. Choosing the tests by my list would make the correction too kind.
@@ -35,7 +36,8 @@ None.
 - A GAF line is matched by its symbol if that was measured, and otherwise by its database's id. Synonyms aren't used.
 - A NOT line overrules each line that gives its gene its term or a term below it, by `is_a` or `part_of` and in any branch. An overruled line gives the gene no term at all, not even a parent that the NOT says nothing about. A line for a broader term still counts.
 - The last thing in `i` is the measured genes that had a line overruled, whether or not they're compared. A line that I skip can still be overruled, but a NOT line that I skip overrules nothing.
-- Every evidence code counts unless I skip it. `--skip-evidence` can be repeated, and its codes add up. Of any other option that's repeated, the last counts.
+- A line with the code ND, in any case, gives no term, overrules nothing and can't be overruled. It still has to be well formed, and without NOT it still gets the warning if its term is unknown.
+- Every other evidence code counts unless I skip it. `--skip-evidence` can be repeated, and its codes add up. Of any other option that's repeated, the last counts.
 - A skipped code gets a warning only if no GAF line has it at all, even a line with NOT, an unmeasured gene or an unknown term. A line that I skip still has to be well formed.
 - A term's `alt_id` stands for it in the files. Obsolete terms are dropped, and annotations to them or to unknown terms are skipped, with a warning.
 - Without `--branch`, all of a vocabulary's branches are ranked and corrected together. With it, a term that has no branch counts as in another.

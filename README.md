@@ -36,14 +36,14 @@ The program only reads these files, and writes none. Generated files as large as
 ## A curator's NOT
 A GAF line with the qualifier NOT rules its gene out of its term. It overrules every line that gives the gene that term or a narrower one, wherever it is in the file. An overruled line gives the gene nothing, in broader terms either, though another of its lines may still lead there. `i` counts the measured genes that had a line overruled, and names yours.
 
-A NOT line that names an unmeasured gene, or an unknown or obsolete term, is ignored. So is one whose evidence code you skip, so skipping a code can put a gene back in a term.
+A NOT line that has the code ND, or names an unmeasured gene or an unknown or obsolete term, is ignored. So is one whose evidence code you skip, so skipping a code can put a gene back in a term.
 
 ## Choosing what is tested
 These work in any mix, and hold for the whole run. Unlike the screen's filters, they change the scores, and the ranking says what you chose.
 
 | Option | What it does |
 |-|-|
-| `--skip-evidence IEA,ND` | Skips each GAF line that has one of these evidence codes, in any case. Two-column lines always count. You're warned of a code that no line has |
+| `--skip-evidence IEA,NAS` | Skips each GAF line that has one of these evidence codes, in any case. Two-column lines always count. You're warned of a code that no line has |
 | `--branch NAME` | Tests only that branch's terms, and compares only the genes under them. A term's branch is its `namespace`, or else the vocabulary's `default-namespace`. Genes still pass up links from other branches |
 | `--min-size N`, `--max-size N` | Test only the terms with at least, or at most, N compared genes, yours or not. The same genes are compared |
 
@@ -65,7 +65,7 @@ An untested term isn't in the ranking, but you can open it from a parent or a ch
 | `q` | Quit |
 
 ## The numbers
-Only the measured genes that have a term are compared. A gene has none if no usable line of the annotations gives it one: a line that has NOT, is overruled, or has an obsolete or unknown term doesn't count. Such genes are left out of your list and the background alike. So is a gene that has a term, but only by evidence that you skip or only outside your branch, which is left out "by your choices". The ranking counts both kinds, and `i` names yours.
+Only the measured genes that have a term are compared. A gene has none if no usable line of the annotations gives it one: a line that has NOT or the code ND ("no data"), is overruled, or has an obsolete or unknown term doesn't count. Such genes are left out of your list and the background alike. So is a gene that has a term, but only by evidence that you skip or only outside your branch, which is left out "by your choices". The ranking counts both kinds, and `i` names yours.
 
 A term's p-value is the chance that a random list of as many of the compared genes would have at least as many under it as yours (Fisher's exact test, one-sided). Its q-value allows for exactly the terms tested (Benjamini-Hochberg), which are those that have a compared gene and fit your choices. It's significant at q ≤ 0.05.
 

@@ -63,6 +63,7 @@ pub fn Annotations.add_line(
   claim every term, genes in @direct {
     if not is_skipped(line)
         and parse(line) is some(annotation)
+        and not annotation.says_no_data()
         and not annotation.is_negated
         and vocabulary.find(annotation.term_id) == term
         and annotation.measured_gene(experiment) is some(gene) {
@@ -76,6 +77,7 @@ pub fn Annotations.add_line(
   claim every term, genes in @denied {
     if not is_skipped(line)
         and parse(line) is some(annotation)
+        and not annotation.says_no_data()
         and annotation.is_negated
         and vocabulary.find(annotation.term_id) == term
         and annotation.measured_gene(experiment) is some(gene) {
@@ -127,6 +129,7 @@ pub fn Annotations.add_line(
 
   gene = annotation.measured_gene(experiment) else return
   match vocabulary.find(annotation.term_id) {
+    some(_) if annotation.says_no_data() => {}
     some(term) if annotation.is_negated => {
       @denied[term].push(gene)
       if is_kept { @kept_denied[term].push(gene) }
@@ -144,6 +147,11 @@ pub fn Annotations.missing_codes(self, choices: Choices) -> List<Text> {
   choices.skipped_codes.filter(
     code => not @codes_found.any(found => unicode.equals_no_case(found, code))
   )
+}
+
+// GAF files give an unstudied gene a root term with this code. That isn't a function.
+fn Annotation.says_no_data(self) -> Bool {
+  @code is some(code) and unicode.equals_no_case(code, "ND")
 }
 
 fn Annotation.measured_gene(self, experiment: Experiment) -> Gene? {

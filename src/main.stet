@@ -21,7 +21,7 @@ data Options {
   measured: cli.File,          // all the genes that were measured, one on each line
   vocabulary: cli.File,        // the terms, in OBO format
   annotations: cli.File,       // which genes have which terms: GAF, or a gene, a tab and a term
-  skip_evidence: List<Codes>,  // skip the GAF lines with these evidence codes, such as IEA,ND
+  skip_evidence: List<Codes>,  // skip the GAF lines with these evidence codes, such as IEA,NAS
   branch: BranchName?,         // test only the terms of this branch (namespace)
   min_size: SizeLimit?,        // test only the terms with at least N compared genes
   max_size: SizeLimit?,        // test only the terms with at most N compared genes
