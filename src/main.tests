@@ -925,7 +925,7 @@ test "genes whose only lines say that there's no data have no term, and aren't c
   choose(each("", "--skip-evidence ND"))
   screen = expect_usual_results()
   expect screen.contains("your list: 1 with no term Left out of all 300 measured: 270 with no term")
-  expect not screen.contains("No line has the evidence")
+  expect not screen.contains("No line has the evidence") and not screen.contains(names_warning)
 }
 
 test "i names her gene that has no data as having no term" {
@@ -950,4 +950,26 @@ test "an ND line puts no gene in a branch or a term, and rules none out" {
 
   choose("--branch process")
   expect expect_usual_results().contains("Left out of all 300 measured: 270 by your choices")
+}
+
+test "the names are questioned if most genes have no line, but not if their lines are overruled" {
+  are_overruled = each(false, true)
+  lines = gaf_lines(31, 300, "A", "IEA") + gaf_lines(31, 300, "P", "IDA", "NOT|enables")
+  write_unstudied_genes(if are_overruled { lines } else { "" })
+  screen = expect_usual_results()
+  expect screen.contains("270 with no term") and screen.contains(names_warning) != are_overruled
+}
+
+test "when no gene has a term, the names are questioned only if none was overruled or has no data" {
+  question = ". Do the names match?"
+  (lines, ending) = each(
+    (automatic_lines() + gaf_lines(1, 30, "R", "IDA", "NOT|enables"), ""),
+    (automatic_lines().replace("IEA", "ND"), ""),
+    (gaf_line("g30", "", "R", "ND"), ""),
+    (gaf_lines(31, 60, "R", "IEA") + gaf_lines(61, 90, "R", "ND"), question),
+  )
+
+  write_five_terms("")
+  expect complaint("functions", lines)
+    == "genes-share: functions: it gives no measured gene a term of the vocabulary{ending}"
 }
