@@ -973,3 +973,50 @@ test "when no gene has a term, the names are questioned only if none was overrul
   expect complaint("functions", lines)
     == "genes-share: functions: it gives no measured gene a term of the vocabulary{ending}"
 }
+
+// The ways in which a measured gene can have no term.
+table Termless    | is_unmatched: Bool {
+  no_line         | true
+  unknown_term    | true
+  only_not        | true
+  overruled       | false
+  no_data         | false
+  negated_no_data | false
+  unknown_no_data | false
+}
+
+fn Termless.lines(self, gene: Str) -> Text {
+  match self {
+    :no_line => ""
+    :unknown_term => gaf_line(gene, "", "Z", "IEA")
+    :only_not => not_line(gene, "A")
+    :overruled => gaf_line(gene, "", "A", "IEA") + not_line(gene, "P")
+    :no_data => gaf_line(gene, "", "R", "ND")
+    :negated_no_data => gaf_line(gene, "NOT", "R", "nd")
+    :unknown_no_data => gaf_line(gene, "", "Z", "ND")
+  }
+}
+
+// Besides these genes, she measured just g1, which is hers, and g2. Returns these genes' lines.
+fn measure_termless(genes: [Termless]) -> Text {
+  write_five_terms("")
+  write_file("measured", numbered("g", 1, genes.size + 2))
+  write_file("list", "g1")
+  choose(each("", "--skip-evidence ND,IEA", "--skip-evidence IDA"))
+  List.filled_by(genes.size, at => genes[at].lines("g{at + 3}")).join("")
+}
+
+test "the ranking questions the names just if most are unmatched, whatever she skips" (
+  genes: List<Termless>,
+) {
+  write_file("functions", measure_termless(genes) + "g1\tA\ng2\tB\n")
+  expect screen_after("").contains(names_warning)
+    == (2 * genes.count(gene => gene.is_unmatched) > genes.size + 2)
+}
+
+test "a refusal questions the names just if all are unmatched, whatever she skips" (
+  genes: List<Termless>,
+) {
+  expect complaint("functions", measure_termless(genes)).contains("Do the names match?")
+    == genes.all(gene => gene.is_unmatched)
+}
