@@ -25,9 +25,9 @@ None.
 - A term is tested if it's in the branch that I chose, has a compared gene under it, even if none of those is mine, and is within the sizes that I chose. Choosing the tests by my list would make the correction too kind.
 - An untested term has counts and genes, but no score or verdict. Its page gives the first reason that applies: another branch, no compared gene, too small or too large. `i` counts the terms by those reasons, and mentions a branch or a size only if it ruled some term out. Among parents and children it comes after the tested ones, and has `untested` for a q-value.
 - An untested child never explains a term. If it has a compared gene it can still be named as the child that comes nearest, and the page then says that it wasn't tested. In a tie, a tested child is named.
-- A gene is left out by my choices if it would be compared without them, and isn't with them. Any other measured gene that isn't compared has no term. So the counts of genes with no term, and the warning about names, are the same whatever I choose, except that they leave out a gene that's compared because I skip its NOT line. The warning about unknown terms is always the same.
+- A gene is left out by my choices if it would be compared without them, and isn't with them. Any other measured gene that isn't compared has no term. So the counts of genes with no term are the same whatever I choose, except that they leave out a gene that's compared because I skip its NOT line. The warnings about names and about unknown terms are always the same.
 - Above the ranking are what I chose, how many of my genes are compared and among how many, how many of mine were left out for each reason, and how many measured genes in all have no term or were left out by my choices. A count of zero isn't mentioned. All of it can be read at 80 by 24, above at least five rows of the ranking. On a much smaller screen it comes first, and the ranking may have no room.
-- If more than half of the measured genes have no term, the ranking also warns that their names may not match the annotations. Exactly half gets no warning.
+- A measured gene is unmatched if it has no term, no ND line and no overruled line. So a gene whose lines only have NOT or an unknown term is unmatched. If more than half of the measured genes are, the ranking warns that their names may not match the annotations. Exactly half gets no warning. The refusal for having no gene with a term asks about names only if all are unmatched.
 - Each name in the measured file is one gene, even if two are one gene's symbol and its database's id.
 - Gene names match exactly, with case, since `dl` and `Dl` are different genes in a fly.
 - Spaces of any kind and invisible characters, such as a byte-order mark, are dropped from around a name, an id, a line and a search's words. That goes for a branch and an evidence code too, in a file or an option.

@@ -25,6 +25,9 @@ pub type Analysis {
   pub readonly left_by_choices: Members,
   // The measured genes that had a line overruled, whether or not they're compared.
   pub readonly overruled: List<Gene>,
+  // The measured genes whose names may not match the annotations. No line gives them a term, even
+  // one that's skipped or overruled, and none says that there's no data on them.
+  pub readonly unmatched: List<Gene>,
   // One score for each term that was tested, the most surprising first.
   pub readonly scores: List<Score>,
 
@@ -246,6 +249,10 @@ pub fn Analysis.new(
   left_by_choices = membership.dropped(experiment.is_listed, without_choices, counted)
   overruled =
     overruling.overruled_genes(gene_count, vocabulary, annotations.direct, annotations.kept_denied)
+  is_given = membership.marks(gene_count, annotations.direct)
+  unmatched = without_terms.genes.filter(
+    gene => not is_given[gene] and not annotations.with_no_data.has(gene)
+  )
   all = Counts { listed, unlisted: experiment.measured.size - listed }
     .minus(without_terms.counts)
     .minus(left_by_choices.counts)
@@ -277,6 +284,7 @@ pub fn Analysis.new(
     without_terms,
     left_by_choices,
     overruled,
+    unmatched,
     scores,
     counted,
     members,

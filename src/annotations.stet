@@ -16,6 +16,8 @@ pub type Annotations {
   // have the lines that these overrule.
   pub readonly denied: List<List<Gene>>,
   pub readonly kept_denied: List<List<Gene>>,
+  // The measured genes that have an ND line. Such a line is in none of the lists above.
+  pub readonly with_no_data: Set<Gene> = Set(),
   // The ids that measured genes were given, but that are obsolete or aren't in the vocabulary.
   pub readonly unknown_terms: Set<Text> = Set(),
   // The evidence codes that she chose to skip and that some line has, as the file spells them.
@@ -128,8 +130,10 @@ pub fn Annotations.add_line(
   }
 
   gene = annotation.measured_gene(experiment) else return
+  says_no_data = annotation.says_no_data()
+  if says_no_data { @with_no_data.add(gene) }
   match vocabulary.find(annotation.term_id) {
-    some(_) if annotation.says_no_data() => {}
+    some(_) if says_no_data => {}
     some(term) if annotation.is_negated => {
       @denied[term].push(gene)
       if is_kept { @kept_denied[term].push(gene) }

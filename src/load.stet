@@ -23,7 +23,11 @@ pub fn read_all(files: Files, choices: Choices) -> Analysis {
   annotations = read_annotations(files.annotations, experiment, vocabulary, choices)
   analysis = Analysis(experiment, vocabulary, annotations, choices)
   if analysis.with_terms().total() == 0 {
-    problem = "it gives no measured gene a term of the vocabulary. Do the names match?"
+    var problem = "it gives no measured gene a term of the vocabulary"
+    if analysis.unmatched.size == analysis.experiment.measured.size {
+      problem.add(". Do the names match?")
+    }
+
     fail problem_in(files.annotations, problem)
   }
 

@@ -97,7 +97,7 @@ fn summary(analysis: Analysis) {
     (by_choices.total(), "by your choices"),
   ])
 
-  if 2 * without_terms.total() > experiment.measured.size {
+  if 2 * analysis.unmatched.size > experiment.measured.size {
     warning = "Most measured genes have no term. Their names may not match the annotations."
     ui.text(warning, style: caution)
   }
