@@ -1020,3 +1020,40 @@ test "a refusal questions the names just if all are unmatched, whatever she skip
   expect complaint("functions", measure_termless(genes)).contains("Do the names match?")
     == genes.all(gene => gene.is_unmatched)
 }
+
+fn expect_results_without_g1() {
+  expect screen_after("").starts_with("Comparing 6 of your genes among 29 measured")
+  expect ranked_rows()[..2] == ["A 4 5 1.0 0.015", "↓ P 5 11 2.3 0.046"]
+}
+
+// What main says of this line of the annotations, which it has to refuse.
+fn problem_at(line: Int, options: Str = "") -> Text {
+  Stdin.after(1s, "q")  // A run that's wrongly accepted would otherwise never end.
+  (code, message) = refusal(options)
+  expect code == 1 and message.starts_with("genes-share: functions, line {line}: ")
+  message
+}
+
+test "a NOT line that goes by a database's id counts if its symbol wasn't measured" {
+  write_five_terms(not_line("X", "A").replace("PX", "g1"))
+  expect_results_without_g1()
+}
+
+test "measuring both names of a NOT line is refused, even if that line is skipped" {
+  write_five_terms(not_line("X", "A").replace("PX", "g1"))
+  Fs.files["measured"].extend("X\n")
+  expect problem_at(33, each("", "--skip-evidence IDA"))
+    .ends_with(": you measured both X and g1, which are one gene's symbol and id. Keep just one")
+}
+
+test "measuring both names of any other line is refused" {
+  write_five_terms("")
+  Fs.files["measured"].extend("Pg1\n")
+  expect problem_at(1).contains("both g1 and Pg1,")
+}
+
+test "different genes may go by different kinds of name, and a line's two names may be the same" {
+  write_five_terms(each("", gaf_line("g1", "", "A", "IEA").replace("Pg1", "g1")))
+  write_file("measured", numbered("g", 1, 29) + each("g30", "Pg30"))
+  _ = expect_usual_results()
+}
