@@ -116,6 +116,16 @@ pub fn Annotations.add_line(
       and @kept_denied == old @kept_denied
   }
 
+  // An accepted line goes to any measured gene that it names, whichever others were measured. So
+  // measuring one more name can't take a line away from a gene.
+  claim if succeeds and not is_skipped(line) and parse(line) is some(annotation) {
+    every name in experiment.measured {
+      if annotation.gene == name or annotation.gene_id == name {
+        annotation.measured_gene(experiment) == experiment.find(name)
+      }
+    }
+  }
+
   @lines_read += 1
   if is_skipped(line) { return }
   annotation = parse(line) else fail BadLine {

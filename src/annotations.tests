@@ -101,3 +101,52 @@ test "a code that isn't UTF-8 doesn't make a line bad" {
   annotations.add_line(gaf("1", "A", "").bytes.replace("IDA", [0xff]), experiment, vocabulary)
   expect annotations.kept == [[0]]
 }
+
+type Name = a | b | c | d
+type LineKind = gives | denies | skipped | no_data | unknown_term
+
+// The names of the genes that are given T, and then of those that are denied it.
+fn names_read(lines: [(Name, Name, LineKind)], measured: [Name]) -> List<List<Text>> {
+  experiment = Experiment([], measured.map(name => "{name}"))
+  vocabulary = Vocabulary([Entry { id: "T" }])
+  var annotations = Annotations(vocabulary)
+  for (id, symbol, kind) in lines {
+    line = match kind {
+      :gives => gaf(id.name, symbol.name, "")
+      :denies => gaf(id.name, symbol.name, "NOT")
+      :skipped => gaf(id.name, symbol.name, "", "IEA")
+      :no_data => gaf(id.name, symbol.name, "", "ND")
+      :unknown_term => gaf(id.name, symbol.name, "").replace("\tT\t", "\tU\t")
+    }
+
+    annotations.add_line(line, experiment, vocabulary, Choices { skipped_codes: ["IEA"] })
+  }
+
+  (annotations.direct + annotations.denied).map(
+    genes => genes.map(gene => "{experiment.name(gene)}")
+  )
+}
+
+test "measuring one more name changes no other gene's lines, and only a second name is refused" (
+  lines: List<(Name, Name, LineKind)>,
+) {
+  measured: List<Name> = each([:a], [:a, :b], [:a, :b, :c])
+  before = names_read(lines, measured) catch _ {
+    expect lines.any(
+      ((id, symbol, _)) => id != symbol and measured.has(id) and measured.has(symbol)
+    )
+    return
+  }
+
+  clash = lines.find_where(
+    ((id, symbol, _)) => id == :d and measured.has(symbol) or symbol == :d and measured.has(id)
+  )
+
+  after = names_read(lines, measured + [:d]) catch BadLine(e) {
+    expect clash == e.number - 1
+    return
+  }
+
+  expect after.map(names => names.filter(name => name != "d")) == before
+  expect clash is none
+}
