@@ -29,7 +29,7 @@ Left out of all 184 measured: 5 with no term
 | `--vocabulary` | The terms, in OBO format, such as the Gene Ontology's go-basic.obo. `is_a` and `part_of` make a parent |
 | `--annotations` | Which genes have which terms: an uncompressed GAF file, or a gene, a tab and a term's id on each line |
 
-Use one kind of name throughout: either the annotations' symbols, or their database's ids. Each name in the measured file is one gene, and synonyms aren't matched.
+Give each gene one name: either its symbol in the annotations, or its database's id. Different genes may go by different kinds. If a GAF line's symbol and id are two different measured names, the run is refused until you keep just one. Synonyms aren't matched.
 
 The program only reads these files, and writes none. Generated files as large as the Gene Ontology and a human GAF (48,000 terms and a million annotations) load in about a second.
 
@@ -74,7 +74,7 @@ One child *explains* a term if both are significant, and the rest of the term ha
 ## What's proved, and what's only tested
 These rules are proved for any run that gets as far as its results. They start from what was read from your files and options, and end before anything is drawn.
 - **The vocabulary** has just the terms that were read, each with its own ids, branch and parents. A term's children are exactly the terms that have it as a parent.
-- **A line of the annotations** goes to the gene and the term that it names, and to no other. A GAF line goes to just one of your names: its symbol if you measured that, and otherwise its database's id.
+- **A line of the annotations** goes to the gene and the term that it names, and to no other. A GAF line goes to whichever you measured, its symbol or its database's id. A well-formed line is refused exactly if those are two different measured names.
 - **A line counts** exactly if it gives a measured gene a term of the vocabulary, you don't skip its evidence, and no NOT line overrules it. A NOT line that you skip overrules nothing.
 - **A NOT line** that you don't skip keeps its gene out of its term's genes and counts. It overrules just that gene's lines for that term and the narrower ones. The genes reported as having a line overruled are exactly those that had one, even a line that you skip.
 - **A gene's terms** depend on no other gene's lines. The order of the lines changes no term's genes, counts or p-value.
@@ -105,7 +105,7 @@ How the rest is tested:
 - A slow model in exact fractions gives the same genes, scores, order and verdicts, on generated experiments of up to 17 terms and 56 genes, with and without generated choices and NOT lines.
 - On generated experiments, skipping an evidence code gives the same scores, order and verdicts as deleting its lines, including those with NOT.
 - On generated experiments, shuffling the lines changes no q-value, order or verdict, and nor do NOT lines that have nothing to overrule. `i` counts and names the same overruled genes as the slow model.
-- On generated experiments, adding genes with no term to either list changes no score, order or verdict, and the screen counts and names each left-out gene of yours for just one reason. There's one known exception, in REVIEWS.md: measuring both a NOT line's symbol and its database's id can change a score.
+- On generated experiments, adding genes with no term to either list changes no score, order or verdict, and the screen counts and names each left-out gene of yours for just one reason. On generated lines, measuring one more name changes no other gene's lines, or else it's a second name and is refused.
 - The four files give the same results whatever spaces and invisible characters are put around their names, and however their lines end. A bad line's number is checked after generated endings. A vocabulary's generated ids are read as written, or refused.
 - On the screen, the ranking and an open term's parents and children are compared with the results on generated experiments, and its score, verdict and genes on one that has every verdict. A row has to read the same after generated keys and clicks. Long names are tried on screens of generated sizes. The ranking keeps five rows at 80 by 24 with a genome's counts, every warning and 25 skipped codes.
 - The built program is run on the sample, and on a genome's worth of generated data, with no option, with all four, and with 30,000 NOT lines.

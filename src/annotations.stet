@@ -63,7 +63,8 @@ pub fn Annotations.add_line(
   // A line gives the gene that it names to the term that it names, and changes no other term.
   claim @direct.size == (old @direct).size
   claim every term, genes in @direct {
-    if not is_skipped(line)
+    if succeeds
+        and not is_skipped(line)
         and parse(line) is some(annotation)
         and not annotation.says_no_data()
         and not annotation.is_negated
@@ -77,7 +78,8 @@ pub fn Annotations.add_line(
 
   // A line with NOT is matched in the same way.
   claim every term, genes in @denied {
-    if not is_skipped(line)
+    if succeeds
+        and not is_skipped(line)
         and parse(line) is some(annotation)
         and not annotation.says_no_data()
         and annotation.is_negated
@@ -126,6 +128,14 @@ pub fn Annotations.add_line(
     }
   }
 
+  // A line that's well formed is refused only for having two different measured names.
+  claim if fails and parse(line) is some(annotation) {
+    annotation.gene_id is some(id)
+      and id != annotation.gene
+      and experiment.measured.has(id)
+      and experiment.measured.has(annotation.gene)
+  }
+
   @lines_read += 1
   if is_skipped(line) { return }
   annotation = parse(line) else fail BadLine {
@@ -140,6 +150,13 @@ pub fn Annotations.add_line(
   }
 
   gene = annotation.measured_gene(experiment) else return
+  if annotation.gene_id is some(id) and experiment.find(id) is some(other) and other != gene {
+    fail BadLine {
+      number: @lines_read,
+      problem: "you measured both {annotation.gene} and {id}, which are one gene's symbol and id. Keep just one",
+    }
+  }
+
   says_no_data = annotation.says_no_data()
   if says_no_data { @with_no_data.add(gene) }
   match vocabulary.find(annotation.term_id) {

@@ -17,9 +17,10 @@ test "two columns name a gene and a term" {
   expect read_lines(["# genes", "", "B\tT", " A \tmerged"]).direct == [[1, 0]]
 }
 
-test "a GAF line is matched by its symbol, or else by its database's id" {
-  lines = ["!gaf-version: 2.2", gaf("P53", "B", "enables"), gaf("P53", "TP53", "")]
+test "a GAF line is matched by its symbol, or else by its database's id, but never by both" {
+  lines = ["!gaf-version: 2.2", gaf("P2", "B", "enables"), gaf("P53", "TP53", "")]
   expect read_lines(lines).direct == [[1, 2]]
+  expect read_lines([gaf("P53", "B", "enables")]) fails BadLine { number: 1, .. }
 }
 
 test "a line that says a gene does NOT have a function denies it the term, and gives it none" {
