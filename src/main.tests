@@ -1026,11 +1026,11 @@ fn expect_results_without_g1() {
   expect ranked_rows()[..2] == ["A 4 5 1.0 0.015", "↓ P 5 11 2.3 0.046"]
 }
 
-// What main says of this line of the annotations, which it has to refuse.
-fn problem_at(line: Int, options: Str = "") -> Text {
+// What main says of this line, which it has to refuse.
+fn problem_at(file: Str, line: Int, options: Str = "") -> Text {
   Stdin.after(1s, "q")  // A run that's wrongly accepted would otherwise never end.
   (code, message) = refusal(options)
-  expect code == 1 and message.starts_with("genes-share: functions, line {line}: ")
+  expect code == 1 and message.starts_with("genes-share: {file}, line {line}: ")
   message
 }
 
@@ -1042,18 +1042,42 @@ test "a NOT line that goes by a database's id counts if its symbol wasn't measur
 test "measuring both names of a NOT line is refused, even if that line is skipped" {
   write_five_terms(not_line("X", "A").replace("PX", "g1"))
   Fs.files["measured"].extend("X\n")
-  expect problem_at(33, each("", "--skip-evidence IDA"))
+  expect problem_at("functions", 33, each("", "--skip-evidence IDA"))
     .ends_with(": you measured both X and g1, which are one gene's symbol and id. Keep just one")
 }
 
 test "measuring both names of any other line is refused" {
   write_five_terms("")
   Fs.files["measured"].extend("Pg1\n")
-  expect problem_at(1).contains("both g1 and Pg1,")
+  expect problem_at("functions", 1).contains("both g1 and Pg1,")
 }
 
 test "different genes may go by different kinds of name, and a line's two names may be the same" {
   write_five_terms(each("", gaf_line("g1", "", "A", "IEA").replace("Pg1", "g1")))
   write_file("measured", numbered("g", 1, 29) + each("g30", "Pg30"))
+  _ = expect_usual_results()
+}
+
+// Puts these lines in place of C's first three, which begin at line 17.
+fn begin_c_with(lines: Str) {
+  write_five_terms("")
+  Fs.files["terms"] = Fs.files["terms"].replace("[Term]\nid: C\nname: C", lines)
+}
+
+test "a definition whose source is wrapped onto its own line is refused there" {
+  begin_c_with(
+    "[Term]\nid: C\nname: C\ndef: \"Does C.\"{each(" \\", "")}\n{each("", "  ")}[GOC:ab]"
+  )
+  expect problem_at("terms", 21).contains("expected [Term], [Typedef] or [Instance]")
+}
+
+test "a heading in the wrong case is refused" {
+  begin_c_with("[term]\nid: C\nname: C")
+  _ = problem_at("terms", 17)
+}
+
+test "a heading may have a comment, and a vocabulary may have the other two stanzas" {
+  begin_c_with("[Term] ! C\nid: C\nname: C\ndef: \"Does C.\" [GOC:ab]")
+  Fs.files["terms"].extend("[Typedef]\nid: part_of\n[Instance]\nid: I\ninstance_of: C\n")
   _ = expect_usual_results()
 }
