@@ -97,3 +97,48 @@ test "a term's ids are read just as they were written, or the file is refused" (
 
   expect read == [written]
 }
+
+// What may stand between a term's lines, whether or not it should.
+table Interruption | text: Str                  | is_sound: Bool {
+  blank            | ""                         | true
+  comment          | "! [Typedef]"              | true
+  definition       | `def: "Does it." [GOC:ab]` | true
+  term             | "[Term]"                   | true
+  noted_term       | " [Term] ! [GOC:ab]"       | true
+  typedef          | "[Typedef]"                | true
+  instance         | "[Instance]! a comment"    | true
+  source           | "  [GOC:ab]"               | false
+  no_source        | "[]"                       | false
+  open_source      | "[GOC:ab,"                 | false
+  lower_case       | "[term]"                   | false
+  unclosed         | "[Typedef"                 | false
+  joined           | "[Term]id: x"              | false
+}
+
+test "a term's lines are all read, up to the next heading, or the file is refused" (
+  interruptions: List<Interruption>,
+) {
+  var lines: List<Text> = [], written = List<Entry>(), is_in_term = false
+  var first_unsound: Size? = none
+  for at, interruption in interruptions {
+    lines.push(interruption.text)
+    if not interruption.is_sound { first_unsound = first_unsound else lines.size }
+    if interruption is :typedef | :instance { is_in_term = false }
+    if interruption is :term | :noted_term {
+      lines.push("id: t{at}")
+      written.push(Entry { id: "t{at}" })
+      is_in_term = true
+    }
+
+    lines.push("is_a: p{at}")
+    if is_in_term { written[written.size - 1].parent_ids.push("p{at}") }
+  }
+
+  read = parse(lines.join("\n")) catch e {
+    expect first_unsound == e.number
+    return
+  }
+
+  expect read.map(entry => Entry { ..entry, definition: "" }) == written
+  expect first_unsound is none
+}
