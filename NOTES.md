@@ -20,6 +20,7 @@
 14. A NOT line never changes which terms another gene has.
 15. With no NOT line, or none that has anything to overrule, the results are those of the other lines alone.
 16. Adding ND lines to files that are accepted never changes a score, the order of the terms or a verdict.
+17. A term's lines are all read, up to the next `[Term]`, `[Typedef]` or `[Instance]`, or the file is refused.
 
 ## Other rules that a user would notice
 - A term is tested if it's in the branch that I chose, has a compared gene under it, even if none of those is mine, and is within the sizes that I chose. Choosing the tests by my list would make the correction too kind.
@@ -42,7 +43,8 @@
 - A term's `alt_id` stands for it in the files. Obsolete terms are dropped, and annotations to them or to unknown terms are skipped, with a warning.
 - Without `--branch`, all of a vocabulary's branches are ranked and corrected together. With it, a term that has no branch counts as in another.
 - `default-namespace` is read only above the first stanza. An empty `namespace` counts as none, and of two in one term the last counts. A branch that only obsolete terms have isn't in use.
-- A vocabulary is refused if it has a cycle, an id that two terms share, a parent that's missing or obsolete, or anything after an id but modifiers in braces and a comment. Modifiers are ignored, so a link that one makes conditional, such as by `gci_relation`, always counts. Those after a term's name stay part of it.
+- A line of the vocabulary that begins with `[` is refused unless it's one of rule 17's headings, even in the header, an obsolete term or a stanza that isn't a term. A heading's case matters, and it may have a comment.
+- A vocabulary is also refused if it has a cycle, an id that two terms share, a parent that's missing or obsolete, or anything after an id but modifiers in braces and a comment. Modifiers are ignored, so a link that one makes conditional, such as by `gci_relation`, always counts. Those after a term's name stay part of it.
 - The program also refuses to start if there's nothing to compare: none of the listed genes was measured, every measured gene is listed, no measured gene has a term, none of the listed genes that were measured has one, or every measured gene that has one is listed. It says the first of these that applies, and the last two come after any fault in a file. All of these are judged as if I had chosen nothing, except that a gene that's compared because I skip its NOT line has a term. After them come, in order: no term has my branch, or my choices leave none of my genes, only my genes, or no term to test. A refusal exits with 1.
 - Before any file is read, the program exits with 2 for a size that isn't a whole number of at least 1 (or doesn't fit in 64 bits), a minimum above the maximum, or an empty branch name or code.
 - A list that has more genes than were measured is accepted, with a warning that the files may be swapped.

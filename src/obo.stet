@@ -13,6 +13,13 @@ pub fn parse(text: Str) -> List<Entry> {
   for index, raw_line in text.lines() {
     line = blanks.trim(without_comment(raw_line))
     if line.starts_with("[") {
+      if line is not "[Term]" | "[Typedef]" | "[Instance]" {
+        fail BadLine {
+          number: index + 1,
+          problem: "expected [Term], [Typedef] or [Instance]. Lines can't be wrapped",
+        }
+      }
+
       (is_in_header, is_in_term) = (false, line == "[Term]")
       if is_in_term { stanzas.push(Stanza { line_number: index + 1 }) }
     } else if is_in_term and not line.is_empty() {
