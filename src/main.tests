@@ -1081,3 +1081,35 @@ test "a heading may have a comment, and a vocabulary may have the other two stan
   Fs.files["terms"].extend("[Typedef]\nid: part_of\n[Instance]\nid: I\ninstance_of: C\n")
   _ = expect_usual_results()
 }
+
+test "a NOT that isn't set off by | still rules its gene out, and never gives it the term" {
+  (gene, qualifier) = (each("g1", "g13"), each("NOT enables", "not,enables", `"NOT|enables"`))
+  write_five_terms(gaf_line(gene, qualifier, "A", "IDA"))
+  if gene == "g1" { expect_results_without_g1() } else { _ = expect_usual_results() }
+}
+
+fn expect_g13_under_a() {
+  expect screen_after("").starts_with("Comparing 7 of your genes among 30 measured")
+  expect ranked_rows()[0] == "A 6 7 1.6 4.0e-4"
+}
+
+test "the same letters inside a word aren't a NOT" {
+  write_five_terms(gaf_line("g13", "annotated_to", "A", "IDA"))
+  expect_g13_under_a()
+}
+
+test "a NOT line that begins with a tab is refused" {
+  write_five_terms("\t" + not_line("g1", "A"))
+  expect problem_at("functions", 33).contains("first column is empty")
+}
+
+test "a NOT line that's joined to the line before is refused" {
+  write_five_terms("")
+  write_file("functions", automatic_lines().trim_suffix("\n") + not_line("g1", "A"))
+  expect problem_at("functions", 32).contains("after its 17th column")
+}
+
+test "a NOT line may end in more tabs" {
+  write_five_terms(not_line("g1", "A").replace("\n", "\t\t\n"))
+  expect_results_without_g1()
+}
