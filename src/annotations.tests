@@ -151,3 +151,55 @@ test "measuring one more name changes no other gene's lines, and only a second n
   expect after.map(names => names.filter(name => name != "d")) == before
   expect clash is none
 }
+
+table QualifierPiece | text: Str | is_letters: Bool {
+  upper_not          | "NOT"     | true
+  mixed_not          | "nOt"     | true
+  word               | "enables" | true
+  accented           | "é"       | true
+  bar                | "|"       | false
+  space              | " "       | false
+  no_break_space     | "\u{a0}"  | false
+  comma              | ","       | false
+  quote              | `"`       | false
+  underscore         | "_"       | false
+  digit              | "1"       | false
+}
+
+test "a line denies its term just if its qualifier has a NOT that no letter touches" (
+  pieces: List<QualifierPiece>,
+) {
+  has_not = (any at, piece in pieces {
+    piece is :upper_not | :mixed_not
+      and (at == 0 or not pieces[at - 1].is_letters)
+      and (at == pieces.size - 1 or not pieces[at + 1].is_letters)
+  })
+
+  annotations = read_lines([gaf("1", "A", pieces.map(piece => piece.text).join(""))])
+  expect annotations.denied[0].size == Int(has_not)
+  expect annotations.direct[0].size == Int(not has_not)
+}
+
+// What may come between two GAF lines, and which of them is then damaged.
+table Seam          | text: Str           | damaged: Int? {
+  ending            | "\n"                | none
+  blanks_and_ending | "\t \t\u{a0}\t\t\n" | none
+  stray_tab         | "\n\t"              | 2
+  blank_column      | "\n\u{feff} \t"     | 2
+  nothing           | ""                  | 1
+  tab               | "\t"                | 1
+  blanks            | "\t \t\u{a0}\t\t"   | 1
+}
+
+test "a GAF line is read whole or refused, whatever comes between it and the line before" {
+  (seam, qualifier) = (each(Seam.all), each("", "NOT"))
+  [first, second] = [gaf("1", each("A", "X"), ""), gaf("2", "B", qualifier)].map(
+    line => line.split('\t').list()[..each(15..=17)].join("\t")
+  ) else panic("there are two lines")
+  read = read_lines((first + seam.text + second).lines().map(line => "{line}")) catch BadLine(e) {
+    expect seam.damaged == e.number
+    return
+  }
+
+  expect read == read_lines([first, second]) and seam.damaged is none
+}
