@@ -35,6 +35,8 @@
 - Blank lines and lines that begin with `#` are skipped in the lists and the annotations, and so are annotations that begin with `!`. In all four files, LF, CR LF and CR alone each end one line, in any mix, and a line's number in a message counts them so.
 - A line of a gene list that has several tab-separated columns is refused. Nothing guesses at headings or `NA`: they're names like any other, and are left out, since no annotation gives them a term.
 - A GAF line is matched by whichever was measured, its symbol or its database's id. Synonyms aren't used.
+- NOT counts anywhere in a GAF line's qualifier, in any case, if no letter of any alphabet touches it. So `NOT_enables` has it, and `cannot` doesn't.
+- A GAF line is refused if its first column is blank, or if it has anything but blanks after its 17th, whatever gene it names.
 - A NOT line overrules each line that gives its gene its term or a term below it, by `is_a` or `part_of` and in any branch. An overruled line gives the gene no term at all, not even a parent that the NOT says nothing about. A line for a broader term still counts.
 - The last thing in `i` is the measured genes that had a line overruled, whether or not they're compared. A line that I skip can still be overruled, but a NOT line that I skip overrules nothing.
 - A line with the code ND, in any case, gives no term, overrules nothing and can't be overruled. It still has to be well formed, and without NOT it still gets the warning if its term is unknown.

@@ -34,7 +34,7 @@ Give each gene one name: either its symbol in the annotations, or its database's
 The program only reads these files, and writes none. Generated files as large as the Gene Ontology and a human GAF (48,000 terms and a million annotations) load in about a second.
 
 ## A curator's NOT
-A GAF line with the qualifier NOT rules its gene out of its term. It overrules every line that gives the gene that term or a narrower one, wherever it is in the file. An overruled line gives the gene nothing, in broader terms either, though another of its lines may still lead there. `i` counts the measured genes that had a line overruled, and names yours.
+A GAF line with the word NOT in its qualifier, in any case, rules its gene out of its term. It overrules every line that gives the gene that term or a narrower one, wherever it is in the file. An overruled line gives the gene nothing, in broader terms either, though another of its lines may still lead there. `i` counts the measured genes that had a line overruled, and names yours.
 
 A NOT line that has the code ND, or names an unmeasured gene or an unknown or obsolete term, is ignored. So is one whose evidence code you skip, so skipping a code can put a gene back in a term.
 
@@ -107,5 +107,6 @@ How the rest is tested:
 - On generated experiments, shuffling the lines changes no q-value, order or verdict, and nor do NOT lines that have nothing to overrule. `i` counts and names the same overruled genes as the slow model.
 - On generated experiments, adding genes with no term to either list changes no score, order or verdict, and the screen counts and names each left-out gene of yours for just one reason. On generated lines, measuring one more name changes no other gene's lines, or else it's a second name and is refused.
 - The four files give the same results whatever spaces and invisible characters are put around their names, and however their lines end. A bad line's number is checked after generated endings. A vocabulary's generated ids are read as written, or refused. So are a term's parents, with generated headings and damaged lines among them.
+- NOT is found in generated qualifiers. A GAF line that follows a stray tab, or is joined to the GAF line before, is refused.
 - On the screen, the ranking and an open term's parents and children are compared with the results on generated experiments, and its score, verdict and genes on one that has every verdict. A row has to read the same after generated keys and clicks. Long names are tried on screens of generated sizes. The ranking keeps five rows at 80 by 24 with a genome's counts, every warning and 25 skipped codes.
 - The built program is run on the sample, and on a genome's worth of generated data, with no option, with all four, and with 30,000 NOT lines.

@@ -40,8 +40,11 @@ type Annotation {
   is_negated: Bool = false,
 }
 
+type Line = skipped | says(Annotation) | damaged(problem: Str)
+
 // GAF 1 has 15 columns and GAF 2 has 17, of which the last two are often left off.
 const min_gaf_columns = 15
+const max_gaf_columns = 17
 
 pub fn Annotations.new(vocabulary: Vocabulary) -> Annotations {
   claim result.direct.size == vocabulary.terms.size
@@ -64,8 +67,7 @@ pub fn Annotations.add_line(
   claim @direct.size == (old @direct).size
   claim every term, genes in @direct {
     if succeeds
-        and not is_skipped(line)
-        and parse(line) is some(annotation)
+        and parse(line) is :says(annotation)
         and not annotation.says_no_data()
         and not annotation.is_negated
         and vocabulary.find(annotation.term_id) == term
@@ -79,8 +81,7 @@ pub fn Annotations.add_line(
   // A line with NOT is matched in the same way.
   claim every term, genes in @denied {
     if succeeds
-        and not is_skipped(line)
-        and parse(line) is some(annotation)
+        and parse(line) is :says(annotation)
         and not annotation.says_no_data()
         and annotation.is_negated
         and vocabulary.find(annotation.term_id) == term
@@ -93,7 +94,7 @@ pub fn Annotations.add_line(
 
   // A line whose evidence is skipped adds nothing to what's kept, and any other adds the same.
   claim every term, genes in @kept {
-    if parse(line) is some(annotation) and annotation.code is some(code) and choices.skips(code) {
+    if parse(line) is :says(annotation) and annotation.code is some(code) and choices.skips(code) {
       genes == (old @kept)[term]
     } else {
       genes == (old @kept)[term] + @direct[term][(old @direct)[term].size..]
@@ -101,7 +102,7 @@ pub fn Annotations.add_line(
   }
 
   claim every term, genes in @kept_denied {
-    if parse(line) is some(annotation) and annotation.code is some(code) and choices.skips(code) {
+    if parse(line) is :says(annotation) and annotation.code is some(code) and choices.skips(code) {
       genes == (old @kept_denied)[term]
     } else {
       genes == (old @kept_denied)[term] + @denied[term][(old @denied)[term].size..]
@@ -109,7 +110,7 @@ pub fn Annotations.add_line(
   }
 
   // A line that says there's no data changes nothing from which a score is worked out.
-  claim if parse(line) is some(annotation)
+  claim if parse(line) is :says(annotation)
       and annotation.code is some(code)
       and unicode.equals_no_case(code, "ND") {
     @direct == old @direct
@@ -120,7 +121,7 @@ pub fn Annotations.add_line(
 
   // An accepted line goes to any measured gene that it names, whichever others were measured. So
   // measuring one more name can't take a line away from a gene.
-  claim if succeeds and not is_skipped(line) and parse(line) is some(annotation) {
+  claim if succeeds and parse(line) is :says(annotation) {
     every name in experiment.measured {
       if annotation.gene == name or annotation.gene_id == name {
         annotation.measured_gene(experiment) == experiment.find(name)
@@ -129,7 +130,7 @@ pub fn Annotations.add_line(
   }
 
   // A line that's well formed is refused only for having two different measured names.
-  claim if fails and parse(line) is some(annotation) {
+  claim if fails and parse(line) is :says(annotation) {
     annotation.gene_id is some(id)
       and id != annotation.gene
       and experiment.measured.has(id)
@@ -137,10 +138,10 @@ pub fn Annotations.add_line(
   }
 
   @lines_read += 1
-  if is_skipped(line) { return }
-  annotation = parse(line) else fail BadLine {
-    number: @lines_read,
-    problem: "expected a gene, a tab and a term's id, or the columns of a GAF file, in UTF-8",
+  annotation = match parse(line) {
+    :skipped => return
+    :says(annotation) => annotation
+    :damaged(problem) => fail BadLine { number: @lines_read, problem }
   }
 
   var is_kept = true
@@ -205,21 +206,52 @@ fn is_skipped(line: [u8]) -> Bool {
   blanks.trim(text).bytes.first() is none | some('!' | '#')
 }
 
-fn parse(line: [u8]) -> Annotation? {
+fn parse(line: [u8]) -> Line {
+  if is_skipped(line) { return :skipped }
+
   columns = line.split('\t').list()
+  if columns.size >= min_gaf_columns {
+    if is_blank(columns[0]) {
+      return :damaged("the first column is empty. Is there a stray tab?")
+    }
+
+    if not are_blank_after(columns, max_gaf_columns) {
+      return :damaged("the line has text after its 17th column. Were two lines joined?")
+    }
+  }
+
+  match annotation_in(columns) {
+    some(annotation) => :says(annotation)
+    none =>
+      :damaged("expected a gene, a tab and a term's id, or the columns of a GAF file, in UTF-8")
+  }
+}
+
+fn annotation_in(columns: [[u8]]) -> Annotation? {
   if columns.size >= min_gaf_columns {
     return Annotation {
       gene: blanks.trim(try columns[2].utf8()),
       gene_id: try name_in(columns[1]),
       term_id: try name_in(columns[4]),
       code: name_in(columns[6]),
-      is_negated: (try columns[3].utf8()).split('|')
-        .any(qualifier => blanks.trim(qualifier).equals_no_case_ascii("NOT")),
+      is_negated: has_not(try columns[3].utf8()),
     }
   }
 
   [gene, term_id] = columns else return none
   Annotation { gene: try name_in(gene), term_id: try name_in(term_id) }
+}
+
+fn has_not(qualifier: Str) -> Bool {
+  unicode
+    .split_where(qualifier, char => not unicode.is_letter(char))
+    .any(word => blanks.trim(word).equals_no_case_ascii("NOT"))
+}
+
+fn is_blank(column: [u8]) -> Bool { column.utf8() is some(text) and blanks.trim(text).is_empty() }
+
+fn are_blank_after(columns: [[u8]], count: Size) -> Bool {
+  columns.size <= count or columns[count..].all(is_blank)
 }
 
 fn name_in(column: [u8]) -> Str? {
