@@ -1113,3 +1113,19 @@ test "a NOT line may end in more tabs" {
   write_five_terms(not_line("g1", "A").replace("\n", "\t\t\n"))
   expect_results_without_g1()
 }
+
+test "a line of two columns may end in tabs" {
+  write_five_terms("g13\tA{each("\t", "\t\t")}\n")
+  expect_g13_under_a()
+}
+
+test "a line of two columns is skipped if its gene or its term is empty" {
+  write_five_terms("g31\t\n\tA\n")
+  Fs.files["measured"].extend("g31\n")
+  expect expect_usual_results().contains("Left out of all 31 measured: 1 with no term 5 terms")
+}
+
+test "a lone name, or a third column with text, is refused" {
+  write_five_terms(each("g1\n", "g1\tA\tx\n"))
+  expect problem_at("functions", 33).contains("expected a gene, a tab and a term's id")
+}
