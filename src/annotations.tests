@@ -203,3 +203,29 @@ test "a GAF line is read whole or refused, whatever comes between it and the lin
 
   expect read == read_lines([first, second]) and seam.damaged is none
 }
+
+table Cell | gene: Str | term: Str {
+  first    | "A"       | "T"
+  second   | " B"      | "merged "
+  unknown  | "X"       | "U"
+  empty    | ""        | ""
+  blank    | "\u{a0}"  | " \u{200b}"
+}
+
+test "a table gives just what its full rows do, however many empty columns follow" (
+  rows: List<(Cell, Cell)>,
+) {
+  // A sheet may be as wide as a GAF file, or wider.
+  padding = each("\t", "\t \u{a0}").repeat(each(0..=17))
+  saved = read_lines(rows.map(((left, right)) => "{left.gene}\t{right.term}{padding}"))
+  full =
+    rows.filter(((left, right)) => left is not :empty | :blank and right is not :empty | :blank)
+  plain = read_lines(full.map(((left, right)) => "{left.gene}\t{right.term}"))
+  expect Annotations { ..saved, lines_read: 0 } == Annotations { ..plain, lines_read: 0 }
+}
+
+test "text in a later column is refused, even in a row that would be skipped" {
+  (left, right, gap) = (each(Cell.all), each(Cell.all), each(1..=17))
+  line = "{left.gene}\t{right.term}{"\t".repeat(gap)}x"
+  expect read_lines([line]) fails BadLine { number: 1, .. }
+}
