@@ -33,6 +33,7 @@
 - Gene names match exactly, with case, since `dl` and `Dl` are different genes in a fly.
 - Spaces of any kind and invisible characters, such as a byte-order mark, are dropped from around a name, an id, a line and a search's words. That goes for a branch and an evidence code too, in a file or an option.
 - Blank lines and lines that begin with `#` are skipped in the lists and the annotations, and so are annotations that begin with `!`. In all four files, LF, CR LF and CR alone each end one line, in any mix, and a line's number in a message counts them so.
+- A line of the annotations that has only blanks after its second column is a two-column line, even if it's as wide as a GAF line. It's skipped if its gene or its term is blank, so it doesn't count as a match for that gene's name. A name with no tab is refused, and so is a later column with text in a line that's too short for GAF.
 - A line of a gene list that has several tab-separated columns is refused. Nothing guesses at headings or `NA`: they're names like any other, and are left out, since no annotation gives them a term.
 - A GAF line is matched by whichever was measured, its symbol or its database's id. Synonyms aren't used.
 - NOT counts anywhere in a GAF line's qualifier, in any case, if no letter of any alphabet touches it. So `NOT_enables` has it, and `cannot` doesn't.

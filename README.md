@@ -27,7 +27,7 @@ Left out of all 184 measured: 5 with no term
 | `--list` | Your interesting genes, one on each line |
 | `--measured` | All the genes that you measured, including those, one on each line |
 | `--vocabulary` | The terms, in OBO format, such as the Gene Ontology's go-basic.obo. `is_a` and `part_of` make a parent. Lines can't be wrapped, and one that begins with `[` has to be `[Term]`, `[Typedef]` or `[Instance]` |
-| `--annotations` | Which genes have which terms: an uncompressed GAF file, or a gene, a tab and a term's id on each line |
+| `--annotations` | Which genes have which terms: an uncompressed GAF file, or a gene, a tab and a term's id on each line. In such a table, empty columns after the second are ignored, and a line with an empty gene or term is skipped |
 
 Give each gene one name: either its symbol in the annotations, or its database's id. Different genes may go by different kinds. If a GAF line's symbol and id are two different measured names, the run is refused until you keep just one. Synonyms aren't matched.
 
@@ -107,6 +107,6 @@ How the rest is tested:
 - On generated experiments, shuffling the lines changes no q-value, order or verdict, and nor do NOT lines that have nothing to overrule. `i` counts and names the same overruled genes as the slow model.
 - On generated experiments, adding genes with no term to either list changes no score, order or verdict, and the screen counts and names each left-out gene of yours for just one reason. On generated lines, measuring one more name changes no other gene's lines, or else it's a second name and is refused.
 - The four files give the same results whatever spaces and invisible characters are put around their names, and however their lines end. A bad line's number is checked after generated endings. A vocabulary's generated ids are read as written, or refused. So are a term's parents, with generated headings and damaged lines among them.
-- NOT is found in generated qualifiers. A GAF line that follows a stray tab, or is joined to the GAF line before, is refused.
+- NOT is found in generated qualifiers. A GAF line that follows a stray tab, or is joined to the GAF line before, is refused. A generated table with empty cells gives what its full rows do.
 - On the screen, the ranking and an open term's parents and children are compared with the results on generated experiments, and its score, verdict and genes on one that has every verdict. A row has to read the same after generated keys and clicks. Long names are tried on screens of generated sizes. The ranking keeps five rows at 80 by 24 with a genome's counts, every warning and 25 skipped codes.
 - The built program is run on the sample, and on a genome's worth of generated data, with no option, with all four, and with 30,000 NOT lines.

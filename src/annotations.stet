@@ -209,7 +209,11 @@ fn is_skipped(line: [u8]) -> Bool {
 fn parse(line: [u8]) -> Line {
   if is_skipped(line) { return :skipped }
 
-  columns = line.split('\t').list()
+  // A spreadsheet pads its rows with empty columns, which can make them as wide as a GAF line.
+  var columns = line.split('\t').list()
+  if are_blank_after(columns, 2) { columns.truncate(2) }
+  if columns.size == 2 and columns.any(is_blank) { return :skipped }
+
   if columns.size >= min_gaf_columns {
     if is_blank(columns[0]) {
       return :damaged("the first column is empty. Is there a stray tab?")

@@ -52,8 +52,13 @@ test "a term that the vocabulary lacks is noted" {
   expect read_lines(["A\tU", "B\tU"]).unknown_terms.keys() == ["U"]
 }
 
+test "a line of two columns is skipped if one is empty, and its term isn't noted" {
+  annotations = read_lines([each("A\t", "\tT", "\tU")])
+  expect annotations.direct[0].is_empty() and annotations.unknown_terms.is_empty()
+}
+
 test "any other line is refused" {
-  line = each("A T", "A\t", "\tT", "A\tT\tNOT")
+  line = each("A T", "A\tT\tNOT")
   expect read_lines(["# genes", line]) fails BadLine { number: 2, .. }
 }
 
