@@ -1129,3 +1129,9 @@ test "a lone name, or a third column with text, is refused" {
   write_five_terms(each("g1\n", "g1\tA\tx\n"))
   expect problem_at("functions", 33).contains("expected a gene, a tab and a term's id")
 }
+
+test "r goes to the ranking from i and from ?, whether or not a term is open" {
+  write_five_terms("")
+  screen = screen_after(each("\r", "") + each("i", "?") + "r")
+  expect screen.starts_with("Comparing 7 of your genes") and screen.contains("Ranking")
+}
