@@ -149,6 +149,27 @@ test "whatever keys and clicks came before, each row reads as it does with no fi
   }
 }
 
+test "whatever keys and clicks came before, r goes to the ranking and keeps its filter" (
+  choices: List<u8>,
+) {
+  analysis = sample.analyze()
+  var browser = Browser(analysis), session = ui.Session.new((80, 24))
+  _ = render(edit session, analysis, edit browser)
+  for choice in choices.first_items(30) {
+    events = session.active_events()
+    session.send_event(events[choice % events.size])
+    _ = render(edit session, analysis, edit browser)
+  }
+
+  // In the search box, r is a letter.
+  if browser.is_typing { return }
+
+  before = (browser.filter, browser.selected)
+  session.send_keys("r", uses_alt: false)
+  expect render(edit session, analysis, edit browser).text().starts_with("Comparing 26 of your")
+  expect (browser.filter, browser.selected) == before
+}
+
 // The claims end at the analysis and the list of rows, and the next two tests go on from there to
 // the screen.
 test "under any filter, the screen has the rows that pass, each with its own numbers" (seed: u64) {
