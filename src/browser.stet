@@ -68,3 +68,5 @@ pub fn Browser.open(edit self, analysis: Analysis, term: TermIndex) {
 }
 
 pub fn Browser.go_back(edit self) { _ = @trail.pop() }
+
+pub fn Browser.go_to_ranking(edit self) { (@trail, @sheet) = ([], none) }

@@ -24,6 +24,8 @@ pub fn show(analysis: Analysis, edit browser: Browser) {
     return key_hint("enter", "keep this search, or press escape to drop it")
   }
 
+  is_in_ranking = browser.sheet is none and browser.trail.is_empty()
+  if not is_in_ranking and ui.is_pressed(:char('r'), help: "ranking") { browser.go_to_ranking() }
   if ui.is_pressed(:char('i'), help: "inputs") { browser.sheet = :inputs }
   if ui.is_pressed(:char('?'), help: "help") { browser.sheet = :help }
   if ui.is_pressed(:char('q'), help: "quit") { ui.quit() }
@@ -44,7 +46,6 @@ fn open_term(analysis: Analysis, edit browser: Browser) {
   }
 
   if is_back_pressed() { browser.go_back() }
-  if ui.is_pressed(:char('r'), help: "ranking") { browser.trail.clear() }
 }
 
 fn is_back_pressed() -> Bool {

@@ -156,7 +156,7 @@ test "whatever keys and clicks came before, r goes to the ranking and keeps its 
   var browser = Browser(analysis), session = ui.Session.new((80, 24))
   _ = render(edit session, analysis, edit browser)
   for choice in choices.first_items(30) {
-    events = session.active_events()
+    events = session.active_events().filter(event => event is not :key(:char('q'), _))
     session.send_event(events[choice % events.size])
     _ = render(edit session, analysis, edit browser)
   }
@@ -427,6 +427,7 @@ test "the help closes onto the screen that it covered" {
 
 test "every key is listed on a screen of 80 columns" {
   expect screen_after(each("", "\r", "?")).ends_with("i inputs ? help q quit")
+  expect screen_after(each("\r", "?", "\ri")).ends_with("back r ranking i inputs ? help q quit")
 }
 
 test "a small screen drops the definition, and still has a term's parents and children" {
