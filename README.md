@@ -109,4 +109,4 @@ How the rest is tested:
 - The four files give the same results whatever spaces and invisible characters are put around their names, and however their lines end. A bad line's number is checked after generated endings. A vocabulary's generated ids are read as written, or refused. So are a term's parents, with generated headings and damaged lines among them.
 - NOT is found in generated qualifiers. A GAF line that follows a stray tab, or is joined to the GAF line before, is refused. A generated table with empty cells gives what its full rows do.
 - On the screen, the ranking and an open term's parents and children are compared with the results on generated experiments, and its score, verdict and genes on one that has every verdict. A row has to read the same after generated keys and clicks. Long names are tried on screens of generated sizes. The ranking keeps five rows at 80 by 24 with a genome's counts, every warning and 25 skipped codes.
-- The built program is run on the sample, and on a genome's worth of generated data, with no option, with all four, and with 30,000 NOT lines.
+- The built program is run on the sample, and on a genome's worth of generated data, with no option, with all four, and with 30,000 NOT lines and 4,000 genes that have only an ND line.

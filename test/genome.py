@@ -1,7 +1,7 @@
 #!/usr/bin/env python3
 """Browses an experiment as large as the Gene Ontology on a human genome, and checks the best term's
 numbers against sets and exact whole numbers, first with no option, then with them all, and then
-with NOT lines."""
+with NOT and ND lines."""
 import math
 import random
 from pathlib import Path
@@ -119,6 +119,10 @@ with open("annotations.tsv", "a") as file:
         denied[gene].add(term)
         file.write(f"DB\tP{gene}\tG{gene}\tNOT|involved_in\tGO:{term:07}\t")
         file.write(f"PMID:1\tIDA\t{other_columns}\n")
+
+    # The genes that have no term get a line for the root, which says that there's no data.
+    for gene in range(WITHOUT_TERMS):
+        file.write(f"DB\tP{gene}\tG{gene}\tinvolved_in\tGO:0000000\tPMID:1\tND\t{other_columns}\n")
 
 above = []
 for term in range(TERMS):
