@@ -210,7 +210,7 @@ fn parse(line: [u8]) -> Line {
   if is_skipped(line) { return :skipped }
 
   // A spreadsheet pads its rows with empty columns, which can make them as wide as a GAF line.
-  var columns = line.split('\t').list()
+  var columns = columns_of(line)
   if are_blank_after(columns, 2) { columns.truncate(2) }
   if columns.size == 2 and columns.any(is_blank) { return :skipped }
 
@@ -231,6 +231,13 @@ fn parse(line: [u8]) -> Line {
   }
 }
 
+fn columns_of(line: [u8]) -> List<[u8]> {
+  var columns = List<[u8]>()
+  columns.reserve(max_gaf_columns)  // A list that grows for each line makes loading slower.
+  for column in line.split('\t') { columns.push(column) }
+  columns
+}
+
 fn annotation_in(columns: [[u8]]) -> Annotation? {
   if columns.size >= min_gaf_columns {
     return Annotation {
@@ -247,6 +254,12 @@ fn annotation_in(columns: [[u8]]) -> Annotation? {
 }
 
 fn has_not(qualifier: Str) -> Bool {
+  // Most qualifiers don't have those letters at all, and this is far quicker than finding words.
+  bytes = qualifier.bytes
+  if not (any at in 3..=bytes.size { bytes[at - 3..at].equals_no_case_ascii("NOT") }) {
+    return false
+  }
+
   unicode
     .split_where(qualifier, char => not unicode.is_letter(char))
     .any(word => blanks.trim(word).equals_no_case_ascii("NOT"))
