@@ -2,6 +2,7 @@
 
 ## Open questions about the spec
 - Should a gene's second name be refused if it's only on my list, and wasn't measured? Rule 7 could be read so. For now it's left out as not measured, since it can't take a line from any gene.
+- Should more kinds of damaged GAF line be refused? A NOT line is still lost if it's joined to a comment, or, with its last column empty, to a two-column line, or if it has a stray tab just before or after its symbol. For now only a blank first column and text after the 17th are refused. A line that's joined to a comment looks just like one that was commented out.
 
 ## Rules that must always hold
 1. A gene counts once under a term, however many paths lead there and however often my files repeat it.
@@ -15,7 +16,7 @@
 9. Which terms are tested never depends on which genes are on my list, and every q-value is corrected for exactly those terms.
 10. A size limit never changes the counts or the p-value of a term that's still tested.
 11. Skipping an evidence code gives the same scores, order and verdicts as deleting its lines from my file.
-12. A gene is never in the list of genes, the counts or the score of a term that a NOT line rules it out of, unless I skip that line's evidence.
+12. A gene is never in the list of genes, the counts or the score of a term that a NOT line rules it out of, unless that line's code is ND or I skip it.
 13. The order of my annotations' lines never changes a score, the order of the terms or a verdict.
 14. A NOT line never changes which terms another gene has.
 15. With no NOT line, or none that has anything to overrule, the results are those of the other lines alone.

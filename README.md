@@ -65,7 +65,7 @@ An untested term isn't in the ranking, but you can open it from a parent or a ch
 | `q` | Quit |
 
 ## The numbers
-Only the measured genes that have a term are compared. A gene has none if no usable line of the annotations gives it one: a line that has NOT or the code ND ("no data"), is overruled, or has an obsolete or unknown term doesn't count. Such genes are left out of your list and the background alike. So is a gene that has a term, but only by evidence that you skip or only outside your branch, which is left out "by your choices". The ranking counts both kinds, and `i` names yours.
+Only the measured genes that have a term are compared. A gene has none if no usable line of the annotations gives it one: a line that has NOT or the code ND ("no data"), is overruled, or has an obsolete or unknown term doesn't count. Such genes are left out of your list and the background alike. So is a gene that has a term, but only by evidence that you skip or only outside your branch, which is left out "by your choices". The ranking counts both kinds, and `i` names yours. It warns if most measured genes have no term, but a gene with an ND line or an overruled line doesn't count toward that, since its name did match.
 
 A term's p-value is the chance that a random list of as many of the compared genes would have at least as many under it as yours (Fisher's exact test, one-sided). Its q-value allows for exactly the terms tested (Benjamini-Hochberg), which are those that have a compared gene and fit your choices. It's significant at q ≤ 0.05.
 
@@ -74,9 +74,9 @@ One child *explains* a term if both are significant, and the rest of the term ha
 ## What's proved, and what's only tested
 These rules are proved for any run that gets as far as its results. They start from what was read from your files and options, and end before anything is drawn.
 - **The vocabulary** has just the terms that were read, each with its own ids, branch and parents. A term's children are exactly the terms that have it as a parent.
-- **A line of the annotations** goes to the gene and the term that it names, and to no other. A GAF line goes to whichever you measured, its symbol or its database's id. A well-formed line is refused exactly if those are two different measured names.
-- **A line counts** exactly if it gives a measured gene a term of the vocabulary, you don't skip its evidence, and no NOT line overrules it. A NOT line that you skip overrules nothing.
-- **A NOT line** that you don't skip keeps its gene out of its term's genes and counts. It overrules just that gene's lines for that term and the narrower ones. The genes reported as having a line overruled are exactly those that had one, even a line that you skip.
+- **A line of the annotations** goes to the gene and the term that it names, and to no other. A GAF line goes to whichever you measured, its symbol or its database's id. A well-formed line is refused exactly if those are two different measured names, even if you skip it.
+- **A line counts** exactly if it gives a measured gene a term of the vocabulary, its code isn't ND, you don't skip its evidence, and no NOT line overrules it. A NOT line that has the code ND, or that you skip, overrules nothing.
+- **Any other NOT line** keeps its gene out of its term's genes and counts. It overrules just that gene's lines for that term and the narrower ones. The genes reported as having a line overruled are exactly those that had one, even a line that you skip.
 - **A gene's terms** depend on no other gene's lines. The order of the lines changes no term's genes, counts or p-value.
 - **The genes compared** are exactly the measured genes with a line that counts. If you chose a branch, they also have to be under one of its terms. One is yours exactly if it's on your list. There's always at least one of yours, one other, and a term to test.
 - **A gene that's left out** has just one reason. It's "not measured" if it's only on your list. It's left out "by your choices" if it would be compared had you chosen nothing. Otherwise it has "no term".
@@ -89,7 +89,7 @@ These rules are proved for any run that gets as far as its results. They start f
 - **A filter** gives exactly the ranked terms that pass it, once each and in the ranking's order. With no filter, none is hidden.
 
 These are only tested:
-- **Reading your files and options,** and passing all that was read to the proved code. That includes recognizing a NOT, an evidence code, a parent and a branch, the warnings, and which files and runs are refused.
+- **Reading your files and options,** and passing all that was read to the proved code. That includes recognizing a NOT, an evidence code, a parent and a branch, the warnings, and which other lines, files and runs are refused.
 - **The arithmetic:** that a p-value is Fisher's exact test, that equal chances tie, that a q-value is close to the exact one and never below its p-value, and that Expected is right.
 - **The comparison with 0.05,** on which "significant" and "explains" depend.
 - **Which children can come nearest.** It should be all those with a compared gene, tested or not.
@@ -104,9 +104,10 @@ How the rest is tested:
 - The p-values are compared with a count of every possible list in small experiments, and with exact arithmetic in large ones. In every experiment of up to 24 genes, two of them tie exactly when the true chances do.
 - A slow model in exact fractions gives the same genes, scores, order and verdicts, on generated experiments of up to 17 terms and 56 genes, with and without generated choices and NOT lines.
 - On generated experiments, skipping an evidence code gives the same scores, order and verdicts as deleting its lines, including those with NOT.
-- On generated experiments, shuffling the lines changes no q-value, order or verdict, and nor do NOT lines that have nothing to overrule. `i` counts and names the same overruled genes as the slow model.
+- On generated experiments, shuffling the lines changes no q-value, order or verdict, and nor do ND lines, or NOT lines that have nothing to overrule. `i` counts and names the same overruled genes as the slow model.
+- The two questions about names are tried on generated genes that have no term, for every kind of reason, with and without skipped evidence.
 - On generated experiments, adding genes with no term to either list changes no score, order or verdict, and the screen counts and names each left-out gene of yours for just one reason. On generated lines, measuring one more name changes no other gene's lines, or else it's a second name and is refused.
 - The four files give the same results whatever spaces and invisible characters are put around their names, and however their lines end. A bad line's number is checked after generated endings. A vocabulary's generated ids are read as written, or refused. So are a term's parents, with generated headings and damaged lines among them.
 - NOT is found in generated qualifiers. A GAF line that follows a stray tab, or is joined to the GAF line before, is refused. A generated table with empty cells gives what its full rows do.
-- On the screen, the ranking and an open term's parents and children are compared with the results on generated experiments, and its score, verdict and genes on one that has every verdict. A row has to read the same after generated keys and clicks. Long names are tried on screens of generated sizes. The ranking keeps five rows at 80 by 24 with a genome's counts, every warning and 25 skipped codes.
+- On the screen, the ranking and an open term's parents and children are compared with the results on generated experiments, and its score, verdict and genes on one that has every verdict. After generated keys and clicks, a row has to read the same, and `r` has to reach the ranking. Long names are tried on screens of generated sizes. The ranking keeps five rows at 80 by 24 with a genome's counts, every warning and 25 skipped codes.
 - The built program is run on the sample, and on a genome's worth of generated data, with no option, with all four, and with 30,000 NOT lines and 4,000 genes that have only an ND line.
