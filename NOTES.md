@@ -1,9 +1,5 @@
 # Notes
 
-## Open questions about the spec
-- Should a gene's second name be refused if it's only on my list, and wasn't measured? Rule 7 could be read so. For now it's left out as not measured, since it can't take a line from any gene.
-- Should more kinds of damaged GAF line be refused? A NOT line is still lost if it's joined to a comment, or, with its last column empty, to a two-column line, or if it has a stray tab just before or after its symbol. For now only a blank first column and text after the 17th are refused. A line that's joined to a comment looks just like one that was commented out.
-
 ## Rules that must always hold
 1. A gene counts once under a term, however many paths lead there and however often my files repeat it.
 2. A term has all the genes of the terms below it, and no others but its own.
@@ -30,7 +26,7 @@
 - A gene is left out by my choices if it would be compared without them, and isn't with them. Any other measured gene that isn't compared has no term. So the counts of genes with no term are the same whatever I choose, except that they leave out a gene that's compared because I skip its NOT line. The warnings about names and about unknown terms are always the same.
 - Above the ranking are what I chose, how many of my genes are compared and among how many, how many of mine were left out for each reason, and how many measured genes in all have no term or were left out by my choices. A count of zero isn't mentioned. All of it can be read at 80 by 24, above at least five rows of the ranking. On a much smaller screen it comes first, and the ranking may have no room.
 - A measured gene is unmatched if it has no term, no ND line and no overruled line. So a gene whose lines only have NOT or an unknown term is unmatched. If more than half of the measured genes are, the ranking warns that their names may not match the annotations. Exactly half gets no warning. The refusal for having no gene with a term asks about names only if all are unmatched.
-- Each name in the measured file is one gene. The run is refused at the first GAF line whose symbol and database's id are two different measured names, even if that line is skipped, has the code ND or has an unknown term.
+- Each name in the measured file is one gene. The run is refused at the first GAF line whose symbol and database's id are two different measured names, even if that line is skipped, has the code ND or has an unknown term. A second name that's only on my list is left out as not measured.
 - Gene names match exactly, with case, since `dl` and `Dl` are different genes in a fly.
 - Spaces of any kind and invisible characters, such as a byte-order mark, are dropped from around a name, an id, a line and a search's words. That goes for a branch and an evidence code too, in a file or an option.
 - Blank lines and lines that begin with `#` are skipped in the lists and the annotations, and so are annotations that begin with `!`. In all four files, LF, CR LF and CR alone each end one line, in any mix, and a line's number in a message counts them so.
@@ -38,7 +34,7 @@
 - A line of a gene list that has several tab-separated columns is refused. Nothing guesses at headings or `NA`: they're names like any other, and are left out, since no annotation gives them a term.
 - A GAF line is matched by whichever was measured, its symbol or its database's id. Synonyms aren't used.
 - NOT counts anywhere in a GAF line's qualifier, in any case, if no letter of any alphabet touches it. So `NOT_enables` has it, and `cannot` doesn't.
-- A GAF line is refused if its first column is blank, or if it has anything but blanks after its 17th, whatever gene it names.
+- A GAF line is refused if its first column is blank, or if it has anything but blanks after its 17th, whatever gene it names. No other stray tab or joined line is looked for.
 - A NOT line overrules each line that gives its gene its term or a term below it, by `is_a` or `part_of` and in any branch. An overruled line gives the gene no term at all, not even a parent that the NOT says nothing about. A line for a broader term still counts.
 - The last thing in `i` is the measured genes that had a line overruled, whether or not they're compared. A line that I skip can still be overruled, but a NOT line that I skip overrules nothing.
 - A line with the code ND, in any case, gives no term, overrules nothing and can't be overruled. It still has to be well formed, and without NOT it still gets the warning if its term is unknown.
