@@ -455,6 +455,7 @@ test "a bad option is refused before any file is read" {
     ("--min-size 0", "--min-size: has to be at least 1"),
     ("--max-size -3", "--max-size: has to be at least 1"),
     ("--min-size 2.5", "--min-size has to be an integer"),
+    ("--max-size 99999999999999999999", "--max-size is out of range"),
     ("--max-size=", "--max-size has to be an integer"),
     ("--skip-evidence IEA,", "--skip-evidence: a code can't be empty"),
     ("--skip-evidence IEA,\u{a0},ND", "--skip-evidence: a code can't be empty"),
@@ -1134,4 +1135,93 @@ test "r goes to the ranking from i and from ?, whether or not a term is open" {
   write_five_terms("")
   screen = screen_after(each("\r", "") + each("i", "?") + "r")
   expect screen.starts_with("Comparing 7 of your genes") and screen.contains("Ranking")
+}
+
+test "of a size that's given twice, the last counts" {
+  write_five_terms("")
+  choose("--min-size 41 --min-size 7")
+  expect screen_after("").contains("You chose: terms of at least 7 genes 4 terms tested")
+  expect ranked_terms() == "P C B R" and ranked_rows()[0] == "P 6 12 2.8 0.034"
+}
+
+test "a second name that's only on her list is left out as not measured" {
+  write_five_terms("")
+  Fs.files["list"].extend("Pg1\n")
+  expect expect_usual_results().contains("Left out of your list: 1 not measured 5 terms")
+}
+
+test "i names a second name that's only on her list" {
+  write_five_terms("")
+  Fs.files["list"].extend("Pg1\n")
+  expect screen_after("i").contains("Your genes that weren't measured: 1, left out Pg1 Your")
+}
+
+test "a NOT line about one isoform rules out the whole gene" {
+  line = not_line("g1", "A").replace("\n", "UniProtKB:Pg1-2\n")
+  expect line.split('\t').get(16) == "UniProtKB:Pg1-2\n"
+  write_five_terms(line)
+  expect_results_without_g1()
+}
+
+test "a NOT line under a gene's older symbol is missed" {
+  write_five_terms(not_line("old1", "A").replace("Pold1", "Pg1"))
+  if each(false, true) {
+    expect screen_after("i").contains(overruled_sentences("", 0))
+  } else {
+    _ = expect_usual_results()
+  }
+}
+
+test "an ND line with an unknown term gets the warning, unless it has NOT" {
+  qualifier = each("", "NOT|enables")
+  write_five_terms(gaf_line("g1", qualifier, "Z", "ND"))
+  warning = if qualifier.is_empty() {
+    "Annotations to 1 unknown or obsolete term were skipped. "
+  } else {
+    ""
+  }
+
+  expect expect_usual_results().contains("that have a term {warning}5 terms tested")
+}
+
+// Adds these lines to a term of the vocabulary, in place of its name.
+fn replace_name(term: Str, lines: Str) {
+  Fs.files["terms"] = Fs.files["terms"].replace("name: {term}", lines)
+}
+
+test "a conditional link always counts" {
+  write_five_terms("")
+  replace_name("A", "name: A\n" + `relationship: part_of B {gci_relation="part_of"}`)
+  expect screen_after("").starts_with("Comparing 7 of your genes among 30 measured")
+  expect ranked_rows() == [
+    "A 5 6 1.4 0.0041", "↓ P 6 12 2.8 0.021", "C 2 7 1.6 0.71", "B 6 24 5.6 0.71", "R 7 30 7.0 1",
+  ]
+}
+
+test "of a term's two namespaces, the last counts" {
+  write_five_terms("")
+  replace_name("C", "name: C\nnamespace: one\nnamespace: two")
+  Fs.files["terms"] = concat(["default-namespace: one\n", Fs.files["terms"]])
+  choose("--branch one")
+  expect screen_after("").starts_with("Comparing 7 of your genes among 30 measured")
+  expect ranked_terms() == "A P B R"
+  expect ranked_rows()[..2] == ["A 5 6 1.4 0.0033", "↓ P 6 12 2.8 0.017"]
+}
+
+test "a name keeps its modifiers, and an escaped backslash escapes nothing after it" {
+  write_five_terms("")
+  replace_name("A", `name: A {x="y"} \\! note` + "\n" + `def: "Ends in \\" [GOC:ab]`)
+  name = `A {x="y"} \`
+  if each(false, true) {
+    expect screen_after("\r").starts_with("{name} A Ends in \\ You have 5 of its 6")
+  } else {
+    expect screen_after("").starts_with("Comparing 7 of your genes among 30 measured")
+    expect ranked_rows() == [
+      "{name} 5 6 1.4 0.0041",
+      "↓ P 6 12 2.8 0.021",
+      "C 2 7 1.6 0.89",
+      "B 2 19 4.4 1",
+      "R 7 30 7.0 1",
+    ]
+  }
 }

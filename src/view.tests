@@ -59,6 +59,16 @@ test "a wide screen also has ids and p-values" {
     .contains("1 FN:0006 DNA damage response 22 41 6.0 2.6e-13 7.6e-12")
 }
 
+test "the ranking has more columns from a width of 77, and all of them from 107" {
+  (width, headings) = each(
+    (76, "Term Yours Measured q-value"),
+    (each(77, 106), "# Term Yours Measured Expected q-value Surprise"),
+    (107, "# Id Term Yours Measured Expected p-value q-value Surprise"),
+  )
+
+  expect frame_after("", (width, 24)).text().lines().any(line => words_of(line) == headings)
+}
+
 test "opening a term shows its score, parents, children and genes" {
   screen = screen_after("{down.repeat(3)}\r")
   expect screen.starts_with("DNA repair FN:0010 Restoring DNA after damage.")
