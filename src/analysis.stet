@@ -58,7 +58,7 @@ pub fn Analysis.new(
   take experiment: Experiment,
   take vocabulary: Vocabulary,
   take annotations: Annotations,
-  take choices: Choices = Choices {},
+  take choices: Choices,
 ) -> Analysis {
   // The lines that no NOT line overrules: of them all, and of those that she didn't skip.
   spec direct = old overruling.standing(

@@ -61,7 +61,7 @@ pub fn Annotations.add_line(
   line: [u8],
   experiment: Experiment,
   vocabulary: Vocabulary,
-  choices: Choices = Choices {},
+  choices: Choices,
 ) {
   // A line gives the gene that it names to the term that it names, and changes no other term.
   claim @direct.size == (old @direct).size

@@ -1,12 +1,11 @@
+import ./helpers { annotations_of }
 import ./vocabulary { Entry }
 
 // The measured genes A, B and P53 are numbered 0, 1 and 2, and the only term is T.
 fn read_lines(lines: [Text], choices: Choices = Choices {}) -> Annotations {
   experiment = Experiment(listed: ["X"], measured: ["A", "B", "P53"])
   vocabulary = Vocabulary([Entry { id: "T", other_ids: ["merged"] }])
-  var annotations = Annotations(vocabulary)
-  for line in lines { annotations.add_line(line, experiment, vocabulary, choices) }
-  annotations
+  annotations_of(experiment, vocabulary, lines, choices)
 }
 
 fn gaf(id: Str, symbol: Str, qualifier: Str, code: Str = "IDA") -> Text {
@@ -104,7 +103,12 @@ test "a line that's skipped is still checked, and its unknown term is still note
 test "a code that isn't UTF-8 doesn't make a line bad" {
   (experiment, vocabulary) = (Experiment(["A"], ["A"]), Vocabulary([Entry { id: "T" }]))
   var annotations = Annotations(vocabulary)
-  annotations.add_line(gaf("1", "A", "").bytes.replace("IDA", [0xff]), experiment, vocabulary)
+  annotations.add_line(
+    gaf("1", "A", "").bytes.replace("IDA", [0xff]),
+    experiment,
+    vocabulary,
+    Choices {},
+  )
   expect annotations.kept == [[0]]
 }
 
@@ -115,19 +119,15 @@ type LineKind = gives | denies | skipped | no_data | unknown_term
 fn names_read(lines: [(Name, Name, LineKind)], measured: [Name]) -> List<List<Text>> {
   experiment = Experiment([], measured.map(name => "{name}"))
   vocabulary = Vocabulary([Entry { id: "T" }])
-  var annotations = Annotations(vocabulary)
-  for (id, symbol, kind) in lines {
-    line = match kind {
-      :gives => gaf(id.name, symbol.name, "")
-      :denies => gaf(id.name, symbol.name, "NOT")
-      :skipped => gaf(id.name, symbol.name, "", "IEA")
-      :no_data => gaf(id.name, symbol.name, "", "ND")
-      :unknown_term => gaf(id.name, symbol.name, "").replace("\tT\t", "\tU\t")
-    }
+  file = lines.map(((id, symbol, kind)) => match kind {
+    :gives => gaf(id.name, symbol.name, "")
+    :denies => gaf(id.name, symbol.name, "NOT")
+    :skipped => gaf(id.name, symbol.name, "", "IEA")
+    :no_data => gaf(id.name, symbol.name, "", "ND")
+    :unknown_term => gaf(id.name, symbol.name, "").replace("\tT\t", "\tU\t")
+  })
 
-    annotations.add_line(line, experiment, vocabulary, Choices { skipped_codes: ["IEA"] })
-  }
-
+  annotations = annotations_of(experiment, vocabulary, file, Choices { skipped_codes: ["IEA"] })
   (annotations.direct + annotations.denied).map(
     genes => genes.map(gene => "{experiment.name(gene)}")
   )

@@ -1,5 +1,5 @@
-import ./annotations { Annotations }
 import ./experiment { Experiment }
+import ./helpers { analysis_of }
 import ./vocabulary { Entry, Vocabulary }
 
 // Genes 0 to 999 are measured, and 0 to 99 are listed. The term "parent" has the children "a" and
@@ -13,18 +13,12 @@ fn analyze(given: [(Text, Int, Int)]) -> Analysis {
     Entry { id: "b", parent_ids: ["parent"] },
     Entry { id: "apart" },
   ])
-  var annotations = Annotations(vocabulary)
-  for gene in genes {
-    annotations.add_line("{gene}\tapart", experiment, vocabulary)
-  }
-
+  var lines = genes.map(gene => "{gene}\tapart")
   for (term, from, to) in given {
-    for gene in from..to {
-      annotations.add_line("{gene}\t{term}", experiment, vocabulary)
-    }
+    for gene in from..to { lines.push("{gene}\t{term}") }
   }
 
-  Analysis(experiment, vocabulary, annotations)
+  analysis_of(experiment, vocabulary, lines)
 }
 
 fn verdict(given: [(Text, Int, Int)], term: Str = "parent") -> Text {

@@ -1,7 +1,7 @@
 import graph
 import unicode
-import ./annotations { Annotations }
 import ./experiment { Experiment }
+import ./helpers { analysis_of }
 import ./sample
 import ./vocabulary { Entry, Vocabulary }
 
@@ -49,12 +49,7 @@ test "an older id finds the term that the files would mean by it, and no other" 
   })
 
   (experiment, vocabulary) = (Experiment(["a"], ["a", "b"]), Vocabulary(entries))
-  var annotations = Annotations(vocabulary)
-  for entry in entries {
-    annotations.add_line("a\t{entry.id}", experiment, vocabulary)
-  }
-
-  analysis = Analysis(experiment, vocabulary, annotations)
+  analysis = analysis_of(experiment, vocabulary, entries.map(entry => "a\t{entry.id}"))
 
   for id in older_ids + ["Go:", "12", "Go:1234"] {
     meant: List<TermIndex> = if vocabulary.find(id) is some(term) { [term] } else { [] }

@@ -2,9 +2,9 @@
 // sets and exact fractions, straight from the words of the spec and the notes.
 import random
 import ./analysis { Analysis }
-import ./annotations { Annotations }
 import ./choices { Choices, Untested }
 import ./experiment { Experiment }
+import ./helpers { analysis_of }
 import ./obo
 import ./vocabulary { Vocabulary }
 
@@ -118,19 +118,15 @@ pub fn World.analyze(self) -> Analysis {
     for parent in parents { file.add("is_a: t{parent}\n") }
   }
 
-  vocabulary = Vocabulary(obo.parse(file))
-  var annotations = Annotations(vocabulary)
-  for at, (gene, term) in @given {
-    qualifier = if @negated.has(at) { "NOT|enables" } else { "" }
-    line = match @codes.get(at) {
-      some(code) => "DB\tid\tg{gene}\t{qualifier}\tt{term}\t\t{code}{"\t".repeat(10)}"
-      none => "g{gene}\tt{term}"
-    }
+  lines = @places().map(at => @line(at))
+  analysis_of(experiment, Vocabulary(obo.parse(file)), lines, @choices)
+}
 
-    annotations.add_line(line, experiment, vocabulary, @choices)
-  }
-
-  Analysis(experiment, vocabulary, annotations, @choices)
+fn World.line(self, at: Int) -> Text {
+  (gene, term) = @given[at]
+  code = @codes.get(at) else return "g{gene}\tt{term}"
+  qualifier = if @negated.has(at) { "NOT|enables" } else { "" }
+  "DB\tid\tg{gene}\t{qualifier}\tt{term}\t\t{code}{"\t".repeat(10)}"
 }
 
 pub data Fraction { top: Int, bottom: Int }

@@ -1,9 +1,9 @@
 // The sample experiment, for other tests to use.
 import ./analysis { Analysis }
-import ./annotations { Annotations }
 import ./choices { Choices }
 import ./experiment { Experiment }
 import ./gene_list
+import ./helpers { analysis_of }
 import ./obo
 import ./vocabulary { Vocabulary }
 
@@ -16,7 +16,6 @@ pub fn analyze(choices: Choices = Choices {}) -> Analysis {
   experiment =
     Experiment(gene_list.parse(list_file.utf8_lossy()), gene_list.parse(measured_file.utf8_lossy()))
   vocabulary = Vocabulary(obo.parse(vocabulary_file.utf8_lossy()))
-  var annotations = Annotations(vocabulary)
-  for line in annotations_file.split('\n') { annotations.add_line(line, experiment, vocabulary) }
-  Analysis(experiment, vocabulary, annotations, choices)
+  lines = annotations_file.utf8_lossy().lines().map(line => "{line}")
+  analysis_of(experiment, vocabulary, lines, choices)
 }

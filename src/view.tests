@@ -1,9 +1,9 @@
 // A Session runs the view on the sample experiment, with no terminal.
 import extra/tui { Frame }
-import ./annotations { Annotations }
 import ./choices { Choices }
 import ./experiment { Experiment }
 import ./explanation { Explanation }
+import ./helpers { analysis_of }
 import ./model
 import ./sample
 import ./term_table
@@ -466,10 +466,7 @@ test "a term that just misses the threshold isn't said to have q = 0.050" {
 // The term "open" has these genes, of which the first is hers, and is at the top of the ranking.
 fn analyze_genes(genes: [Text]) -> Analysis {
   experiment = Experiment(genes[..1], genes + ["other"])
-  vocabulary = Vocabulary([Entry { id: "open" }])
-  var annotations = Annotations(vocabulary)
-  for gene in genes { annotations.add_line("{gene}\topen", experiment, vocabulary) }
-  Analysis(experiment, vocabulary, annotations)
+  analysis_of(experiment, Vocabulary([Entry { id: "open" }]), genes.map(gene => "{gene}\topen"))
 }
 
 test "a mouse's Ensembl ids can be told apart on a screen of 80 columns" {
@@ -504,17 +501,9 @@ fn page_with_relatives(words: Str, relatives: Size, size: (Int, Int)) -> Text {
   )
 
   genes = List.filled_by(200, gene => "g{gene}")
-  experiment = Experiment(genes[..20], genes)
-  var annotations = Annotations(vocabulary)
-  for gene in genes {
-    annotations.add_line("{gene}\tapart", experiment, vocabulary)
-  }
-
-  for at, gene in genes[..20] {
-    annotations.add_line("{gene}\t{child_ids[at % relatives]}", experiment, vocabulary)
-  }
-
-  analysis = Analysis(experiment, vocabulary, annotations)
+  lines = genes.map(gene => "{gene}\tapart")
+    + List.filled_by(20, at => "{genes[at]}\t{child_ids[at % relatives]}")
+  analysis = analysis_of(Experiment(genes[..20], genes), vocabulary, lines)
   frame_of(analysis, "/GO:0016705\r\r", size).text()
 }
 
