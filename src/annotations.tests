@@ -1,4 +1,4 @@
-import ./helpers { annotations_of }
+import ./helpers { annotations_of, gaf_line }
 import ./vocabulary { Entry }
 
 // The measured genes A, B and P53 are numbered 0, 1 and 2, and the only term is T.
@@ -8,42 +8,47 @@ fn read_lines(lines: [Text], choices: Choices = Choices {}) -> Annotations {
   annotations_of(experiment, vocabulary, lines, choices)
 }
 
-fn gaf(id: Str, symbol: Str, qualifier: Str, code: Str = "IDA") -> Text {
-  "DB\t{id}\t{symbol}\t{qualifier}\tT\tPMID:1\t{code}\t\tP\t\t\tprotein\ttaxon:1\t20200101\tDB\t\t"
-}
-
 test "two columns name a gene and a term" {
   expect read_lines(["# genes", "", "B\tT", " A \tmerged"]).direct == [[1, 0]]
 }
 
 test "a GAF line is matched by its symbol, or else by its database's id, but never by both" {
-  lines = ["!gaf-version: 2.2", gaf("P2", "B", "enables"), gaf("P53", "TP53", "")]
+  lines = [
+    "!gaf-version: 2.2",
+    gaf_line("B", "T", qualifier: "enables"),
+    gaf_line("TP53", "T", id: "P53"),
+  ]
   expect read_lines(lines).direct == [[1, 2]]
-  expect read_lines([gaf("P53", "B", "enables")]) fails BadLine { number: 1, .. }
+  expect read_lines([gaf_line("B", "T", qualifier: "enables", id: "P53")]) fails BadLine {
+    number: 1,
+    ..,
+  }
 }
 
 test "a line that says a gene does NOT have a function denies it the term, and gives it none" {
-  annotations = read_lines([gaf("1", "A", "NOT|enables"), gaf("2", "B", "NOT")])
+  annotations =
+    read_lines([gaf_line("A", "T", qualifier: "NOT|enables"), gaf_line("B", "T", qualifier: "NOT")])
   expect annotations.direct[0].is_empty() and annotations.denied == [[0, 1]]
 }
 
 test "a NOT line is matched by a database's id and an older id too" {
-  expect read_lines([gaf("P53", "TP53", "NOT").replace("\tT\t", "\tmerged\t")]).denied == [[2]]
+  expect read_lines([gaf_line("TP53", "merged", qualifier: "NOT", id: "P53")]).denied == [[2]]
 }
 
 test "a NOT line for an unmeasured gene or an unknown term is ignored, and the term isn't noted" {
-  annotations = read_lines([gaf("1", "X", "NOT"), gaf("1", "A", "NOT").replace("\tT\t", "\tU\t")])
+  annotations =
+    read_lines([gaf_line("X", "T", qualifier: "NOT"), gaf_line("A", "U", qualifier: "NOT")])
   expect annotations.denied[0].is_empty() and annotations.unknown_terms.is_empty()
 }
 
 test "a NOT line is skipped by its evidence code like any other" {
-  lines = [gaf("1", "A", "NOT", "IKR"), gaf("2", "B", "NOT")]
+  lines = [gaf_line("A", "T", "IKR", qualifier: "NOT"), gaf_line("B", "T", qualifier: "NOT")]
   annotations = read_lines(lines, Choices { skipped_codes: ["IKR"] })
   expect annotations.denied == [[0, 1]] and annotations.kept_denied == [[1]]
 }
 
 test "a gene that wasn't measured is skipped, even if it's on the list" {
-  annotations = read_lines(["X\tT", "X\tU", gaf("1", "X", "")])
+  annotations = read_lines(["X\tT", "X\tU", gaf_line("X", "T")])
   expect annotations.direct[0].is_empty() and annotations.unknown_terms.is_empty()
 }
 
@@ -63,7 +68,7 @@ test "any other line is refused" {
 
 test "a GAF line needs 15 columns, so one that was cut short is refused" {
   count = each(3..=17)
-  line = gaf("1", "A", "").split('\t').list()[..count].join("\t")
+  line = gaf_line("A", "T").split('\t').list()[..count].join("\t")
   if count < 15 {
     expect read_lines([line]) fails BadLine { number: 1, .. }
   } else {
@@ -72,12 +77,12 @@ test "a GAF line needs 15 columns, so one that was cut short is refused" {
 }
 
 test "NOT counts in any case and at any place among the qualifiers" {
-  annotations = read_lines([gaf("1", "A", each("not", "enables|Not"))])
+  annotations = read_lines([gaf_line("A", "T", qualifier: each("not", "enables|Not"))])
   expect annotations.direct[0].is_empty() and annotations.denied == [[0]]
 }
 
 test "a line is skipped by the whole of its evidence code in any case, and never if it has none" {
-  lines = [gaf("1", "A", "", " iEa "), gaf("2", "B", "", each("IE", "IEAX", "")), "P53\tT"]
+  lines = [gaf_line("A", "T", " iEa "), gaf_line("B", "T", each("IE", "IEAX", "")), "P53\tT"]
   annotations = read_lines(lines, Choices { skipped_codes: ["ND", "IeA"] })
   expect annotations.direct == [[0, 1, 2]] and annotations.kept == [[1, 2]]
 }
@@ -85,26 +90,26 @@ test "a line is skipped by the whole of its evidence code in any case, and never
 test "a code is missing only if no line has it, even one that gives no gene a term" {
   choices = Choices { skipped_codes: ["iea", "TAS", "IEA"] }
   line = each(
-    gaf("1", "A", "NOT", "IEA"),
-    gaf("1", "X", "", "IEA"),
-    gaf("1", "A", "", "IEA").replace("\tT\t", "\tU\t"),
+    gaf_line("A", "T", "IEA", qualifier: "NOT"),
+    gaf_line("X", "T", "IEA"),
+    gaf_line("A", "U", "IEA"),
   )
 
-  comment = "!{gaf("1", "A", "", "TAS")}"
+  comment = "!{gaf_line("A", "T", "TAS")}"
   expect read_lines([comment, line], choices).missing_codes(choices) == ["TAS"]
 }
 
 test "a line that's skipped is still checked, and its unknown term is still noted" {
-  (choices, line) = (Choices { skipped_codes: ["IDA"] }, gaf("1", "A", ""))
-  expect read_lines([line.replace("\tT\t", "\tU\t")], choices).unknown_terms.keys() == ["U"]
-  expect read_lines([line.replace("\tT\t", "\t\t")], choices) fails BadLine { number: 1, .. }
+  choices = Choices { skipped_codes: ["IDA"] }
+  expect read_lines([gaf_line("A", "U")], choices).unknown_terms.keys() == ["U"]
+  expect read_lines([gaf_line("A", "")], choices) fails BadLine { number: 1, .. }
 }
 
 test "a code that isn't UTF-8 doesn't make a line bad" {
   (experiment, vocabulary) = (Experiment(["A"], ["A"]), Vocabulary([Entry { id: "T" }]))
   var annotations = Annotations(vocabulary)
   annotations.add_line(
-    gaf("1", "A", "").bytes.replace("IDA", [0xff]),
+    gaf_line("A", "T").bytes.replace("IDA", [0xff]),
     experiment,
     vocabulary,
     Choices {},
@@ -120,11 +125,11 @@ fn names_read(lines: [(Name, Name, LineKind)], measured: [Name]) -> List<List<Te
   experiment = Experiment([], measured.map(name => "{name}"))
   vocabulary = Vocabulary([Entry { id: "T" }])
   file = lines.map(((id, symbol, kind)) => match kind {
-    :gives => gaf(id.name, symbol.name, "")
-    :denies => gaf(id.name, symbol.name, "NOT")
-    :skipped => gaf(id.name, symbol.name, "", "IEA")
-    :no_data => gaf(id.name, symbol.name, "", "ND")
-    :unknown_term => gaf(id.name, symbol.name, "").replace("\tT\t", "\tU\t")
+    :gives => gaf_line(symbol.name, "T", id: id.name)
+    :denies => gaf_line(symbol.name, "T", qualifier: "NOT", id: id.name)
+    :skipped => gaf_line(symbol.name, "T", "IEA", id: id.name)
+    :no_data => gaf_line(symbol.name, "T", "ND", id: id.name)
+    :unknown_term => gaf_line(symbol.name, "U", id: id.name)
   })
 
   annotations = annotations_of(experiment, vocabulary, file, Choices { skipped_codes: ["IEA"] })
@@ -180,7 +185,8 @@ test "a line denies its term just if its qualifier has a NOT that no letter touc
       and (at == pieces.size - 1 or not pieces[at + 1].is_letters)
   })
 
-  annotations = read_lines([gaf("1", "A", pieces.map(piece => piece.text).join(""))])
+  annotations =
+    read_lines([gaf_line("A", "T", qualifier: pieces.map(piece => piece.text).join(""))])
   expect annotations.denied[0].size == Int(has_not)
   expect annotations.direct[0].size == Int(not has_not)
 }
@@ -198,7 +204,7 @@ table Seam          | text: Str           | damaged: Int? {
 
 test "a GAF line is read whole or refused, whatever comes between it and the line before" {
   (seam, qualifier) = (each(Seam.all), each("", "NOT"))
-  [first, second] = [gaf("1", each("A", "X"), ""), gaf("2", "B", qualifier)].map(
+  [first, second] = [gaf_line(each("A", "X"), "T"), gaf_line("B", "T", qualifier: qualifier)].map(
     line => line.split('\t').list()[..each(15..=17)].join("\t")
   ) else panic("there are two lines")
   read = read_lines((first + seam.text + second).lines().map(line => "{line}")) catch BadLine(e) {

@@ -3,6 +3,7 @@ import sockets { FakeSignals }
 import system { FakeDisk, FakeEnv, FakeLog, FakeStdin, FakeStdout }
 import unix { FakeTerminal }
 import extra/tui
+import ./helpers { down, gaf_line, words_of }
 
 fn disk_with_inputs() -> FakeDisk {
   var disk = FakeDisk.new()
@@ -161,7 +162,7 @@ fn screen_after(keys: Str) -> Text {
   if not keys.is_empty() { Stdin.after(1s, keys) }
   Stdin.after(2s, "q")
   expect main() == 0
-  last_screen().replace("│", " ").replace("┃", " ").words().list().join(" ")
+  words_of(last_screen())
 }
 
 fn write_files_that_partly_match() {
@@ -237,8 +238,8 @@ test "genes with no term are in no term's score or verdict, and i names hers as 
   write_four_terms()
   (keys, sentence) = each(
     ("\r", "Significant: p = 3.9e-4, and q = 8.4e-4"),
-    ("\x1b[B\r", "Significant: p = 4.2e-4, and q = 8.4e-4"),
-    ("\x1b[B\r", "explains this: A. Without it, you have 2 of the 5 genes left (p = 0.091)."),
+    ("{down}\r", "Significant: p = 4.2e-4, and q = 8.4e-4"),
+    ("{down}\r", "explains this: A. Without it, you have 2 of the 5 genes left (p = 0.091)."),
     ("i", "Your genes that have no term: 1, left out NA "),
   )
 
@@ -281,7 +282,7 @@ test "a line with NOT, or with an unknown or obsolete term, gives a gene no term
   unusable = each("U", "O")
   Fs.files["measured"].extend("x30\n")
   Fs.files["terms"].extend("[Term]\nid: O\nis_obsolete: true\n")
-  Fs.files["functions"].extend("DB\tP30\tx30\tNOT\tA{"\t".repeat(12)}\nx30\t{unusable}\n")
+  Fs.files["functions"].extend(ended_line("x30", "A", "", "NOT") + "x30\t{unusable}\n")
   screen = screen_after("")
   expect_four_terms_ranked(screen)
   expect screen.contains("all 61 measured: 31 with no term") and screen.contains(names_warning)
@@ -346,14 +347,15 @@ test "a search doesn't find a term by a part of an older id" {
   expect screen_after("/old\r").contains("No term passes the filter.")
 }
 
-// A gene's database id is its symbol after a P.
-fn gaf_line(gene: Str, qualifier: Str, term: Str, code: Str) -> Text {
-  "DB\tP{gene}\t{gene}\t{qualifier}\t{term}\tPMID:1\t{code}{"\t".repeat(10)}\n"
+fn ended_line(gene: Str, term: Str, code: Str, qualifier: Str = "", id: Str? = none) -> Text {
+  gaf_line(gene, term, code, qualifier, id) + "\n"
 }
 
 // A GAF line for each of the genes with these numbers.
 fn gaf_lines(first: Int, last: Int, term: Str, code: Str, qualifier: Str = "") -> Text {
-  List.filled_by(last - first + 1, at => gaf_line("g{first + at}", qualifier, term, code)).join("")
+  List
+    .filled_by(last - first + 1, at => ended_line("g{first + at}", term, code, qualifier))
+    .join("")
 }
 
 // In the branch process, R has the children P and B, and P has the child A. In the branch function,
@@ -387,9 +389,10 @@ fn curated_lines() -> Text {
 // The rows of the ranking on the last screen, without their ranks and bars.
 fn ranked_rows() -> List<Text> {
   last_screen().lines().filter_map(line => {
-    words = (try line.strip_prefix("│")).words().filter(word => word == "↓" or word.is_ascii())
-    _ = try (try words.first()).to_int()
-    words[1..].join(" ")
+    row = words_of(try line.strip_prefix("│"))
+    (rank, rest) = row.cut(' ')
+    _ = try rank.to_int()
+    "{try rest}"
   })
 }
 
@@ -474,8 +477,6 @@ test "sizes that leave no term to test are refused" {
   expect refusal(each("--min-size 41", "--max-size 1"))
     == (1, "genes-share: your choices leave no term to test")
 }
-
-const down = "\x1b[B"
 
 test "a branch compares only the genes under it, even those that come from another" {
   write_two_branches()
@@ -725,7 +726,9 @@ fn automatic_lines() -> Text {
     .join("")
 }
 
-fn not_line(gene: Str, term: Str) -> Text { gaf_line(gene, "NOT|enables", term, "IDA") }
+fn not_line(gene: Str, term: Str, id: Str? = none) -> Text {
+  ended_line(gene, term, "IDA", "NOT|enables", id)
+}
 
 // The keys that open a tested term.
 fn open(term: Str) -> Text { "/{term}\r\r" }
@@ -792,7 +795,7 @@ fn rule_out_g1() {
       automatic_lines() + line,
       line + automatic_lines() + line,
       automatic_lines() + not_line("g1", "A0"),
-      automatic_lines() + not_line("X", "A").replace("PX", "g1"),
+      automatic_lines() + not_line("X", "A", id: "g1"),
       automatic_lines() + line.replace("NOT|enables", "NOT"),
       automatic_lines() + line + "g1\tA\n",
     ),
@@ -939,8 +942,8 @@ test "an ND line puts no gene in a branch or a term, and rules none out" {
   write_five_terms(
     gaf_lines(31, 300, "F", "IEA")
       + gaf_lines(31, 300, "R", "ND")
-      + gaf_line("g13", "", "A", "ND")
-      + gaf_line("g1", "NOT|enables", "A", "ND")
+      + ended_line("g13", "A", "ND")
+      + ended_line("g1", "A", "ND", "NOT|enables")
   )
   Fs.files["measured"].extend(numbered("g", 31, 300))
   Fs.files["terms"] = concat([
@@ -966,7 +969,7 @@ test "when no gene has a term, the names are questioned only if none was overrul
   (lines, ending) = each(
     (automatic_lines() + gaf_lines(1, 30, "R", "IDA", "NOT|enables"), ""),
     (automatic_lines().replace("IEA", "ND"), ""),
-    (gaf_line("g30", "", "R", "ND"), ""),
+    (ended_line("g30", "R", "ND"), ""),
     (gaf_lines(31, 60, "R", "IEA") + gaf_lines(61, 90, "R", "ND"), question),
   )
 
@@ -989,12 +992,12 @@ table Termless    | is_unmatched: Bool {
 fn Termless.lines(self, gene: Str) -> Text {
   match self {
     :no_line => ""
-    :unknown_term => gaf_line(gene, "", "Z", "IEA")
+    :unknown_term => ended_line(gene, "Z", "IEA")
     :only_not => not_line(gene, "A")
-    :overruled => gaf_line(gene, "", "A", "IEA") + not_line(gene, "P")
-    :no_data => gaf_line(gene, "", "R", "ND")
-    :negated_no_data => gaf_line(gene, "NOT", "R", "nd")
-    :unknown_no_data => gaf_line(gene, "", "Z", "ND")
+    :overruled => ended_line(gene, "A", "IEA") + not_line(gene, "P")
+    :no_data => ended_line(gene, "R", "ND")
+    :negated_no_data => ended_line(gene, "R", "nd", "NOT")
+    :unknown_no_data => ended_line(gene, "Z", "ND")
   }
 }
 
@@ -1036,12 +1039,12 @@ fn problem_at(file: Str, line: Int, options: Str = "") -> Text {
 }
 
 test "a NOT line that goes by a database's id counts if its symbol wasn't measured" {
-  write_five_terms(not_line("X", "A").replace("PX", "g1"))
+  write_five_terms(not_line("X", "A", id: "g1"))
   expect_results_without_g1()
 }
 
 test "measuring both names of a NOT line is refused, even if that line is skipped" {
-  write_five_terms(not_line("X", "A").replace("PX", "g1"))
+  write_five_terms(not_line("X", "A", id: "g1"))
   Fs.files["measured"].extend("X\n")
   expect problem_at("functions", 33, each("", "--skip-evidence IDA"))
     .ends_with(": you measured both X and g1, which are one gene's symbol and id. Keep just one")
@@ -1054,7 +1057,7 @@ test "measuring both names of any other line is refused" {
 }
 
 test "different genes may go by different kinds of name, and a line's two names may be the same" {
-  write_five_terms(each("", gaf_line("g1", "", "A", "IEA").replace("Pg1", "g1")))
+  write_five_terms(each("", ended_line("g1", "A", "IEA", id: "g1")))
   write_file("measured", numbered("g", 1, 29) + each("g30", "Pg30"))
   _ = expect_usual_results()
 }
@@ -1085,7 +1088,7 @@ test "a heading may have a comment, and a vocabulary may have the other two stan
 
 test "a NOT that isn't set off by | still rules its gene out, and never gives it the term" {
   (gene, qualifier) = (each("g1", "g13"), each("NOT enables", "not,enables", `"NOT|enables"`))
-  write_five_terms(gaf_line(gene, qualifier, "A", "IDA"))
+  write_five_terms(ended_line(gene, "A", "IDA", qualifier))
   if gene == "g1" { expect_results_without_g1() } else { _ = expect_usual_results() }
 }
 
@@ -1095,7 +1098,7 @@ fn expect_g13_under_a() {
 }
 
 test "the same letters inside a word aren't a NOT" {
-  write_five_terms(gaf_line("g13", "annotated_to", "A", "IDA"))
+  write_five_terms(ended_line("g13", "A", "IDA", "annotated_to"))
   expect_g13_under_a()
 }
 
@@ -1164,7 +1167,7 @@ test "a NOT line about one isoform rules out the whole gene" {
 }
 
 test "a NOT line under a gene's older symbol is missed" {
-  write_five_terms(not_line("old1", "A").replace("Pold1", "Pg1"))
+  write_five_terms(not_line("old1", "A", id: "Pg1"))
   if each(false, true) {
     expect screen_after("i").contains(overruled_sentences("", 0))
   } else {
@@ -1174,7 +1177,7 @@ test "a NOT line under a gene's older symbol is missed" {
 
 test "an ND line with an unknown term gets the warning, unless it has NOT" {
   qualifier = each("", "NOT|enables")
-  write_five_terms(gaf_line("g1", qualifier, "Z", "ND"))
+  write_five_terms(ended_line("g1", "Z", "ND", qualifier))
   warning = if qualifier.is_empty() {
     "Annotations to 1 unknown or obsolete term were skipped. "
   } else {

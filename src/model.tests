@@ -4,7 +4,7 @@ import random
 import ./analysis { Analysis }
 import ./choices { Choices, Untested }
 import ./experiment { Experiment }
-import ./helpers { analysis_of }
+import ./helpers { analysis_of, gaf_line }
 import ./obo
 import ./vocabulary { Vocabulary }
 
@@ -125,8 +125,7 @@ pub fn World.analyze(self) -> Analysis {
 fn World.line(self, at: Int) -> Text {
   (gene, term) = @given[at]
   code = @codes.get(at) else return "g{gene}\tt{term}"
-  qualifier = if @negated.has(at) { "NOT|enables" } else { "" }
-  "DB\tid\tg{gene}\t{qualifier}\tt{term}\t\t{code}{"\t".repeat(10)}"
+  gaf_line("g{gene}", "t{term}", code, if @negated.has(at) { "NOT|enables" } else { "" })
 }
 
 pub data Fraction { top: Int, bottom: Int }

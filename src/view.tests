@@ -3,15 +3,11 @@ import extra/tui { Frame }
 import ./choices { Choices }
 import ./experiment { Experiment }
 import ./explanation { Explanation }
-import ./helpers { analysis_of }
+import ./helpers { analysis_of, down, end, escape, words_of }
 import ./model
 import ./sample
 import ./term_table
 import ./vocabulary { Entry, Vocabulary }
-
-const down = "\x1b[B"
-const escape = "\x1b"
-const end = "\x1b[F"
 
 fn render(edit session: ui.Session, analysis: Analysis, edit browser: Browser) -> Frame {
   session.render((edit provider) => with ui.View = edit provider { show(analysis, edit browser) })
@@ -25,16 +21,6 @@ fn frame_of(analysis: Analysis, keys: Str, size: (Int, Int)) -> Frame {
   var browser = Browser(analysis), session = ui.Session.new(size)
   session.send_keys(keys, uses_alt: false)
   render(edit session, analysis, edit browser)
-}
-
-// Drops the borders and bars, and puts one space between words.
-fn words_of(text: Str) -> Text {
-  var plain = ""
-  for char in text.chars {
-    plain.push_char(if char is '─'..='▟' { ' ' } else { char })
-  }
-
-  plain.words().list().join(" ")
 }
 
 fn screen_after(keys: Str) -> Text { words_of(frame_after(keys).text()) }
