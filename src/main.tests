@@ -25,11 +25,12 @@ with Env = FakeEnv { vars: Map(), arguments: command_line.words().map(word => "{
   Stdout, Console = FakeStdout.new(),
   Terminal = FakeTerminal.new()
 
-// Returns what main complains of when this file has these contents.
-fn complaint(file: Str, contents: Str) -> Text {
+// Runs main, which has to refuse to start with this exit code, and returns what it says.
+fn refusal(exit_code: u8 = 1) -> Text {
   run_as_written()
-  Fs.files[file] = copy contents.bytes
-  expect main() == 1
+  Stdin.after(1s, "q")  // A run that's wrongly accepted would otherwise never end.
+  expect main() == exit_code
+  Stdin.scheduled.clear()
   Log.lines.last() else "nothing"
 }
 
@@ -64,43 +65,50 @@ test "the terminal is put back after SIGTERM" {
 
 test "it says so if there's no terminal" {
   Terminal.attached = false
-  expect complaint("list", "A").contains("can't use the terminal")
+  expect refusal().contains("can't use the terminal")
 }
 
 test "a missing file is named" {
   file = each("measured", "terms", "functions")
   _ = Fs.files.swap_remove(file)
-  expect complaint("list", "A") == "genes-share: {file}: no such file or folder"
+  expect refusal() == "genes-share: {file}: no such file or folder"
 }
 
 test "a bad line is reported with its file and its number" {
-  expect complaint("list", "A\nB\t2.5")
-    == "genes-share: list, line 2: expected one gene, but found several columns"
+  write_file("list", "A\nB\t2.5")
+  expect refusal() == "genes-share: list, line 2: expected one gene, but found several columns"
 }
 
 test "lists that leave nothing to compare are refused" {
-  expect complaint("list", "# none\n") == "genes-share: list: it has no genes"
-  expect complaint("list", "X").contains("none of the genes on your list")
-  expect complaint("list", "A\nB\nC\nD\nE\nF").contains("swapped?")
+  write_file("list", "# none\n")
+  expect refusal() == "genes-share: list: it has no genes"
+  write_file("list", "X")
+  expect refusal().contains("none of the genes on your list")
+  write_file("list", "A\nB\nC\nD\nE\nF")
+  expect refusal().contains("swapped?")
 }
 
 test "a vocabulary that can't be used is refused" {
-  expect complaint("terms", "A\nB") == "genes-share: terms: it has no terms. Is it an OBO file?"
-  expect complaint("terms", "[Term]") == "genes-share: terms, line 1: this term has no id"
-  expect complaint("terms", "[Term]\nid: a\nis_a: b")
-    == "genes-share: terms: a is under b, which is missing or obsolete"
-  expect complaint("terms", "[Term]\nid: a\n[Term]\nid: b\nalt_id: a")
-    == "genes-share: terms: two terms have the id a"
+  write_file("terms", "A\nB")
+  expect refusal() == "genes-share: terms: it has no terms. Is it an OBO file?"
+  write_file("terms", "[Term]")
+  expect refusal() == "genes-share: terms, line 1: this term has no id"
+  write_file("terms", "[Term]\nid: a\nis_a: b")
+  expect refusal() == "genes-share: terms: a is under b, which is missing or obsolete"
+  write_file("terms", "[Term]\nid: a\n[Term]\nid: b\nalt_id: a")
+  expect refusal() == "genes-share: terms: two terms have the id a"
 }
 
 test "annotations that can't be used are refused" {
-  expect complaint("functions", "A\tT:1\nB").starts_with("genes-share: functions, line 2: expected")
-  expect complaint("functions", "X\tT:1\nA\tT:9").contains("Do the names match?")
+  write_file("functions", "A\tT:1\nB")
+  expect refusal().starts_with("genes-share: functions, line 2: expected")
+  write_file("functions", "X\tT:1\nA\tT:9")
+  expect refusal().contains("Do the names match?")
 }
 
 test "annotations to a term that the vocabulary lacks are pointed out" {
   run_as_written()
-  Fs.files["functions"].extend("B\tT:9\n")
+  append_to("functions", "B\tT:9\n")
   Stdin.after(1s, "q")
   expect main() == 0
   expect last_screen().contains("Annotations to 1 unknown or obsolete term were skipped.")
@@ -108,14 +116,14 @@ test "annotations to a term that the vocabulary lacks are pointed out" {
 
 test "a list that's longer than the measured genes is questioned" {
   run_as_written()
-  Fs.files["measured"] = copy "A\nC\n".bytes
+  write_file("measured", "A\nC\n")
   Stdin.after(1s, "q")
   expect main() == 0 and last_screen().contains("Are the two files swapped?")
 }
 
 test "a list that's just as long as the measured genes isn't questioned" {
   run_as_written()
-  Fs.files["measured"] = copy "A\nB\nC\n".bytes
+  write_file("measured", "A\nB\nC\n")
   Stdin.after(1s, "q")
   expect main() == 0 and last_screen().contains("among 3 measured")
   expect not last_screen().contains("swapped")
@@ -143,7 +151,7 @@ test "a gene whose name ends in a no-break space in every file keeps its terms" 
 
 test "a gene counts once in lists that were joined from two files with byte-order marks" {
   run_as_written()
-  for file in ["list", "measured"] { Fs.files[file].extend("\u{feff}A\n") }
+  for file in ["list", "measured"] { append_to(file, "\u{feff}A\n") }
   Stdin.after(1s, "q")
   expect main() == 0
   expect last_screen().contains("Comparing 2 of your genes among 5 measured")
@@ -155,6 +163,8 @@ fn numbered(before: Str, first: Int, last: Int, after: Str = "") -> Text {
 }
 
 fn write_file(file: Str, contents: Str) { Fs.files[file] = copy contents.bytes }
+
+fn append_to(file: Str, contents: Str) { Fs.files[file].extend(contents) }
 
 // Runs main with these keys, and returns its last screen with one space between words.
 fn screen_after(keys: Str) -> Text {
@@ -218,13 +228,8 @@ fn write_four_terms() {
 fn expect_four_terms_ranked(screen: Str) {
   expect screen.starts_with("Comparing 8 of your genes among 30 measured")
   expect screen.contains("4 terms tested, 2 significant")
-  expect screen
-    .replace("━", "")
-    .replace("╸", "")
-    .words()
-    .list()
-    .join(" ")
-    .contains("1 A 5 5 1.3 8.4e-4 2 ↓ P 7 10 2.7 8.4e-4 3 B 1 20 5.3 1 4 R 8 30 8.0 1 ")
+  expect ranked_rows()
+    == ["A 5 5 1.3 8.4e-4", "↓ P 7 10 2.7 8.4e-4", "B 1 20 5.3 1", "R 8 30 8.0 1"]
 }
 
 test "genes with no term don't put a parent above the child that explains it" {
@@ -249,19 +254,23 @@ test "genes with no term are in no term's score or verdict, and i names hers as 
 test "a list is refused if none of its genes has a term, or if it has every gene that does" {
   write_four_terms()
   write_file("measured", numbered("g", 1, 30) + "x1\n")
-  expect complaint("list", "x1")
-    == "genes-share: none of the measured genes on your list has a term"
-  expect complaint("list", numbered("g", 1, 30))
-    == "genes-share: every measured gene that has a term is on your list"
+  write_file("list", "x1")
+  expect refusal() == "genes-share: none of the measured genes on your list has a term"
+  write_file("list", numbered("g", 1, 30))
+  expect refusal() == "genes-share: every measured gene that has a term is on your list"
 }
 
 test "the other refusals come before those about genes with no term" {
   write_four_terms()
-  expect complaint("list", "y1").contains("none of the genes on your list is among the measured")
-  expect complaint("list", numbered("g", 1, 30) + numbered("x", 1, 29) + "NA").contains("swapped?")
+  write_file("list", "y1")
+  expect refusal().contains("none of the genes on your list is among the measured")
+  write_file("list", numbered("g", 1, 30) + numbered("x", 1, 29) + "NA")
+  expect refusal().contains("swapped?")
   write_file("list", "x1")
-  expect complaint("functions", "y1\tA").contains("it gives no measured gene a term")
-  expect complaint("functions", "g1\tA\ng2").contains("functions, line 2")
+  write_file("functions", "y1\tA")
+  expect refusal().contains("it gives no measured gene a term")
+  write_file("functions", "g1\tA\ng2")
+  expect refusal().contains("functions, line 2")
 }
 
 test "one gene of hers and one other are enough to compare" {
@@ -280,9 +289,9 @@ test "the names are questioned only if more than half of the measured genes have
 test "a line with NOT, or with an unknown or obsolete term, gives a gene no term" {
   write_four_terms()
   unusable = each("U", "O")
-  Fs.files["measured"].extend("x30\n")
-  Fs.files["terms"].extend("[Term]\nid: O\nis_obsolete: true\n")
-  Fs.files["functions"].extend(ended_line("x30", "A", "", "NOT") + "x30\t{unusable}\n")
+  append_to("measured", "x30\n")
+  append_to("terms", "[Term]\nid: O\nis_obsolete: true\n")
+  append_to("functions", ended_line("x30", "A", "", "NOT") + "x30\t{unusable}\n")
   screen = screen_after("")
   expect_four_terms_ranked(screen)
   expect screen.contains("all 61 measured: 31 with no term") and screen.contains(names_warning)
@@ -290,10 +299,8 @@ test "a line with NOT, or with an unknown or obsolete term, gives a gene no term
 
 test "every count and warning can be read at once, above the ranking, at 80 by 24" {
   write_files_that_partly_match()
-  Fs.files["list"].extend(
-    numbered("g", 1, 1000) + numbered("g", 2001, 3000) + numbered("y", 1, 5000)
-  )
-  Fs.files["functions"].extend(numbered("g1\tU", 1, 1000))
+  append_to("list", numbered("g", 1, 1000) + numbered("g", 2001, 3000) + numbered("y", 1, 5000))
+  append_to("functions", numbered("g1\tU", 1, 1000))
   lines = [
     "Comparing 1,100 of your genes among 1,500 measured genes that have a term",
     "Left out of your list: 5,000 not measured, 1,100 with no term",
@@ -332,7 +339,8 @@ test "a term doesn't lose a parent that's named after a CR" {
 
 test "a CR alone counts in a line's number, and CR LF counts once" {
   write_four_terms()
-  expect complaint("list", "g1\rg2\r\ng3\t2.5").starts_with("genes-share: list, line 3: ")
+  write_file("list", "g1\rg2\r\ng3\t2.5")
+  expect refusal().starts_with("genes-share: list, line 3: ")
 }
 
 test "a search finds a term by the whole of an older id, and changes no score" {
@@ -386,14 +394,18 @@ fn curated_lines() -> Text {
     .join("")
 }
 
-// The rows of the ranking on the last screen, without their ranks and bars.
+// The rows of the ranking on the last screen, without their bars, or their ranks, which count up.
 fn ranked_rows() -> List<Text> {
-  last_screen().lines().filter_map(line => {
-    row = words_of(try line.strip_prefix("│"))
-    (rank, rest) = row.cut(' ')
-    _ = try rank.to_int()
-    "{try rest}"
-  })
+  var rows = List<Text>()
+  for line in last_screen().lines() {
+    words = words_of(line.strip_prefix("│") else continue)
+    (rank, some(row)) = words.cut(' ') else continue
+    if rank.to_int() is none { continue }
+    rows.push(row)
+    expect rank == "{rows.size}"
+  }
+
+  rows
 }
 
 fn expect_both_branches_ranked() {
@@ -445,13 +457,6 @@ fn ranked_terms() -> Text {
   ranked_rows().filter_map(row => "{try row.trim_prefix("↓").words().first()}").join(" ")
 }
 
-// Returns what main complains of with these options, and its exit code.
-fn refusal(options: Str) -> (u8, Text) {
-  run_as_written()
-  choose(options)
-  (main(), Log.lines.last() else "nothing")
-}
-
 test "a bad option is refused before any file is read" {
   Fs.files.clear()
   (options, problem) = each(
@@ -468,14 +473,14 @@ test "a bad option is refused before any file is read" {
     ("--min-size 11 --max-size 10", "--min-size is above --max-size"),
   )
 
-  (code, message) = refusal(options)
-  expect code == 2 and message.contains(problem)
+  choose(options)
+  expect refusal(exit_code: 2).contains(problem)
 }
 
 test "sizes that leave no term to test are refused" {
   write_two_branches()
-  expect refusal(each("--min-size 41", "--max-size 1"))
-    == (1, "genes-share: your choices leave no term to test")
+  choose(each("--min-size 41", "--max-size 1"))
+  expect refusal() == "genes-share: your choices leave no term to test"
 }
 
 test "a branch compares only the genes under it, even those that come from another" {
@@ -561,35 +566,35 @@ test "an untested term's page says why, and i counts the terms by those reasons"
 
 test "a branch that no term in use has is refused, with the branches that there are" {
   write_two_branches()
-  Fs.files["terms"].extend("[Term]\nid: O\nnamespace: former\nis_obsolete: true\n")
+  append_to("terms", "[Term]\nid: O\nnamespace: former\nis_obsolete: true\n")
   branch = each("Process", "former")
-  expect refusal("--branch {branch} --min-size 41")
-    == (
-      1,
-      `genes-share: no term has the branch "`
-        + branch
-        + `". The vocabulary has these: function, process`,
-    )
+  choose("--branch {branch} --min-size 41")
+  expect refusal()
+    == "genes-share: no term has the branch \"{branch}\". The vocabulary has these: function, process"
 
   write_four_terms()
-  expect refusal("--branch {branch}").1.ends_with("The vocabulary has no branches")
+  choose("--branch {branch}")
+  expect refusal().ends_with("The vocabulary has no branches")
 }
 
 test "a branch that leaves none of her genes, or only hers, is refused before the sizes are" {
   write_two_branches()
-  options = "--branch function {each("", "--min-size 41")}"
+  choose("--branch function {each("", "--min-size 41")}")
   write_file("list", "g1")
-  expect refusal(options) == (1, "genes-share: your choices leave none of your genes to compare")
+  expect refusal() == "genes-share: your choices leave none of your genes to compare"
   write_file("list", "g9\ng10\n{numbered("g", 31, 40)}")
-  expect refusal(options) == (1, "genes-share: your choices leave only your genes to compare")
+  expect refusal() == "genes-share: your choices leave only your genes to compare"
 }
 
 test "the refusals that need no choice come first, and are judged as if there were none" {
   write_two_branches()
   choose(each("--branch Process", "--branch function", "--min-size 41", "--skip-evidence IDA,IEA"))
-  expect complaint("list", "x1").ends_with("none of the measured genes on your list has a term")
-  expect complaint("list", numbered("g", 1, 40)).ends_with("that has a term is on your list")
-  expect complaint("functions", "g1\tA\ng2").contains("functions, line 2")
+  write_file("list", "x1")
+  expect refusal().ends_with("none of the measured genes on your list has a term")
+  write_file("list", numbered("g", 1, 40))
+  expect refusal().ends_with("that has a term is on your list")
+  write_file("functions", "g1\tA\ng2")
+  expect refusal().contains("functions, line 2")
 }
 
 test "skipped evidence leaves out the genes that have no other, and a code that no line has is named" {
@@ -656,10 +661,10 @@ test "a verdict and i go by all the choices together" {
 test "skipped evidence that leaves only her genes, or no gene at all, is refused as her choice" {
   write_two_branches()
   write_file("list", "g1\n{numbered("g", 21, 30)}")
-  expect refusal("--skip-evidence IDA")
-    == (1, "genes-share: your choices leave only your genes to compare")
-  expect refusal("--skip-evidence IDA,IEA")
-    == (1, "genes-share: your choices leave none of your genes to compare")
+  choose("--skip-evidence IDA")
+  expect refusal() == "genes-share: your choices leave only your genes to compare"
+  choose("--skip-evidence IDA,IEA")
+  expect refusal() == "genes-share: your choices leave none of your genes to compare"
 }
 
 // All of the Gene Ontology's codes, apart from IDA and IEA.
@@ -738,16 +743,9 @@ fn genes_of(term: Str) -> List<Int> {
   screen_after(open(term)).words().filter_map(word => word.strip_prefix("g")?.to_int()).sorted()
 }
 
-fn expect_ranked_as_without_not() {
-  expect screen_after("").starts_with(
-    "Comparing 7 of your genes among 30 measured genes that have a term 5 terms tested"
-  )
-  expect ranked_rows()[..2] == ["A 5 6 1.4 0.0041", "↓ P 6 12 2.8 0.021"]
-}
-
 test "NOT lines with nothing to overrule change nothing, and get no warning" {
   write_five_terms(each("", not_line("g13", "A") + not_line("g99", "A") + not_line("g1", "Z")))
-  expect_ranked_as_without_not()
+  expect_usual_results()
 }
 
 test "a NOT line takes a gene out of its term's counts and score, with no new line in the ranking" {
@@ -846,10 +844,7 @@ test "a NOT line for a broader term rules its gene out of that and all below it"
 test "a NOT line whose evidence is skipped overrules nothing, and its gene isn't left out" {
   write_five_terms(not_line("g1", "A"))
   choose("--skip-evidence IDA")
-  expect screen_after("").starts_with(
-    "Comparing 7 of your genes among 30 measured genes that have a term You chose: to skip the evidence IDA 5 terms"
-  )
-  expect ranked_rows()[..2] == ["A 5 6 1.4 0.0041", "↓ P 6 12 2.8 0.021"]
+  expect_usual_results("You chose: to skip the evidence IDA")
 }
 
 test "NOT lines that leave nothing to compare are refused, unless they're skipped" {
@@ -860,8 +855,7 @@ test "NOT lines that leave nothing to compare are refused, unless they're skippe
   )
 
   write_five_terms(List.filled_by(last - first + 1, at => not_line("g{first + at}", "R")).join(""))
-  (code, message) = refusal("")
-  expect code == 1 and message.contains(problem)
+  expect refusal().contains(problem)
   choose("--skip-evidence IDA")
   expect screen_after("").starts_with("Comparing 7 of your genes among 30 measured")
 }
@@ -908,28 +902,33 @@ test "a skipped line can be overruled, but a skipped NOT line overrules nothing"
   expect screen_after("i").contains(overruled_sentences(names, count))
 }
 
-// The results of the five terms when no other line counts. Returns the screen.
-fn expect_usual_results() -> Text {
-  screen = screen_after("")
-  expect screen.starts_with("Comparing 7 of your genes among 30 measured")
-  expect ranked_rows()
-    == ["A 5 6 1.4 0.0041", "↓ P 6 12 2.8 0.021", "C 2 7 1.6 0.89", "B 2 19 4.4 1", "R 7 30 7.0 1"]
-  screen
+const usual_rows: List<Text> = [
+  "A 5 6 1.4 0.0041", "↓ P 6 12 2.8 0.021", "C 2 7 1.6 0.89", "B 2 19 4.4 1", "R 7 30 7.0 1",
+]
+
+// The results of the five terms when no other line counts. The ranking has just these remarks.
+fn expect_usual_results(remarks: Str = "") {
+  comparing = "Comparing 7 of your genes among 30 measured genes that have a term"
+  expect screen_after("")
+    .starts_with(words_of("{comparing} {remarks} 5 terms tested, 2 significant"))
+  expect ranked_rows() == usual_rows
 }
+
+const unstudied_counts =
+  "Left out of your list: 1 with no term Left out of all 300 measured: 270 with no term"
 
 // She also measured g31 to g300, which have only these lines, and g31 is on her list.
 fn write_unstudied_genes(lines: Str) {
   write_five_terms(lines)
-  Fs.files["measured"].extend(numbered("g", 31, 300))
-  Fs.files["list"].extend("g31\n")
+  append_to("measured", numbered("g", 31, 300))
+  append_to("list", "g31\n")
 }
 
 test "genes whose only lines say that there's no data have no term, and aren't compared" {
   write_unstudied_genes(gaf_lines(31, 300, "R", each("ND", "nd")))
-  choose(each("", "--skip-evidence ND"))
-  screen = expect_usual_results()
-  expect screen.contains("your list: 1 with no term Left out of all 300 measured: 270 with no term")
-  expect not screen.contains("No line has the evidence") and not screen.contains(names_warning)
+  (options, chosen) = each(("", ""), ("--skip-evidence ND", "You chose: to skip the evidence ND "))
+  choose(options)
+  expect_usual_results(chosen + unstudied_counts)
 }
 
 test "i names her gene that has no data as having no term" {
@@ -945,7 +944,7 @@ test "an ND line puts no gene in a branch or a term, and rules none out" {
       + ended_line("g13", "A", "ND")
       + ended_line("g1", "A", "ND", "NOT|enables")
   )
-  Fs.files["measured"].extend(numbered("g", 31, 300))
+  append_to("measured", numbered("g", 31, 300))
   Fs.files["terms"] = concat([
     "default-namespace: process\n",
     Fs.files["terms"],
@@ -953,15 +952,16 @@ test "an ND line puts no gene in a branch or a term, and rules none out" {
   ])
 
   choose("--branch process")
-  expect expect_usual_results().contains("Left out of all 300 measured: 270 by your choices")
+  expect_usual_results(
+    "You chose: the branch process Left out of all 300 measured: 270 by your choices"
+  )
 }
 
 test "the names are questioned if most genes have no line, but not if their lines are overruled" {
   are_overruled = each(false, true)
   lines = gaf_lines(31, 300, "A", "IEA") + gaf_lines(31, 300, "P", "IDA", "NOT|enables")
   write_unstudied_genes(if are_overruled { lines } else { "" })
-  screen = expect_usual_results()
-  expect screen.contains("270 with no term") and screen.contains(names_warning) != are_overruled
+  expect_usual_results("{unstudied_counts} {if are_overruled { "" } else { names_warning }}")
 }
 
 test "when no gene has a term, the names are questioned only if none was overruled or has no data" {
@@ -974,7 +974,8 @@ test "when no gene has a term, the names are questioned only if none was overrul
   )
 
   write_five_terms("")
-  expect complaint("functions", lines)
+  write_file("functions", lines)
+  expect refusal()
     == "genes-share: functions: it gives no measured gene a term of the vocabulary{ending}"
 }
 
@@ -1021,21 +1022,13 @@ test "the ranking questions the names just if most are unmatched, whatever she s
 test "a refusal questions the names just if all are unmatched, whatever she skips" (
   genes: List<Termless>,
 ) {
-  expect complaint("functions", measure_termless(genes)).contains("Do the names match?")
-    == genes.all(gene => gene.is_unmatched)
+  write_file("functions", measure_termless(genes))
+  expect refusal().contains("Do the names match?") == genes.all(gene => gene.is_unmatched)
 }
 
 fn expect_results_without_g1() {
   expect screen_after("").starts_with("Comparing 6 of your genes among 29 measured")
   expect ranked_rows()[..2] == ["A 4 5 1.0 0.015", "↓ P 5 11 2.3 0.046"]
-}
-
-// What main says of this line, which it has to refuse.
-fn problem_at(file: Str, line: Int, options: Str = "") -> Text {
-  Stdin.after(1s, "q")  // A run that's wrongly accepted would otherwise never end.
-  (code, message) = refusal(options)
-  expect code == 1 and message.starts_with("genes-share: {file}, line {line}: ")
-  message
 }
 
 test "a NOT line that goes by a database's id counts if its symbol wasn't measured" {
@@ -1045,21 +1038,22 @@ test "a NOT line that goes by a database's id counts if its symbol wasn't measur
 
 test "measuring both names of a NOT line is refused, even if that line is skipped" {
   write_five_terms(not_line("X", "A", id: "g1"))
-  Fs.files["measured"].extend("X\n")
-  expect problem_at("functions", 33, each("", "--skip-evidence IDA"))
-    .ends_with(": you measured both X and g1, which are one gene's symbol and id. Keep just one")
+  append_to("measured", "X\n")
+  choose(each("", "--skip-evidence IDA"))
+  expect refusal()
+    == "genes-share: functions, line 33: you measured both X and g1, which are one gene's symbol and id. Keep just one"
 }
 
 test "measuring both names of any other line is refused" {
   write_five_terms("")
-  Fs.files["measured"].extend("Pg1\n")
-  expect problem_at("functions", 1).contains("both g1 and Pg1,")
+  append_to("measured", "Pg1\n")
+  expect refusal().starts_with("genes-share: functions, line 1: you measured both g1 and Pg1,")
 }
 
 test "different genes may go by different kinds of name, and a line's two names may be the same" {
   write_five_terms(each("", ended_line("g1", "A", "IEA", id: "g1")))
   write_file("measured", numbered("g", 1, 29) + each("g30", "Pg30"))
-  _ = expect_usual_results()
+  expect_usual_results()
 }
 
 // Puts these lines in place of C's first three, which begin at line 17.
@@ -1072,24 +1066,25 @@ test "a definition whose source is wrapped onto its own line is refused there" {
   begin_c_with(
     "[Term]\nid: C\nname: C\ndef: \"Does C.\"{each(" \\", "")}\n{each("", "  ")}[GOC:ab]"
   )
-  expect problem_at("terms", 21).contains("expected [Term], [Typedef] or [Instance]")
+  expect refusal()
+    .starts_with("genes-share: terms, line 21: expected [Term], [Typedef] or [Instance]")
 }
 
 test "a heading in the wrong case is refused" {
   begin_c_with("[term]\nid: C\nname: C")
-  _ = problem_at("terms", 17)
+  expect refusal().starts_with("genes-share: terms, line 17: ")
 }
 
 test "a heading may have a comment, and a vocabulary may have the other two stanzas" {
   begin_c_with("[Term] ! C\nid: C\nname: C\ndef: \"Does C.\" [GOC:ab]")
-  Fs.files["terms"].extend("[Typedef]\nid: part_of\n[Instance]\nid: I\ninstance_of: C\n")
-  _ = expect_usual_results()
+  append_to("terms", "[Typedef]\nid: part_of\n[Instance]\nid: I\ninstance_of: C\n")
+  expect_usual_results()
 }
 
 test "a NOT that isn't set off by | still rules its gene out, and never gives it the term" {
   (gene, qualifier) = (each("g1", "g13"), each("NOT enables", "not,enables", `"NOT|enables"`))
   write_five_terms(ended_line(gene, "A", "IDA", qualifier))
-  if gene == "g1" { expect_results_without_g1() } else { _ = expect_usual_results() }
+  if gene == "g1" { expect_results_without_g1() } else { expect_usual_results() }
 }
 
 fn expect_g13_under_a() {
@@ -1104,13 +1099,14 @@ test "the same letters inside a word aren't a NOT" {
 
 test "a NOT line that begins with a tab is refused" {
   write_five_terms("\t" + not_line("g1", "A"))
-  expect problem_at("functions", 33).contains("first column is empty")
+  expect refusal().starts_with("genes-share: functions, line 33: the first column is empty")
 }
 
 test "a NOT line that's joined to the line before is refused" {
   write_five_terms("")
   write_file("functions", automatic_lines().trim_suffix("\n") + not_line("g1", "A"))
-  expect problem_at("functions", 32).contains("after its 17th column")
+  expect refusal()
+    .starts_with("genes-share: functions, line 32: the line has text after its 17th column")
 }
 
 test "a NOT line may end in more tabs" {
@@ -1125,13 +1121,14 @@ test "a line of two columns may end in tabs" {
 
 test "a line of two columns is skipped if its gene or its term is empty" {
   write_five_terms("g31\t\n\tA\n")
-  Fs.files["measured"].extend("g31\n")
-  expect expect_usual_results().contains("Left out of all 31 measured: 1 with no term 5 terms")
+  append_to("measured", "g31\n")
+  expect_usual_results("Left out of all 31 measured: 1 with no term")
 }
 
 test "a lone name, or a third column with text, is refused" {
   write_five_terms(each("g1\n", "g1\tA\tx\n"))
-  expect problem_at("functions", 33).contains("expected a gene, a tab and a term's id")
+  expect refusal()
+    .starts_with("genes-share: functions, line 33: expected a gene, a tab and a term's id")
 }
 
 test "r goes to the ranking from i and from ?, whether or not a term is open" {
@@ -1149,13 +1146,13 @@ test "of a size that's given twice, the last counts" {
 
 test "a second name that's only on her list is left out as not measured" {
   write_five_terms("")
-  Fs.files["list"].extend("Pg1\n")
-  expect expect_usual_results().contains("Left out of your list: 1 not measured 5 terms")
+  append_to("list", "Pg1\n")
+  expect_usual_results("Left out of your list: 1 not measured")
 }
 
 test "i names a second name that's only on her list" {
   write_five_terms("")
-  Fs.files["list"].extend("Pg1\n")
+  append_to("list", "Pg1\n")
   expect screen_after("i").contains("Your genes that weren't measured: 1, left out Pg1 Your")
 }
 
@@ -1171,20 +1168,15 @@ test "a NOT line under a gene's older symbol is missed" {
   if each(false, true) {
     expect screen_after("i").contains(overruled_sentences("", 0))
   } else {
-    _ = expect_usual_results()
+    expect_usual_results()
   }
 }
 
 test "an ND line with an unknown term gets the warning, unless it has NOT" {
-  qualifier = each("", "NOT|enables")
+  (qualifier, warning) =
+    each(("", "Annotations to 1 unknown or obsolete term were skipped."), ("NOT|enables", ""))
   write_five_terms(ended_line("g1", "Z", "ND", qualifier))
-  warning = if qualifier.is_empty() {
-    "Annotations to 1 unknown or obsolete term were skipped. "
-  } else {
-    ""
-  }
-
-  expect expect_usual_results().contains("that have a term {warning}5 terms tested")
+  expect_usual_results(warning)
 }
 
 // Adds these lines to a term of the vocabulary, in place of its name.
@@ -1219,12 +1211,6 @@ test "a name keeps its modifiers, and an escaped backslash escapes nothing after
     expect screen_after("\r").starts_with("{name} A Ends in \\ You have 5 of its 6")
   } else {
     expect screen_after("").starts_with("Comparing 7 of your genes among 30 measured")
-    expect ranked_rows() == [
-      "{name} 5 6 1.4 0.0041",
-      "↓ P 6 12 2.8 0.021",
-      "C 2 7 1.6 0.89",
-      "B 2 19 4.4 1",
-      "R 7 30 7.0 1",
-    ]
+    expect ranked_rows() == ["{name} 5 6 1.4 0.0041"] + usual_rows[1..]
   }
 }
