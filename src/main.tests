@@ -1,46 +1,13 @@
 // These tests run the real main on a fake terminal and a fake disk.
-import sockets { FakeSignals }
-import system { FakeDisk, FakeEnv, FakeLog, FakeStdin, FakeStdout }
-import unix { FakeTerminal }
-import extra/tui
-import ./helpers { down, gaf_line, words_of }
-
-fn disk_with_inputs() -> FakeDisk {
-  var disk = FakeDisk.new()
-  disk.files["list"] = copy "A\nB\nX\n".bytes
-  disk.files["measured"] = copy "A\nB\nC\nD\nE\n".bytes
-  disk.files["terms"] =
-    copy "[Term]\nid: T:1\nname: repair\n[Term]\nid: T:2\nis_a: T:1\n[Term]\nid: T:3\n".bytes
-  disk.files["functions"] = copy "A\tT:2\nB\tT:2\nA\tT:1\nC\tT:1\nX\tT:1\nD\tT:3\nE\tT:3\n".bytes
-  disk
+import ./helpers { down }
+import ./runs/fixtures {
+  automatic_lines, curated_lines, ended_line, expect_four_terms_ranked, expect_g13_under_a,
+  expect_results_without_g1, expect_usual_results, gaf_lines, names_warning, not_line, numbered,
+  unstudied_counts, usual_rows, write_files_that_partly_match, write_five_terms, write_four_terms,
+  write_two_branches, write_unstudied_genes,
 }
 
-const command_line = "--list list --measured measured --vocabulary terms --annotations functions"
-
-with Env = FakeEnv { vars: Map(), arguments: command_line.words().map(word => "{word}") },
-  Fs, Disk = disk_with_inputs(),
-  Log = FakeLog.new(),
-  Signals = FakeSignals.new(),
-  Stdin = FakeStdin { input: [], stays_open: true },
-  Stdout, Console = FakeStdout.new(),
-  Terminal = FakeTerminal.new()
-
-// Runs main, which has to refuse to start with this exit code, and returns what it says.
-fn refusal(exit_code: u8 = 1) -> Text {
-  run_as_written()
-  Stdin.after(1s, "q")  // A run that's wrongly accepted would otherwise never end.
-  expect main() == exit_code
-  Stdin.scheduled.clear()
-  Log.lines.last() else "nothing"
-}
-
-// Returns what a terminal showed just before the program gave it back.
-fn last_screen() -> Text {
-  var screen = tui.Pane.new(80, 24, 0)
-  (drawn, _) = Stdout.out.cut_bytes("\x1b[?1049l")
-  _ = screen.push(drawn)
-  screen.frame(0).text()
-}
+with main
 
 test "q quits, and the terminal is put back" {
   run_as_written()  // If the q were lost, the program would rightly keep running.
@@ -157,39 +124,12 @@ test "a gene counts once in lists that were joined from two files with byte-orde
   expect last_screen().contains("Comparing 2 of your genes among 5 measured")
 }
 
-// Has a line for each number, with that between the two texts.
-fn numbered(before: Str, first: Int, last: Int, after: Str = "") -> Text {
-  List.filled_by(last - first + 1, at => "{before}{first + at}{after}\n").join("")
-}
-
-fn write_file(file: Str, contents: Str) { Fs.files[file] = copy contents.bytes }
-
-fn append_to(file: Str, contents: Str) { Fs.files[file].extend(contents) }
-
-// Runs main with these keys, and returns its last screen with one space between words.
-fn screen_after(keys: Str) -> Text {
-  run_as_written()
-  if not keys.is_empty() { Stdin.after(1s, keys) }
-  Stdin.after(2s, "q")
-  expect main() == 0
-  words_of(last_screen())
-}
-
-fn write_files_that_partly_match() {
-  write_file("measured", numbered("g", 1, 6000))
-  write_file("list", numbered("g", 1401, 1600))
-  write_file("terms", "[Term]\nid: T:1\n")
-  write_file("functions", numbered("g", 1, 1500, "\tT:1"))
-}
-
 test "a term that every annotated gene has isn't significant, however few names match" {
   write_files_that_partly_match()
   screen = screen_after("\r")
   expect screen.contains("Not significant: p = 1, and q = 1 after allowing for 1 test.")
   expect screen.contains("You have 100 of its 1,500 measured genes, 1.0 times the 100.0 expected.")
 }
-
-const names_warning = "Most measured genes have no term. Their names may not match the annotations."
 
 test "the ranking says how many genes have no term, and questions the names" {
   write_files_that_partly_match()
@@ -208,28 +148,6 @@ test "genes with no term don't make a list look longer than the measured genes" 
   write_file("measured", "A\nB\nC\nD\nE\n{numbered("x", 1, 9)}")
   write_file("list", "A\n{numbered("x", 1, 9)}")
   expect not screen_after("").contains("swapped")
-}
-
-// R has the children P and B, and P has the child A. Thirty measured genes have a term, and thirty
-// have none, of which NA is on the list.
-fn write_four_terms() {
-  write_file("measured", numbered("g", 1, 30) + numbered("x", 1, 29) + "NA\n")
-  write_file("list", numbered("g", 1, 7) + "g11\nNA\n")
-  write_file(
-    "terms",
-    "[Term]\nid: R\n[Term]\nid: P\nis_a: R\n[Term]\nid: B\nis_a: R\n[Term]\nid: A\nalt_id: OLD:7\nis_a: P\n",
-  )
-  write_file(
-    "functions",
-    numbered("g", 1, 5, "\tA") + numbered("g", 6, 10, "\tP") + numbered("g", 11, 30, "\tB"),
-  )
-}
-
-fn expect_four_terms_ranked(screen: Str) {
-  expect screen.starts_with("Comparing 8 of your genes among 30 measured")
-  expect screen.contains("4 terms tested, 2 significant")
-  expect ranked_rows()
-    == ["A 5 5 1.3 8.4e-4", "↓ P 7 10 2.7 8.4e-4", "B 1 20 5.3 1", "R 8 30 8.0 1"]
 }
 
 test "genes with no term don't put a parent above the child that explains it" {
@@ -333,7 +251,7 @@ test "lines may end in CR alone, or in LF, CR LF and CR by turns" {
 
 test "a term doesn't lose a parent that's named after a CR" {
   write_four_terms()
-  Fs.files["terms"] = Fs.files["terms"].replace("\nis_a", "\nname:\ris_a")
+  replace_in("terms", "\nis_a", "\nname:\ris_a")
   expect_four_terms_ranked(screen_after(""))
 }
 
@@ -353,59 +271,6 @@ test "a search finds a term by the whole of an older id, and changes no score" {
 test "a search doesn't find a term by a part of an older id" {
   write_four_terms()
   expect screen_after("/old\r").contains("No term passes the filter.")
-}
-
-fn ended_line(gene: Str, term: Str, code: Str, qualifier: Str = "", id: Str? = none) -> Text {
-  gaf_line(gene, term, code, qualifier, id) + "\n"
-}
-
-// A GAF line for each of the genes with these numbers.
-fn gaf_lines(first: Int, last: Int, term: Str, code: Str, qualifier: Str = "") -> Text {
-  List
-    .filled_by(last - first + 1, at => ended_line("g{first + at}", term, code, qualifier))
-    .join("")
-}
-
-// In the branch process, R has the children P and B, and P has the child A. In the branch function,
-// F has the child K, which is also part of P.
-fn write_two_branches() {
-  write_file("measured", numbered("g", 1, 40) + "x1\n")
-  write_file("list", numbered("g", 1, 7) + "g21\ng31\nx1\n")
-  stanzas = [
-    "default-namespace: process",
-    "id: R\nname: R",
-    "id: P\nname: P\nis_a: R",
-    "id: B\nname: B\nis_a: R",
-    "id: A\nname: A\nis_a: P",
-    "id: F\nname: F\nnamespace: function",
-    "id: K\nname: K\nnamespace: function\nis_a: F\nrelationship: part_of P",
-  ]
-
-  write_file("terms", stanzas.join("\n[Term]\n") + "\n")
-  write_file(
-    "functions",
-    curated_lines() + gaf_lines(21, 30, "B", "IEA") + gaf_lines(1, 1, "A", "IEA"),
-  )
-}
-
-fn curated_lines() -> Text {
-  [(1, 5, "A"), (6, 8, "P"), (9, 10, "K"), (11, 20, "B"), (31, 40, "F")]
-    .map(((first, last, term)) => gaf_lines(first, last, term, "IDA"))
-    .join("")
-}
-
-// The rows of the ranking on the last screen, without their bars, or their ranks, which count up.
-fn ranked_rows() -> List<Text> {
-  var rows = List<Text>()
-  for line in last_screen().lines() {
-    words = words_of(line.strip_prefix("│") else continue)
-    (rank, some(row)) = words.cut(' ') else continue
-    if rank.to_int() is none { continue }
-    rows.push(row)
-    expect rank == "{rows.size}"
-  }
-
-  rows
 }
 
 fn expect_both_branches_ranked() {
@@ -435,10 +300,6 @@ test "a term's page shows its branch" {
   expect screen_after(keys).starts_with(heading)
 }
 
-fn choose(options: Str) {
-  Env.arguments = "{command_line} {options}".words().map(word => "{word}")
-}
-
 test "the ranking says which sizes were chosen, and tests only those" {
   write_two_branches()
   (options, sentence, tested) = each(
@@ -451,10 +312,6 @@ test "the ranking says which sizes were chosen, and tests only those" {
   expect screen_after("")
     .contains("among 40 measured genes that have a term You chose: {sentence} Left")
   expect ranked_terms() == tested
-}
-
-fn ranked_terms() -> Text {
-  ranked_rows().filter_map(row => "{try row.trim_prefix("↓").words().first()}").join(" ")
 }
 
 test "a bad option is refused before any file is read" {
@@ -709,32 +566,6 @@ test "every choice, count and warning can be read at 80 by 24, above five rows o
   expect screen_after("").starts_with(lines.join(" ")) and ranked_rows().size >= 5
 }
 
-// R has the children P and B, and P has the children A and C. These lines follow the others.
-fn write_five_terms(lines: Str) {
-  write_file("measured", numbered("g", 1, 30))
-  write_file("list", numbered("g", 1, 5) + "g7\ng13\n")
-  stanzas = [
-    "id: R\nname: R",
-    "id: P\nname: P\nis_a: R",
-    "id: B\nname: B\nis_a: R",
-    "id: A\nname: A\nalt_id: A0\nis_a: P",
-    "id: C\nname: C\nis_a: P",
-  ]
-
-  write_file("terms", stanzas.map(stanza => "[Term]\n{stanza}\n").join(""))
-  write_file("functions", automatic_lines() + lines)
-}
-
-fn automatic_lines() -> Text {
-  [(1, 6, "A"), (2, 2, "C"), (7, 12, "C"), (3, 3, "B"), (13, 30, "B")]
-    .map(((first, last, term)) => gaf_lines(first, last, term, "IEA"))
-    .join("")
-}
-
-fn not_line(gene: Str, term: Str, id: Str? = none) -> Text {
-  ended_line(gene, term, "IDA", "NOT|enables", id)
-}
-
 // The keys that open a tested term.
 fn open(term: Str) -> Text { "/{term}\r\r" }
 
@@ -902,28 +733,6 @@ test "a skipped line can be overruled, but a skipped NOT line overrules nothing"
   expect screen_after("i").contains(overruled_sentences(names, count))
 }
 
-const usual_rows: List<Text> = [
-  "A 5 6 1.4 0.0041", "↓ P 6 12 2.8 0.021", "C 2 7 1.6 0.89", "B 2 19 4.4 1", "R 7 30 7.0 1",
-]
-
-// The results of the five terms when no other line counts. The ranking has just these remarks.
-fn expect_usual_results(remarks: Str = "") {
-  comparing = "Comparing 7 of your genes among 30 measured genes that have a term"
-  expect screen_after("")
-    .starts_with(words_of("{comparing} {remarks} 5 terms tested, 2 significant"))
-  expect ranked_rows() == usual_rows
-}
-
-const unstudied_counts =
-  "Left out of your list: 1 with no term Left out of all 300 measured: 270 with no term"
-
-// She also measured g31 to g300, which have only these lines, and g31 is on her list.
-fn write_unstudied_genes(lines: Str) {
-  write_five_terms(lines)
-  append_to("measured", numbered("g", 31, 300))
-  append_to("list", "g31\n")
-}
-
 test "genes whose only lines say that there's no data have no term, and aren't compared" {
   write_unstudied_genes(gaf_lines(31, 300, "R", each("ND", "nd")))
   (options, chosen) = each(("", ""), ("--skip-evidence ND", "You chose: to skip the evidence ND "))
@@ -1026,11 +835,6 @@ test "a refusal questions the names just if all are unmatched, whatever she skip
   expect refusal().contains("Do the names match?") == genes.all(gene => gene.is_unmatched)
 }
 
-fn expect_results_without_g1() {
-  expect screen_after("").starts_with("Comparing 6 of your genes among 29 measured")
-  expect ranked_rows()[..2] == ["A 4 5 1.0 0.015", "↓ P 5 11 2.3 0.046"]
-}
-
 test "a NOT line that goes by a database's id counts if its symbol wasn't measured" {
   write_five_terms(not_line("X", "A", id: "g1"))
   expect_results_without_g1()
@@ -1059,7 +863,7 @@ test "different genes may go by different kinds of name, and a line's two names 
 // Puts these lines in place of C's first three, which begin at line 17.
 fn begin_c_with(lines: Str) {
   write_five_terms("")
-  Fs.files["terms"] = Fs.files["terms"].replace("[Term]\nid: C\nname: C", lines)
+  replace_in("terms", "[Term]\nid: C\nname: C", lines)
 }
 
 test "a definition whose source is wrapped onto its own line is refused there" {
@@ -1085,11 +889,6 @@ test "a NOT that isn't set off by | still rules its gene out, and never gives it
   (gene, qualifier) = (each("g1", "g13"), each("NOT enables", "not,enables", `"NOT|enables"`))
   write_five_terms(ended_line(gene, "A", "IDA", qualifier))
   if gene == "g1" { expect_results_without_g1() } else { expect_usual_results() }
-}
-
-fn expect_g13_under_a() {
-  expect screen_after("").starts_with("Comparing 7 of your genes among 30 measured")
-  expect ranked_rows()[0] == "A 6 7 1.6 4.0e-4"
 }
 
 test "the same letters inside a word aren't a NOT" {
@@ -1180,9 +979,7 @@ test "an ND line with an unknown term gets the warning, unless it has NOT" {
 }
 
 // Adds these lines to a term of the vocabulary, in place of its name.
-fn replace_name(term: Str, lines: Str) {
-  Fs.files["terms"] = Fs.files["terms"].replace("name: {term}", lines)
-}
+fn replace_name(term: Str, lines: Str) { replace_in("terms", "name: {term}", lines) }
 
 test "a conditional link always counts" {
   write_five_terms("")
