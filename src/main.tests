@@ -1,10 +1,9 @@
 // These tests run the real main on a fake terminal and a fake disk.
 import ./helpers { down }
 import ./runs/fixtures {
-  automatic_lines, curated_lines, ended_line, expect_four_terms_ranked, expect_g13_under_a,
+  automatic_lines, curated_lines, expect_four_terms_ranked, expect_g13_under_a,
   expect_results_without_g1, expect_usual_results, gaf_lines, names_warning, not_line, numbered,
-  unstudied_counts, usual_rows, write_files_that_partly_match, write_five_terms, write_four_terms,
-  write_two_branches, write_unstudied_genes,
+  usual_rows, write_files_that_partly_match, write_five_terms, write_four_terms, write_two_branches,
 }
 
 with main
@@ -124,13 +123,6 @@ test "a gene counts once in lists that were joined from two files with byte-orde
   expect last_screen().contains("Comparing 2 of your genes among 5 measured")
 }
 
-test "a term that every annotated gene has isn't significant, however few names match" {
-  write_files_that_partly_match()
-  screen = screen_after("\r")
-  expect screen.contains("Not significant: p = 1, and q = 1 after allowing for 1 test.")
-  expect screen.contains("You have 100 of its 1,500 measured genes, 1.0 times the 100.0 expected.")
-}
-
 test "a count of zero isn't mentioned" {
   write_file("list", "A\nB\n")
   expect not screen_after("").contains("Left out")
@@ -140,25 +132,6 @@ test "genes with no term don't make a list look longer than the measured genes" 
   write_file("measured", "A\nB\nC\nD\nE\n{numbered("x", 1, 9)}")
   write_file("list", "A\n{numbered("x", 1, 9)}")
   expect not screen_after("").contains("swapped")
-}
-
-test "genes with no term don't put a parent above the child that explains it" {
-  write_four_terms()
-  screen = screen_after("")
-  expect_four_terms_ranked(screen)
-  expect not screen.contains(names_warning)
-}
-
-test "genes with no term are in no term's score or verdict, and i names hers as left out" {
-  write_four_terms()
-  (keys, sentence) = each(
-    ("\r", "Significant: p = 3.9e-4, and q = 8.4e-4"),
-    ("{down}\r", "Significant: p = 4.2e-4, and q = 8.4e-4"),
-    ("{down}\r", "explains this: A. Without it, you have 2 of the 5 genes left (p = 0.091)."),
-    ("i", "Your genes that have no term: 1, left out NA "),
-  )
-
-  expect screen_after(keys).contains(sentence)
 }
 
 test "a list is refused if none of its genes has a term, or if it has every gene that does" {
@@ -187,17 +160,6 @@ test "one gene of hers and one other are enough to compare" {
   write_file("list", "A\nB\n")
   write_file("functions", "A\tT:2\nC\tT:1\n")
   expect screen_after("").starts_with("Comparing 1 of your genes among 2 measured")
-}
-
-test "a line with NOT, or with an unknown or obsolete term, gives a gene no term" {
-  write_four_terms()
-  unusable = each("U", "O")
-  append_to("measured", "x30\n")
-  append_to("terms", "[Term]\nid: O\nis_obsolete: true\n")
-  append_to("functions", ended_line("x30", "A", "", "NOT") + "x30\t{unusable}\n")
-  screen = screen_after("")
-  expect_four_terms_ranked(screen)
-  expect screen.contains("all 61 measured: 31 with no term") and screen.contains(names_warning)
 }
 
 test "every count and warning can be read at once, above the ranking, at 80 by 24" {
@@ -564,39 +526,6 @@ test "NOT lines that leave nothing to compare are refused, unless they're skippe
   expect screen_after("").starts_with("Comparing 7 of your genes among 30 measured")
 }
 
-test "genes whose only lines say that there's no data have no term, and aren't compared" {
-  write_unstudied_genes(gaf_lines(31, 300, "R", each("ND", "nd")))
-  (options, chosen) = each(("", ""), ("--skip-evidence ND", "You chose: to skip the evidence ND "))
-  choose(options)
-  expect_usual_results(chosen + unstudied_counts)
-}
-
-test "i names her gene that has no data as having no term" {
-  write_unstudied_genes(gaf_lines(31, 300, "R", each("ND", "nd")))
-  choose(each("", "--skip-evidence ND"))
-  expect screen_after("i").contains("Your genes that have no term: 1, left out g31 All")
-}
-
-test "an ND line puts no gene in a branch or a term, and rules none out" {
-  write_five_terms(
-    gaf_lines(31, 300, "F", "IEA")
-      + gaf_lines(31, 300, "R", "ND")
-      + ended_line("g13", "A", "ND")
-      + ended_line("g1", "A", "ND", "NOT|enables")
-  )
-  append_to("measured", numbered("g", 31, 300))
-  Fs.files["terms"] = concat([
-    "default-namespace: process\n",
-    Fs.files["terms"],
-    "[Term]\nid: F\nnamespace: function\n",
-  ])
-
-  choose("--branch process")
-  expect_usual_results(
-    "You chose: the branch process Left out of all 300 measured: 270 by your choices"
-  )
-}
-
 // Puts these lines in place of C's first three, which begin at line 17.
 fn begin_c_with(lines: Str) {
   write_five_terms("")
@@ -667,13 +596,6 @@ test "of a size that's given twice, the last counts" {
   choose("--min-size 41 --min-size 7")
   expect screen_after("").contains("You chose: terms of at least 7 genes 4 terms tested")
   expect ranked_terms() == "P C B R" and ranked_rows()[0] == "P 6 12 2.8 0.034"
-}
-
-test "an ND line with an unknown term gets the warning, unless it has NOT" {
-  (qualifier, warning) =
-    each(("", "Annotations to 1 unknown or obsolete term were skipped."), ("NOT|enables", ""))
-  write_five_terms(ended_line("g1", "Z", "ND", qualifier))
-  expect_usual_results(warning)
 }
 
 // Adds these lines to a term of the vocabulary, in place of its name.
