@@ -61,12 +61,8 @@ pub fn Analysis.new(
   take choices: Choices,
 ) -> Analysis {
   // The lines that no NOT line overrules: of them all, and of those that she didn't skip.
-  spec direct = old overruling.standing(
-    experiment.measured.size, vocabulary, annotations.direct, annotations.denied,
-  )
-  spec kept = old overruling.standing(
-    experiment.measured.size, vocabulary, annotations.kept, annotations.kept_denied,
-  )
+  spec direct = old overruling.standing(experiment.measured.size, vocabulary, annotations.all)
+  spec kept = old overruling.standing(experiment.measured.size, vocabulary, annotations.kept)
 
   // By the lines that are kept, a gene has all of its terms if it's under some term of the chosen
   // branch, and otherwise none.
@@ -103,9 +99,9 @@ pub fn Analysis.new(
 
   // A gene is never under a term that a NOT line denies it, unless she skipped that line.
   claim every term, members in result.members {
-    every gene in annotations.kept_denied[term] { not members.genes.has(gene) }
+    every gene in annotations.kept.denied[term] { not members.genes.has(gene) }
   } by {
-    overruling.stays_out(vocabulary, kept, annotations.kept_denied, term, gene)
+    overruling.stays_out(vocabulary, kept, annotations.kept.denied, term, gene)
   }
 
   // The genes that are compared are exactly the measured genes that keep a term.
@@ -129,7 +125,7 @@ pub fn Analysis.new(
   }
 
   // What she chooses doesn't change how many genes have a term, unless she skips a NOT line.
-  claim if annotations.kept_denied == annotations.denied {
+  claim if annotations.kept.denied == annotations.all.denied {
     result.with_terms().listed == membership.count_with_terms(experiment.is_listed, direct, true)
       and result.with_terms().unlisted
         == membership.count_with_terms(experiment.is_listed, direct, false)
@@ -145,9 +141,7 @@ pub fn Analysis.new(
   claim every gene: Gene {
     result.overruled.has(gene)
       == (gene < experiment.measured.size
-        and overruling.has_overruled_line(
-          vocabulary, annotations.direct, annotations.kept_denied, gene,
-        ))
+        and overruling.has_overruled_line(vocabulary, annotations, gene))
   }
 
   claim result.untested.size == vocabulary.terms.size
@@ -223,7 +217,7 @@ pub fn Analysis.new(
     and result.choices == choices
 
   gene_count = experiment.measured.size
-  standing = overruling.standing(gene_count, vocabulary, annotations.kept, annotations.kept_denied)
+  standing = overruling.standing(gene_count, vocabulary, annotations.kept)
   counted = membership.in_branch(gene_count, vocabulary, standing, choices.branch)
   members = membership.members_by_term(experiment.is_listed, vocabulary, counted)
   prove every term, parent in vocabulary.terms {
@@ -236,9 +230,8 @@ pub fn Analysis.new(
   }
 
   listed = experiment.listed_count()
-  without_choices =
-    overruling.standing(gene_count, vocabulary, annotations.direct, annotations.denied)
-  prove if annotations.kept_denied == annotations.denied {
+  without_choices = overruling.standing(gene_count, vocabulary, annotations.all)
+  prove if annotations.kept.denied == annotations.all.denied {
     every gene: Gene {
       membership.has_term(without_choices, gene) or not membership.has_term(counted, gene)
     }
@@ -247,9 +240,8 @@ pub fn Analysis.new(
   proof membership.either_is_larger(experiment.is_listed, without_choices, counted)
   without_terms = membership.without_terms(experiment.is_listed, without_choices, counted)
   left_by_choices = membership.dropped(experiment.is_listed, without_choices, counted)
-  overruled =
-    overruling.overruled_genes(gene_count, vocabulary, annotations.direct, annotations.kept_denied)
-  is_given = membership.marks(gene_count, annotations.direct)
+  overruled = overruling.overruled_genes(gene_count, vocabulary, annotations)
+  is_given = membership.marks(gene_count, annotations.all.given)
   unmatched = without_terms.genes.filter(
     gene => not is_given[gene] and not annotations.with_no_data.has(gene)
   )

@@ -5,18 +5,14 @@ import ./bad_line { BadLine }
 import ./blanks
 import ./choices { Choices }
 import ./experiment { Experiment, Gene }
+import ./lines { Lines }
 import ./vocabulary { Vocabulary }
 
 pub type Annotations {
-  // For each term, the measured genes that were given that very term. A gene may be repeated.
-  pub readonly direct: List<List<Gene>>,
+  pub readonly all: Lines,
   // The same, without the lines whose evidence she chose to skip.
-  pub readonly kept: List<List<Gene>>,
-  // Likewise for the lines with NOT, which say that a gene lacks the term. The lists above still
-  // have the lines that these overrule.
-  pub readonly denied: List<List<Gene>>,
-  pub readonly kept_denied: List<List<Gene>>,
-  // The measured genes that have an ND line. Such a line is in none of the lists above.
+  pub readonly kept: Lines,
+  // The measured genes that have an ND line. Such a line is in neither of those.
   pub readonly with_no_data: Set<Gene> = Set(),
   // The ids that measured genes were given, but that are obsolete or aren't in the vocabulary.
   pub readonly unknown_terms: Set<Text> = Set(),
@@ -24,10 +20,9 @@ pub type Annotations {
   codes_found: Set<Text> = Set(),
   lines_read: Size = 0,
 }
-  claim @kept.size == @direct.size
-  claim @denied.size == @direct.size and @kept_denied.size == @direct.size
-  claim every term, genes in @kept {
-    every gene in genes { @direct[term].has(gene) }
+  claim @kept.given.size == @all.given.size
+  claim every term, genes in @kept.given {
+    every gene in genes { @all.given[term].has(gene) }
   }
 
 // What one line says. A GAF line also has the id by which its database knows the gene, and an
@@ -47,12 +42,9 @@ const min_gaf_columns = 15
 const max_gaf_columns = 17
 
 pub fn Annotations.new(vocabulary: Vocabulary) -> Annotations {
-  claim result.direct.size == vocabulary.terms.size
-  claim every genes in result.direct { genes.is_empty() }
-  claim every genes in result.denied + result.kept_denied { genes.is_empty() }
+  claim result.all == Lines(vocabulary.terms.size) and result.kept == result.all
 
-  empty = vocabulary.terms.map(_ => List<Gene>())
-  Annotations { direct: empty, kept: empty, denied: empty, kept_denied: empty }
+  Annotations { all: Lines(vocabulary.terms.size), kept: Lines(vocabulary.terms.size) }
 }
 
 // Takes one line at a time, since a GAF file can have hundreds of megabytes.
@@ -63,60 +55,28 @@ pub fn Annotations.add_line(
   vocabulary: Vocabulary,
   choices: Choices,
 ) {
-  // A line gives the gene that it names to the term that it names, and changes no other term.
-  claim @direct.size == (old @direct).size
-  claim every term, genes in @direct {
-    if succeeds
-        and parse(line) is :says(annotation)
-        and not annotation.says_no_data()
-        and not annotation.is_negated
-        and vocabulary.find(annotation.term_id) == term
-        and annotation.measured_gene(experiment) is some(gene) {
-      genes == (old @direct)[term] + [gene]
-    } else {
-      genes == (old @direct)[term]
-    }
-  }
-
-  // A line with NOT is matched in the same way.
-  claim every term, genes in @denied {
-    if succeeds
-        and parse(line) is :says(annotation)
-        and not annotation.says_no_data()
-        and annotation.is_negated
-        and vocabulary.find(annotation.term_id) == term
-        and annotation.measured_gene(experiment) is some(gene) {
-      genes == (old @denied)[term] + [gene]
-    } else {
-      genes == (old @denied)[term]
-    }
-  }
-
-  // A line whose evidence is skipped adds nothing to what's kept, and any other adds the same.
-  claim every term, genes in @kept {
-    if parse(line) is :says(annotation) and annotation.code is some(code) and choices.skips(code) {
-      genes == (old @kept)[term]
-    } else {
-      genes == (old @kept)[term] + @direct[term][(old @direct)[term].size..]
-    }
-  }
-
-  claim every term, genes in @kept_denied {
-    if parse(line) is :says(annotation) and annotation.code is some(code) and choices.skips(code) {
-      genes == (old @kept_denied)[term]
-    } else {
-      genes == (old @kept_denied)[term] + @denied[term][(old @denied)[term].size..]
-    }
+  // A line gives or denies the term that it names to the gene that it names, and is kept unless she
+  // skips its evidence. Nothing else changes.
+  claim if succeeds
+      and parse(line) is :says(annotation)
+      and not annotation.says_no_data()
+      and vocabulary.find(annotation.term_id) is some(term)
+      and annotation.measured_gene(experiment) is some(gene) {
+    @all.has_one_more(old @all, gene, term, annotation.is_negated)
+      and if annotation.code is some(code) and choices.skips(code) {
+        @kept == old @kept
+      } else {
+        @kept.has_one_more(old @kept, gene, term, annotation.is_negated)
+      }
+  } else {
+    @all == old @all and @kept == old @kept
   }
 
   // A line that says there's no data changes nothing from which a score is worked out.
   claim if parse(line) is :says(annotation)
       and annotation.code is some(code)
       and unicode.equals_no_case(code, "ND") {
-    @direct == old @direct
-      and @kept == old @kept
-      and @denied == old @denied
-      and @kept_denied == old @kept_denied
+    @all == old @all and @kept == old @kept
   }
 
   // An accepted line goes to any measured gene that it names, whichever others were measured. So
@@ -162,13 +122,9 @@ pub fn Annotations.add_line(
   if says_no_data { @with_no_data.add(gene) }
   match vocabulary.find(annotation.term_id) {
     some(_) if says_no_data => {}
-    some(term) if annotation.is_negated => {
-      @denied[term].push(gene)
-      if is_kept { @kept_denied[term].push(gene) }
-    }
     some(term) => {
-      @direct[term].push(gene)
-      if is_kept { @kept[term].push(gene) }
+      @all.add(gene, term, annotation.is_negated)
+      if is_kept { @kept.add(gene, term, annotation.is_negated) }
     }
     none => if not annotation.is_negated { @unknown_terms.add(annotation.term_id) }
   }

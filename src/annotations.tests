@@ -9,7 +9,7 @@ fn read_lines(lines: [Text], choices: Choices = Choices {}) -> Annotations {
 }
 
 test "two columns name a gene and a term" {
-  expect read_lines(["# genes", "", "B\tT", " A \tmerged"]).direct == [[1, 0]]
+  expect read_lines(["# genes", "", "B\tT", " A \tmerged"]).all.given == [[1, 0]]
 }
 
 test "a GAF line is matched by its symbol, or else by its database's id, but never by both" {
@@ -18,7 +18,7 @@ test "a GAF line is matched by its symbol, or else by its database's id, but nev
     gaf_line("B", "T", qualifier: "enables"),
     gaf_line("TP53", "T", id: "P53"),
   ]
-  expect read_lines(lines).direct == [[1, 2]]
+  expect read_lines(lines).all.given == [[1, 2]]
   expect read_lines([gaf_line("B", "T", qualifier: "enables", id: "P53")]) fails BadLine {
     number: 1,
     ..,
@@ -28,28 +28,28 @@ test "a GAF line is matched by its symbol, or else by its database's id, but nev
 test "a line that says a gene does NOT have a function denies it the term, and gives it none" {
   annotations =
     read_lines([gaf_line("A", "T", qualifier: "NOT|enables"), gaf_line("B", "T", qualifier: "NOT")])
-  expect annotations.direct[0].is_empty() and annotations.denied == [[0, 1]]
+  expect annotations.all.given[0].is_empty() and annotations.all.denied == [[0, 1]]
 }
 
 test "a NOT line is matched by a database's id and an older id too" {
-  expect read_lines([gaf_line("TP53", "merged", qualifier: "NOT", id: "P53")]).denied == [[2]]
+  expect read_lines([gaf_line("TP53", "merged", qualifier: "NOT", id: "P53")]).all.denied == [[2]]
 }
 
 test "a NOT line for an unmeasured gene or an unknown term is ignored, and the term isn't noted" {
   annotations =
     read_lines([gaf_line("X", "T", qualifier: "NOT"), gaf_line("A", "U", qualifier: "NOT")])
-  expect annotations.denied[0].is_empty() and annotations.unknown_terms.is_empty()
+  expect annotations.all.denied[0].is_empty() and annotations.unknown_terms.is_empty()
 }
 
 test "a NOT line is skipped by its evidence code like any other" {
   lines = [gaf_line("A", "T", "IKR", qualifier: "NOT"), gaf_line("B", "T", qualifier: "NOT")]
   annotations = read_lines(lines, Choices { skipped_codes: ["IKR"] })
-  expect annotations.denied == [[0, 1]] and annotations.kept_denied == [[1]]
+  expect annotations.all.denied == [[0, 1]] and annotations.kept.denied == [[1]]
 }
 
 test "a gene that wasn't measured is skipped, even if it's on the list" {
   annotations = read_lines(["X\tT", "X\tU", gaf_line("X", "T")])
-  expect annotations.direct[0].is_empty() and annotations.unknown_terms.is_empty()
+  expect annotations.all.given[0].is_empty() and annotations.unknown_terms.is_empty()
 }
 
 test "a term that the vocabulary lacks is noted" {
@@ -58,7 +58,7 @@ test "a term that the vocabulary lacks is noted" {
 
 test "a line of two columns is skipped if one is empty, and its term isn't noted" {
   annotations = read_lines([each("A\t", "\tT", "\tU")])
-  expect annotations.direct[0].is_empty() and annotations.unknown_terms.is_empty()
+  expect annotations.all.given[0].is_empty() and annotations.unknown_terms.is_empty()
 }
 
 test "any other line is refused" {
@@ -72,19 +72,19 @@ test "a GAF line needs 15 columns, so one that was cut short is refused" {
   if count < 15 {
     expect read_lines([line]) fails BadLine { number: 1, .. }
   } else {
-    expect read_lines([line]).direct == [[0]]
+    expect read_lines([line]).all.given == [[0]]
   }
 }
 
 test "NOT counts in any case and at any place among the qualifiers" {
   annotations = read_lines([gaf_line("A", "T", qualifier: each("not", "enables|Not"))])
-  expect annotations.direct[0].is_empty() and annotations.denied == [[0]]
+  expect annotations.all.given[0].is_empty() and annotations.all.denied == [[0]]
 }
 
 test "a line is skipped by the whole of its evidence code in any case, and never if it has none" {
   lines = [gaf_line("A", "T", " iEa "), gaf_line("B", "T", each("IE", "IEAX", "")), "P53\tT"]
   annotations = read_lines(lines, Choices { skipped_codes: ["ND", "IeA"] })
-  expect annotations.direct == [[0, 1, 2]] and annotations.kept == [[1, 2]]
+  expect annotations.all.given == [[0, 1, 2]] and annotations.kept.given == [[1, 2]]
 }
 
 test "a code is missing only if no line has it, even one that gives no gene a term" {
@@ -114,7 +114,7 @@ test "a code that isn't UTF-8 doesn't make a line bad" {
     vocabulary,
     Choices {},
   )
-  expect annotations.kept == [[0]]
+  expect annotations.kept.given == [[0]]
 }
 
 type Name = a | b | c | d
@@ -133,7 +133,7 @@ fn names_read(lines: [(Name, Name, LineKind)], measured: [Name]) -> List<List<Te
   })
 
   annotations = annotations_of(experiment, vocabulary, file, Choices { skipped_codes: ["IEA"] })
-  (annotations.direct + annotations.denied).map(
+  (annotations.all.given + annotations.all.denied).map(
     genes => genes.map(gene => "{experiment.name(gene)}")
   )
 }
@@ -187,8 +187,8 @@ test "a line denies its term just if its qualifier has a NOT that no letter touc
 
   annotations =
     read_lines([gaf_line("A", "T", qualifier: pieces.map(piece => piece.text).join(""))])
-  expect annotations.denied[0].size == Int(has_not)
-  expect annotations.direct[0].size == Int(not has_not)
+  expect annotations.all.denied[0].size == Int(has_not)
+  expect annotations.all.given[0].size == Int(not has_not)
 }
 
 // What may come between two GAF lines, and which of them is then damaged.

@@ -1,7 +1,8 @@
-// Works out which of the annotations' lines are overruled by a line with NOT. For each term,
-// `given` has the genes that a line gives to that very term, and `denied` has those that a NOT line
-// names.
+// Works out which of the annotations' lines are overruled by a line with NOT. `given` and `denied`
+// are as in a Lines.
+import ./annotations { Annotations }
 import ./experiment { Gene }
+import ./lines { Lines }
 import ./membership
 import ./vocabulary { TermIndex, Vocabulary }
 
@@ -23,14 +24,14 @@ pub spec fn is_ruled_out(
   }
 }
 
+// Any line can be overruled, but only by a NOT line that she didn't skip.
 pub spec fn has_overruled_line(
   vocabulary: Vocabulary,
-  given: [List<Gene>],
-  denied: [List<Gene>],
+  annotations: Annotations,
   gene: Gene,
 ) -> Bool {
-  any term, genes in given {
-    genes.has(gene) and is_ruled_out(vocabulary, denied, term, gene)
+  any term, genes in annotations.all.given {
+    genes.has(gene) and is_ruled_out(vocabulary, annotations.kept.denied, term, gene)
   }
 }
 
@@ -45,31 +46,27 @@ spec fn has_conflict(
   }
 }
 
-// What's left of `given` without the lines that are overruled.
-pub fn standing(
-  gene_count: Size,
-  vocabulary: Vocabulary,
-  given: [List<Gene>],
-  denied: [List<Gene>],
-) -> List<List<Gene>> {
-  require given.size == vocabulary.terms.size, denied.size == given.size
-  claim result.size == given.size
+// For each term, the genes that are given it by a line that isn't overruled.
+pub fn standing(gene_count: Size, vocabulary: Vocabulary, lines: Lines) -> List<List<Gene>> {
+  require lines.given.size == vocabulary.terms.size
+  claim result.size == lines.given.size
   claim every term, genes in result {
     every gene: Gene {
       genes.has(gene)
-        == (given[term].has(gene) and not is_ruled_out(vocabulary, denied, term, gene))
+        == (lines.given[term].has(gene) and not is_ruled_out(vocabulary, lines.denied, term, gene))
     }
   }
 
   // A gene loses no line unless a NOT line names a term that it would otherwise be under.
-  claim every term, genes in given {
+  claim every term, genes in lines.given {
     every gene in genes {
-      if not has_conflict(vocabulary, given, denied, gene) { result[term].has(gene) }
+      if not has_conflict(vocabulary, lines.given, lines.denied, gene) { result[term].has(gene) }
     }
   } by {
-    needs_a_conflict(vocabulary, given, denied, term, gene)
+    needs_a_conflict(vocabulary, lines.given, lines.denied, term, gene)
   }
 
+  Lines { given, denied } = lines
   if denied.all(genes => genes.is_empty()) { return copy given }
 
   ruled_out = ruled_out_by_term(gene_count, vocabulary, given, denied)
@@ -80,15 +77,16 @@ pub fn standing(
 pub fn overruled_genes(
   gene_count: Size,
   vocabulary: Vocabulary,
-  given: [List<Gene>],
-  denied: [List<Gene>],
+  annotations: Annotations,
 ) -> List<Gene> {
-  require given.size == vocabulary.terms.size, denied.size == given.size
+  require annotations.all.given.size == vocabulary.terms.size
   claim membership.has_no_repeats(result)
   claim every gene: Gene {
-    result.has(gene) == (gene < gene_count and has_overruled_line(vocabulary, given, denied, gene))
+    result.has(gene) == (gene < gene_count and has_overruled_line(vocabulary, annotations, gene))
   }
 
+  given = annotations.all.given
+  denied = annotations.kept.denied
   if denied.all(genes => genes.is_empty()) { return [] }
 
   ruled_out = ruled_out_by_term(gene_count, vocabulary, given, denied)

@@ -14,8 +14,8 @@ fn diamond() -> Vocabulary {
 // has a line for every term. Returns the terms for which a line of gene 0 stands.
 fn terms_left(given: Str, denied: Str) -> Text {
   vocabulary = diamond()
-  (lines, denials) = (lines_for(given).map(genes => genes + [1]), lines_for(denied))
-  left = standing(2, vocabulary, lines, denials)
+  lines = Lines { given: lines_for(given).map(genes => genes + [1]), denied: lines_for(denied) }
+  left = standing(2, vocabulary, lines)
   expect left.all(genes => genes.has(1))
   ["root", "left", "right", "leaf"]
     .filter(id => vocabulary.find(id) is some(term) and left[term].has(0))

@@ -30,20 +30,20 @@ pub fn tests_ignore_the_list(
 
 // The lines that are kept say the same of this gene, in whatever order and however often.
 spec fn keep_same_lines(annotations: Annotations, other: Annotations, gene: Gene) -> Bool {
-  membership.agree_on(annotations.kept, other.kept, gene)
-    and membership.agree_on(annotations.kept_denied, other.kept_denied, gene)
+  membership.agree_on(annotations.kept.given, other.kept.given, gene)
+    and membership.agree_on(annotations.kept.denied, other.kept.denied, gene)
 }
 
 // The run counts what's left of the kept lines, for the genes that are then in the branch.
 spec fn counts_what_stands(run: Analysis, standing: [List<Gene>]) -> Bool {
   standing.size == run.counted.size
-    and run.annotations.kept.size == standing.size
+    and run.annotations.kept.given.size == standing.size
     and every term, genes in standing {
       every gene: Gene {
         genes.has(gene)
-            == (run.annotations.kept[term].has(gene)
+            == (run.annotations.kept.given[term].has(gene)
               and not overruling.is_ruled_out(
-                run.vocabulary, run.annotations.kept_denied, term, gene,
+                run.vocabulary, run.annotations.kept.denied, term, gene,
               ))
           and run.counted[term].has(gene)
             == (genes.has(gene)
@@ -68,7 +68,7 @@ proof fn counts_own_lines(
   vocabulary = first.vocabulary
   prove every term in 0..standing.size { standing[term].has(gene) == other[term].has(gene) } by {
     overruling.ruling_goes_by_own_lines(
-      vocabulary, first.annotations.kept_denied, second.annotations.kept_denied, term, gene,
+      vocabulary, first.annotations.kept.denied, second.annotations.kept.denied, term, gene,
     )
   }
 
@@ -108,9 +108,7 @@ pub fn terms_go_by_own_lines(
 }
 
 fn Analysis.standing(self) -> List<List<Gene>> {
-  overruling.standing(
-    @experiment.measured.size, @vocabulary, @annotations.kept, @annotations.kept_denied,
-  )
+  overruling.standing(@experiment.measured.size, @vocabulary, @annotations.kept)
 }
 
 // Two runs that keep the same lines and choose the same branch have the same counts and p-values,
