@@ -47,7 +47,7 @@ test "a NOT line is skipped by its evidence code like any other" {
   expect annotations.all.denied == [[0, 1]] and annotations.kept.denied == [[1]]
 }
 
-test "a gene that wasn't measured is skipped, even if it's on the list" {
+test "a gene that wasn't measured is ignored, even if it's on the list" {
   annotations = read_lines(["X\tT", "X\tU", gaf_line("X", "T")])
   expect annotations.all.given[0].is_empty() and annotations.unknown_terms.is_empty()
 }
@@ -56,7 +56,7 @@ test "a term that the vocabulary lacks is noted" {
   expect read_lines(["A\tU", "B\tU"]).unknown_terms.keys() == ["U"]
 }
 
-test "a line of two columns is skipped if one is empty, and its term isn't noted" {
+test "a line of two columns is ignored if one is empty, and its term isn't noted" {
   annotations = read_lines([each("A\t", "\tT", "\tU")])
   expect annotations.all.given[0].is_empty() and annotations.unknown_terms.is_empty()
 }
@@ -235,7 +235,7 @@ test "a table gives just what its full rows do, however many empty columns follo
   expect Annotations { ..saved, lines_read: 0 } == Annotations { ..plain, lines_read: 0 }
 }
 
-test "text in a later column is refused, even in a row that would be skipped" {
+test "text in a later column is refused, even in a row that would be ignored" {
   (left, right, gap) = (each(Cell.all), each(Cell.all), each(1..=17))
   line = "{left.gene}\t{right.term}{"\t".repeat(gap)}x"
   expect read_lines([line]) fails BadLine { number: 1, .. }

@@ -2,7 +2,7 @@
 import ./bad_line { BadLine }
 import ./blanks
 
-// Skips blank lines, and comments that begin with #.
+// Ignores blank lines, and comments that begin with #.
 pub fn parse(text: Str) -> List<Text> {
   var names = List<Text>()
   for index, line in text.lines() {

@@ -27,7 +27,7 @@ test "only is_a and part_of make a parent" {
   expect parse(text) == [Entry { id: "a" }]
 }
 
-test "obsolete terms and other stanzas are skipped" {
+test "obsolete terms and other stanzas are ignored" {
   text = "[Term]\nid: a\nis_obsolete: true\n[Term]\nid: b\n[Typedef]\nid: part_of\nis_a: overlaps"
   expect parse(text) == [Entry { id: "b" }]
 }

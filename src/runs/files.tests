@@ -169,7 +169,7 @@ test "a line of two columns may end in tabs" {
   expect_g13_under_a()
 }
 
-test "a line of two columns is skipped if its gene or its term is empty" {
+test "a line of two columns is ignored if its gene or its term is empty" {
   write_five_terms("g31\t\n\tA\n")
   append_to("measured", "g31\n")
   expect_usual_results("Left out of all 31 measured: 1 with no term")
