@@ -19,28 +19,42 @@ pub type Line =
   | says_nothing
   | damaged(problem: Str)
 
+// Which of the measured genes a line is about.
+pub type Subject =
+  | measured(Gene)
+  | unmeasured
+  // Its symbol and this id are two different measured names.
+  | two_names(id: Str)
+
 // GAF 1 has 15 columns and GAF 2 has 17, of which the last two are often left off.
 const min_gaf_columns = 15
 const max_gaf_columns = 17
+
+pub spec fn Annotation.has_name(self, name: Str) -> Bool { @gene == name or @gene_id == name }
 
 // GAF files give an unstudied gene a root term with this code. That isn't a function.
 pub fn Annotation.says_no_data(self) -> Bool {
   @code is some(code) and unicode.equals_no_case(code, "ND")
 }
 
-pub fn Annotation.measured_gene(self, experiment: Experiment) -> Gene? {
+// Neither of a line's two names is preferred to the other.
+pub fn Annotation.subject(self, experiment: Experiment) -> Subject {
   claim match result {
-    some(gene) => gene < experiment.measured.size
-      and if experiment.measured.has(@gene) {
-        experiment.name(gene) == @gene
-      } else {
-        @gene_id == experiment.name(gene)
-      }
-    none => not experiment.measured.has(@gene)
+    :measured(gene) => gene < experiment.measured.size and @has_name(experiment.name(gene))
+    :unmeasured => not experiment.measured.has(@gene)
       and (@gene_id is not some(id) or not experiment.measured.has(id))
+    :two_names(id) => @gene_id == id
+      and id != @gene
+      and experiment.measured.has(id)
+      and experiment.measured.has(@gene)
   }
 
-  experiment.find(@gene) else experiment.find(try @gene_id)
+  by_symbol = experiment.find(@gene)
+  if @gene_id is some(id) and experiment.find(id) is some(by_id) {
+    return if by_symbol is none or by_symbol == by_id { :measured(by_id) } else { :two_names(id) }
+  }
+
+  if by_symbol is some(gene) { :measured(gene) } else { :unmeasured }
 }
 
 pub fn parse(line: [u8]) -> Line {

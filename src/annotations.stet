@@ -1,7 +1,7 @@
 // Reads which genes have which functions, from a GAF file or from lines of a gene, a tab and a
 // term.
 import unicode
-import ./annotation { parse }
+import ./annotation { Annotation, parse }
 import ./bad_line { BadLine }
 import ./choices { Choices }
 import ./experiment { Experiment, Gene }
@@ -40,12 +40,12 @@ pub fn Annotations.add_line(
   choices: Choices,
 ) {
   // A line gives or denies the term that it names to the gene that it names, and is kept unless she
-  // skips its evidence. Nothing else changes.
+  // skips its evidence. Any other line leaves every term as it was.
   claim if succeeds
       and parse(line) is :says(annotation)
       and not annotation.says_no_data()
       and vocabulary.find(annotation.term_id) is some(term)
-      and annotation.measured_gene(experiment) is some(gene) {
+      and annotation.subject(experiment) is :measured(gene) {
     @all.has_one_more(old @all, gene, term, annotation.is_negated)
       and if annotation.code is some(code) and choices.skips(code) {
         @kept == old @kept
@@ -67,8 +67,8 @@ pub fn Annotations.add_line(
   // measuring one more name can't take a line away from a gene.
   claim if succeeds and parse(line) is :says(annotation) {
     every name in experiment.measured {
-      if annotation.gene == name or annotation.gene_id == name {
-        annotation.measured_gene(experiment) == experiment.find(name)
+      if annotation.has_name(name) {
+        annotation.subject(experiment) is :measured(gene) and experiment.find(name) == gene
       }
     }
   }
@@ -88,29 +88,40 @@ pub fn Annotations.add_line(
     :damaged(problem) => fail BadLine { number: @lines_read, problem }
   }
 
-  var is_kept = true
-  if annotation.code is some(code) and choices.skips(code) {
-    @codes_found.add(code)
-    is_kept = false
-  }
-
-  gene = annotation.measured_gene(experiment) else return
-  if annotation.gene_id is some(id) and experiment.find(id) is some(other) and other != gene {
-    fail BadLine {
+  is_skipped = @note_code(annotation, choices)
+  match annotation.subject(experiment) {
+    :measured(gene) => @record(annotation, gene, vocabulary, is_skipped)
+    :unmeasured => {}
+    :two_names(id) => fail BadLine {
       number: @lines_read,
       problem: "you measured both {annotation.gene} and {id}, which are one gene's symbol and id. Keep just one",
     }
   }
+}
 
-  says_no_data = annotation.says_no_data()
-  if says_no_data { @with_no_data.add(gene) }
-  match vocabulary.find(annotation.term_id) {
-    some(_) if says_no_data => {}
-    some(term) => {
-      @all.add(gene, term, annotation.is_negated)
-      if is_kept { @kept.add(gene, term, annotation.is_negated) }
-    }
-    none => if not annotation.is_negated { @unknown_terms.add(annotation.term_id) }
+// Returns whether she skips the line's evidence.
+fn Annotations.note_code(edit self, annotation: Annotation, choices: Choices) -> Bool {
+  code = annotation.code else return false
+  is_skipped = choices.skips(code)
+  if is_skipped { @codes_found.add(code) }
+  is_skipped
+}
+
+fn Annotations.record(
+  edit self,
+  annotation: Annotation,
+  gene: Gene,
+  vocabulary: Vocabulary,
+  is_skipped: Bool,
+) {
+  found = vocabulary.find(annotation.term_id)
+  if found is none and not annotation.is_negated { @unknown_terms.add(annotation.term_id) }
+
+  if annotation.says_no_data() {
+    @with_no_data.add(gene)
+  } else if found is some(term) {
+    @all.add(gene, term, annotation.is_negated)
+    if not is_skipped { @kept.add(gene, term, annotation.is_negated) }
   }
 }
 
