@@ -20,8 +20,17 @@ pub spec fn has_no_repeats(genes: [Gene]) -> Bool {
   }
 }
 
-// Goes through the measured genes one at a time, and counts those under this term that are on the
-// list, or else those that aren't.
+// Goes through the measured genes one at a time, and counts those that pass the test and are on the
+// list, or else those that pass it and aren't. A list in a proof can have any size, so its
+// positions are limited to those that fit in a Gene. No real list comes near that.
+pub spec fn count_where(is_listed: [Bool], wanted: Bool, passes: fn(Gene) -> Bool) -> Int {
+  range_list(0, is_listed.size).count(
+    gene => 0 <= gene < min(is_listed.size, Size.largest())
+      and passes(gene)
+      and is_listed[gene] == wanted
+  )
+}
+
 pub spec fn count_under(
   is_listed: [Bool],
   vocabulary: Vocabulary,
@@ -29,14 +38,10 @@ pub spec fn count_under(
   term: Int,
   wanted: Bool,
 ) -> Int {
-  range_list(0, is_listed.size).count(
-    gene => 0 <= gene < min(is_listed.size, 1 << 56)
-      and is_under(vocabulary, direct, term, gene)
-      and is_listed[gene] == wanted
-  )
+  count_where(is_listed, wanted, gene => is_under(vocabulary, direct, term, gene))
 }
 
-// The same, for the genes that are under this term but not under this child.
+// Counts the genes that are under this term but not under this child.
 pub spec fn count_without(
   is_listed: [Bool],
   vocabulary: Vocabulary,
@@ -45,11 +50,11 @@ pub spec fn count_without(
   child: Int,
   wanted: Bool,
 ) -> Int {
-  range_list(0, is_listed.size).count(
-    gene => 0 <= gene < min(is_listed.size, 1 << 56)
-      and is_under(vocabulary, direct, term, gene)
-      and not is_under(vocabulary, direct, child, gene)
-      and is_listed[gene] == wanted
+  count_where(
+    is_listed,
+    wanted,
+    gene => is_under(vocabulary, direct, term, gene)
+      and not is_under(vocabulary, direct, child, gene),
   )
 }
 
@@ -69,27 +74,18 @@ pub spec fn is_in_branch(
   }
 }
 
-// Counts the measured genes with a term that are on the list, or else those that aren't.
 pub spec fn count_with_terms(is_listed: [Bool], direct: [List<Gene>], wanted: Bool) -> Int {
-  range_list(0, is_listed.size).count(
-    gene => 0 <= gene < min(is_listed.size, 1 << 56)
-      and has_term(direct, gene)
-      and is_listed[gene] == wanted
-  )
+  count_where(is_listed, wanted, gene => has_term(direct, gene))
 }
 
-// The same, for those with a term in either of two sets of lines.
+// Counts the genes with a term in either of two sets of lines.
 pub spec fn count_with_either(
   is_listed: [Bool],
   direct: [List<Gene>],
   counted: [List<Gene>],
   wanted: Bool,
 ) -> Int {
-  range_list(0, is_listed.size).count(
-    gene => 0 <= gene < min(is_listed.size, 1 << 56)
-      and (has_term(direct, gene) or has_term(counted, gene))
-      and is_listed[gene] == wanted
-  )
+  count_where(is_listed, wanted, gene => has_term(direct, gene) or has_term(counted, gene))
 }
 
 // A term has all the genes of each child, so its counts are the child's and the rest's together.
@@ -145,8 +141,8 @@ pub fn members_by_term(
     }
 
     by_term.push(Members { genes, counts: count(genes, is_listed) })
-    proof counted_once(genes, is_listed, vocabulary, direct, term, true)
-    proof counted_once(genes, is_listed, vocabulary, direct, term, false)
+    proof counted_once(genes, is_listed, true, gene => is_under(vocabulary, direct, term, gene))
+    proof counted_once(genes, is_listed, false, gene => is_under(vocabulary, direct, term, gene))
   }
 
   by_term
@@ -171,8 +167,18 @@ pub fn without_terms(is_listed: [Bool], direct: [List<Gene>], counted: [List<Gen
   genes = List<Gene>
     .filled_by(is_listed.size, gene => gene)
     .filter(gene => not is_given[gene] and not is_counted[gene])
-  proof splits_by_terms(genes, is_listed, direct, counted, true)
-  proof splits_by_terms(genes, is_listed, direct, counted, false)
+  proof counted_once(
+    genes,
+    is_listed,
+    true,
+    gene => not has_term(direct, gene) and not has_term(counted, gene),
+  )
+  proof counted_once(
+    genes,
+    is_listed,
+    false,
+    gene => not has_term(direct, gene) and not has_term(counted, gene),
+  )
   Members { genes, counts: count(genes, is_listed) }
 }
 
@@ -193,8 +199,18 @@ pub fn dropped(is_listed: [Bool], direct: [List<Gene>], counted: [List<Gene>]) -
   genes = List<Gene>
     .filled_by(is_listed.size, gene => gene)
     .filter(gene => is_given[gene] and not is_counted[gene])
-  proof splits_by_choices(genes, is_listed, direct, counted, true)
-  proof splits_by_choices(genes, is_listed, direct, counted, false)
+  proof counted_once(
+    genes,
+    is_listed,
+    true,
+    gene => has_term(direct, gene) and not has_term(counted, gene),
+  )
+  proof counted_once(
+    genes,
+    is_listed,
+    false,
+    gene => has_term(direct, gene) and not has_term(counted, gene),
+  )
   Members { genes, counts: count(genes, is_listed) }
 }
 

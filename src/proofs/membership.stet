@@ -1,84 +1,17 @@
 part of membership
 
-proof fn counted_once(
-  genes: [Gene],
-  is_listed: [Bool],
-  vocabulary: Vocabulary,
-  direct: [List<Gene>],
-  term: Int,
-  wanted: Bool,
-) {
-  require has_no_repeats(genes), every gene in genes { gene < is_listed.size }
-  require every gene: Gene { genes.has(gene) == is_under(vocabulary, direct, term, gene) }
-  claim genes.count(gene => is_listed[gene] == wanted)
-    == count_under(is_listed, vocabulary, direct, term, wanted)
+// A list of the genes that pass a test, with no repeats, has the same counts as the test.
+proof fn counted_once(genes: [Gene], is_listed: [Bool], wanted: Bool, passes: fn(Gene) -> Bool) {
+  require has_no_repeats(genes), is_listed.size <= Size.largest()
+  require every gene: Gene { genes.has(gene) == (gene < is_listed.size and passes(gene)) }
+  claim genes.count(gene => is_listed[gene] == wanted) == count_where(is_listed, wanted, passes)
 
   same_count(
     genes,
     is_listed.size,
     gene => gene < is_listed.size and is_listed[gene] == wanted,
-    gene => 0 <= gene < min(is_listed.size, 1 << 56)
-      and is_under(vocabulary, direct, term, gene)
-      and is_listed[gene] == wanted,
-  )
-}
-
-// `genes` are the measured genes that have no term.
-proof fn splits_by_terms(
-  genes: [Gene],
-  is_listed: [Bool],
-  direct: [List<Gene>],
-  counted: [List<Gene>],
-  wanted: Bool,
-) {
-  require has_no_repeats(genes), every gene in genes { gene < is_listed.size }
-  require is_listed.size <= 1 << 56
-  require every gene: Gene {
-    genes.has(gene)
-      == (gene < is_listed.size and not has_term(direct, gene) and not has_term(counted, gene))
-  }
-
-  claim genes.count(gene => is_listed[gene] == wanted)
-      + count_with_either(is_listed, direct, counted, wanted)
-    == is_listed.count(each => each == wanted)
-
-  same_count(
-    genes,
-    is_listed.size,
-    gene => gene < is_listed.size and is_listed[gene] == wanted,
-    gene => 0 <= gene < min(is_listed.size, 1 << 56)
-      and not has_term(direct, gene)
-      and not has_term(counted, gene)
-      and is_listed[gene] == wanted,
-  )
-}
-
-// `genes` are the measured genes that have a term in `direct` but none in `counted`.
-proof fn splits_by_choices(
-  genes: [Gene],
-  is_listed: [Bool],
-  direct: [List<Gene>],
-  counted: [List<Gene>],
-  wanted: Bool,
-) {
-  require has_no_repeats(genes), every gene in genes { gene < is_listed.size }
-  require is_listed.size <= 1 << 56
-  require every gene: Gene {
-    genes.has(gene)
-      == (gene < is_listed.size and has_term(direct, gene) and not has_term(counted, gene))
-  }
-
-  claim genes.count(gene => is_listed[gene] == wanted)
-      + count_with_terms(is_listed, counted, wanted)
-    == count_with_either(is_listed, direct, counted, wanted)
-
-  same_count(
-    genes,
-    is_listed.size,
-    gene => gene < is_listed.size and is_listed[gene] == wanted,
-    gene => 0 <= gene < min(is_listed.size, 1 << 56)
-      and has_term(direct, gene)
-      and not has_term(counted, gene)
+    gene => 0 <= gene < min(is_listed.size, Size.largest())
+      and passes(gene)
       and is_listed[gene] == wanted,
   )
 }
