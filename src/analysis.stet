@@ -1,10 +1,11 @@
 // Everything that's worked out from the researcher's files. It's made once and has no way to
 // change, so nothing that she does on the screen can move a score.
 import ./annotations { Annotations }
-import ./chance { Counts }
+import ./chance
 import ./choices { Choices, Untested }
 import ./experiment { Experiment, Gene }
 import ./explanation { Explanation }
+import ./fates { Fates }
 import ./membership { Members }
 import ./overruling
 import ./ranking { Score }
@@ -17,32 +18,20 @@ pub type Analysis {
   pub readonly vocabulary: Vocabulary,
   pub readonly annotations: Annotations,
   pub readonly choices: Choices,
-  // The counts of all the genes that are compared, which are the measured genes that have a term
-  // and that her choices keep.
-  pub readonly all: Counts,
-  // The other measured genes, which are left out of every count and score.
-  pub readonly without_terms: Members,
-  pub readonly left_by_choices: Members,
-  // The measured genes that had a line overruled, whether or not they're compared.
-  pub readonly overruled: List<Gene>,
-  // The measured genes whose names may not match the annotations. No line gives them a term, even
-  // one that's skipped or overruled, and none says that there's no data on them.
-  pub readonly unmatched: List<Gene>,
+  pub readonly fates: Fates,
   // One score for each term that was tested, the most surprising first.
   pub readonly scores: List<Score>,
 
-  // These have an item for each term. `counted` has the compared genes that were given that very
-  // term, and a place is a position in `scores`.
-  pub readonly counted: List<List<Gene>>,
+  // These have an item for each term. A place is a position in `scores`.
   pub readonly members: List<Members>,
   pub readonly untested: List<Untested?>,
   pub readonly explanations: List<Explanation> = [],
   places: List<Size?>,
 }
   claim @members.size == @vocabulary.terms.size and @places.size == @members.size
-  claim @counted.size == @members.size
+  claim @fates.counted.size == @members.size
   claim every term, members in @members {
-    membership.is_right(members, @experiment.is_listed, @vocabulary, @counted, term)
+    membership.is_right(members, @experiment.is_listed, @vocabulary, @fates.counted, term)
   }
   claim every score in @scores {
     score.term < @members.size
@@ -60,88 +49,32 @@ pub fn Analysis.new(
   take annotations: Annotations,
   take choices: Choices,
 ) -> Analysis {
-  // The lines that no NOT line overrules: of them all, and of those that she didn't skip.
-  spec direct = old overruling.standing(experiment.measured.size, vocabulary, annotations.all)
-  spec kept = old overruling.standing(experiment.measured.size, vocabulary, annotations.kept)
+  spec standing = old overruling.standing(experiment.measured.size, vocabulary, annotations.kept)
 
-  // By the lines that are kept, a gene has all of its terms if it's under some term of the chosen
-  // branch, and otherwise none.
-  claim result.counted.size == vocabulary.terms.size
-  claim every term, genes in result.counted {
-    every gene: Gene {
-      genes.has(gene)
-        == (kept[term].has(gene)
-          and membership.is_in_branch(vocabulary, kept, choices.branch, gene))
-    }
-  }
-
-  // So neither her list nor the sizes have any part in that.
-  claim identical(
-    result.counted,
-    membership.in_branch(experiment.measured.size, vocabulary, kept, choices.branch),
-  )
+  // Neither of the sizes has any part in which genes are compared.
+  claim identical(result.fates, Fates(experiment, vocabulary, annotations, choices.branch))
 
   claim result.members.size == vocabulary.terms.size
   claim every term, members in result.members {
-    membership.is_right(members, experiment.is_listed, vocabulary, result.counted, term)
+    membership.is_right(members, experiment.is_listed, vocabulary, result.fates.counted, term)
   }
 
   // Genes still pass up every link, even from another branch.
   claim every term, members in result.members {
     every gene: Gene {
       members.genes.has(gene)
-        == (membership.is_under(vocabulary, kept, term, gene)
-          and membership.is_in_branch(vocabulary, kept, choices.branch, gene))
+        == (membership.is_under(vocabulary, standing, term, gene)
+          and membership.is_in_branch(vocabulary, standing, choices.branch, gene))
     }
   } by {
-    membership.branch_keeps_links(vocabulary, kept, result.counted, choices.branch, term)
+    membership.branch_keeps_links(vocabulary, standing, result.fates.counted, choices.branch, term)
   }
 
   // A gene is never under a term that a NOT line denies it, unless she skipped that line.
   claim every term, members in result.members {
     every gene in annotations.kept.denied[term] { not members.genes.has(gene) }
   } by {
-    overruling.stays_out(vocabulary, kept, annotations.kept.denied, term, gene)
-  }
-
-  // The genes that are compared are exactly the measured genes that keep a term.
-  claim result.all.listed == membership.count_with_terms(experiment.is_listed, result.counted, true)
-  claim result.all.unlisted
-    == membership.count_with_terms(experiment.is_listed, result.counted, false)
-
-  // Each of the other measured genes is recorded as left out for one reason, and is counted once.
-  claim every gene: Gene {
-    result.without_terms.genes.has(gene)
-      == (gene < experiment.measured.size
-        and not membership.has_term(direct, gene)
-        and not membership.has_term(result.counted, gene))
-  }
-
-  claim every gene: Gene {
-    result.left_by_choices.genes.has(gene)
-      == (gene < experiment.measured.size
-        and membership.has_term(direct, gene)
-        and not membership.has_term(result.counted, gene))
-  }
-
-  // What she chooses doesn't change how many genes have a term, unless she skips a NOT line.
-  claim if annotations.kept.denied == annotations.all.denied {
-    result.with_terms().listed == membership.count_with_terms(experiment.is_listed, direct, true)
-      and result.with_terms().unlisted
-        == membership.count_with_terms(experiment.is_listed, direct, false)
-  }
-
-  claim result.with_terms().listed + result.without_terms.counts.listed
-    == experiment.is_listed.count(is_listed => is_listed)
-  claim result.with_terms().total() + result.without_terms.counts.total()
-    == experiment.measured.size
-
-  // Any line can be overruled, but only by a NOT line that isn't skipped. Each gene counts once.
-  claim membership.has_no_repeats(result.overruled)
-  claim every gene: Gene {
-    result.overruled.has(gene)
-      == (gene < experiment.measured.size
-        and overruling.has_overruled_line(vocabulary, annotations, gene))
+    overruling.stays_out(vocabulary, standing, annotations.kept.denied, term, gene)
   }
 
   claim result.untested.size == vocabulary.terms.size
@@ -158,7 +91,10 @@ pub fn Analysis.new(
   claim every term, members in result.members {
     match result.score(term) {
       some(score) => score.term == term
-        and identical(score.p, chance.p_value(members.counts, result.all.minus(members.counts)))
+        and identical(
+          score.p,
+          chance.p_value(members.counts, result.fates.compared.minus(members.counts)),
+        )
       none => result.untested[term] is not none
     }
   }
@@ -216,44 +152,26 @@ pub fn Analysis.new(
     and identical(result.annotations, annotations)
     and result.choices == choices
 
-  gene_count = experiment.measured.size
-  standing = overruling.standing(gene_count, vocabulary, annotations.kept)
-  counted = membership.in_branch(gene_count, vocabulary, standing, choices.branch)
-  members = membership.members_by_term(experiment.is_listed, vocabulary, counted)
+  fates = Fates(experiment, vocabulary, annotations, choices.branch)
+  members = membership.members_by_term(experiment.is_listed, vocabulary, fates.counted)
   prove every term, parent in vocabulary.terms {
     every child in parent.children {
       members[child].counts.listed <= members[term].counts.listed
         and members[child].counts.unlisted <= members[term].counts.unlisted
     }
   } by {
-    membership.splits_at_child(experiment.is_listed, vocabulary, counted, term, child)
+    membership.splits_at_child(experiment.is_listed, vocabulary, fates.counted, term, child)
   }
 
-  listed = experiment.listed_count()
-  without_choices = overruling.standing(gene_count, vocabulary, annotations.all)
-  prove if annotations.kept.denied == annotations.all.denied {
-    every gene: Gene {
-      membership.has_term(without_choices, gene) or not membership.has_term(counted, gene)
-    }
-  }
-
-  proof membership.either_is_larger(experiment.is_listed, without_choices, counted)
-  without_terms = membership.without_terms(experiment.is_listed, without_choices, counted)
-  left_by_choices = membership.dropped(experiment.is_listed, without_choices, counted)
-  overruled = overruling.overruled_genes(gene_count, vocabulary, annotations)
-  is_given = membership.marks(gene_count, annotations.all.given)
-  unmatched = without_terms.genes.filter(
-    gene => not is_given[gene] and not annotations.with_no_data.has(gene)
-  )
-  all = Counts { listed, unlisted: experiment.measured.size - listed }
-    .minus(without_terms.counts)
-    .minus(left_by_choices.counts)
   untested = List.filled_by(
     members.size,
     term => choices.why_untested(vocabulary.terms[term].branch, members[term].counts.total()),
   )
-  scores =
-    ranking.rank(members.map(under => under.counts), untested.map(reason => reason is none), all)
+  scores = ranking.rank(
+    members.map(under => under.counts),
+    untested.map(reason => reason is none),
+    fates.compared,
+  )
 
   var places = List<Size?>.filled(members.size, none)
   for place, score in scores {
@@ -272,13 +190,8 @@ pub fn Analysis.new(
     vocabulary,
     annotations,
     choices,
-    all,
-    without_terms,
-    left_by_choices,
-    overruled,
-    unmatched,
+    fates,
     scores,
-    counted,
     members,
     untested,
     places,
@@ -288,9 +201,6 @@ pub fn Analysis.new(
     List.filled_by(analysis.members.size, term => explanation.explain(analysis, term))
   analysis
 }
-
-// The counts of the genes that are compared, or would be if she had chosen nothing.
-pub fn Analysis.with_terms(self) -> Counts { @all.plus(@left_by_choices.counts) }
 
 // A term that isn't tested has no place and no score.
 pub fn Analysis.place(self, term: TermIndex) -> Size? { @places[term] }
@@ -309,7 +219,7 @@ pub fn Analysis.is_explained(self, term: TermIndex) -> Bool { @explanations[term
 
 // How many of the term's genes a random list of the same size would have, on average.
 pub fn Analysis.expected(self, term: TermIndex) -> F64 {
-  F64(@members[term].counts.total()) * F64(@all.listed) / F64(@all.total())
+  F64(@members[term].counts.total()) * F64(@fates.compared.listed) / F64(@fates.compared.total())
 }
 
 // Sorts some terms as the ranking has them, with those that weren't tested at the end.

@@ -195,7 +195,7 @@ test "a size limit changes no count, gene or p-value" (seed: u64) {
     choices: Choices { ..world.choices, min_size: none, max_size: none },
   }.analyze()
 
-  expect limited.all == unlimited.all and limited.members == unlimited.members
+  expect limited.fates.compared == unlimited.fates.compared and limited.members == unlimited.members
   expect limited.scores.all(score => unlimited.score(score.term)?.p == score.p)
 }
 
@@ -205,7 +205,7 @@ test "skipping a code gives the same scores, order and verdicts as deleting its 
   (skipped, deleted) =
     (world.analyze(), World { ..world.with_lines(world.kept()), choices }.analyze())
   expect skipped.scores == deleted.scores and skipped.explanations == deleted.explanations
-  expect skipped.members == deleted.members and skipped.all == deleted.all
+  expect skipped.members == deleted.members and skipped.fates.compared == deleted.fates.compared
 }
 
 test "no choice changes which genes have no term, or which terms are unknown" (seed: u64) {
@@ -213,7 +213,8 @@ test "no choice changes which genes have no term, or which terms are unknown" (s
   whole = model.chosen_world(seed)
   world = World { ..whole, parents: whole.parents[..whole.parents.size - each(0, 1)] }
   (chosen, plain) = (world.analyze(), World { ..world, choices: Choices {} }.analyze())
-  expect chosen.without_terms == plain.without_terms and chosen.with_terms() == plain.all
+  expect chosen.fates.without_terms == plain.fates.without_terms
+    and chosen.fates.with_terms() == plain.fates.compared
   expect chosen.annotations.unknown_terms == plain.annotations.unknown_terms
 }
 
@@ -223,7 +224,7 @@ test "the order of the lines changes no score, order or verdict" (seed: u64, ord
   rng.shuffle(edit places)
   (before, after) = (world.analyze(), world.with_lines(places).analyze())
   expect after.scores == before.scores and after.explanations == before.explanations
-  expect after.members == before.members and after.overruled == before.overruled
+  expect after.members == before.members and after.fates.overruled == before.fates.overruled
 }
 
 test "a NOT line keeps its gene out of its term, and changes no other gene's terms" (
@@ -256,9 +257,9 @@ test "NOT lines that have nothing to overrule change nothing" (seed: u64, lines:
 
   (before, after) = (world.analyze(), disputed.analyze())
   expect after.scores == before.scores and after.explanations == before.explanations
-  expect after.members == before.members and after.overruled.is_empty()
-  expect after.without_terms == before.without_terms
-    and after.left_by_choices == before.left_by_choices
+  expect after.members == before.members and after.fates.overruled.is_empty()
+  expect after.fates.without_terms == before.fates.without_terms
+    and after.fates.left_by_choices == before.fates.left_by_choices
 }
 
 // The experiment has 56 genes and 17 terms, so some of these lines name others.
@@ -277,7 +278,7 @@ test "adding ND lines changes no score, order or verdict, and nobody's reason fo
 
   (before, after) = (world.analyze(), padded.analyze())
   expect after.scores == before.scores and after.explanations == before.explanations
-  expect after.members == before.members and after.overruled == before.overruled
-  expect after.without_terms == before.without_terms
-    and after.left_by_choices == before.left_by_choices
+  expect after.members == before.members and after.fates.overruled == before.fates.overruled
+  expect after.fates.without_terms == before.fates.without_terms
+    and after.fates.left_by_choices == before.fates.left_by_choices
 }

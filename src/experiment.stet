@@ -10,7 +10,7 @@ pub type Experiment {
   // For each measured gene, whether it's on the list.
   pub readonly is_listed: List<Bool>,
   // The names on the list that weren't measured.
-  pub readonly left_out: Set<Text>,
+  pub readonly unmeasured: Set<Text>,
 }
   claim @is_listed.size == @measured.size
 
@@ -18,14 +18,14 @@ pub fn Experiment.new(listed: [Text], measured: [Text]) -> Experiment {
   claim every name: Text { result.measured.has(name) == measured.has(name) }
   claim every gene, is_listed in result.is_listed { is_listed == listed.has(result.name(gene)) }
   claim every name: Text {
-    result.left_out.has(name) == (listed.has(name) and not measured.has(name))
+    result.unmeasured.has(name) == (listed.has(name) and not measured.has(name))
   }
 
   listed_names = Set.of(listed)
   measured_names = Set.of(measured.sorted())
   Experiment {
     is_listed: measured_names.keys().map(name => listed_names.has(name)),
-    left_out: listed_names.difference(measured_names),
+    unmeasured: listed_names.difference(measured_names),
     measured: measured_names,
   }
 }
@@ -46,9 +46,9 @@ test "a repeated gene counts once, and an unmeasured one is left out" {
   experiment = Experiment(listed: ["B", "X", "B", "X"], measured: ["C", "B", "A", "B"])
   expect experiment.measured.keys() == ["A", "B", "C"]
   expect experiment.is_listed == [false, true, false] and experiment.listed_count() == 1
-  expect experiment.left_out.keys() == ["X"]
+  expect experiment.unmeasured.keys() == ["X"]
 }
 
 test "names that differ in case are different genes" {
-  expect Experiment(listed: ["dl"], measured: ["Dl"]).left_out.keys() == ["dl"]
+  expect Experiment(listed: ["dl"], measured: ["Dl"]).unmeasured.keys() == ["dl"]
 }

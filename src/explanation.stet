@@ -25,27 +25,27 @@ pub type Explanation =
 pub fn remainder(analysis: Analysis, term: TermIndex, child: TermIndex) -> Remainder {
   spec is_listed = analysis.experiment.is_listed
   spec vocabulary = analysis.vocabulary
-  spec direct = analysis.counted
+  spec counted = analysis.fates.counted
   claim result.child == child
 
   // What's left is exactly the term's genes that aren't the child's.
   claim if vocabulary.terms[term].children.has(child) {
     result.counts.listed
-        == membership.count_without(is_listed, vocabulary, direct, term, child, true)
+        == membership.count_without(is_listed, vocabulary, counted, term, child, true)
       and result.counts.unlisted
-        == membership.count_without(is_listed, vocabulary, direct, term, child, false)
+        == membership.count_without(is_listed, vocabulary, counted, term, child, false)
   } by {
-    membership.splits_at_child(is_listed, vocabulary, direct, term, child)
+    membership.splits_at_child(is_listed, vocabulary, counted, term, child)
   }
 
   claim identical(
     result.p,
-    chance.p_value(result.counts, analysis.all.minus(analysis.members[term].counts)),
+    chance.p_value(result.counts, analysis.fates.compared.minus(analysis.members[term].counts)),
   )
 
   inside = analysis.members[term].counts
   counts = inside.minus(analysis.members[child].counts)
-  Remainder { child, counts, p: chance.p_value(counts, analysis.all.minus(inside)) }
+  Remainder { child, counts, p: chance.p_value(counts, analysis.fates.compared.minus(inside)) }
 }
 
 // The child that leaves the least surprise is preferred, and of two that tie, the higher ranked.

@@ -15,27 +15,29 @@ pub data LoadError { message: Text }
 
 pub fn read_all(files: Files, choices: Choices) -> Analysis {
   claim if succeeds {
-    result.all.listed > 0 and result.all.unlisted > 0 and result.scores.size > 0
+    result.fates.compared.listed > 0
+      and result.fates.compared.unlisted > 0
+      and result.scores.size > 0
   }
 
   experiment = read_experiment(files)
   vocabulary = read_vocabulary(files.vocabulary)
   annotations = read_annotations(files.annotations, experiment, vocabulary, choices)
   analysis = Analysis(experiment, vocabulary, annotations, choices)
-  if analysis.with_terms().total() == 0 {
+  if analysis.fates.with_terms().total() == 0 {
     var problem = "it gives no measured gene a term of the vocabulary"
-    if analysis.unmatched.size == analysis.experiment.measured.size {
+    if analysis.fates.unmatched.size == analysis.experiment.measured.size {
       problem.add(". Do the names match?")
     }
 
     fail problem_in(files.annotations, problem)
   }
 
-  if analysis.with_terms().listed == 0 {
+  if analysis.fates.with_terms().listed == 0 {
     fail LoadError { message: "none of the measured genes on your list has a term" }
   }
 
-  if analysis.with_terms().unlisted == 0 {
+  if analysis.fates.with_terms().unlisted == 0 {
     fail LoadError { message: "every measured gene that has a term is on your list" }
   }
 
@@ -53,8 +55,14 @@ fn problem_with_choices(analysis: Analysis) -> Text? {
     }
   }
 
-  if analysis.all.listed == 0 { return "your choices leave none of your genes to compare" }
-  if analysis.all.unlisted == 0 { return "your choices leave only your genes to compare" }
+  if analysis.fates.compared.listed == 0 {
+    return "your choices leave none of your genes to compare"
+  }
+
+  if analysis.fates.compared.unlisted == 0 {
+    return "your choices leave only your genes to compare"
+  }
+
   if analysis.scores.is_empty() { return "your choices leave no term to test" }
 
   none

@@ -103,7 +103,7 @@ test "files that look the same give the same results" (blanks: List<Blank>) {
   expect plain.members.map(under => under.genes) == [[0, 1, 4], [0, 1], [1]]
   expect plain.vocabulary.terms.filter_map(term => term.branch)
     == ["process", "function", "process"]
-  expect plain.experiment.left_out.keys() == ["X"]
+  expect plain.experiment.unmeasured.keys() == ["X"]
   expect read_with(blanks) == plain
 }
 

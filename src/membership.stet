@@ -1,4 +1,5 @@
-// Works out which genes are under each term.
+// Works out which genes are under each term. Throughout, `given` has the genes that were given each
+// term itself.
 import ./chance { Counts }
 import ./experiment { Gene }
 import ./vocabulary { TermIndex, Vocabulary }
@@ -6,12 +7,12 @@ import ./vocabulary { TermIndex, Vocabulary }
 part proofs/membership
 
 // A gene is under a term if it was given that term, or is under one of the term's children.
-pub spec fn is_under(vocabulary: Vocabulary, direct: [List<Gene>], term: Int, gene: Gene) -> Bool {
+pub spec fn is_under(vocabulary: Vocabulary, given: [List<Gene>], term: Int, gene: Gene) -> Bool {
   decreases vocabulary.terms.size - term
 
-  if not 0 <= term < min(vocabulary.terms.size, direct.size) { return false }
-  direct[term].has(gene)
-    or any child in vocabulary.terms[term].children { is_under(vocabulary, direct, child, gene) }
+  if not 0 <= term < min(vocabulary.terms.size, given.size) { return false }
+  given[term].has(gene)
+    or any child in vocabulary.terms[term].children { is_under(vocabulary, given, child, gene) }
 }
 
 pub spec fn has_no_repeats(genes: [Gene]) -> Bool {
@@ -34,18 +35,18 @@ pub spec fn count_where(is_listed: [Bool], wanted: Bool, passes: fn(Gene) -> Boo
 pub spec fn count_under(
   is_listed: [Bool],
   vocabulary: Vocabulary,
-  direct: [List<Gene>],
+  given: [List<Gene>],
   term: Int,
   wanted: Bool,
 ) -> Int {
-  count_where(is_listed, wanted, gene => is_under(vocabulary, direct, term, gene))
+  count_where(is_listed, wanted, gene => is_under(vocabulary, given, term, gene))
 }
 
 // Counts the genes that are under this term but not under this child.
 pub spec fn count_without(
   is_listed: [Bool],
   vocabulary: Vocabulary,
-  direct: [List<Gene>],
+  given: [List<Gene>],
   term: Int,
   child: Int,
   wanted: Bool,
@@ -53,55 +54,45 @@ pub spec fn count_without(
   count_where(
     is_listed,
     wanted,
-    gene => is_under(vocabulary, direct, term, gene)
-      and not is_under(vocabulary, direct, child, gene),
+    gene => is_under(vocabulary, given, term, gene)
+      and not is_under(vocabulary, given, child, gene),
   )
 }
 
-pub spec fn has_term(direct: [List<Gene>], gene: Gene) -> Bool {
-  any genes in direct { genes.has(gene) }
+pub spec fn has_term(given: [List<Gene>], gene: Gene) -> Bool {
+  any genes in given { genes.has(gene) }
 }
 
 // The gene is under some term of the branch. With no branch, any term will do.
 pub spec fn is_in_branch(
   vocabulary: Vocabulary,
-  direct: [List<Gene>],
+  given: [List<Gene>],
   branch: Text?,
   gene: Gene,
 ) -> Bool {
   branch is none or any at, term in vocabulary.terms {
-    term.branch == branch and is_under(vocabulary, direct, at, gene)
+    term.branch == branch and is_under(vocabulary, given, at, gene)
   }
 }
 
-pub spec fn count_with_terms(is_listed: [Bool], direct: [List<Gene>], wanted: Bool) -> Int {
-  count_where(is_listed, wanted, gene => has_term(direct, gene))
-}
-
-// Counts the genes with a term in either of two sets of lines.
-pub spec fn count_with_either(
-  is_listed: [Bool],
-  direct: [List<Gene>],
-  counted: [List<Gene>],
-  wanted: Bool,
-) -> Int {
-  count_where(is_listed, wanted, gene => has_term(direct, gene) or has_term(counted, gene))
+pub spec fn count_with_terms(is_listed: [Bool], given: [List<Gene>], wanted: Bool) -> Int {
+  count_where(is_listed, wanted, gene => has_term(given, gene))
 }
 
 // A term has all the genes of each child, so its counts are the child's and the rest's together.
 pub proof fn splits_at_child(
   is_listed: [Bool],
   vocabulary: Vocabulary,
-  direct: [List<Gene>],
+  given: [List<Gene>],
   term: TermIndex,
   child: TermIndex,
 ) {
-  require direct.size == vocabulary.terms.size, term < direct.size
+  require given.size == vocabulary.terms.size, term < given.size
   require vocabulary.terms[term].children.has(child)
   claim every wanted: Bool {
-    count_under(is_listed, vocabulary, direct, term, wanted)
-      == count_under(is_listed, vocabulary, direct, child, wanted)
-        + count_without(is_listed, vocabulary, direct, term, child, wanted)
+    count_under(is_listed, vocabulary, given, term, wanted)
+      == count_under(is_listed, vocabulary, given, child, wanted)
+        + count_without(is_listed, vocabulary, given, term, child, wanted)
   }
 }
 
@@ -110,133 +101,66 @@ pub spec fn is_right(
   members: Members,
   is_listed: [Bool],
   vocabulary: Vocabulary,
-  direct: [List<Gene>],
+  given: [List<Gene>],
   term: Int,
 ) -> Bool {
   has_no_repeats(members.genes)
     and every gene: Gene {
-      members.genes.has(gene) == is_under(vocabulary, direct, term, gene)
+      members.genes.has(gene) == is_under(vocabulary, given, term, gene)
     }
-    and members.counts.listed == count_under(is_listed, vocabulary, direct, term, true)
-    and members.counts.unlisted == count_under(is_listed, vocabulary, direct, term, false)
+    and members.counts.listed == count_under(is_listed, vocabulary, given, term, true)
+    and members.counts.unlisted == count_under(is_listed, vocabulary, given, term, false)
 }
 
 // A term's genes in ascending order, and how many of them are on the list.
 pub data Members { genes: List<Gene>, counts: Counts }
 
-// `direct` has the genes that were given each term itself.
 pub fn members_by_term(
   is_listed: [Bool],
   vocabulary: Vocabulary,
-  direct: [List<Gene>],
+  given: [List<Gene>],
 ) -> List<Members> {
-  claim result.size == vocabulary.terms.size and direct.size == result.size
-  claim every term, members in result { is_right(members, is_listed, vocabulary, direct, term) }
+  claim result.size == vocabulary.terms.size and given.size == result.size
+  claim every term, members in result { is_right(members, is_listed, vocabulary, given, term) }
 
   var by_term = List<Members>()
-  for term, genes in genes_by_term(vocabulary, direct) {
+  for term, genes in genes_by_term(vocabulary, given) {
     invariant by_term.size == term
     invariant every done, members in by_term {
-      is_right(members, is_listed, vocabulary, direct, done)
+      is_right(members, is_listed, vocabulary, given, done)
     }
 
     by_term.push(Members { genes, counts: count(genes, is_listed) })
-    proof counted_once(genes, is_listed, true, gene => is_under(vocabulary, direct, term, gene))
-    proof counted_once(genes, is_listed, false, gene => is_under(vocabulary, direct, term, gene))
+    proof counted_once(genes, is_listed, true, gene => is_under(vocabulary, given, term, gene))
+    proof counted_once(genes, is_listed, false, gene => is_under(vocabulary, given, term, gene))
   }
 
   by_term
-}
-
-// The measured genes with no term in `direct` or in `counted`, and how many of them are on the
-// list.
-pub fn without_terms(is_listed: [Bool], direct: [List<Gene>], counted: [List<Gene>]) -> Members {
-  claim has_no_repeats(result.genes)
-  claim every gene: Gene {
-    result.genes.has(gene)
-      == (gene < is_listed.size and not has_term(direct, gene) and not has_term(counted, gene))
-  }
-
-  // These and the genes that have a term are all the measured genes, each counted once.
-  claim result.counts.listed + count_with_either(is_listed, direct, counted, true)
-    == is_listed.count(each => each)
-  claim result.counts.unlisted + count_with_either(is_listed, direct, counted, false)
-    == is_listed.size - is_listed.count(each => each)
-
-  (is_given, is_counted) = (marks(is_listed.size, direct), marks(is_listed.size, counted))
-  genes = List<Gene>
-    .filled_by(is_listed.size, gene => gene)
-    .filter(gene => not is_given[gene] and not is_counted[gene])
-  proof counted_once(
-    genes,
-    is_listed,
-    true,
-    gene => not has_term(direct, gene) and not has_term(counted, gene),
-  )
-  proof counted_once(
-    genes,
-    is_listed,
-    false,
-    gene => not has_term(direct, gene) and not has_term(counted, gene),
-  )
-  Members { genes, counts: count(genes, is_listed) }
-}
-
-// The measured genes that have a term in `direct` but none in `counted`.
-pub fn dropped(is_listed: [Bool], direct: [List<Gene>], counted: [List<Gene>]) -> Members {
-  claim has_no_repeats(result.genes)
-  claim every gene: Gene {
-    result.genes.has(gene)
-      == (gene < is_listed.size and has_term(direct, gene) and not has_term(counted, gene))
-  }
-
-  claim result.counts.listed + count_with_terms(is_listed, counted, true)
-    == count_with_either(is_listed, direct, counted, true)
-  claim result.counts.unlisted + count_with_terms(is_listed, counted, false)
-    == count_with_either(is_listed, direct, counted, false)
-
-  (is_given, is_counted) = (marks(is_listed.size, direct), marks(is_listed.size, counted))
-  genes = List<Gene>
-    .filled_by(is_listed.size, gene => gene)
-    .filter(gene => is_given[gene] and not is_counted[gene])
-  proof counted_once(
-    genes,
-    is_listed,
-    true,
-    gene => has_term(direct, gene) and not has_term(counted, gene),
-  )
-  proof counted_once(
-    genes,
-    is_listed,
-    false,
-    gene => has_term(direct, gene) and not has_term(counted, gene),
-  )
-  Members { genes, counts: count(genes, is_listed) }
 }
 
 // Keeps only the genes that are under some term of the branch. Those keep their other terms too.
 pub fn in_branch(
   gene_count: Size,
   vocabulary: Vocabulary,
-  direct: [List<Gene>],
+  given: [List<Gene>],
   branch: Text?,
 ) -> List<List<Gene>> {
-  claim result.size == direct.size
+  claim result.size == given.size
   claim every term, genes in result {
     every gene: Gene {
-      genes.has(gene) == (direct[term].has(gene) and is_in_branch(vocabulary, direct, branch, gene))
+      genes.has(gene) == (given[term].has(gene) and is_in_branch(vocabulary, given, branch, gene))
     }
   }
 
-  if branch is none { return copy direct }
+  if branch is none { return copy given }
 
-  var by_term = genes_by_term(vocabulary, direct)
+  var by_term = genes_by_term(vocabulary, given)
   for at, term in vocabulary.terms {
     if term.branch != branch { by_term[at].clear() }
   }
 
   is_kept = marks(gene_count, by_term)
-  direct.map(genes => genes.filter(gene => is_kept[gene]))
+  given.map(genes => genes.filter(gene => is_kept[gene]))
 }
 
 // For each measured gene, whether some term has it.
@@ -245,31 +169,31 @@ pub fn marks(gene_count: Size, by_term: [List<Gene>]) -> List<Bool> {
   claim every gene, is_marked in result { is_marked == has_term(by_term, gene) }
 
   var is_given = List.filled(gene_count, false)
-  for given in by_term {
-    for gene in given { is_given[gene] = true }
+  for genes in by_term {
+    for gene in genes { is_given[gene] = true }
   }
 
   is_given
 }
 
-pub fn genes_by_term(vocabulary: Vocabulary, direct: [List<Gene>]) -> List<List<Gene>> {
-  require direct.size == vocabulary.terms.size
+pub fn genes_by_term(vocabulary: Vocabulary, given: [List<Gene>]) -> List<List<Gene>> {
+  require given.size == vocabulary.terms.size
   claim result.size == vocabulary.terms.size
   claim every genes in result { has_no_repeats(genes) }
   claim every term, genes in result {
-    every gene: Gene { genes.has(gene) == is_under(vocabulary, direct, term, gene) }
+    every gene: Gene { genes.has(gene) == is_under(vocabulary, given, term, gene) }
   }
 
   // Children come after their parents, so going backward finds each child's genes complete.
-  var by_term = direct.map(_ => List<Gene>())
-  for term in reverse 0..direct.size {
-    invariant every done in term..direct.size {
+  var by_term = given.map(_ => List<Gene>())
+  for term in reverse 0..given.size {
+    invariant every done in term..given.size {
       every gene: Gene {
-        by_term[done].has(gene) == is_under(vocabulary, direct, done, gene)
+        by_term[done].has(gene) == is_under(vocabulary, given, done, gene)
       }
     }
 
-    by_term[term] = merged(direct[term], vocabulary.terms[term].children, by_term)
+    by_term[term] = merged(given[term], vocabulary.terms[term].children, by_term)
   }
 
   by_term
@@ -296,7 +220,7 @@ fn merged(own: [Gene], children: [Size], by_term: [List<Gene>]) -> List<Gene> {
   genes
 }
 
-fn count(genes: [Gene], is_listed: [Bool]) -> Counts {
+pub fn count(genes: [Gene], is_listed: [Bool]) -> Counts {
   require every gene in genes { gene < is_listed.size }
 
   Counts {

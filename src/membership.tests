@@ -1,16 +1,16 @@
 import ./vocabulary { Entry }
 
 // Returns the genes under each term, by its id.
-fn genes_by_id(entries: [Entry], given: [(Text, Gene)]) -> Map<Text, List<Gene>> {
+fn genes_by_id(entries: [Entry], lines: [(Text, Gene)]) -> Map<Text, List<Gene>> {
   vocabulary = Vocabulary(entries)
-  direct = vocabulary.terms.map(term => given.filter_map(((id, gene)) => if id == term.id {
+  given = vocabulary.terms.map(term => lines.filter_map(((id, gene)) => if id == term.id {
     gene
   } else {
     none
   }))
 
   var by_id = Map<Text, List<Gene>>()
-  for at, genes in genes_by_term(vocabulary, direct) { by_id[vocabulary.terms[at].id] = genes }
+  for at, genes in genes_by_term(vocabulary, given) { by_id[vocabulary.terms[at].id] = genes }
   by_id
 }
 

@@ -76,7 +76,7 @@ fn title(analysis: Analysis, browser: Browser) -> Text {
 }
 
 fn summary(analysis: Analysis) {
-  (all, experiment) = (analysis.all, analysis.experiment)
+  (all, experiment) = (analysis.fates.compared, analysis.experiment)
   ui.text(
     "Comparing {all.listed.with_commas()} of your genes among {all.total().with_commas()} measured genes that have a term",
     style: Style { bold: true },
@@ -85,8 +85,8 @@ fn summary(analysis: Analysis) {
   chosen = choice_phrases(analysis.choices)
   if not chosen.is_empty() { ui.text("You chose: {chosen.join("; ")}") }
 
-  (unmeasured, without_terms) = (experiment.left_out.size, analysis.without_terms.counts)
-  by_choices = analysis.left_by_choices.counts
+  (unmeasured, without_terms) = (experiment.unmeasured.size, analysis.fates.without_terms.counts)
+  by_choices = analysis.fates.left_by_choices.counts
   left_out("your list", [
     (unmeasured, "not measured"),
     (without_terms.listed, "with no term"),
@@ -97,7 +97,7 @@ fn summary(analysis: Analysis) {
     (by_choices.total(), "by your choices"),
   ])
 
-  if 2 * analysis.unmatched.size > experiment.measured.size {
+  if 2 * analysis.fates.unmatched.size > experiment.measured.size {
     warning = "Most measured genes have no term. Their names may not match the annotations."
     ui.text(warning, style: caution)
   }

@@ -57,8 +57,8 @@ fn help() -> List<Paragraph> {
 }
 
 fn inputs(analysis: Analysis) -> List<Paragraph> {
-  (experiment, without_terms) = (analysis.experiment, analysis.without_terms)
-  names_under("Your genes that weren't measured", "left out", experiment.left_out.keys())
+  (experiment, without_terms) = (analysis.experiment, analysis.fates.without_terms)
+  names_under("Your genes that weren't measured", "left out", experiment.unmeasured.keys())
     + names_under(
       "Your genes that have no term",
       "left out",
@@ -76,14 +76,14 @@ fn inputs(analysis: Analysis) -> List<Paragraph> {
 }
 
 fn left_by_choices(analysis: Analysis) -> List<Paragraph> {
-  (left, fate) = (analysis.left_by_choices, "left out by your choices")
+  (left, fate) = (analysis.fates.left_by_choices, "left out by your choices")
   if left.genes.is_empty() { return [] }
   names_under("Your other genes that aren't compared", fate, your_names(analysis, left.genes))
     + [heading("All other measured genes that aren't compared", left.genes.size, fate)]
 }
 
 fn overruled(analysis: Analysis) -> List<Paragraph> {
-  (genes, fate) = (analysis.overruled, "ruled out of a term by NOT")
+  (genes, fate) = (analysis.fates.overruled, "ruled out of a term by NOT")
   names_under("Your genes with an overruled line", fate, your_names(analysis, genes))
     + [heading("All measured genes with an overruled line", genes.size, fate)]
 }

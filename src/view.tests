@@ -181,7 +181,7 @@ test "under any filter, the screen has the rows that pass, each with its own num
     if only_significant and not score.q.is_small() { continue }
     if hides_explained and is_explained or not id.contains(search) { continue }
 
-    mean = F64(counts.total() * analysis.all.listed) / F64(world.compared().size)
+    mean = F64(counts.total() * analysis.fates.compared.listed) / F64(world.compared().size)
     name = if is_explained { "↓ {id}" } else { id }
     numbers = "{counts.listed} {counts.total()} {term_table.amount_text(mean)}"
     expected.push("{place + 1} {id} {name} {numbers} {score.p.text()} {score.q.text()}")
@@ -227,7 +227,7 @@ test "an open term gives its own score, verdict and genes" {
     expect screen.contains(verdict_sentences(analysis, analysis.explanations[score.term]))
 
     counts = analysis.members[score.term].counts
-    mean = F64(counts.total()) * F64(analysis.all.listed) / F64(world.compared().size)
+    mean = F64(counts.total()) * F64(analysis.fates.compared.listed) / F64(world.compared().size)
     times = term_table.amount_text(F64(counts.listed) / mean)
     expect screen.contains("{times} times the {term_table.amount_text(mean)} expected.")
 

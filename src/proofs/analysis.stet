@@ -18,7 +18,9 @@ pub fn tests_ignore_the_list(
   prove every term in 0..vocabulary.terms.size {
     first.untested[term] == second.untested[term]
   } by {
-    membership.size_ignores_list(hers.is_listed, other.is_listed, vocabulary, first.counted, term)
+    membership.size_ignores_list(
+      hers.is_listed, other.is_listed, vocabulary, first.fates.counted, term,
+    )
   }
 
   proof_only(
@@ -36,7 +38,7 @@ spec fn keep_same_lines(annotations: Annotations, other: Annotations, gene: Gene
 
 // The run counts what's left of the kept lines, for the genes that are then in the branch.
 spec fn counts_what_stands(run: Analysis, standing: [List<Gene>]) -> Bool {
-  standing.size == run.counted.size
+  standing.size == run.fates.counted.size
     and run.annotations.kept.given.size == standing.size
     and every term, genes in standing {
       every gene: Gene {
@@ -45,7 +47,7 @@ spec fn counts_what_stands(run: Analysis, standing: [List<Gene>]) -> Bool {
               and not overruling.is_ruled_out(
                 run.vocabulary, run.annotations.kept.denied, term, gene,
               ))
-          and run.counted[term].has(gene)
+          and run.fates.counted[term].has(gene)
             == (genes.has(gene)
               and membership.is_in_branch(run.vocabulary, standing, run.choices.branch, gene))
       }
@@ -63,7 +65,7 @@ proof fn counts_own_lines(
   require identical(first.vocabulary, second.vocabulary),
     first.choices.branch == second.choices.branch
   require keep_same_lines(first.annotations, second.annotations, gene)
-  claim membership.agree_on(first.counted, second.counted, gene)
+  claim membership.agree_on(first.fates.counted, second.fates.counted, gene)
 
   vocabulary = first.vocabulary
   prove every term in 0..standing.size { standing[term].has(gene) == other[term].has(gene) } by {
@@ -97,7 +99,9 @@ pub fn terms_go_by_own_lines(
   prove every term in 0..vocabulary.terms.size {
     first.members[term].genes.has(gene) == second.members[term].genes.has(gene)
   } by {
-    membership.under_goes_by_own_lines(vocabulary, first.counted, second.counted, term, gene)
+    membership.under_goes_by_own_lines(
+      vocabulary, first.fates.counted, second.fates.counted, term, gene,
+    )
   }
 
   proof_only(
@@ -128,21 +132,25 @@ pub fn only_lines_and_branch_count(
   first = Analysis(experiment, vocabulary, annotations, choices)
   second = Analysis(experiment, vocabulary, other_annotations, other_choices)
   (standing, other) = (first.standing(), second.standing())
-  prove every gene: Gene { membership.agree_on(first.counted, second.counted, gene) } by {
+  prove every gene: Gene {
+    membership.agree_on(first.fates.counted, second.fates.counted, gene)
+  } by {
     counts_own_lines(first, standing, second, other, gene)
   }
 
-  proof membership.total_goes_by_lines(experiment.is_listed, first.counted, second.counted)
+  proof membership.total_goes_by_lines(
+    experiment.is_listed, first.fates.counted, second.fates.counted,
+  )
   prove every term in 0..vocabulary.terms.size {
     first.members[term].counts == second.members[term].counts
   } by {
     membership.counts_go_by_lines(
-      experiment.is_listed, vocabulary, first.counted, second.counted, term,
+      experiment.is_listed, vocabulary, first.fates.counted, second.fates.counted, term,
     )
   }
 
   proof_only(
-    first.all == second.all and every term in 0..vocabulary.terms.size {
+    first.fates.compared == second.fates.compared and every term in 0..vocabulary.terms.size {
       first.members[term].counts == second.members[term].counts
         and if first.score(term) is some(score) and second.score(term) is some(again) {
           identical(score.p, again.p)

@@ -1,7 +1,12 @@
 part of membership
 
 // A list of the genes that pass a test, with no repeats, has the same counts as the test.
-proof fn counted_once(genes: [Gene], is_listed: [Bool], wanted: Bool, passes: fn(Gene) -> Bool) {
+pub proof fn counted_once(
+  genes: [Gene],
+  is_listed: [Bool],
+  wanted: Bool,
+  passes: fn(Gene) -> Bool,
+) {
   require has_no_repeats(genes), is_listed.size <= Size.largest()
   require every gene: Gene { genes.has(gene) == (gene < is_listed.size and passes(gene)) }
   claim genes.count(gene => is_listed[gene] == wanted) == count_where(is_listed, wanted, passes)
@@ -16,25 +21,24 @@ proof fn counted_once(genes: [Gene], is_listed: [Bool], wanted: Bool, passes: fn
   )
 }
 
-// `counted` is `direct` with only the genes of the branch.
+// `counted` is `given` with only the genes of the branch.
 pub proof fn branch_keeps_links(
   vocabulary: Vocabulary,
-  direct: [List<Gene>],
+  given: [List<Gene>],
   counted: [List<Gene>],
   branch: Text?,
   term: TermIndex,
 ) {
-  require counted.size == direct.size, direct.size == vocabulary.terms.size, term < direct.size
+  require counted.size == given.size, given.size == vocabulary.terms.size, term < given.size
   require every at, genes in counted {
     every gene: Gene {
-      genes.has(gene) == (direct[at].has(gene) and is_in_branch(vocabulary, direct, branch, gene))
+      genes.has(gene) == (given[at].has(gene) and is_in_branch(vocabulary, given, branch, gene))
     }
   }
 
   claim every gene: Gene {
     is_under(vocabulary, counted, term, gene)
-      == (is_under(vocabulary, direct, term, gene)
-        and is_in_branch(vocabulary, direct, branch, gene))
+      == (is_under(vocabulary, given, term, gene) and is_in_branch(vocabulary, given, branch, gene))
   }
 
   decreases vocabulary.terms.size - term
@@ -42,11 +46,11 @@ pub proof fn branch_keeps_links(
   prove every child in vocabulary.terms[term].children {
     every gene: Gene {
       is_under(vocabulary, counted, child, gene)
-        == (is_under(vocabulary, direct, child, gene)
-          and is_in_branch(vocabulary, direct, branch, gene))
+        == (is_under(vocabulary, given, child, gene)
+          and is_in_branch(vocabulary, given, branch, gene))
     }
   } by {
-    branch_keeps_links(vocabulary, direct, counted, branch, child)
+    branch_keeps_links(vocabulary, given, counted, branch, child)
   }
 }
 
@@ -55,14 +59,14 @@ pub proof fn size_ignores_list(
   is_listed: [Bool],
   other: [Bool],
   vocabulary: Vocabulary,
-  direct: [List<Gene>],
+  given: [List<Gene>],
   term: Int,
 ) {
   require is_listed.size == other.size
-  claim count_under(is_listed, vocabulary, direct, term, true)
-      + count_under(is_listed, vocabulary, direct, term, false)
-    == count_under(other, vocabulary, direct, term, true)
-      + count_under(other, vocabulary, direct, term, false)
+  claim count_under(is_listed, vocabulary, given, term, true)
+      + count_under(is_listed, vocabulary, given, term, false)
+    == count_under(other, vocabulary, given, term, true)
+      + count_under(other, vocabulary, given, term, false)
 }
 
 // Counting along a list with no repeats is the same as trying each number in turn.
@@ -82,15 +86,6 @@ proof fn same_count(genes: [Gene], end: Int, in_list: fn(Gene) -> Bool, in_range
       in_list,
       in_range,
     )
-  }
-}
-
-pub proof fn either_is_larger(is_listed: [Bool], direct: [List<Gene>], counted: [List<Gene>]) {
-  claim if every gene: Gene { has_term(direct, gene) or not has_term(counted, gene) } {
-    every wanted: Bool {
-      count_with_either(is_listed, direct, counted, wanted)
-        == count_with_terms(is_listed, direct, wanted)
-    }
   }
 }
 
