@@ -1,14 +1,13 @@
 // Everything that's worked out from the researcher's files. It's made once and has no way to
 // change, so nothing that she does on the screen can move a score.
 import ./annotations { Annotations }
-import ./chance
-import ./choices { Choices, Untested }
+import ./choices { Choices }
 import ./experiment { Experiment, Gene }
 import ./explanation { Explanation }
 import ./fates { Fates }
 import ./membership { Members }
 import ./overruling
-import ./ranking { Score }
+import ./ranking { Ranking, Score }
 import ./vocabulary { TermIndex, Vocabulary }
 
 part proofs/analysis
@@ -19,29 +18,21 @@ pub type Analysis {
   pub readonly annotations: Annotations,
   pub readonly choices: Choices,
   pub readonly fates: Fates,
-  // One score for each term that was tested, the most surprising first.
-  pub readonly scores: List<Score>,
+  pub readonly ranking: Ranking,
 
-  // These have an item for each term. A place is a position in `scores`.
+  // These have an item for each term.
   pub readonly members: List<Members>,
-  pub readonly untested: List<Untested?>,
   pub readonly explanations: List<Explanation> = [],
-  places: List<Size?>,
 }
-  claim @members.size == @vocabulary.terms.size and @places.size == @members.size
+  claim @members.size == @vocabulary.terms.size and @ranking.untested.size == @members.size
   claim @fates.counted.size == @members.size
   claim every term, members in @members {
     membership.is_right(members, @experiment.is_listed, @vocabulary, @fates.counted, term)
   }
-  claim every score in @scores {
+  claim every score in @ranking.scores {
     score.term < @members.size
       and @members[score.term].counts.listed + @members[score.term].counts.unlisted > 0
   }
-  // A term's place leads to its own score, and each score is at its term's place.
-  claim every term, place in @places {
-    place is not some(at) or at < @scores.size and @scores[at].term == term
-  }
-  claim every at, score in @scores { score.term < @places.size and @places[score.term] == at }
 
 pub fn Analysis.new(
   take experiment: Experiment,
@@ -77,44 +68,17 @@ pub fn Analysis.new(
     overruling.stays_out(vocabulary, standing, annotations.kept.denied, term, gene)
   }
 
-  claim result.untested.size == vocabulary.terms.size
-  claim every term, reason in result.untested {
-    reason
-      == choices.why_untested(vocabulary.terms[term].branch, result.members[term].counts.total())
-  }
-
-  claim every term, reason in result.untested {
-    result.scores.count(score => score.term == term) == if reason is none { 1 } else { 0 }
-  }
-
-  // The score that the screen reads for a term comes from that term's own counts.
-  claim every term, members in result.members {
-    match result.score(term) {
-      some(score) => score.term == term
-        and identical(
-          score.p,
-          chance.p_value(members.counts, result.fates.compared.minus(members.counts)),
-        )
-      none => result.untested[term] is not none
-    }
-  }
-
-  claim every at, later in result.scores {
-    every score in result.scores[..at] {
-      ranking.comes_before(
-        score,
-        result.members[score.term].counts,
-        later,
-        result.members[later.term].counts,
-      ) and score.q.ln <= later.q.ln
-    }
-  }
+  // The terms are ranked by their own counts, among just the genes that are compared.
+  claim identical(
+    result.ranking,
+    Ranking(vocabulary, result.members.map(under => under.counts), result.fates.compared, choices),
+  )
 
   // Of a child and its parent that tie, the child comes first.
   claim every term, parent in vocabulary.terms {
     every child in parent.children {
       if result.place(child) is some(at) and result.place(term) is some(parent_at) {
-        result.scores[at].p.ln != result.scores[parent_at].p.ln or at < parent_at
+        result.ranking.scores[at].p.ln != result.ranking.scores[parent_at].p.ln or at < parent_at
       }
     }
   }
@@ -122,13 +86,9 @@ pub fn Analysis.new(
   // A tested child's parent has genes enough to be tested.
   claim every term, parent in vocabulary.terms {
     every child in parent.children {
-      result.untested[child] is not none
-        or result.untested[term] is not some(:no_genes | :too_small)
+      result.ranking.untested[child] is not none
+        or result.ranking.untested[term] is not some(:no_genes | :too_small)
     }
-  }
-
-  claim every at, score in result.scores {
-    chance.is_q_value(score.q, result.scores.map(each => each.p), at)
   }
 
   // The verdict that the screen reads for a term is that term's own.
@@ -163,52 +123,22 @@ pub fn Analysis.new(
     membership.splits_at_child(experiment.is_listed, vocabulary, fates.counted, term, child)
   }
 
-  untested = List.filled_by(
-    members.size,
-    term => choices.why_untested(vocabulary.terms[term].branch, members[term].counts.total()),
-  )
-  scores = ranking.rank(
-    members.map(under => under.counts),
-    untested.map(reason => reason is none),
-    fates.compared,
-  )
-
-  var places = List<Size?>.filled(members.size, none)
-  for place, score in scores {
-    invariant every term, found in places {
-      found is not some(at) or at < place and scores[at].term == term
-    }
-
-    invariant every at in 0..place { places[scores[at].term] == at }
-
-    places[score.term] = place
-  }
+  ranking = Ranking(vocabulary, members.map(under => under.counts), fates.compared, choices)
 
   // An explanation needs the scores of the term's children, so these come last.
-  var analysis = Analysis {
-    experiment,
-    vocabulary,
-    annotations,
-    choices,
-    fates,
-    scores,
-    members,
-    untested,
-    places,
-  }
-
+  var analysis = Analysis { experiment, vocabulary, annotations, choices, fates, ranking, members }
   analysis.explanations =
     List.filled_by(analysis.members.size, term => explanation.explain(analysis, term))
   analysis
 }
 
 // A term that isn't tested has no place and no score.
-pub fn Analysis.place(self, term: TermIndex) -> Size? { @places[term] }
+pub fn Analysis.place(self, term: TermIndex) -> Size? { @ranking.place(term) }
 
-pub fn Analysis.score(self, term: TermIndex) -> Score? { @scores[try @place(term)] }
+pub fn Analysis.score(self, term: TermIndex) -> Score? { @ranking.score(term) }
 
 pub fn Analysis.is_significant(self, term: TermIndex) -> Bool {
-  claim result == any score in @scores { score.term == term and score.q.is_small() }
+  claim result == any score in @ranking.scores { score.term == term and score.q.is_small() }
 
   @score(term) is some(score) and score.is_significant()
 }
@@ -224,5 +154,5 @@ pub fn Analysis.expected(self, term: TermIndex) -> F64 {
 
 // Sorts some terms as the ranking has them, with those that weren't tested at the end.
 pub fn Analysis.in_ranked_order(self, terms: [TermIndex]) -> List<TermIndex> {
-  terms.sorted_by(term => @place(term) else @scores.size)
+  terms.sorted_by(term => @place(term) else @ranking.scores.size)
 }

@@ -40,10 +40,10 @@ fn is_near(found: Chance, exact: Fraction) -> Bool { (found.ln - exact.value().l
 // Returns the model's verdict on each term.
 fn expect_agreement(world: World) -> List<Verdict> {
   (analysis, slow) = (world.analyze(), Model(world))
-  ranked = analysis.scores.map(score => analysis.number(score.term))
+  ranked = analysis.ranking.scores.map(score => analysis.number(score.term))
   expect ranked.sorted() == slow.tested()
-  expect analysis.scores.map(score => score.p.ln).is_sorted()
-  expect analysis.scores.map(score => score.q.ln).is_sorted()
+  expect analysis.ranking.scores.map(score => score.p.ln).is_sorted()
+  expect analysis.ranking.scores.map(score => score.q.ln).is_sorted()
   expect_order(slow, ranked)
 
   // The untested terms come last, in the order in which the vocabulary has them.
@@ -56,7 +56,7 @@ fn expect_agreement(world: World) -> List<Verdict> {
     expect names == slow.genes[term].map(gene => "g{gene}").sorted()
     expect analysis.place(index) == ranked.find(term)
     expect (analysis.score(index) is not none) == ranked.has(term)
-    expect analysis.untested[index] == slow.why_untested(term)
+    expect analysis.ranking.untested[index] == slow.why_untested(term)
     expect analysis.is_significant(index) == slow.is_significant(term)
     if analysis.score(index) is some(score) {
       expect is_near(score.p, slow.ps[term]) and is_near(score.q, slow.q_value(term))
@@ -146,7 +146,7 @@ test "unmeasured genes and repeated lines change no score" (small: SmallWorld, e
     listed: unmeasured + small.listed + small.listed,
   }
 
-  expect noisy.world().analyze().scores == small.world().analyze().scores
+  expect noisy.world().analyze().ranking.scores == small.world().analyze().ranking.scores
 }
 
 // The genes are numbered from 100 here, so they're new, but their names sort among the others.
@@ -165,13 +165,15 @@ test "adding genes with no term to either list changes no score, order or verdic
   }
 
   (before, after) = (world.analyze(), padded.analyze())
-  expect after.scores == before.scores and after.explanations == before.explanations
-  expect after.scores.all(score => after.expected(score.term) == before.expected(score.term))
+  expect after.ranking.scores == before.ranking.scores and after.explanations == before.explanations
+  expect after.ranking.scores.all(
+    score => after.expected(score.term) == before.expected(score.term)
+  )
 }
 
 test "a term that has every gene with a term is never a surprise" (small: SmallWorld) {
   analysis = small.world().analyze()
-  for score in analysis.scores {
+  for score in analysis.ranking.scores {
     genes = analysis.members[score.term].genes
     if analysis.members.all(other => other.genes.all(gene => genes.has(gene))) {
       expect score.p.text() == "1" and score.q.text() == "1"
@@ -183,8 +185,8 @@ test "which terms are tested doesn't depend on her list" (seed: u64, listed: Lis
   world = model.chosen_world(seed)
   (hers, other) =
     (world.analyze(), World { ..world, listed: listed.map(gene => gene % 56) }.analyze())
-  expect hers.scores.map(score => score.term).sorted()
-    == other.scores.map(score => score.term).sorted()
+  expect hers.ranking.scores.map(score => score.term).sorted()
+    == other.ranking.scores.map(score => score.term).sorted()
 }
 
 test "a size limit changes no count, gene or p-value" (seed: u64) {
@@ -196,7 +198,7 @@ test "a size limit changes no count, gene or p-value" (seed: u64) {
   }.analyze()
 
   expect limited.fates.compared == unlimited.fates.compared and limited.members == unlimited.members
-  expect limited.scores.all(score => unlimited.score(score.term)?.p == score.p)
+  expect limited.ranking.scores.all(score => unlimited.score(score.term)?.p == score.p)
 }
 
 test "skipping a code gives the same scores, order and verdicts as deleting its lines" (seed: u64) {
@@ -204,7 +206,8 @@ test "skipping a code gives the same scores, order and verdicts as deleting its 
   choices = Choices { ..world.choices, skipped_codes: [] }
   (skipped, deleted) =
     (world.analyze(), World { ..world.with_lines(world.kept()), choices }.analyze())
-  expect skipped.scores == deleted.scores and skipped.explanations == deleted.explanations
+  expect skipped.ranking.scores == deleted.ranking.scores
+    and skipped.explanations == deleted.explanations
   expect skipped.members == deleted.members and skipped.fates.compared == deleted.fates.compared
 }
 
@@ -223,7 +226,7 @@ test "the order of the lines changes no score, order or verdict" (seed: u64, ord
   var places = world.places(), rng = random.new(order)
   rng.shuffle(edit places)
   (before, after) = (world.analyze(), world.with_lines(places).analyze())
-  expect after.scores == before.scores and after.explanations == before.explanations
+  expect after.ranking.scores == before.ranking.scores and after.explanations == before.explanations
   expect after.members == before.members and after.fates.overruled == before.fates.overruled
 }
 
@@ -256,7 +259,7 @@ test "NOT lines that have nothing to overrule change nothing" (seed: u64, lines:
   }
 
   (before, after) = (world.analyze(), disputed.analyze())
-  expect after.scores == before.scores and after.explanations == before.explanations
+  expect after.ranking.scores == before.ranking.scores and after.explanations == before.explanations
   expect after.members == before.members and after.fates.overruled.is_empty()
   expect after.fates.without_terms == before.fates.without_terms
     and after.fates.left_by_choices == before.fates.left_by_choices
@@ -277,7 +280,7 @@ test "adding ND lines changes no score, order or verdict, and nobody's reason fo
   }
 
   (before, after) = (world.analyze(), padded.analyze())
-  expect after.scores == before.scores and after.explanations == before.explanations
+  expect after.ranking.scores == before.ranking.scores and after.explanations == before.explanations
   expect after.members == before.members and after.fates.overruled == before.fates.overruled
   expect after.fates.without_terms == before.fates.without_terms
     and after.fates.left_by_choices == before.fates.left_by_choices

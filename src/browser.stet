@@ -37,7 +37,8 @@ pub type Browser {
 }
 
 pub fn Browser.new(analysis: Analysis) -> Browser {
-  claim result.filter == Filter {} and result.rows == analysis.scores.map(score => score.term)
+  claim result.filter == Filter {}
+    and result.rows == analysis.ranking.scores.map(score => score.term)
 
   Browser { rows: Filter {}.rows(analysis) }
 }

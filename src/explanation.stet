@@ -143,5 +143,7 @@ fn preferred(analysis: Analysis, candidates: [Remainder]) -> Remainder? {
       and every rest in candidates { is_preferred(analysis, best, rest) }
   }
 
-  candidates.min_by(rest => (-rest.p.ln, analysis.place(rest.child) else analysis.scores.size))
+  candidates.min_by(
+    rest => (-rest.p.ln, analysis.place(rest.child) else analysis.ranking.scores.size)
+  )
 }

@@ -15,7 +15,7 @@ pub fn Filter.rows(self, analysis: Analysis) -> List<TermIndex> {
   }
 
   // With no filter, nothing is hidden.
-  claim if self == Filter {} { result == analysis.scores.map(score => score.term) }
+  claim if self == Filter {} { result == analysis.ranking.scores.map(score => score.term) }
 
   // Each is ranked below all those before it, so none is there twice.
   claim every row, term in result {
@@ -26,7 +26,7 @@ pub fn Filter.rows(self, analysis: Analysis) -> List<TermIndex> {
     }
   }
 
-  analysis.scores.map(score => score.term).filter(term => @keeps(analysis, term))
+  analysis.ranking.scores.map(score => score.term).filter(term => @keeps(analysis, term))
 }
 
 fn Filter.keeps(self, analysis: Analysis, term: TermIndex) -> Bool {

@@ -17,7 +17,7 @@ pub fn read_all(files: Files, choices: Choices) -> Analysis {
   claim if succeeds {
     result.fates.compared.listed > 0
       and result.fates.compared.unlisted > 0
-      and result.scores.size > 0
+      and result.ranking.scores.size > 0
   }
 
   experiment = read_experiment(files)
@@ -63,7 +63,7 @@ fn problem_with_choices(analysis: Analysis) -> Text? {
     return "your choices leave only your genes to compare"
   }
 
-  if analysis.scores.is_empty() { return "your choices leave no term to test" }
+  if analysis.ranking.scores.is_empty() { return "your choices leave no term to test" }
 
   none
 }

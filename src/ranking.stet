@@ -1,6 +1,7 @@
 // Scores every term that is to be tested, and puts the most surprising first.
 import ./chance { Chance, Counts }
-import ./vocabulary { TermIndex }
+import ./choices { Choices, Untested }
+import ./vocabulary { TermIndex, Vocabulary }
 
 // `p` is the term's own p-value, and `q` allows for the number of terms tested.
 pub data Score { term: TermIndex, p: Chance, q: Chance }
@@ -15,8 +16,85 @@ pub spec fn comes_before(a: Score, a_counts: Counts, b: Score, b_counts: Counts)
   if a_size != b_size { a_size < b_size } else { a.term > b.term }
 }
 
+pub type Ranking {
+  // One score for each term that was tested, the most surprising first.
+  pub readonly scores: List<Score>,
+
+  // These have an item for each term. A place is a position in `scores`.
+  pub readonly untested: List<Untested?>,
+  places: List<Size?>,
+}
+  claim @places.size == @untested.size
+  // A term's place leads to its own score, and each score is at its term's place.
+  claim every term, place in @places {
+    place is not some(at) or at < @scores.size and @scores[at].term == term
+  }
+  claim every at, score in @scores { score.term < @places.size and @places[score.term] == at }
+
+// Takes the counts of each term, and those of all the genes that are compared.
+pub fn Ranking.new(
+  vocabulary: Vocabulary,
+  counts: [Counts],
+  all: Counts,
+  choices: Choices,
+) -> Ranking {
+  require counts.size == vocabulary.terms.size
+  claim result.untested.size == counts.size
+  claim every term, reason in result.untested {
+    reason == choices.why_untested(vocabulary.terms[term].branch, counts[term].total())
+  }
+
+  claim every term, reason in result.untested {
+    result.scores.count(score => score.term == term) == if reason is none { 1 } else { 0 }
+  }
+
+  // The score that the screen reads for a term comes from that term's own counts.
+  claim every term, inside in counts {
+    match result.score(term) {
+      some(score) =>
+        score.term == term and identical(score.p, chance.p_value(inside, all.minus(inside)))
+      none => result.untested[term] is not none
+    }
+  }
+
+  claim every at, later in result.scores {
+    every score in result.scores[..at] {
+      comes_before(score, counts[score.term], later, counts[later.term])
+        and score.q.ln <= later.q.ln
+    }
+  }
+
+  claim every at, score in result.scores {
+    chance.is_q_value(score.q, result.scores.map(each => each.p), at)
+  }
+
+  untested = List.filled_by(
+    counts.size,
+    term => choices.why_untested(vocabulary.terms[term].branch, counts[term].total()),
+  )
+  scores = rank(counts, untested.map(reason => reason is none), all)
+
+  var places = List<Size?>.filled(counts.size, none)
+  for place, score in scores {
+    invariant every term, found in places {
+      found is not some(at) or at < place and scores[at].term == term
+    }
+
+    invariant every at in 0..place { places[scores[at].term] == at }
+
+    places[score.term] = place
+  }
+
+  Ranking { scores, untested, places }
+}
+
+// A term that isn't tested has no place and no score.
+pub fn Ranking.place(self, term: TermIndex) -> Size? { @places[term] }
+
+pub fn Ranking.score(self, term: TermIndex) -> Score? { @scores[try @place(term)] }
+
 // Takes the counts of each term and whether to test it, and the counts of the whole experiment.
-pub fn rank(counts: [Counts], is_tested: [Bool], all: Counts) -> List<Score> {
+fn rank(counts: [Counts], is_tested: [Bool], all: Counts) -> List<Score> {
   require is_tested.size == counts.size
   claim result.size == is_tested.count(each => each)
   claim every term in 0..counts.size {

@@ -71,7 +71,7 @@ fn title(analysis: Analysis, browser: Browser) -> Text {
   if not browser.filter.search.is_empty() { conditions.push("\"{browser.filter.search}\"") }
   if conditions.is_empty() { return "Ranking" }
 
-  count = "{browser.rows.size.with_commas()} of {analysis.scores.size.with_commas()}"
+  count = "{browser.rows.size.with_commas()} of {analysis.ranking.scores.size.with_commas()}"
   "Showing {count}: {conditions.join(", ")} (Esc shows all)"
 }
 
@@ -118,8 +118,8 @@ fn summary(analysis: Analysis) {
     ui.text("No line has the evidence {missing.join(", ")}.", style: caution)
   }
 
-  tested = analysis.scores.size.with_noun("term", "terms")
-  significant = analysis.scores.count(score => score.is_significant())
+  tested = analysis.ranking.scores.size.with_noun("term", "terms")
+  significant = analysis.ranking.scores.count(score => score.is_significant())
   ui.text(
     "{tested} tested, {significant.with_commas()} significant at q ≤ {chance.threshold}. ↓ means that one child explains it."
   )

@@ -95,7 +95,7 @@ fn your_names(analysis: Analysis, genes: [Gene]) -> List<Text> {
 
 // A reason that comes only from a choice isn't mentioned unless some term has it.
 fn untested_heading(analysis: Analysis, reason: Untested) -> Paragraph? {
-  count = analysis.untested.count(each => each == reason)
+  count = analysis.ranking.untested.count(each => each == reason)
   if count == 0 and reason is not :no_genes { return none }
   heading(untested_title(reason), count, "not tested")
 }

@@ -62,7 +62,7 @@ fn cell(analysis: Analysis, term: TermIndex, column: Column) -> Text {
 // above 1e-4, so that a weak result doesn't look strong.
 fn bar(analysis: Analysis, term: TermIndex) -> Text {
   score = analysis.score(term) else return ""
-  share = score.q.ln / min(analysis.scores[0].q.ln, 1e-4.ln())
+  share = score.q.ln / min(analysis.ranking.scores[0].q.ln, 1e-4.ln())
   halves = (share * F64(2 * bar_size)).round().to_int_clamped(0, 2 * bar_size)
   "━".repeat(halves / 2) + "╸".repeat(halves % 2)
 }

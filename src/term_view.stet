@@ -22,7 +22,7 @@ pub fn show(analysis: Analysis, edit visit: Visit) -> TermIndex? {
     // The definition gets a share of the screen, to leave room for the boxes.
     heading(analysis, visit.term, definition_rows: screen_height / 20 * 2)
     ui.text(score_sentences(analysis, visit.term))
-    if analysis.untested[visit.term] is none { explanation_text(analysis, visit.term) }
+    if analysis.ranking.untested[visit.term] is none { explanation_text(analysis, visit.term) }
     ui.with_size((width, height) => { opened = boxes(analysis, edit visit, width, height) })
   })
 
@@ -72,7 +72,7 @@ fn heading(analysis: Analysis, index: TermIndex, definition_rows: Size) {
 fn score_sentences(analysis: Analysis, term: TermIndex) -> Text {
   counts = analysis.members[term].counts
   share = "You have {counts.listed.with_commas()} of its {counts.total().with_noun("measured gene", "measured genes")}"
-  if analysis.untested[term] is some(reason) {
+  if analysis.ranking.untested[term] is some(reason) {
     sentence = "Not tested, since {why(reason)}."
     return if counts.total() == 0 { sentence } else { "{share}.\n{sentence}" }
   }
@@ -81,7 +81,7 @@ fn score_sentences(analysis: Analysis, term: TermIndex) -> Text {
   expected = analysis.expected(term)
   times = F64(counts.listed) / expected
   verdict = if score.is_significant() { "Significant" } else { "Not significant" }
-  tests = analysis.scores.size.with_noun("test", "tests")
+  tests = analysis.ranking.scores.size.with_noun("test", "tests")
   """
     {share}, {amount_text(times)} times the {amount_text(expected)} expected.
     {verdict}: p = {score.p.text()}, and q = {score.q.text()} after allowing for {tests}.
@@ -103,7 +103,7 @@ fn explanation_text(analysis: Analysis, term: TermIndex) {
       "One child explains this: {analysis.vocabulary.name(rest.child)}.",
       " Without it, {what_remains(rest)}.",
     )
-    :shared(rest) | :inconclusive(rest) if analysis.untested[rest.child] is not none => (
+    :shared(rest) | :inconclusive(rest) if analysis.ranking.untested[rest.child] is not none => (
       "No one child explains this.",
       " {analysis.vocabulary.name(rest.child)} comes nearest, but wasn't tested. Without it, {what_remains(rest)}.",
     )

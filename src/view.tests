@@ -175,7 +175,7 @@ test "under any filter, the screen has the rows that pass, each with its own num
   search = each("", "1")
 
   var expected = List<Text>()
-  for place, score in analysis.scores {
+  for place, score in analysis.ranking.scores {
     (id, counts) = (analysis.vocabulary.terms[score.term].id, analysis.members[score.term].counts)
     is_explained = analysis.explanations[score.term] is :one_child(_)
     if only_significant and not score.q.is_small() { continue }
@@ -191,8 +191,8 @@ test "under any filter, the screen has the rows that pass, each with its own num
   lines = frame_of(analysis, keys, (120, 30)).text().lines().map(line => words_of(line))
   expect lines.filter(line => line.bytes.first() is some('0'..='9') and not line.contains("tested"))
     == expected
-  tested = analysis.scores.size.with_noun("term", "terms")
-  significant = analysis.scores.count(score => score.q.is_small())
+  tested = analysis.ranking.scores.size.with_noun("term", "terms")
+  significant = analysis.ranking.scores.count(score => score.q.is_small())
   expect lines.any(line => line.starts_with("{tested} tested, {significant} significant at"))
 }
 
@@ -201,14 +201,15 @@ test "only a significant term is marked in green, and its bar goes by its q-valu
   frame = frame_of(analysis, "", (120, 30))
   heading =
     frame.text().lines().find_where(line => line.contains("Surprise")) else panic("no table")
-  rows = frame.runs()[heading + 1..][..analysis.scores.size].map(row => copy row)
-  for place, score in analysis.scores {
+  rows = frame.runs()[heading + 1..][..analysis.ranking.scores.size].map(row => copy row)
+  for place, score in analysis.ranking.scores {
     expect rows[place].any(run => run.style.color == :green) == score.q.is_small()
 
     // The best term's bar has 10 cells, or else q = 1e-4 would.
     text = rows[place].map(run => run.text).join("")
     cells = F64(text.count("━")) + F64(text.count("╸")) / 2.0
-    expect (cells - 10.0 * score.q.ln / min(analysis.scores[0].q.ln, 1e-4.ln())).abs() < 0.251
+    expect (cells - 10.0 * score.q.ln / min(analysis.ranking.scores[0].q.ln, 1e-4.ln())).abs()
+      < 0.251
   }
 }
 
@@ -218,11 +219,11 @@ test "an open term gives its own score, verdict and genes" {
   expect model.Kind.all.all(
     kind => slow.tested().any(term => slow.verdict(term, slow.tested()).kind == kind)
   )
-  for place, score in analysis.scores {
+  for place, score in analysis.ranking.scores {
     screen = words_of(frame_of(analysis, "{down.repeat(place)}\r", (200, 70)).text())
     expect screen.starts_with("{analysis.vocabulary.name(score.term)} ")
     expect screen.contains(
-      "{if score.q.is_small() { "Significant" } else { "Not significant" }}: p = {score.p.text()}, and q = {score.q.text()} after allowing for {analysis.scores.size} tests."
+      "{if score.q.is_small() { "Significant" } else { "Not significant" }}: p = {score.p.text()}, and q = {score.q.text()} after allowing for {analysis.ranking.scores.size} tests."
     )
     expect screen.contains(verdict_sentences(analysis, analysis.explanations[score.term]))
 
@@ -272,7 +273,7 @@ test "a page says that the child it names wasn't tested, and not that it isn't s
   var pages = 0
   for seed in u64(0)..200 {
     analysis = model.chosen_world(seed).analyze()
-    for place, score in analysis.scores {
+    for place, score in analysis.ranking.scores {
       :shared(rest) | :inconclusive(rest) = analysis.explanations[score.term] else continue
       screen = words_of(frame_of(analysis, "{down.repeat(place)}\r", (200, 30)).text())
       is_untested = analysis.place(rest.child) is none
@@ -293,9 +294,9 @@ test "an open term lists all its parents and children, and Enter opens the one t
 ) {
   world = if each(false, true) { model.chosen_world(seed) } else { model.large_world(seed) }
   analysis = world.analyze()
-  if analysis.scores.is_empty() { return }
-  place = choice % analysis.scores.size
-  id = analysis.vocabulary.terms[analysis.scores[place].term].id
+  if analysis.ranking.scores.is_empty() { return }
+  place = choice % analysis.ranking.scores.size
+  id = analysis.vocabulary.terms[analysis.ranking.scores[place].term].id
   number = id.trim_prefix("t").to_int() else panic("an id is a t and a number")
   child_numbers = List
     .filled_by(world.parents.size, other => other)
@@ -331,7 +332,7 @@ fn terms_of(analysis: Analysis, numbers: [Int]) -> List<Size> {
 
 // Terms that weren't tested come last, in the order that they had.
 fn in_ranked_order(analysis: Analysis, terms: [Size]) -> List<Size> {
-  ranked = analysis.scores.map(score => score.term).filter(term => terms.has(term))
+  ranked = analysis.ranking.scores.map(score => score.term).filter(term => terms.has(term))
   ranked + terms.filter(term => not ranked.has(term))
 }
 

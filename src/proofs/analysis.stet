@@ -16,7 +16,7 @@ pub fn tests_ignore_the_list(
   first = Analysis(hers, vocabulary, annotations, choices)
   second = Analysis(other, vocabulary, annotations, choices)
   prove every term in 0..vocabulary.terms.size {
-    first.untested[term] == second.untested[term]
+    first.ranking.untested[term] == second.ranking.untested[term]
   } by {
     membership.size_ignores_list(
       hers.is_listed, other.is_listed, vocabulary, first.fates.counted, term,
