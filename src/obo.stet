@@ -3,43 +3,65 @@ import ./bad_line { BadLine }
 import ./blanks
 import ./vocabulary { Entry }
 
+// The part of the file that a line is in.
+type Section = header | term | other_stanza
+
+type Header { default_branch: Text? = none }
+
 // A [Term] stanza, and the line on which it begins.
 type Stanza { line_number: Size, entry: Entry = Entry { id: "" }, is_obsolete: Bool = false }
 
 // Returns the terms that aren't obsolete.
 pub fn parse(text: Str) -> List<Entry> {
-  var stanzas = List<Stanza>(), is_in_term = false
-  var is_in_header = true, default_branch: Text? = none
+  var section = Section.header, header = Header {}, stanzas = List<Stanza>()
   for index, raw_line in text.lines() {
-    line = blanks.trim(without_comment(raw_line))
+    (line, number) = (blanks.trim(without_comment(raw_line)), index + 1)
     if line.starts_with("[") {
-      if line is not "[Term]" | "[Typedef]" | "[Instance]" {
-        fail BadLine {
-          number: index + 1,
-          problem: "expected [Term], [Typedef] or [Instance]. Lines can't be wrapped",
-        }
+      section = section_under(line, number)
+      if section is :term { stanzas.push(Stanza { line_number: number }) }
+    } else if not line.is_empty() {
+      match section {
+        :header => header.add_line(line)
+        :term => stanzas[stanzas.size - 1].add_line(line, number)
+        :other_stanza => {}
       }
-
-      (is_in_header, is_in_term) = (false, line == "[Term]")
-      if is_in_term { stanzas.push(Stanza { line_number: index + 1 }) }
-    } else if is_in_term and not line.is_empty() {
-      stanzas[stanzas.size - 1].add_line(line, index + 1)
-    } else if is_in_header
-        and line.cut(':') is (tag, some(value))
-        and blanks.trim(tag) == "default-namespace" {
-      default_branch = branch_in(value)
     }
   }
 
-  if stanzas.first_where(stanza => stanza.entry.id.is_empty()) is some(stanza) {
-    fail BadLine { number: stanza.line_number, problem: "this term has no id" }
+  entries_of(stanzas, header)
+}
+
+fn section_under(heading: Str, number: Size) -> Section {
+  match heading {
+    "[Term]" => :term
+    "[Typedef]" | "[Instance]" => :other_stanza
+    else => fail BadLine {
+      number,
+      problem: "expected [Term], [Typedef] or [Instance]. Lines can't be wrapped",
+    }
+  }
+}
+
+fn entries_of(take stanzas: List<Stanza>, header: Header) -> List<Entry> {
+  var entries = List<Entry>()
+  for stanza in take stanzas {
+    if stanza.entry.id.is_empty() {
+      fail BadLine { number: stanza.line_number, problem: "this term has no id" }
+    }
+
+    if stanza.is_obsolete { continue }
+    var entry = take stanza.entry
+    if entry.branch is none { entry.branch = header.default_branch }
+    entries.push(entry)
   }
 
-  for edit stanza in stanzas {
-    if stanza.entry.branch is none { stanza.entry.branch = default_branch }
-  }
+  entries
+}
 
-  stanzas.filter_map(stanza => if stanza.is_obsolete { none } else { stanza.entry })
+fn Header.add_line(edit self, line: Str) {
+  if line.cut(':') is (tag, some(value)) and blanks.trim(tag) == "default-namespace" {
+    @default_branch = branch_in(value)
+  }
 }
 
 fn Stanza.add_line(edit self, line: Str, number: Size) {
