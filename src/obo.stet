@@ -110,14 +110,12 @@ fn without_modifiers(value: Str) -> Str {
 
 // Finds the first such byte that's neither escaped nor in quotes.
 fn find_mark(text: Str, mark: u8) -> Size? {
-  var is_quoted = false, is_escaped = false
-  for at, byte in text.bytes {
-    if not is_escaped {
-      if byte == mark and not is_quoted { return at }
+  var is_quoted = false
+  for run in Runs { text } {
+    for at, byte in run.plain.bytes {
+      if byte == mark and not is_quoted { return run.start + at }
       if byte == '"' { is_quoted = not is_quoted }
     }
-
-    is_escaped = byte == '\\' and not is_escaped
   }
 
   none
@@ -126,26 +124,37 @@ fn find_mark(text: Str, mark: u8) -> Size? {
 // A definition is written in quotes, and followed by its sources.
 fn quoted_part(value: Str) -> Str {
   rest = value.strip_prefix("\"") else return value
-  var is_escaped = false
-  for at, byte in rest.bytes {
-    if byte == '"' and not is_escaped { return rest[..at] }
-    is_escaped = byte == '\\' and not is_escaped
-  }
-
-  rest
+  rest[..find_mark(rest, '"') else rest.size]
 }
 
 // An escaped line break, tab or space becomes a space, since names are shown on one line.
 fn unescape(value: Str) -> Text {
-  var text = "", is_escaped = false
-  for char in value.chars {
-    is_escape = char == '\\' and not is_escaped
-    if not is_escape {
-      text.push_char(if is_escaped and char is 'n' | 't' | 'W' { ' ' } else { char })
+  var text = ""
+  for run in Runs { text: value } {
+    text.add(run.plain)
+    if run.escaped is some(char) {
+      text.push_char(if char is 'n' | 't' | 'W' { ' ' } else { char })
     }
-
-    is_escaped = is_escape
   }
 
   text
+}
+
+// Some text up to the next backslash, and the character that it escapes. A backslash at the very
+// end escapes none.
+type Run { start: Size, plain: Str, escaped: Char? }
+
+// Cuts a text into runs, and is the only code that follows backslashes.
+type Runs { text: Str, next_start: Size = 0 }
+
+Runs is Iterator {
+  fn next(edit self) -> Run? {
+    start = @next_start
+    if start >= @text.size { return none }
+
+    (plain, after) = @text[start..].cut('\\')
+    escaped = after?.chars.first()
+    @next_start = start + plain.size + 1 + (escaped?.utf8_size() else 0)
+    Run { start, plain, escaped }
+  }
 }

@@ -22,6 +22,11 @@ test "a term's tags are read, and comments and qualifiers are dropped" {
   ]
 }
 
+test "a backslash escapes a character of any size, and is dropped at the end of a value" {
+  expect parse(["[Term]", "id: a", `name: \β\W\\n\`, `def: "\é\t\"\`].join("\n"))
+    == [Entry { id: "a", name: `β \n`, definition: `é "` }]
+}
+
 test "only is_a and part_of make a parent" {
   text = "[Term]\nid: a\nrelationship: regulates b\nrelationship: has_part c\nintersection_of: d"
   expect parse(text) == [Entry { id: "a" }]
