@@ -7,6 +7,7 @@ import ./chance
 import ./choices { Choices }
 import ./filter { Filter }
 import ./term_table { Column }
+import ./warnings { Warning }
 
 const caution = Style { color: :yellow }
 
@@ -97,32 +98,27 @@ fn summary(analysis: Analysis) {
     (by_choices.total(), "by your choices"),
   ])
 
-  if 2 * analysis.fates.unmatched.size > experiment.measured.size {
-    warning = "Most measured genes have no term. Their names may not match the annotations."
-    ui.text(warning, style: caution)
-  }
-
-  if experiment.listed_count() + unmeasured > experiment.measured.size {
-    question = "Your list has more genes than were measured. Are the two files swapped?"
-    ui.text(question, style: caution)
-  }
-
-  unknown = analysis.annotations.unknown_terms.size
-  if unknown > 0 {
-    terms = unknown.with_noun("unknown or obsolete term", "unknown or obsolete terms")
-    ui.text("Annotations to {terms} were skipped.", style: caution)
-  }
-
-  missing = analysis.annotations.missing_codes(analysis.choices)
-  if not missing.is_empty() {
-    ui.text("No line has the evidence {missing.join(", ")}.", style: caution)
-  }
+  for warning in warnings.about(analysis) { ui.text(warning_text(warning), style: caution) }
 
   tested = analysis.ranking.scores.size.with_noun("term", "terms")
   significant = analysis.ranking.scores.count(score => score.is_significant())
   ui.text(
     "{tested} tested, {significant.with_commas()} significant at q ≤ {chance.threshold}. ↓ means that one child explains it."
   )
+}
+
+fn warning_text(warning: Warning) -> Text {
+  match warning {
+    :names_may_not_match =>
+      "Most measured genes have no term. Their names may not match the annotations."
+    :files_may_be_swapped =>
+      "Your list has more genes than were measured. Are the two files swapped?"
+    :unknown_terms(count) => {
+      terms = count.with_noun("unknown or obsolete term", "unknown or obsolete terms")
+      "Annotations to {terms} were skipped."
+    }
+    :missing_codes(codes) => "No line has the evidence {codes.join(", ")}."
+  }
 }
 
 fn choice_phrases(choices: Choices) -> List<Text> {
