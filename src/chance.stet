@@ -79,6 +79,12 @@ pub fn p_value(inside: Counts, outside: Counts) -> Chance {
 // The number sum × 2^doublings.
 type Tail { sum: Wide, doublings: Int }
 
+// A sum can outgrow a float. So whenever it passes the first of these, which is about 2 to the
+// power of the second, it's halved that many times. That loses no digits, and brings it back
+// near 1. It also keeps one sum over another well within a float's range.
+const largest_sum = 1e75
+const shrink_doublings = 250
+
 // Adds up the lists that have more inside than this one, as a multiple of those that have just as
 // many, starting from a given sum.
 fn tail(inside: Counts, outside: Counts, from: F64) -> Tail {
@@ -91,9 +97,9 @@ fn tail(inside: Counts, outside: Counts, from: F64) -> Tail {
     if step.high < sum.high * 1e-30 { break }
     sum = sum.plus(step)
 
-    if sum.high > 1e75 {
-      shrink = 1.0.ldexp(-250)
-      (sum, step, doublings) = (sum.times(shrink), step.times(shrink), doublings + 250)
+    if sum.high > largest_sum {
+      shrink = 1.0.ldexp(-shrink_doublings)
+      (sum, step, doublings) = (sum.times(shrink), step.times(shrink), doublings + shrink_doublings)
     }
   }
 

@@ -11,6 +11,11 @@ import ./warnings { Warning }
 
 const caution = Style { color: :yellow }
 
+// A term's name gets the width that the other columns leave. At these widths, which are inside the
+// ranking's two borders, that's still some 25 characters. The smaller fits a screen of 80 columns.
+const width_for_most_columns = 75
+const width_for_all_columns = 105
+
 pub fn show(analysis: Analysis, edit browser: Browser) {
   summary(analysis)
   ui.panel(title(analysis, browser), height: :fill, () => ui.with_size((width, _) => {
@@ -151,8 +156,8 @@ fn left_out(source: Str, reasons: [(Size, Text)]) {
 }
 
 fn columns_for(width: Size) -> List<Column> {
-  if width >= 105 { return copy Column.all[..] }
-  if width >= 75 {
+  if width >= width_for_all_columns { return copy Column.all[..] }
+  if width >= width_for_most_columns {
     return [:rank, :term, :yours, :measured, :expected, :q, :surprise]
   }
 

@@ -67,10 +67,13 @@ fn bar(analysis: Analysis, term: TermIndex) -> Text {
   "━".repeat(halves / 2) + "╸".repeat(halves % 2)
 }
 
+// The least number that's 10 when it's rounded to two digits. So 0.999 is 1.0, and not 1.00.
+const rounds_to_ten = 9.95
+
 // Gives one decimal place, or more where it takes that to show two digits of a small amount.
 pub fn amount_text(amount: F64) -> Text {
   var places = 1
-  while 0.0 < amount * 10.0.powi(places) < 9.95 { places += 1 }
+  while 0.0 < amount * 10.0.powi(places) < rounds_to_ten { places += 1 }
   amount.to_fixed(places)
 }
 
