@@ -165,6 +165,8 @@ fn genes_with(fate: Fate, fates: [Fate], is_listed: [Bool]) -> Members {
   claim result.counts.unlisted == count_with(fate, fates, is_listed, false)
 
   genes = List<Gene>.filled_by(fates.size, gene => gene).filter(gene => fates[gene] == fate)
+
+  // Counting along that list is counting the genes with this fate, both on her list and off it.
   proof membership.counted_once(genes, is_listed, true, gene => fates.get(gene) == fate)
   proof membership.counted_once(genes, is_listed, false, gene => fates.get(gene) == fate)
   Members { genes, counts: membership.count(genes, is_listed) }

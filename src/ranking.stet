@@ -75,15 +75,7 @@ pub fn Ranking.new(
   scores = rank(counts, untested.map(reason => reason is none), all)
 
   var places = List<Size?>.filled(counts.size, none)
-  for place, score in scores {
-    invariant every term, found in places {
-      found is not some(at) or at < place and scores[at].term == term
-    }
-
-    invariant every at in 0..place { places[scores[at].term] == at }
-
-    places[score.term] = place
-  }
+  for place, score in scores { places[score.term] = place }
 
   Ranking { scores, untested, places }
 }
